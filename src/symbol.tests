@@ -1,0 +1,18 @@
+fn symbol(text: Str) -> Symbol { Symbol.parse(text) else panic("not a symbol") }
+
+test "a letter is one symbol however it's typed" {
+  expect symbol("a") == symbol("A")
+  expect symbol("e\u{301}") == symbol("É")
+  expect symbol("ς") == symbol("σ")
+  expect symbol("é") != symbol("e")
+  expect symbol("ß").label == "ß"
+}
+
+test "words and punctuation aren't symbols" {
+  expect Symbol.parse(each("", " ", "AB", "A1", "-1", "1.5", "?", "A\n")) is none
+}
+
+test "letters come first, and numbers are in numeric order" {
+  symbols = ["10", "b", "9", "Ж", "A", "0"].map(text => symbol(text))
+  expect symbols.sorted().map(s => s.label).join(" ") == "A B Ж 0 9 10"
+}
