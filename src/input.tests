@@ -1,0 +1,66 @@
+const roster_text = "volunteer,status\nAnn,active\nwes,withdrawn\n"
+const header = "volunteer,session,trial,symbol,color\n"
+
+fn load(answers: Str) -> Registry {
+  var loaded = read_roster(roster_text)
+  read_answers(edit loaded, answers)
+  loaded
+}
+
+fn answer_counts(loaded: Registry) -> List<Text> {
+  loaded.volunteers.map((_, volunteer) => "{volunteer.id}={volunteer.answers.size}")
+}
+
+test "answers are filed under the roster's spelling" {
+  expect answer_counts(load(header + "ann,1,1,A,#ff0000\n ANN ,1,2,B,none\n")) == ["Ann=2"]
+}
+
+test "a spreadsheet's export is read" {
+  text = "\u{feff}Color;Symbol;ms;Trial;Session; Volunteer\r\n#FF0000;a;950;1;1;Ann\r\n;;;;;\r\n"
+  expect answer_counts(load(text)) == ["Ann=1"]
+}
+
+test "a withdrawn volunteer's rows are skipped unread" {
+  expect answer_counts(load(header + "wes,1,1,A,#ff0000\nWES,,x,??,mauve\n")) == ["Ann=0"]
+}
+
+test "a withdrawal wins over an active row" {
+  rows = each("wes,active\nWes,Withdrawn\n", "wes,withdrawn\nWES,active\n")
+  expect read_roster("volunteer,status\n" + rows).volunteers.is_empty()
+}
+
+test "a bad roster is refused" {
+  expect read_roster("volunteer,status\nwes,withdrew\n") fails BadInput {
+    line: 2,
+    reason: "the status must be active or withdrawn",
+  }
+
+  expect read_roster("volunteer,status\nann,active\n,active\n") fails BadInput { line: 3, .. }
+  expect read_roster("") fails BadInput { line: 1, .. }
+}
+
+test "bad answers are refused by line, without naming anyone" {
+  expect load(header + "ann,1,1,A,none\nzed,1,1,A,none\n") fails BadInput {
+    line: 3,
+    reason: "the volunteer isn't on the roster",
+  }
+
+  expect load(header + "ann,1,1,A,0\n") fails BadInput {
+    line: 2,
+    reason: "the color must be #rrggbb, none or empty",
+  }
+
+  expect load("volunteer,session,symbol,color\n") fails BadInput {
+    line: 1,
+    reason: "the header has no column called trial",
+  }
+
+  expect load(header + "ann,1,1,A\n") fails BadInput { line: 2, .. }
+}
+
+test "stray quotes can't pull a withdrawn volunteer's row into a label" {
+  expect load(header + "ann,\"1,1,A,none\nwes,1,1,A,none\nann,1\",2,B,none\n") fails BadInput {
+    line: 2,
+    reason: "the session must be a label on one line",
+  }
+}
