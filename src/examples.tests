@@ -17,3 +17,17 @@ pub fn answers_in(session: Str, plan: Str) -> List<Answer> {
 
   answers
 }
+
+// Eight colors with eight different names.
+pub const rainbow = "#ff0000 #ff8000 #ffff00 #00b000 #0000ff #800080 #ffc0cb #000000"
+
+// Builds a session in which A gets the first response every time, B the second, and so on.
+pub fn steady_answers(session: Str, responses: Str, repeats: Size = 3) -> List<Answer> {
+  var parts = List<Text>()
+  for position, response in responses.words().list() {
+    repeated = " {response}"
+    parts.push("{Char(u8(65 + position))}{repeated.repeat(repeats)}")
+  }
+
+  answers_in(session, parts.join(";"))
+}

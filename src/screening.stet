@@ -1,0 +1,75 @@
+// Decides which sessions can be scored, and whether a volunteer can be scored at all.
+import ./color
+import ./naming { ColorName }
+import ./session { Entry, Pick, Session }
+
+// Agreement takes two picks, and telling symbols apart takes two symbols.
+pub type Minimum = Int where it >= 2
+
+pub data Minimums {
+  picks: Minimum = 3,    // Colors picked for a symbol in one session, to complete it.
+  symbols: Minimum = 8,  // Symbols completed in a session, to score it.
+}
+
+pub table Flaw    | reason: Str {
+  too_few_symbols | "too few symbols"
+  one_color       | "nearly one color"
+}
+
+pub fn completed_entries(session: Session, minimums: Minimums) -> List<Entry> {
+  session.entries.filter(entry => entry.picks.size >= minimums.picks)
+}
+
+pub fn picks_in(entries: [Entry]) -> List<Pick> { entries.flat_map(entry => entry.picks) }
+
+// In CIELUV. It catches a cluster of picks that straddles the border between two names.
+const same_color_radius = 30.0
+
+fn is_nearly_all(part: Int, whole: Int) -> Bool { 5 * part >= 4 * whole }
+
+pub fn is_one_color(picks: [Pick]) -> Bool {
+  // Four picks in five with the same name are always caught.
+  claim every name: ColorName {
+    if 5 * picks.count(pick => pick.name == name) >= 4 * picks.size { result }
+  }
+
+  for name in ColorName.all {
+    if is_nearly_all(picks.count(pick => pick.name == name), picks.size) { return true }
+  }
+
+  center = color.center_of(picks.map(pick => pick.point))
+  nearby = picks.count(pick => pick.point.distance_to(center) <= same_color_radius)
+  is_nearly_all(nearby, picks.size)
+}
+
+// Each session is judged alone. Otherwise an all-red session and an all-blue one would pass as
+// varied, and each would score perfectly.
+pub fn session_flaw(session: Session, minimums: Minimums) -> Flaw? {
+  completed = completed_entries(session, minimums)
+  if completed.size < minimums.symbols { return :too_few_symbols }
+  if is_one_color(picks_in(completed)) { :one_color } else { none }
+}
+
+pub fn usable_sessions(sessions: [Session], minimums: Minimums) -> List<Session> {
+  sessions.filter(session => session_flaw(session, minimums) is none)
+}
+
+pub fn all_picks(sessions: [Session]) -> List<Pick> {
+  sessions.flat_map(session => picks_in(session.entries))
+}
+
+pub spec fn has_enough_symbols(session: Session, minimums: Minimums) -> Bool {
+  session.entries.count(entry => entry.picks.size >= minimums.picks) >= minimums.symbols
+}
+
+// Returns why a volunteer with these sessions is unscorable, or none if they can be scored.
+pub fn volunteer_flaw(sessions: [Session], minimums: Minimums) -> Flaw? {
+  claim (result == :too_few_symbols)
+    == every session in sessions { not has_enough_symbols(session, minimums) }
+  claim if is_one_color(all_picks(sessions)) { result is not none }
+
+  flaws = sessions.map(session => session_flaw(session, minimums))
+  if flaws.all(flaw => flaw == :too_few_symbols) { return :too_few_symbols }
+  if flaws.all(flaw => flaw is not none) or is_one_color(all_picks(sessions)) { return :one_color }
+  none
+}
