@@ -1,0 +1,81 @@
+// Measures how closely repeated picks agree. Lower is more consistent.
+import ./color { Luv }
+import ./screening { Minimums, completed_entries }
+import ./session { Pick, Session }
+import ./symbol { Symbol }
+
+// Three times a mean distance in CIELUV. For three picks that's the sum of their three distances,
+// which is the scale of the published cutoff, and other numbers of picks stay on the same scale.
+// It's rounded before it's compared, so that a printed score never contradicts its class.
+pub type Score = Decimal(1)
+
+pub fn score_of(mean_distance: F64) -> Score {
+  Score.from_float(3.0 * mean_distance, :half_even) else panic("distances are finite")
+}
+
+fn mean(values: [F64]) -> F64 {
+  require not values.is_empty()
+
+  values.sum() / F64(values.size)
+}
+
+// Returns the mean distance over all pairs of points.
+pub fn spread(points: [Luv]) -> F64 {
+  require points.size >= 2
+
+  var total = 0.0
+  for at, point in points {
+    total += points[..at].sum(earlier => earlier.distance_to(point))
+  }
+
+  total / F64(points.size * (points.size - 1) / 2)
+}
+
+// Returns the mean distance over all pairs of points that are in different groups. Comparing the
+// groups' averages instead would make random picks agree, since they average out to gray.
+fn spread_across(groups: [List<Luv>]) -> F64 {
+  require groups.size >= 2
+
+  var total = 0.0, pair_count = 0, earlier = List<Luv>()
+  for group in groups {
+    for point in group { total += earlier.sum(other => other.distance_to(point)) }
+    pair_count += group.size * earlier.size
+    earlier.extend(group)
+  }
+
+  total / F64(pair_count)
+}
+
+// The picks for one symbol, with a list for each session that completed it.
+pub type History = List<List<Luv>>
+
+pub fn histories_of(sessions: [Session], minimums: Minimums) -> Map<Symbol, History> {
+  var histories = Map<Symbol, History>()
+  for session in sessions {
+    for entry in completed_entries(session, minimums) {
+      histories.get_or_insert(entry.symbol, []).push(entry.picks.map(pick => pick.point))
+    }
+  }
+
+  histories
+}
+
+pub data Agreement {
+  symbols: Size,
+  within: Score,
+  retested_symbols: Size,
+  between: Score?,  // This is none if too few symbols were completed in two sessions.
+}
+
+// The sessions have to be usable ones, and at least one. Each symbol weighs the same in a score.
+pub fn measure(sessions: [Session], minimums: Minimums) -> Agreement {
+  histories = histories_of(sessions, minimums).values()
+  within = histories.map(history => mean(history.map(points => spread(points))))
+  between = histories.filter(history => history.size >= 2).map(history => spread_across(history))
+  Agreement {
+    symbols: within.size,
+    within: score_of(mean(within)),
+    retested_symbols: between.size,
+    between: if between.size >= minimums.symbols { score_of(mean(between)) } else { none },
+  }
+}

@@ -1,0 +1,48 @@
+import ./answer { Answer }
+import ./examples { answers_in }
+import ./session { sessions_of }
+
+// Black and white are exactly 100 apart, so these scores can be worked out by hand.
+fn agreement_of(plans: [Str]) -> Agreement {
+  var answers = List<Answer>()
+  for at, plan in plans {
+    answers += answers_in("{at}", plan.replace("k", "#000000").replace("w", "#ffffff"))
+  }
+
+  measure(sessions_of(answers), Minimums { symbols: 2 })
+}
+
+test "three picks score the sum of their distances, averaged over symbols" {
+  expect agreement_of(["A k k w; B w w w"])
+    == Agreement { symbols: 2, within: 100.0, retested_symbols: 0, between: none }
+}
+
+test "more picks stay on the same scale" {
+  expect agreement_of(["A k k w w; B k k k w"]).within == 175.0  // 4 and 3 of 6 pairs differ.
+}
+
+test "no color adds no distance, and an incomplete symbol isn't scored" {
+  agreement = agreement_of(["A w w none w; B k k k -; C w k none"])
+  expect (agreement.symbols, agreement.within) == (2, 0.0)
+}
+
+test "colors that change between sessions show only in the between score" {
+  expect agreement_of(["A k k k; B w w w", "A w w w; B w w w"])
+    == Agreement { symbols: 2, within: 0.0, retested_symbols: 2, between: 150.0 }
+}
+
+test "the same scatter in two sessions isn't agreement" {
+  plan = "A k k w w; B k k w w"
+  expect agreement_of([plan, plan]).between == 150.0
+}
+
+test "every pair of sessions is compared" {
+  plan = "A k k k; B w w w"
+  expect agreement_of([plan, plan, "A w w w; B w w w"]).between == 100.0
+}
+
+test "there's no between score from too few symbols" {
+  agreement = agreement_of(["A k k k; B w w w", "A k k k; C w w w"])
+  expect (agreement.symbols, agreement.retested_symbols) == (3, 1)
+  expect agreement.between is none
+}
