@@ -1,5 +1,7 @@
 // Helpers that build volunteers for the tests.
 import ./answer { Answer, AnswerCells }
+import ./assessment { Assessment, Criteria }
+import ./registry { Volunteer }
 
 // Builds a session from text such as "A #ff0000 none; B #0000ff -", where - is a blank. Each round
 // shows every symbol once.
@@ -30,4 +32,8 @@ pub fn steady_answers(session: Str, responses: Str, repeats: Size = 3) -> List<A
   }
 
   answers_in(session, parts.join(";"))
+}
+
+pub fn assessed(answers: [Answer]) -> Assessment {
+  assessment.assess(Volunteer { id: "ann", answers: copy answers }, Criteria {})
 }

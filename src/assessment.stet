@@ -1,0 +1,74 @@
+// Puts each volunteer in a consistency class.
+import ./agreement { Agreement, Score }
+import ./registry { Registry, Volunteer }
+import ./screening { Flaw, Minimums }
+import ./session { Session }
+
+pub data Criteria {
+  minimums: Minimums = Minimums {},
+  cutoff: Score = 135.0,  // Rothen, Seth, Witzel and Ward (2013)
+}
+
+pub table Class | counts_in_totals: Bool {
+  stable        | true   // Agrees within sessions and between them.
+  consistent    | true   // Agrees within sessions, and has no retest to compare.
+  drifting      | false  // Agrees within sessions, but not between them.
+  inconsistent  | false
+  unscorable    | false
+}
+
+// An unscorable volunteer has no score, so none can be printed by mistake.
+pub type Outcome = scored(Agreement) | unscorable(Flaw)
+
+pub fn classify(outcome: Outcome, cutoff: Score) -> Class {
+  claim (result is :unscorable) == (outcome is :unscorable(_))
+  claim if outcome is :scored(scores) {
+    result.counts_in_totals
+      == (scores.within < cutoff and (scores.between else scores.within) < cutoff)
+  }
+
+  // Nobody is called stable without a retest.
+  claim if result is :stable { outcome is :scored(scores) and scores.between is not none }
+
+  :scored(scores) = outcome else return :unscorable
+  if scores.within >= cutoff { return :inconsistent }
+  between = scores.between else return :consistent
+  if between < cutoff { :stable } else { :drifting }
+}
+
+pub data Assessment {
+  id: Text,
+  sessions: List<Session>,
+  usable: List<Session>,  // The sessions that were scored, so an unscorable volunteer has none.
+  outcome: Outcome,
+  class: Class,
+}
+
+pub fn assess(volunteer: Volunteer, criteria: Criteria) -> Assessment {
+  claim if result.sessions.all(one => not screening.has_enough_symbols(one, criteria.minimums)) {
+    result.class is :unscorable
+  }
+
+  claim if screening.is_one_color(screening.all_picks(result.sessions)) {
+    result.class is :unscorable
+  }
+
+  sessions = session.sessions_of(volunteer.answers)
+  var usable = List<Session>()
+  outcome: Outcome = if screening.volunteer_flaw(sessions, criteria.minimums) is some(flaw) {
+    :unscorable(flaw)
+  } else {
+    usable = screening.usable_sessions(sessions, criteria.minimums)
+    :scored(agreement.measure(usable, criteria.minimums))
+  }
+
+  class = classify(outcome, criteria.cutoff)
+  Assessment { id: volunteer.id, sessions, usable, outcome, class }
+}
+
+// Returns one assessment for each volunteer who hasn't withdrawn, in order of id.
+pub fn assess_all(from: Registry, criteria: Criteria) -> List<Assessment> {
+  var assessments = from.volunteers.map((_, volunteer) => assess(volunteer, criteria))
+  assessments.sort_by(assessment => assessment.id[..])
+  assessments
+}
