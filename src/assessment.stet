@@ -4,10 +4,9 @@ import ./registry { Registry, Volunteer }
 import ./screening { Flaw, Minimums }
 import ./session { Session }
 
-pub data Criteria {
-  minimums: Minimums = Minimums {},
-  cutoff: Score = 135.0,  // Rothen, Seth, Witzel and Ward (2013)
-}
+pub const published_cutoff: Score = 135.0  // Rothen, Seth, Witzel and Ward (2013)
+
+pub data Criteria { minimums: Minimums = Minimums {}, cutoff: Score = published_cutoff }
 
 pub table Class | counts_in_totals: Bool {
   stable        | true   // Agrees within sessions and between them.

@@ -37,3 +37,19 @@ pub fn steady_answers(session: Str, responses: Str, repeats: Size = 3) -> List<A
 pub fn assessed(answers: [Answer]) -> Assessment {
   assessment.assess(Volunteer { id: "ann", answers: copy answers }, Criteria {})
 }
+
+pub const answers_header = "volunteer,session,trial,symbol,color\n"
+
+pub fn csv_rows(id: Str, answers: [Answer]) -> Text {
+  answers
+    .map(row => {
+      color: Text = match row.response {
+        :color(rgb) => rgb.hex()
+        :no_color => "none"
+        :blank => ""
+      }
+
+      "{id},{row.session},{row.trial},{row.symbol.label},{color}\n"
+    })
+    .join("")
+}

@@ -6,9 +6,12 @@ import ./session { Entry, Pick, Session }
 // Agreement takes two picks, and telling symbols apart takes two symbols.
 pub type Minimum = Int where it >= 2
 
+pub const default_picks = 3
+pub const default_symbols = 8
+
 pub data Minimums {
-  picks: Minimum = 3,    // Colors picked for a symbol in one session, to complete it.
-  symbols: Minimum = 8,  // Symbols completed in a session, to score it.
+  picks: Minimum = default_picks,      // Colors picked for a symbol in one session, to complete it.
+  symbols: Minimum = default_symbols,  // Symbols completed in a session, to score it.
 }
 
 pub table Flaw    | reason: Str {

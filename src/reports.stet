@@ -1,0 +1,33 @@
+// Lays out each report as a sheet.
+import ./assessment { Assessment }
+import ./sheet { Sheet, numbers, words }
+
+pub fn scores(assessments: [Assessment]) -> Sheet {
+  Sheet {
+    columns: [
+      words("volunteer"),
+      words("class"),
+      numbers("sessions"),
+      numbers("symbols"),
+      numbers("within"),
+      numbers("between"),
+      words("reason"),
+    ],
+    rows: assessments.map(volunteer => score_row(volunteer)),
+  }
+}
+
+fn score_row(volunteer: Assessment) -> List<Text> {
+  details: List<Text> = match volunteer.outcome {
+    :scored(scores) => [
+      "{volunteer.usable.size}",
+      "{scores.symbols}",
+      scores.within.text(),
+      scores.between.map(between => between.text()) else "",
+      "",
+    ]
+    :unscorable(flaw) => ["", "", "", "", flaw.reason]
+  }
+
+  [volunteer.id, volunteer.class.name] + details
+}
