@@ -1,5 +1,6 @@
 // Puts each volunteer in a consistency class.
 import ./agreement { Agreement, Score }
+import ./palette { Palette }
 import ./registry { Registry, Volunteer }
 import ./screening { Flaw, Minimums }
 import ./session { Session }
@@ -41,6 +42,7 @@ pub data Assessment {
   usable: List<Session>,  // The sessions that were scored, so an unscorable volunteer has none.
   outcome: Outcome,
   class: Class,
+  colors: Palette,  // From the usable sessions.
 }
 
 pub fn assess(volunteer: Volunteer, criteria: Criteria) -> Assessment {
@@ -62,7 +64,8 @@ pub fn assess(volunteer: Volunteer, criteria: Criteria) -> Assessment {
   }
 
   class = classify(outcome, criteria.cutoff)
-  Assessment { id: volunteer.id, sessions, usable, outcome, class }
+  colors = palette.palette_of(usable, criteria.minimums)
+  Assessment { id: volunteer.id, sessions, usable, outcome, class, colors }
 }
 
 // Returns one assessment for each volunteer who hasn't withdrawn, in order of id.

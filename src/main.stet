@@ -3,7 +3,7 @@ import cli
 import io
 import system
 import ./agreement { Score }
-import ./assessment { Criteria }
+import ./assessment { Assessment, Criteria }
 import ./input { BadInput }
 import ./registry { Registry }
 import ./reports
@@ -22,6 +22,7 @@ data Options {
 
 type Command =
   | scores(answers: AnswerFiles)  // each volunteer's class and scores
+  | colors(answers: AnswerFiles)  // each scored volunteer's color for each symbol
 
 type AnswerFiles = List<cli.File> where it.size > 0
 type Cutoff = Score where it > 0, "must be above 0"
@@ -44,11 +45,17 @@ fn load(roster: cli.File, answers: [cli.File]) -> Registry {
   loaded
 }
 
+fn assess(roster: cli.File, answers: [cli.File], criteria: Criteria) -> List<Assessment> {
+  assessment.assess_all(load(roster, answers), criteria)
+}
+
 fn build_report(options: Options) -> Sheet {
   minimums = Minimums { picks: options.min_picks, symbols: options.min_symbols }
   criteria = Criteria { minimums, cutoff: options.cutoff }
-  :scores(answers) = options.command
-  reports.scores(assessment.assess_all(load(options.roster, answers), criteria))
+  match options.command {
+    :scores(answers) => reports.scores(assess(options.roster, answers, criteria))
+    :colors(answers) => reports.colors(assess(options.roster, answers, criteria))
+  }
 }
 
 fn report_error(exit_code: u8, message: Str) -> u8 {

@@ -1,4 +1,5 @@
 // These tests run the real main on a simulated machine.
+import csv
 import tasks
 import server/scenarios { CommandResult, run_command, start_command, write_file }
 import ./examples { answers_header, answers_in, csv_rows, rainbow, steady_answers }
@@ -49,6 +50,16 @@ test "scores lists each active volunteer" with scenarios {
       dee        unscorable                                      too few symbols
 
       """
+  })
+}
+
+test "colors names each scored volunteer's symbols" with scenarios {
+  with_tool(() => {
+    lines = csv.rows(printed("colors --csv"), ',').map(cells => cells.join(","))
+    expect lines.size == 1 + 8 + 9
+    expect lines[..2]
+      == ["volunteer,class,symbol,color,typical,answers", "ann,stable,A,red,#ff0000,6"]
+    expect lines[16..] == ["bob,consistent,H,white,#ffffff,3", "bob,consistent,I,none,,3"]
   })
 }
 

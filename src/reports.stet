@@ -1,6 +1,6 @@
 // Lays out each report as a sheet.
 import ./assessment { Assessment }
-import ./sheet { Sheet, numbers, words }
+import ./sheet { Column, Sheet, numbers, words }
 
 pub fn scores(assessments: [Assessment]) -> Sheet {
   Sheet {
@@ -30,4 +30,31 @@ fn score_row(volunteer: Assessment) -> List<Text> {
   }
 
   [volunteer.id, volunteer.class.name] + details
+}
+
+pub fn colors(assessments: [Assessment]) -> Sheet {
+  var rows = List<List<Text>>()
+  for volunteer in assessments {
+    for symbol, entry in volunteer.colors {
+      typical = entry.typical.map(color => color.hex()) else ""
+      rows.push([
+        volunteer.id,
+        volunteer.class.name,
+        symbol.label,
+        entry.association.label(),
+        typical,
+        "{entry.answers}",
+      ])
+    }
+  }
+
+  columns: List<Column> = [
+    words("volunteer"),
+    words("class"),
+    words("symbol"),
+    words("color"),
+    words("typical"),
+    numbers("answers"),
+  ]
+  Sheet { columns, rows }
 }

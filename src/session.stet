@@ -81,3 +81,14 @@ fn is_unshuffled(trials: [Answer], symbol_count: Int) -> Bool {
   repeats = shown.size - symbol_count
   symbol_count > 1 and 2 * back_to_back > repeats
 }
+
+// Returns one entry for each symbol, in order, with its answers from all of the sessions.
+pub fn pooled_entries(sessions: [Session]) -> List<Entry> {
+  var entries = sessions.flat_map(session => session.entries)
+  entries.sort_by(entry => entry.symbol)
+  entries.chunks_by(entry => entry.symbol).map(parts => Entry {
+    symbol: parts[0].symbol,
+    picks: parts.flat_map(part => part.picks),
+    no_color_count: parts.sum(part => part.no_color_count),
+  })
+}
