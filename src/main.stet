@@ -23,6 +23,7 @@ data Options {
 type Command =
   | scores(answers: AnswerFiles)  // each volunteer's class and scores
   | colors(answers: AnswerFiles)  // each scored volunteer's color for each symbol
+  | notes(answers: AnswerFiles)   // data quality notes
 
 type AnswerFiles = List<cli.File> where it.size > 0
 type Cutoff = Score where it > 0, "must be above 0"
@@ -55,6 +56,7 @@ fn build_report(options: Options) -> Sheet {
   match options.command {
     :scores(answers) => reports.scores(assess(options.roster, answers, criteria))
     :colors(answers) => reports.colors(assess(options.roster, answers, criteria))
+    :notes(answers) => reports.notes(assess(options.roster, answers, criteria), criteria)
   }
 }
 

@@ -1,5 +1,6 @@
 // Lays out each report as a sheet.
-import ./assessment { Assessment }
+import ./assessment { Assessment, Criteria }
+import ./quality
 import ./sheet { Column, Sheet, numbers, words }
 
 pub fn scores(assessments: [Assessment]) -> Sheet {
@@ -57,4 +58,17 @@ pub fn colors(assessments: [Assessment]) -> Sheet {
     numbers("answers"),
   ]
   Sheet { columns, rows }
+}
+
+pub fn notes(assessments: [Assessment], criteria: Criteria) -> Sheet {
+  Sheet {
+    columns: [words("volunteer"), words("session"), words("note"), words("detail")],
+    rows: assessments.flat_map(volunteer => note_rows(volunteer, criteria)),
+  }
+}
+
+fn note_rows(volunteer: Assessment, criteria: Criteria) -> List<List<Text>> {
+  quality.notes_on(volunteer, criteria).map(note => {
+    [volunteer.id, note.session else "", note.kind.name, note.detail]
+  })
 }

@@ -1,0 +1,124 @@
+// Data quality notes. They explain a volunteer's result, and never change it.
+import ./agreement
+import ./assessment { Assessment, Criteria }
+import ./color
+import ./screening { Minimums }
+import ./session { Entry, Session }
+
+pub type Kind =
+  | no_answers
+  | duplicate_rows
+  | conflicting_trials
+  | blank_trials
+  | unshuffled
+  | no_color
+  | incomplete_symbols
+  | too_few_symbols
+  | one_color
+  | little_overlap
+  | narrow_palette
+
+// `session` is none for a note about the volunteer's whole record.
+pub data Note { session: Text?, kind: Kind, detail: Text }
+
+pub fn notes_on(volunteer: Assessment, criteria: Criteria) -> List<Note> {
+  var notes = List<Note>()
+  for session in volunteer.sessions {
+    for (kind, detail) in trial_findings(session) + symbol_findings(session, criteria.minimums) {
+      notes.push(Note { session: session.label, kind, detail })
+    }
+  }
+
+  for (kind, detail) in overall_findings(volunteer, criteria) {
+    notes.push(Note { session: none, kind, detail })
+  }
+
+  notes
+}
+
+type Findings = List<(Kind, Text)>
+
+fn trial_findings(session: Session) -> Findings {
+  var found = Findings()
+  if session.duplicate_rows > 0 {
+    copies = session.duplicate_rows.with_noun("copy", "copies")
+    found.push((:duplicate_rows, "ignored {copies} of other rows"))
+  }
+
+  if session.conflicting_trials > 0 {
+    conflicts = trials(session.conflicting_trials)
+    found.push((:conflicting_trials, "left out {conflicts} whose rows disagree"))
+  }
+
+  if session.blank_trials > 0 {
+    found.push((:blank_trials, "{trials(session.blank_trials)} had no answer"))
+  }
+
+  if session.is_unshuffled {
+    found.push((:unshuffled, "most repeats came back to back, which makes them easy to recall"))
+  }
+
+  found
+}
+
+fn symbol_findings(session: Session, minimums: Minimums) -> Findings {
+  var found = Findings()
+  colorless = session.entries.filter(entry => entry.no_color_count > 0)
+  if not colorless.is_empty() {
+    found.push((:no_color, "answered no color at least once for {labels(colorless)}"))
+  }
+
+  // A symbol that was only ever answered with no color has been explained above.
+  incomplete = session.entries.filter(entry => {
+    entry.picks.size < minimums.picks and (entry.picks.size > 0 or entry.no_color_count == 0)
+  })
+
+  if not incomplete.is_empty() {
+    found.push((:incomplete_symbols, "under {minimums.picks} colors for {labels(incomplete)}"))
+  }
+
+  match screening.session_flaw(session, minimums) {
+    some(:too_few_symbols) => {
+      completed = shortfall(screening.completed_entries(session, minimums).size, minimums)
+      found.push((:too_few_symbols, "set aside: completed {completed}"))
+    }
+    some(:one_color) => found.push((:one_color, "set aside: nearly every pick was the same color"))
+    none => {}
+  }
+
+  found
+}
+
+fn overall_findings(volunteer: Assessment, criteria: Criteria) -> Findings {
+  var found = Findings()
+  if volunteer.sessions.is_empty() { found.push((:no_answers, "on the roster, but has no rows")) }
+  match volunteer.outcome {
+    :unscorable(:one_color) => found.push((:one_color, "unscorable: picked nearly one color"))
+    :unscorable(:too_few_symbols) => {}
+    :scored(scores) => if volunteer.usable.size > 1 and scores.between is none {
+      retested = shortfall(scores.retested_symbols, criteria.minimums)
+      found.push((:little_overlap, "no between score: retested {retested}"))
+    }
+  }
+
+  if volunteer.class.counts_in_totals and has_narrow_palette(volunteer.usable, criteria) {
+    found.push((:narrow_palette, "different symbols' colors are alike enough to pass the cutoff"))
+  }
+
+  found
+}
+
+// With colors this alike, a low score doesn't show that each symbol has a color of its own.
+fn has_narrow_palette(usable: [Session], criteria: Criteria) -> Bool {
+  histories = agreement.histories_of(usable, criteria.minimums).values()
+  centers = histories.map(history => color.center_of(history.flat_map(points => copy points)))
+  agreement.score_of(agreement.spread(centers)) < criteria.cutoff
+}
+
+fn shortfall(symbols: Int, minimums: Minimums) -> Text {
+  "{symbols} of the {minimums.symbols} symbols needed"
+}
+
+fn trials(count: Int) -> Text { count.with_noun("trial", "trials") }
+
+fn labels(entries: [Entry]) -> Text { entries.map(entry => entry.symbol.label).join(" ") }

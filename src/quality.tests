@@ -1,0 +1,54 @@
+import ./answer { Answer }
+import ./examples { answers_in, assessed, rainbow, steady_answers }
+
+fn noted(answers: [Answer]) -> List<Text> {
+  notes_on(assessed(answers), Criteria {})
+    .map(note => { "{note.session else "all"} {note.kind.name}: {note.detail}" })
+}
+
+test "a clean record has no notes" {
+  expect noted(steady_answers("1", rainbow) + steady_answers("2", rainbow)).is_empty()
+}
+
+test "rows that weren't used are accounted for" {
+  clean = steady_answers("1", rainbow)
+  expect noted(clean + clean) == ["1 duplicate_rows: ignored 24 copies of other rows"]
+  expect noted(steady_answers("1", rainbow, repeats: 4) + answers_in("1", "A none"))
+    == ["1 conflicting_trials: left out 1 trial whose rows disagree"]
+  expect noted(clean + answers_in("1", "X none none none; Y #ff0000 none -; Z - -")) == [
+    "1 blank_trials: 3 trials had no answer",
+    "1 no_color: answered no color at least once for X Y",
+    "1 incomplete_symbols: under 3 colors for Y Z",
+  ]
+}
+
+test "a session that's set aside says why" {
+  expect noted(steady_answers("1", rainbow) + steady_answers("2", "#ff0000 #0000ff"))
+    == ["2 too_few_symbols: set aside: completed 2 of the 8 symbols needed"]
+  expect noted(steady_answers("1", "#ff0000 ".repeat(8))) == [
+    "1 one_color: set aside: nearly every pick was the same color",
+    "all one_color: unscorable: picked nearly one color",
+  ]
+  expect noted([]) == ["all no_answers: on the roster, but has no rows"]
+}
+
+test "an unshuffled session is scored, with a warning" {
+  var answers = steady_answers("1", rainbow)
+  for position in 0..answers.size { answers[position].trial = position }
+  expect assessed(answers).class == :consistent
+  expect noted(answers)
+    == ["1 unshuffled: most repeats came back to back, which makes them easy to recall"]
+}
+
+test "a retest of other symbols gives no between score" {
+  retest = steady_answers("2", "none " + rainbow).filter(row => row.symbol.label != "A")
+  expect noted(steady_answers("1", rainbow) + retest)
+    == ["all little_overlap: no between score: retested 7 of the 8 symbols needed"]
+}
+
+test "a palette of pale colors is scored, with a warning" {
+  pale = "#ffc0cb #c8f0c8 #c0e0f8 #e0d0f8 #ffffff #fff4c0"
+  expect noted(steady_answers("1", "{pale} #ffc0cb #a8f8f8")).is_empty()  // These are 143.9 apart.
+  expect noted(steady_answers("1", "{pale} #c0c0c0 #d8d8d8"))
+    == ["all narrow_palette: different symbols' colors are alike enough to pass the cutoff"]
+}
