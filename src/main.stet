@@ -24,6 +24,7 @@ type Command =
   | scores(answers: AnswerFiles)  // each volunteer's class and scores
   | colors(answers: AnswerFiles)  // each scored volunteer's color for each symbol
   | notes(answers: AnswerFiles)   // data quality notes
+  | totals(answers: AnswerFiles)  // volunteers with each color for each symbol
 
 type AnswerFiles = List<cli.File> where it.size > 0
 type Cutoff = Score where it > 0, "must be above 0"
@@ -57,6 +58,7 @@ fn build_report(options: Options) -> Sheet {
     :scores(answers) => reports.scores(assess(options.roster, answers, criteria))
     :colors(answers) => reports.colors(assess(options.roster, answers, criteria))
     :notes(answers) => reports.notes(assess(options.roster, answers, criteria), criteria)
+    :totals(answers) => reports.totals(assess(options.roster, answers, criteria))
   }
 }
 

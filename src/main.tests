@@ -76,6 +76,24 @@ test "notes explains what was left out" with scenarios {
   })
 }
 
+test "totals counts each consistent volunteer once, even if a file is named twice" with scenarios {
+  with_tool(() => {
+    expect printed(each("totals --csv", "totals --csv first retest")) == """
+      symbol,volunteers,red,orange,yellow,green,blue,purple,pink,brown,black,gray,white,none,mixed
+      A,2,2,0,0,0,0,0,0,0,0,0,0,0,0
+      B,2,0,2,0,0,0,0,0,0,0,0,0,0,0
+      C,2,0,0,2,0,0,0,0,0,0,0,0,0,0
+      D,2,0,0,0,2,0,0,0,0,0,0,0,0,0
+      E,2,0,0,0,0,2,0,0,0,0,0,0,0,0
+      F,2,0,0,0,0,0,2,0,0,0,0,0,0,0
+      G,2,0,0,0,0,0,0,2,0,0,0,0,0,0
+      H,2,0,0,0,0,0,0,0,0,1,0,1,0,0
+      I,1,0,0,0,0,0,0,0,0,0,0,0,1,0
+
+      """
+  })
+}
+
 test "the criteria can be changed" with scenarios {
   with_tool(() => {
     expect printed("scores --csv --cutoff 25").contains("\nbob,inconsistent,1,8,25.0,,\n")

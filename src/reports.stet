@@ -1,7 +1,10 @@
 // Lays out each report as a sheet.
 import ./assessment { Assessment, Criteria }
+import ./naming { ColorName }
+import ./palette { Association }
 import ./quality
 import ./sheet { Column, Sheet, numbers, words }
+import ./totals { tallies_of }
 
 pub fn scores(assessments: [Assessment]) -> Sheet {
   Sheet {
@@ -71,4 +74,18 @@ fn note_rows(volunteer: Assessment, criteria: Criteria) -> List<List<Text>> {
   quality.notes_on(volunteer, criteria).map(note => {
     [volunteer.id, note.session else "", note.kind.name, note.detail]
   })
+}
+
+pub fn totals(assessments: [Assessment]) -> Sheet {
+  associations = ColorName.all.map(name => Association.named(name)) + [:no_color, :mixed]
+  var columns: List<Column> = [words("symbol"), numbers("volunteers")]
+  for association in associations { columns.push(numbers(association.label())) }
+
+  rows = tallies_of(assessments).map(tally => {
+    var row: List<Text> = [tally.symbol.label, "{tally.votes.size}"]
+    for association in associations { row.push("{tally.count_of(association)}") }
+    row
+  })
+
+  Sheet { columns, rows }
 }

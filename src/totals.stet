@@ -1,0 +1,44 @@
+// Counts each symbol's colors across the registry.
+import ./assessment { Assessment }
+import ./palette { Association }
+import ./symbol { Symbol }
+
+// One vote for each volunteer who is counted for this symbol.
+pub data Tally { symbol: Symbol, votes: List<Association> }
+
+pub fn Tally.count_of(self, association: Association) -> Size {
+  @votes.count(vote => vote == association)
+}
+
+fn vote_of(volunteer: Assessment, symbol: Symbol) -> Association? {
+  // Only a stable or consistent volunteer has a vote, and it's their own color for the symbol.
+  claim (result is not none)
+    == (volunteer.class is :stable | :consistent and volunteer.colors.has(symbol))
+  claim if result is some(vote) { vote == volunteer.colors[symbol].association }
+
+  if not volunteer.class.counts_in_totals { return none }
+  volunteer.colors.get(symbol)?.association
+}
+
+fn tally_of(volunteers: [Assessment], symbol: Symbol) -> Tally {
+  // Each volunteer with a vote is counted exactly once, and under that vote.
+  claim result.votes.size == volunteers.count(one => vote_of(one, symbol) is not none)
+  claim every vote: Association {
+    result.count_of(vote) == volunteers.count(one => vote_of(one, symbol) == vote)
+  }
+
+  Tally { symbol, votes: volunteers.filter_map(volunteer => vote_of(volunteer, symbol)) }
+}
+
+// Returns a tally for each symbol that has a vote, in order.
+pub fn tallies_of(volunteers: [Assessment]) -> List<Tally> {
+  // No symbol has more votes than there are volunteers.
+  claim every tally in result { tally.votes.size <= volunteers.size }
+
+  var symbols = Set<Symbol>()
+  for volunteer in volunteers {
+    if volunteer.class.counts_in_totals { symbols.extend(volunteer.colors.keys()) }
+  }
+
+  symbols.keys().sorted().map(symbol => tally_of(volunteers, symbol))
+}
