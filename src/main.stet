@@ -21,10 +21,11 @@ data Options {
 }
 
 type Command =
-  | scores(answers: AnswerFiles)  // each volunteer's class and scores
-  | colors(answers: AnswerFiles)  // each scored volunteer's color for each symbol
-  | notes(answers: AnswerFiles)   // data quality notes
-  | totals(answers: AnswerFiles)  // volunteers with each color for each symbol
+  | scores(answers: AnswerFiles)    // each volunteer's class and scores
+  | colors(answers: AnswerFiles)    // each scored volunteer's color for each symbol
+  | notes(answers: AnswerFiles)     // data quality notes
+  | totals(answers: AnswerFiles)    // volunteers with each color for each symbol
+  | pairings(answers: AnswerFiles)  // pairings that are commoner than chance
 
 type AnswerFiles = List<cli.File> where it.size > 0
 type Cutoff = Score where it > 0, "must be above 0"
@@ -59,6 +60,7 @@ fn build_report(options: Options) -> Sheet {
     :colors(answers) => reports.colors(assess(options.roster, answers, criteria))
     :notes(answers) => reports.notes(assess(options.roster, answers, criteria), criteria)
     :totals(answers) => reports.totals(assess(options.roster, answers, criteria))
+    :pairings(answers) => reports.pairings(assess(options.roster, answers, criteria))
   }
 }
 

@@ -21,7 +21,7 @@ fn first_answers() -> Text {
     + csv_rows("ann", steady_answers("1", rainbow))
     + csv_rows("bob", bob)
     + csv_rows("cal", steady_answers("1", "#000000 ".repeat(8)))
-    + csv_rows("wes", steady_answers("1", rainbow + " #ff0000 #ff0000"))
+    + csv_rows("wes", steady_answers("1", rainbow + " #ff0000 none"))
 }
 
 fn with_tool(scene: fn()) {
@@ -91,6 +91,40 @@ test "totals counts each consistent volunteer once, even if a file is named twic
       I,1,0,0,0,0,0,0,0,0,0,0,0,1,0
 
       """
+  })
+}
+
+test "pairings lists what recurs across volunteers" with scenarios {
+  with_tool(() => {
+    write_file("roster", roster_text + "\neve,active\n")
+    write_file("more", answers_header + csv_rows("eve", steady_answers("1", rainbow)))
+
+    // For A, p is 1 in the 2,024 ways to choose 3 of 24 votes, and ties for seventh of 88 tests.
+    expect printed("pairings more") == """
+      symbol  color   volunteers  out_of  expected       p       q
+      A       red              3       3       0.4  0.0005  0.0062
+      B       orange           3       3       0.4  0.0005  0.0062
+      C       yellow           3       3       0.4  0.0005  0.0062
+      D       green            3       3       0.4  0.0005  0.0062
+      E       blue             3       3       0.4  0.0005  0.0062
+      F       purple           3       3       0.4  0.0005  0.0062
+      G       pink             3       3       0.4  0.0005  0.0062
+
+      """
+  })
+}
+
+test "every report is as if a withdrawn volunteer had never joined" with scenarios {
+  command = each("scores", "colors", "notes", "totals", "pairings")
+  with_tool(() => {
+    before = printed(command)
+    write_file("roster", roster_text.replace("wes,withdrawn", "wes,active"))
+    expect printed(command) != before
+
+    write_file("roster", roster_text.replace("wes,withdrawn", ""))
+    others = first_answers().lines().filter(line => not line.starts_with("wes,")).join("\n")
+    write_file("first", others)
+    expect printed(command) == before
   })
 }
 

@@ -1,6 +1,7 @@
 // Lays out each report as a sheet.
 import ./assessment { Assessment, Criteria }
 import ./naming { ColorName }
+import ./pairings { recurring }
 import ./palette { Association }
 import ./quality
 import ./sheet { Column, Sheet, numbers, words }
@@ -88,4 +89,31 @@ pub fn totals(assessments: [Assessment]) -> Sheet {
   })
 
   Sheet { columns, rows }
+}
+
+pub fn pairings(assessments: [Assessment]) -> Sheet {
+  Sheet {
+    columns: [
+      words("symbol"),
+      words("color"),
+      numbers("volunteers"),
+      numbers("out_of"),
+      numbers("expected"),
+      numbers("p"),
+      numbers("q"),
+    ],
+    rows: recurring(tallies_of(assessments)).map(pairing => [
+      pairing.symbol.label,
+      pairing.color.name,
+      "{pairing.count}",
+      "{pairing.votes.drawn}",
+      pairing.expected_count().to_fixed(1),
+      probability(pairing.p_value),
+      probability(pairing.q_value),
+    ]),
+  }
+}
+
+fn probability(chance: F64) -> Text {
+  if chance < 0.0001 { "<0.0001" } else { chance.to_fixed(4) }
 }

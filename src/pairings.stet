@@ -1,0 +1,64 @@
+// Finds the pairings of a symbol and a color that are commoner than chance would suggest.
+//
+// Chance means that a color is as popular for this symbol as it is across all symbols. So if
+// everyone likes red for a third of their letters, a third of the As being red isn't news.
+import ./naming { ColorName }
+import ./statistics { Draw }
+import ./symbol { Symbol }
+import ./totals { Tally }
+
+pub data Pairing {
+  symbol: Symbol,
+  color: ColorName,
+  count: Size,
+  votes: Draw,  // The votes that name any color: marked for this color, and drawn for this symbol.
+  p_value: F64,
+  q_value: F64 = 1.0,
+}
+
+pub fn Pairing.expected_count(self) -> F64 {
+  F64(@votes.drawn) * F64(@votes.marked) / F64(@votes.total)
+}
+
+const false_discovery_rate = 0.05
+
+// A lead of one volunteer isn't a pattern, however unlikely that one choice was.
+fn Pairing.leads_by_more_than_one(self) -> Bool {
+  (@count - 1) * @votes.total > @votes.drawn * @votes.marked
+}
+
+// Returns them in order of symbol.
+pub fn recurring(tallies: [Tally]) -> List<Pairing> {
+  // Each one was chosen by several volunteers, more than expected, and is unlikely to be a fluke.
+  claim every pairing in result {
+    pairing.count >= 2
+      and pairing.count * pairing.votes.total > pairing.votes.drawn * pairing.votes.marked
+      and pairing.q_value < 0.05
+  }
+
+  every_pairing(tallies).filter(pairing => {
+    pairing.leads_by_more_than_one() and pairing.q_value < false_discovery_rate
+  })
+}
+
+// Pairings that nobody chose are included, since they were looked at and so count as tests.
+fn every_pairing(tallies: [Tally]) -> List<Pairing> {
+  by_color = ColorName.all.map(color => tallies.sum(tally => tally.count_of(:named(color))))
+  total = by_color.sum()
+
+  var pairings = List<Pairing>()
+  for tally in tallies {
+    drawn = tally.votes.count(vote => vote is :named(_))
+    if drawn == 0 { continue }
+    for color in ColorName.all {
+      count = tally.count_of(:named(color))
+      votes = Draw { total, marked: by_color[Int(color)], drawn }
+      p_value = votes.chance_of_at_least(count)
+      pairings.push(Pairing { symbol: tally.symbol, color, count, votes, p_value })
+    }
+  }
+
+  q_values = statistics.q_values(pairings.map(pairing => pairing.p_value))
+  for index, q_value in q_values { pairings[index].q_value = q_value }
+  pairings
+}
