@@ -27,6 +27,12 @@ fn Pairing.leads_by_more_than_one(self) -> Bool {
   (@count - 1) * @votes.total > @votes.drawn * @votes.marked
 }
 
+// One strong pairing lowers the other colors' shares, which gives those colors a slight lead in
+// every other symbol. In a large registry, that alone would pass the test.
+fn Pairing.leads_by_a_tenth(self) -> Bool {
+  10 * @count * @votes.total >= 11 * @votes.drawn * @votes.marked
+}
+
 // Returns them in order of symbol.
 pub fn recurring(tallies: [Tally]) -> List<Pairing> {
   // Each one was chosen by several volunteers, more than expected, and is unlikely to be a fluke.
@@ -37,7 +43,9 @@ pub fn recurring(tallies: [Tally]) -> List<Pairing> {
   }
 
   every_pairing(tallies).filter(pairing => {
-    pairing.leads_by_more_than_one() and pairing.q_value < false_discovery_rate
+    pairing.leads_by_more_than_one()
+      and pairing.leads_by_a_tenth()
+      and pairing.q_value < false_discovery_rate
   })
 }
 

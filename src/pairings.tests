@@ -35,6 +35,15 @@ test "one volunteer's rare choice isn't a pairing" {
   expect found([tally("A", [(red, 5000)]), tally("Ж", [(blue, 1)])]).is_empty()
 }
 
+test "a strong pairing doesn't make others in a large registry" {
+  var tallies: List<Tally> = [tally("A", [(red, 40_000)])]
+  for number in 0..20 {
+    tallies.push(tally("{number}", [(red, 20_000), (blue, 20_000)]))
+  }
+
+  expect found(tallies) == ["A red"]
+}
+
 test "a registry with no named colors has no pairings" {
   expect found([]).is_empty()
   expect found([tally("A", [(:no_color, 50)])]).is_empty()
