@@ -35,6 +35,9 @@ pub fn tallies_of(volunteers: [Assessment]) -> List<Tally> {
   // No symbol has more votes than there are volunteers.
   claim every tally in result { tally.votes.size <= volunteers.size }
 
+  // Each tally is the count of the whole registry's votes for its own symbol.
+  claim every tally in result { tally == tally_of(volunteers, tally.symbol) }
+
   var symbols = Set<Symbol>()
   for volunteer in volunteers {
     if volunteer.class.counts_in_totals { symbols.extend(volunteer.colors.keys()) }
