@@ -12,6 +12,8 @@ SPEC.md is a short brief, so these were decided here. A researcher should confir
 - **What is nearly one color?** Four picks in five that have the same name, or are close together.
 - **Who counts in registry totals?** Only consistent and stable volunteers, since the other
   volunteers' picks aren't evidence of a lasting pairing.
+- **What is chance?** A color's share across all symbols in this registry. Leads of under a tenth
+  aren't reported, even where a large registry makes them significant.
 - **Are `a` and `A` one symbol?** Yes. A study that compares the two cases needs two registries.
 
 ## Rules that must always hold
@@ -22,3 +24,25 @@ SPEC.md is a short brief, so these were decided here. A researcher should confir
 5. A withdrawn volunteer appears nowhere: not in a row, a total, a note or an error message.
 6. A row that was exported twice never makes anyone look more consistent.
 7. A pairing is reported only if it's commoner than chance would suggest.
+
+## Other rules
+- Volunteer ids, session labels, headers and the words in cells ignore case and surrounding spaces.
+  An id is printed as it's first spelled on the roster, and a session label in lower case.
+- If the roster lists someone twice, a withdrawal wins. An active volunteer with no rows is
+  unscorable.
+- The first bad row stops the run, with nothing printed but its file, line and fault. Its cells
+  aren't quoted. A withdrawn volunteer's row only has to be valid CSV.
+- Cells may be separated by commas, semicolons, tabs or bars. Empty rows are skipped.
+- `no color` and `no colour` mean `none`. Codes such as `0`, `NA` and `transparent` are refused.
+- Letters of any script are accepted. Accents count, and `07` and `7` are different symbols.
+- Rows with the same volunteer, session, symbol and trial are one trial. If their colors differ,
+  the trial is left out. Both cases get a note.
+- A symbol needs as many answers as `--min-picks`, of a color or none, across the scored sessions
+  to appear in a volunteer's colors and in the totals.
+- Scores are rounded to one decimal place before they're compared with the cutoff.
+- The `unshuffled` note means that more than half of a session's repeats came straight after the
+  same symbol. The `narrow_palette` note means that a stable or consistent volunteer's colors for
+  different symbols would pass the cutoff as if they were one symbol's. Neither changes a class.
+- Volunteers are listed by id as text, and symbols as letters and then numbers. The order of the
+  answers' rows and files makes no difference.
+- In CSV output, a cell that a spreadsheet would run as a formula has a `'` put before it.
