@@ -69,7 +69,8 @@ fn report_error(exit_code: u8, message: Str) -> u8 {
 }
 
 fn main() -> u8 {
-  options = cli.read<Options>("colorscore") catch e { return cli.report(e) }
+  // If a second roster replaced the first, the first one's withdrawals would be lost.
+  options = cli.read<Options>("colorscore", reject_repeats: true) catch e { return cli.report(e) }
   report = build_report(options) catch e {
     return match e {
       BadFile(bad) => report_error(1, "{bad.name}: line {bad.problem.line}: {bad.problem.reason}")

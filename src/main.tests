@@ -149,9 +149,26 @@ test "a bad command line is refused" with scenarios {
       expect run_command("scores --roster roster first {options}").exit_code == 2
     }
 
+    expect run_command("scores --roster roster first --cutoff 100 --cutoff 135").exit_code == 2
     expect run_command("scores first").exit_code == 2
     expect run_command("scores --roster roster").exit_code == 2
     expect run_command("--help").stdout.contains("usage")
+  })
+}
+
+test "a second roster is refused, since it could hide a withdrawal" with scenarios {
+  arguments = each(
+    "scores --roster roster --roster second first",
+    "scores --roster=second first --roster=roster",
+    "--roster roster scores --roster second first",
+  )
+
+  with_tool(() => {
+    write_file("second", roster_text.replace("wes,withdrawn", "wes,active"))
+    expect run_command(arguments) == CommandResult {
+      exit_code: 2,
+      stderr: "colorscore: --roster was given twice (see --help)\n",
+    }
   })
 }
 
