@@ -30,7 +30,8 @@ SPEC.md is a short brief, so these were decided here. A researcher should confir
   An id is printed as it's first spelled on the roster, and a session label in lower case.
 - If the roster lists someone twice, a withdrawal wins. An active volunteer with no rows is
   unscorable.
-- An option that's given twice is refused, so a second roster can't replace the first.
+- An option that takes a value is refused if it's given twice, so a second roster can't replace
+  the first.
 - The first bad row stops the run, with nothing printed but its file, line and fault. Its cells
   aren't quoted. A withdrawn volunteer's row only has to be valid CSV.
 - Cells may be separated by commas, semicolons, tabs or bars. Empty rows are skipped.

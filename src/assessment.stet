@@ -1,4 +1,5 @@
 // Puts each volunteer in a consistency class.
+import unicode
 import ./agreement { Agreement, Score }
 import ./palette { Palette }
 import ./registry { Registry, Volunteer }
@@ -46,6 +47,7 @@ pub data Assessment {
 }
 
 pub fn assess(volunteer: Volunteer, criteria: Criteria) -> Assessment {
+  claim result.id == volunteer.id
   claim if result.sessions.all(one => not screening.has_enough_symbols(one, criteria.minimums)) {
     result.class is :unscorable
   }
@@ -70,6 +72,18 @@ pub fn assess(volunteer: Volunteer, criteria: Criteria) -> Assessment {
 
 // Returns one assessment for each volunteer who hasn't withdrawn, in order of id.
 pub fn assess_all(from: Registry, criteria: Criteria) -> List<Assessment> {
+  // Each active volunteer has exactly one, however their id is spelled, and nobody else has any.
+  claim every key: Text {
+    result.count(one => unicode.name_key(one.id) == key) == Int(from.volunteers.has(key))
+  }
+
+  claim every one in result { not from.withdrawn.has(unicode.name_key(one.id)) }
+
+  // Each is made from that volunteer's answers alone.
+  claim every one in result {
+    identical(one, assess(from.volunteers[unicode.name_key(one.id)], criteria))
+  }
+
   var assessments = from.volunteers.map((_, volunteer) => assess(volunteer, criteria))
   assessments.sort_by(assessment => assessment.id[..])
   assessments

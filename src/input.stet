@@ -24,6 +24,10 @@ pub fn read_roster(text: Str) -> Registry {
 }
 
 pub fn read_answers(edit into: Registry, text: Str) {
+  // No file of answers can bring a volunteer back, or add one.
+  claim identical(into.withdrawn, old into.withdrawn)
+  claim every key: Text { into.volunteers.has(key) == (old into.volunteers).has(key) }
+
   for_each_row(text, ["volunteer", "session", "trial", "symbol", "color"], row => {
     cells = AnswerCells {
       session: cell(row, "session"),

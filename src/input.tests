@@ -15,6 +15,13 @@ test "answers are filed under the roster's spelling" {
   expect answer_counts(load(header + "ann,1,1,A,#ff0000\n ANN ,1,2,B,none\n")) == ["Ann=2"]
 }
 
+test "each row goes to its own volunteer, and a repeat on the roster is the same person" {
+  var loaded = read_roster("volunteer,status\nann,active\nbob,active\n ANN,active\n")
+  read_answers(edit loaded, header + "bob,1,1,A,none\nann,1,2,A,none\nBob,1,3,A,none\n")
+  expect loaded.volunteers.map((_, one) => "{one.id} {one.answers.map(row => row.trial)}")
+    == ["ann [2]", "bob [1, 3]"]
+}
+
 test "a spreadsheet's export is read" {
   text = "\u{feff}Color;Symbol;ms;Trial;Session; Volunteer\r\n#FF0000;a;950;1;1;Ann\r\n;;;;;\r\n"
   expect answer_counts(load(text)) == ["Ann=1"]

@@ -35,6 +35,12 @@ Options is cli.Cli { command as "COMMAND", cutoff as "--cutoff SCORE" }
 type BadFile { name: Text, problem: BadInput }
 
 fn load(roster: cli.File, answers: [cli.File]) -> Registry {
+  // One roster is read, and its withdrawals hold through all of the files.
+  claim input.read_roster.calls.size <= 1
+  claim if succeeds {
+    any input.read_roster(_) returned listed { identical(result.withdrawn, listed.withdrawn) }
+  }
+
   var loaded = input.read_roster(io.read_text(roster.path())) catch BadInput(problem) {
     fail BadFile { name: roster.text(), problem }
   }

@@ -9,9 +9,15 @@ pub type Status = active | withdrawn
 pub data Volunteer { id: Text, answers: List<Answer> = [] }
 
 // Both collections are keyed by `unicode.name_key` of the id.
-pub type Registry { pub readonly volunteers: Map<Text, Volunteer>, withdrawn: Set<Text> }
+pub type Registry {
+  pub readonly volunteers: Map<Text, Volunteer>,
+  pub readonly withdrawn: Set<Text>,
+}
   // Nothing is held about a withdrawn volunteer.
   claim every key, _ in @volunteers { not @withdrawn.has(key) }
+
+  // Each volunteer is filed under their own id, so nobody can be here twice.
+  claim every key, volunteer in @volunteers { key == unicode.name_key(volunteer.id) }
 
 pub type NotOnRoster {}
 
@@ -23,6 +29,18 @@ pub fn Registry.enroll(edit self, id: Str, status: Status) {
   claim @withdrawn.has(own_key) == (status is :withdrawn or (old @withdrawn).has(own_key))
   claim @volunteers.has(own_key) == not @withdrawn.has(own_key)
   claim every key in old @withdrawn { @withdrawn.has(key) }
+
+  // A newcomer has no answers, and someone who is listed again keeps theirs.
+  claim if @volunteers.get(own_key) is some(volunteer) {
+    volunteer == ((old @volunteers).get(own_key) else Volunteer { id })
+  }
+
+  // Nobody else is added, changed or withdrawn.
+  claim every other: Text {
+    other == own_key or @volunteers.get(other) == (old @volunteers).get(other)
+  }
+
+  claim every key in @withdrawn { key == own_key or (old @withdrawn).has(key) }
 
   key = unicode.name_key(id)
   match status {
@@ -37,9 +55,26 @@ pub fn Registry.enroll(edit self, id: Str, status: Status) {
 }
 
 pub fn Registry.record(edit self, id: Str, cells: AnswerCells) {
+  spec own_key = unicode.name_key(id)
+
   // A withdrawn volunteer's row changes nothing, and can't even cause an error.
-  claim if (old @withdrawn).has(unicode.name_key(id)) { succeeds and identical(self, old self) }
+  claim if (old @withdrawn).has(own_key) { succeeds and identical(self, old self) }
   claim identical(@withdrawn, old @withdrawn)
+
+  // An active volunteer's valid row is added to their answers, once. Any other row is refused.
+  claim if (old @volunteers).get(own_key) is some(before) and Answer.parse(cells) returns answer {
+    succeeds
+      and @volunteers.get(own_key) is some(after)
+      and after.id == before.id
+      and after.answers == before.answers + [answer]
+  } else {
+    (fails or @withdrawn.has(own_key)) and identical(self, old self)
+  }
+
+  // It's filed under nobody else.
+  claim every other: Text {
+    other == own_key or @volunteers.get(other) == (old @volunteers).get(other)
+  }
 
   key = unicode.name_key(id)
   if @withdrawn.has(key) { return }

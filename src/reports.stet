@@ -5,9 +5,17 @@ import ./pairings { recurring }
 import ./palette { Association }
 import ./quality
 import ./sheet { Column, Sheet, numbers, words }
-import ./totals { tallies_of }
+import ./totals { Tally, tallies_of }
+
+// True if the row begins with this volunteer's id.
+spec fn is_about(row: [Text], volunteer: Assessment) -> Bool { row.first() == volunteer.id }
 
 pub fn scores(assessments: [Assessment]) -> Sheet {
+  // Each volunteer has one row, with their own class.
+  claim result.rows.size == assessments.size
+  claim every at, row in result.rows { is_about(row, assessments[at]) }
+  claim every at, row in result.rows { row.get(1) == assessments[at].class.name }
+
   Sheet {
     columns: [
       words("volunteer"),
@@ -38,6 +46,10 @@ fn score_row(volunteer: Assessment) -> List<Text> {
 }
 
 pub fn colors(assessments: [Assessment]) -> Sheet {
+  claim every row in result.rows {
+    any volunteer in assessments { is_about(row, volunteer) }
+  }
+
   var rows = List<List<Text>>()
   for volunteer in assessments {
     for symbol, entry in volunteer.colors {
@@ -65,6 +77,10 @@ pub fn colors(assessments: [Assessment]) -> Sheet {
 }
 
 pub fn notes(assessments: [Assessment], criteria: Criteria) -> Sheet {
+  claim every row in result.rows {
+    any volunteer in assessments { is_about(row, volunteer) }
+  }
+
   Sheet {
     columns: [words("volunteer"), words("session"), words("note"), words("detail")],
     rows: assessments.flat_map(volunteer => note_rows(volunteer, criteria)),
@@ -72,23 +88,37 @@ pub fn notes(assessments: [Assessment], criteria: Criteria) -> Sheet {
 }
 
 fn note_rows(volunteer: Assessment, criteria: Criteria) -> List<List<Text>> {
+  claim every row in result { is_about(row, volunteer) }
+
   quality.notes_on(volunteer, criteria).map(note => {
     [volunteer.id, note.session else "", note.kind.name, note.detail]
   })
 }
 
+// True if the row begins with the tally's symbol and its number of votes.
+spec fn is_headed_by(row: [Text], tally: Tally) -> Bool {
+  row.first() == tally.symbol.label and row.get(1) == "{tally.votes.size}"
+}
+
 pub fn totals(assessments: [Assessment]) -> Sheet {
+  // Each tally has one row.
+  spec tallies = tallies_of(assessments)
+  claim result.rows.size == tallies.size
+  claim every at, row in result.rows { is_headed_by(row, tallies[at]) }
+
   associations = ColorName.all.map(name => Association.named(name)) + [:no_color, :mixed]
   var columns: List<Column> = [words("symbol"), numbers("volunteers")]
   for association in associations { columns.push(numbers(association.label())) }
 
-  rows = tallies_of(assessments).map(tally => {
-    var row: List<Text> = [tally.symbol.label, "{tally.votes.size}"]
-    for association in associations { row.push("{tally.count_of(association)}") }
-    row
-  })
+  Sheet { columns, rows: tallies_of(assessments).map(tally => tally_row(tally, associations)) }
+}
 
-  Sheet { columns, rows }
+fn tally_row(tally: Tally, associations: [Association]) -> List<Text> {
+  claim is_headed_by(result, tally)
+
+  var row: List<Text> = [tally.symbol.label, "{tally.votes.size}"]
+  for association in associations { row.push("{tally.count_of(association)}") }
+  row
 }
 
 pub fn pairings(assessments: [Assessment]) -> Sheet {

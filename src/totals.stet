@@ -38,10 +38,34 @@ pub fn tallies_of(volunteers: [Assessment]) -> List<Tally> {
   // Each tally is the count of the whole registry's votes for its own symbol.
   claim every tally in result { tally == tally_of(volunteers, tally.symbol) }
 
+  // A symbol is listed once if anyone has a vote for it, and otherwise not at all.
+  claim every symbol: Symbol {
+    result.count(tally => tally.symbol == symbol)
+      == Int(volunteers.any(one => vote_of(one, symbol) is not none))
+  }
+
   var symbols = Set<Symbol>()
-  for volunteer in volunteers {
+  for at, volunteer in volunteers {
+    invariant every symbol: Symbol {
+      symbols.has(symbol) == volunteers[..at].any(one => vote_of(one, symbol) is not none)
+    }
+
     if volunteer.class.counts_in_totals { symbols.extend(volunteer.colors.keys()) }
   }
 
-  symbols.keys().sorted().map(symbol => tally_of(volunteers, symbol))
+  listed = symbols.keys().sorted()
+  prove every symbol: Symbol {
+    listed.count(one => one == symbol) == Int(symbols.has(symbol))
+  } by {
+    prove symbols.keys().count(one => one == symbol) == Int(symbols.has(symbol))
+    prove is_permutation(listed, symbols.keys())
+    permutation_count_of(listed, symbols.keys(), symbol)
+  }
+
+  tallies = listed.map(symbol => tally_of(volunteers, symbol))
+  prove every symbol: Symbol {
+    tallies.count(tally => tally.symbol == symbol) == listed.count(one => one == symbol)
+  }
+
+  tallies
 }
