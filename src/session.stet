@@ -1,13 +1,19 @@
 // Sorts one volunteer's answers into sessions, with each trial counted once.
+part proofs/session
+
 import ./answer { Answer }
 import ./color { Luv, Rgb }
 import ./naming { ColorName }
+import ./proofs/runs { runs_are_groups }
 import ./symbol { Symbol }
+import ./trials { counted, counted_in, is_before, is_undisputed }
 
 // A color that was chosen on one trial.
 pub data Pick { color: Rgb, point: Luv, name: ColorName }
 
 pub fn Pick.new(color: Rgb) -> Pick {
+  claim never panics
+
   Pick { color, point: color.to_luv(), name: naming.name_of(color) }
 }
 
@@ -23,26 +29,81 @@ pub data Session {
   is_unshuffled: Bool = false,
 }
 
+// A pick for each trial that was answered with a color, and for no other.
+pub spec fn picks_made(trials: [Answer]) -> List<Pick> {
+  trials.filter_map(trial => if trial.response is :color(color) { Pick(color) } else { none })
+}
+
+// True if there's one entry for each of the trials' symbols, in order, with just its own answers.
+pub spec fn are_entries_of(entries: [Entry], trials: [Answer]) -> Bool {
+  opaque
+  entries.strictly_sorted((a, b) => a.symbol < b.symbol)
+    and (every trial in trials {
+      any entry in entries { entry.symbol == trial.symbol }
+    })
+    and (every entry in entries {
+      any trial in trials { trial.symbol == entry.symbol }
+    })
+    and every entry in entries {
+      is_entry_of(entry, trials.filter(trial => trial.symbol == entry.symbol))
+    }
+}
+
+pub spec fn is_entry_of(entry: Entry, repeats: [Answer]) -> Bool {
+  identical(entry.picks, picks_made(repeats))
+    and entry.no_color_count == repeats.count(trial => trial.response is :no_color)
+}
+
+// True if there's one session for each label, in order, made of just the trials that count in it.
+pub spec fn are_sessions_of(sessions: [Session], answers: [Answer]) -> Bool {
+  sessions.strictly_sorted((a, b) => a.label < b.label)
+    and (every row in answers {
+      any session in sessions { session.label == row.session }
+    })
+    and (every session in sessions {
+      any row in answers { row.session == session.label }
+    })
+    and every session in sessions {
+      are_entries_of(session.entries, counted_in(session.label, answers))
+    }
+}
+
 // The result is sorted throughout, so nothing that follows depends on the order of the rows.
 pub fn sessions_of(answers: [Answer]) -> List<Session> {
+  claim are_sessions_of(result, answers)
+
   sorted = answers.sorted_by(row => (row.session[..], row.symbol, row.trial))
-  sorted.chunks_by(row => row.session[..]).map(rows => session_of(rows))
+  by_session = sorted.chunks_by(row => row.session[..])
+  prove identical(sorted.map(row => row.session[..]), sorted.map(row => row.session))
+  prove identical(by_session, sorted.chunks_by(row => row.session))
+  proof runs_are_sessions(by_session, sorted, answers)
+  sessions = by_session.map(rows => session_of(rows))
+  prove every at, session in sessions { session.label == by_session[at][0].session }
+  prove every at, session in sessions { are_entries_of(session.entries, counted(by_session[at])) }
+  prove every session in sessions {
+    are_entries_of(session.entries, counted_in(session.label, answers))
+  }
+
+  prove sessions.strictly_sorted((a, b) => a.label < b.label)
+  prove every row in answers {
+    any session in sessions { session.label == row.session }
+  }
+
+  prove every session in sessions {
+    any row in answers { row.session == session.label }
+  }
+
+  sessions
 }
 
 fn session_of(rows: [Answer]) -> Session {
   require not rows.is_empty()
+  proved require is_one_sorted_session(rows)
+  claim result.label == rows[0].session
+  claim are_entries_of(result.entries, counted(rows))
 
-  var trials = List<Answer>(), duplicate_rows = 0, conflicting_trials = 0
-  for copies in rows.chunks_by(row => (row.symbol, row.trial)) {
-    if copies.all(row => row.response == copies[0].response) {
-      trials.push(copies[0])
-      duplicate_rows += copies.size - 1
-    } else {
-      conflicting_trials += 1  // There's no telling which row is right, so none is used.
-    }
-  }
-
-  entries = trials.chunks_by(trial => trial.symbol).map(repeats => entry_of(repeats))
+  Sifted { trials, duplicate_rows, conflicting_trials } = sift(rows)
+  entries = entries_of(trials)
   Session {
     label: rows[0].session,
     is_unshuffled: is_unshuffled(trials, entries.size),
@@ -51,6 +112,44 @@ fn session_of(rows: [Answer]) -> Session {
     conflicting_trials,
     blank_trials: trials.count(trial => trial.response is :blank),
   }
+}
+
+spec fn is_one_sorted_session(rows: [Answer]) -> Bool {
+  opaque
+  rows.sorted(is_before) and every row in rows { row.session == rows[0].session }
+}
+
+data Sifted { trials: List<Answer>, duplicate_rows: Size, conflicting_trials: Size }
+
+// Keeps one row for each trial, unless its rows disagree.
+fn sift(rows: [Answer]) -> Sifted {
+  proved require is_one_sorted_session(rows)
+  claim identical(result.trials, counted(rows))
+
+  by_trial = rows.chunks_by(row => (row.symbol, row.trial))
+  proof runs_are_trials(by_trial, rows)
+
+  var trials = List<Answer>(), duplicate_rows = 0, conflicting_trials = 0
+  for at, copies in by_trial {
+    invariant identical(trials, undisputed_firsts(by_trial[..at], rows))
+
+    if copies.all(row => row.response == copies[0].response) {
+      trials.push(copies[0])
+      duplicate_rows += copies.size - 1
+    } else {
+      conflicting_trials += 1  // There's no telling which row is right, so none is used.
+    }
+  }
+
+  Sifted { trials, duplicate_rows, conflicting_trials }
+}
+
+fn entries_of(trials: [Answer]) -> List<Entry> {
+  proved require trials.sorted((a, b) => a.symbol < b.symbol)
+  claim are_entries_of(result, trials)
+
+  proof runs_are_groups(trials, trial => trial.symbol, (a, b) => a < b)
+  trials.chunks_by(trial => trial.symbol).map(repeats => entry_of(repeats))
 }
 
 fn entry_of(repeats: [Answer]) -> Entry {
@@ -62,8 +161,12 @@ fn entry_of(repeats: [Answer]) -> Entry {
     any trial in repeats { trial.response == :color(pick.color) }
   }
 
+  claim result.symbol == repeats[0].symbol and is_entry_of(result, repeats)
+
   var picks = List<Pick>()
-  for trial in repeats {
+  for at, trial in repeats {
+    invariant identical(picks, picks_made(repeats[..at]))
+
     if trial.response is :color(color) { picks.push(Pick(color)) }
   }
 

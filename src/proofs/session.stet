@@ -1,0 +1,71 @@
+part of session
+
+// A session's own rows are all that decide which of them count.
+proof fn counted_by_session(rows: [Answer], label: Str, answers: [Answer]) {
+  require every row in rows { row.session == label and answers.has(row) }
+  require every row in answers { row.session != label or rows.has(row) }
+  claim identical(counted(rows), counted_in(label, answers))
+
+  prove every row in rows { is_undisputed(row, rows) == is_undisputed(row, answers) }
+  prove every row in counted(rows) { counted_in(label, answers).has(row) }
+  prove every row in counted_in(label, answers) { counted(rows).has(row) }
+
+  same_members_sorted(counted(rows), counted_in(label, answers), is_before)
+}
+
+// Once the answers are sorted, each run with the same label is the whole of one session.
+proof fn runs_are_sessions(runs: [[Answer]], sorted: [Answer], answers: [Answer]) {
+  require sorted.sorted(is_before), is_permutation(sorted, answers)
+  require identical(runs, sorted.chunks_by(row => row.session))
+  claim every rows in runs { rows.size > 0 }
+  claim runs.strictly_sorted((a, b) => a[0].session < b[0].session)
+  claim every row in answers {
+    any rows in runs { rows[0].session == row.session }
+  }
+
+  claim every rows in runs { answers.has(rows[0]) and is_one_sorted_session(rows) }
+  claim every rows in runs {
+    identical(counted(rows), counted_in(rows[0].session, answers))
+  }
+
+  permutation_has_same_items(sorted, answers)
+  runs_are_groups(sorted, row => row.session, (a, b) => a < b)
+  prove every rows in runs { is_one_sorted_session(rows) }
+  prove every rows in runs {
+    identical(counted(rows), counted_in(rows[0].session, answers))
+  } by {
+    prove every row in rows { row.session == rows[0].session and answers.has(row) }
+    prove every row in sorted { row.session != rows[0].session or rows.has(row) }
+    prove every row in answers { row.session != rows[0].session or rows.has(row) }
+    counted_by_session(rows, rows[0].session, answers)
+  }
+}
+
+spec fn undisputed_firsts(runs: [[Answer]], rows: [Answer]) -> List<Answer> {
+  require every copies in runs { copies.size > 0 }
+
+  runs.map(copies => copies[0]).filter(row => is_undisputed(row, rows))
+}
+
+// In a sorted session, each run is all of one trial's rows, so its first row can stand for it.
+proof fn runs_are_trials(runs: [[Answer]], rows: [Answer]) {
+  require is_one_sorted_session(rows)
+  require identical(runs, rows.chunks_by(row => (row.symbol, row.trial)))
+  claim every copies in runs {
+    copies.all(row => row.response == copies[0].response) == is_undisputed(copies[0], rows)
+  }
+
+  claim identical(undisputed_firsts(runs, rows), counted(rows))
+
+  unfold is_one_sorted_session(rows)
+  runs_are_groups(rows, row => (row.symbol, row.trial), (a, b) => a < b)
+  firsts = runs.map(copies => copies[0])
+  trials = undisputed_firsts(runs, rows)
+  prove firsts.strictly_sorted(is_before)
+  prove every row in firsts { rows.has(row) }
+  prove every row in rows { not is_undisputed(row, rows) or firsts.has(row) }
+  prove trials.strictly_sorted(is_before)
+  prove every row in trials { counted(rows).has(row) }
+  prove every row in counted(rows) { trials.has(row) }
+  same_members_sorted(trials, counted(rows), is_before)
+}

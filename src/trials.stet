@@ -1,0 +1,32 @@
+// Says which of a volunteer's rows count. Only claims use it, so it's written to be plain.
+import ./answer { Answer }
+
+pub spec fn is_before(a: Answer, b: Answer) -> Bool {
+  (a.session, a.symbol, a.trial) < (b.session, b.symbol, b.trial)
+}
+
+// True if no row gives another response for the same trial.
+pub spec fn is_undisputed(row: Answer, answers: [Answer]) -> Bool {
+  every other in answers {
+    (other.session, other.symbol, other.trial) != (row.session, row.symbol, row.trial)
+      or other.response == row.response
+  }
+}
+
+// One copy of each undisputed row, in order.
+pub spec fn counted(answers: [Answer]) -> List<Answer> {
+  opaque
+
+  claim every row in result { answers.has(row) and is_undisputed(row, answers) }
+  claim every row in answers { result.has(row) == is_undisputed(row, answers) }
+  claim result.strictly_sorted(is_before)
+
+  answers
+    .filter(row => is_undisputed(row, answers))
+    .sorted_by(row => (row.session, row.symbol, row.trial))
+    .deduped()
+}
+
+pub spec fn counted_in(session: Str, answers: [Answer]) -> List<Answer> {
+  counted(answers).filter(trial => trial.session == session)
+}
