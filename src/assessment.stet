@@ -48,6 +48,8 @@ pub data Assessment {
 
 pub fn assess(volunteer: Volunteer, criteria: Criteria) -> Assessment {
   claim result.id == volunteer.id
+  claim session.are_sessions_of(result.sessions, volunteer.answers)
+
   claim if result.sessions.all(one => not screening.has_enough_symbols(one, criteria.minimums)) {
     result.class is :unscorable
   }
@@ -55,6 +57,23 @@ pub fn assess(volunteer: Volunteer, criteria: Criteria) -> Assessment {
   claim if screening.is_one_color(screening.all_picks(result.sessions)) {
     result.class is :unscorable
   }
+
+  // Everyone else is scored, if they have a usable session, and from those sessions alone.
+  spec usable_ones = result.sessions.filter(one => screening.is_usable(one, criteria.minimums))
+  claim (result.class is :unscorable)
+    == (usable_ones.is_empty() or screening.is_one_color(screening.all_picks(result.sessions)))
+  claim result.class == classify(result.outcome, criteria.cutoff)
+  claim if result.class is not :unscorable {
+    identical(result.usable, usable_ones)
+      and agreement.measure(result.usable, criteria.minimums) returns _
+      and result.outcome == :scored(agreement.measure(result.usable, criteria.minimums))
+      and identical(result.colors, palette.palette_of(result.usable, criteria.minimums))
+  }
+
+  // An unscorable volunteer has the right reason, and nothing that could be reported or counted.
+  claim if result.class is :unscorable { result.usable.is_empty() and result.colors.is_empty() }
+  claim (result.outcome == :unscorable(:too_few_symbols))
+    == result.sessions.all(one => not screening.has_enough_symbols(one, criteria.minimums))
 
   sessions = session.sessions_of(volunteer.answers)
   var usable = List<Session>()

@@ -28,6 +28,11 @@ test "perfect agreement on one color gets no score" {
   expect (result.class, result.outcome) == (:unscorable, :unscorable(:one_color))
 }
 
+test "an unscorable volunteer keeps no colors, even from a varied session" {
+  result = assessed(steady_answers("1", rainbow) + steady_answers("2", "#ff0000 ".repeat(26), 4))
+  expect (result.class, result.usable.size, result.colors.size) == (:unscorable, 0, 0)
+}
+
 fn random_answers(session: Str, edit rng: random.Rng) -> List<Answer> {
   var answers = steady_answers(session, "none ".repeat(26))
   for edit row in answers {

@@ -70,6 +70,7 @@ pub fn Luv.distance_to(self, other: Luv) -> F64 {
 // Returns the median of each coordinate. Unlike a mean, a few stray picks can't pull it far.
 pub fn center_of(points: [Luv]) -> Luv {
   require not points.is_empty()
+  claim never panics
 
   Luv {
     lightness: median(points.map(point => point.lightness)),

@@ -26,6 +26,8 @@ pub type Palette = Map<Symbol, SymbolColor>
 
 // Leaves out a symbol that was answered fewer times than it takes to complete one.
 pub fn palette_of(sessions: [Session], minimums: Minimums) -> Palette {
+  claim if sessions.is_empty() { result.is_empty() }
+
   var palette = Palette()
   for entry in session.pooled_entries(sessions) {
     answers = entry.picks.size + entry.no_color_count

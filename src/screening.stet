@@ -30,11 +30,25 @@ const same_color_radius = 30.0
 
 fn is_nearly_all(part: Int, whole: Int) -> Bool { 5 * part >= 4 * whole }
 
+// Four picks in five have the same name, or are within 30 of their median.
+pub spec fn is_nearly_one_color(picks: [Pick]) -> Bool {
+  opaque
+  if any name: ColorName { 5 * picks.count(pick => pick.name == name) >= 4 * picks.size } {
+    return true
+  }
+
+  if picks.size > Size.max_items() { return false }  // No list in a running program is this long.
+  center = color.center_of(picks.map(pick => pick.point))
+  5 * picks.count(pick => pick.point.distance_to(center) <= 30.0) >= 4 * picks.size
+}
+
 pub fn is_one_color(picks: [Pick]) -> Bool {
   // Four picks in five with the same name are always caught.
   claim every name: ColorName {
     if 5 * picks.count(pick => pick.name == name) >= 4 * picks.size { result }
   }
+
+  claim result == is_nearly_one_color(picks)
 
   for name in ColorName.all {
     if is_nearly_all(picks.count(pick => pick.name == name), picks.size) { return true }
@@ -48,16 +62,23 @@ pub fn is_one_color(picks: [Pick]) -> Bool {
 // Each session is judged alone. Otherwise an all-red session and an all-blue one would pass as
 // varied, and each would score perfectly.
 pub fn session_flaw(session: Session, minimums: Minimums) -> Flaw? {
+  claim (result == :too_few_symbols) == not has_enough_symbols(session, minimums)
+  claim (result is none) == is_usable(session, minimums)
+
   completed = completed_entries(session, minimums)
   if completed.size < minimums.symbols { return :too_few_symbols }
   if is_one_color(picks_in(completed)) { :one_color } else { none }
 }
 
 pub fn usable_sessions(sessions: [Session], minimums: Minimums) -> List<Session> {
+  claim identical(result, sessions.filter(session => is_usable(session, minimums)))
+
   sessions.filter(session => session_flaw(session, minimums) is none)
 }
 
 pub fn all_picks(sessions: [Session]) -> List<Pick> {
+  claim identical(result, sessions.flat_map(one => one.entries.flat_map(entry => entry.picks)))
+
   sessions.flat_map(session => picks_in(session.entries))
 }
 
@@ -65,11 +86,20 @@ pub spec fn has_enough_symbols(session: Session, minimums: Minimums) -> Bool {
   session.entries.count(entry => entry.picks.size >= minimums.picks) >= minimums.symbols
 }
 
+pub spec fn is_usable(session: Session, minimums: Minimums) -> Bool {
+  completed = session.entries.filter(entry => entry.picks.size >= minimums.picks)
+  has_enough_symbols(session, minimums)
+    and not is_nearly_one_color(completed.flat_map(entry => entry.picks))
+}
+
 // Returns why a volunteer with these sessions is unscorable, or none if they can be scored.
 pub fn volunteer_flaw(sessions: [Session], minimums: Minimums) -> Flaw? {
   claim (result == :too_few_symbols)
     == every session in sessions { not has_enough_symbols(session, minimums) }
   claim if is_one_color(all_picks(sessions)) { result is not none }
+  claim (result is none)
+    == (sessions.any(session => is_usable(session, minimums))
+      and not is_one_color(all_picks(sessions)))
 
   flaws = sessions.map(session => session_flaw(session, minimums))
   if flaws.all(flaw => flaw == :too_few_symbols) { return :too_few_symbols }

@@ -31,6 +31,11 @@ pub data Session {
 
 // A pick for each trial that was answered with a color, and for no other.
 pub spec fn picks_made(trials: [Answer]) -> List<Pick> {
+  claim every pick in result {
+    pick.name == naming.name_of(pick.color)
+      and any trial in trials { trial.response == :color(pick.color) }
+  }
+
   trials.filter_map(trial => if trial.response is :color(color) { Pick(color) } else { none })
 }
 
