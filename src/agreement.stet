@@ -50,11 +50,25 @@ fn spread_across(groups: [List<Luv>]) -> F64 {
 pub type History = List<List<Luv>>
 
 pub fn histories_of(sessions: [Session], minimums: Minimums) -> Map<Symbol, History> {
+  group_by_symbol(completed_picks(sessions, minimums))
+}
+
+// The picks for one symbol in one session. Scores see only these, and never an answer of no color.
+pub data SymbolPicks { symbol: Symbol, picks: List<Pick> }
+
+fn completed_picks(sessions: [Session], minimums: Minimums) -> List<SymbolPicks> {
+  claim identical(result, sessions.flat_map(session => completed_in(session, minimums)))
+
+  sessions.flat_map(session => {
+    completed_entries(session, minimums)
+      .map(entry => SymbolPicks { symbol: entry.symbol, picks: entry.picks })
+  })
+}
+
+fn group_by_symbol(completed: [SymbolPicks]) -> Map<Symbol, History> {
   var histories = Map<Symbol, History>()
-  for session in sessions {
-    for entry in completed_entries(session, minimums) {
-      histories.get_or_insert(entry.symbol, []).push(entry.picks.map(pick => pick.point))
-    }
+  for group in completed {
+    histories.get_or_insert(group.symbol, []).push(group.picks.map(pick => pick.point))
   }
 
   histories
@@ -69,7 +83,10 @@ pub data Agreement {
 
 // The sessions have to be usable ones, and at least one. Each symbol weighs the same in a score.
 pub fn measure(sessions: [Session], minimums: Minimums) -> Agreement {
-  histories = histories_of(sessions, minimums).values()
+  agreement_in(histories_of(sessions, minimums).values(), minimums)
+}
+
+fn agreement_in(histories: [History], minimums: Minimums) -> Agreement {
   within = histories.map(history => mean(history.map(points => spread(points))))
   between = histories.filter(history => history.size >= 2).map(history => spread_across(history))
   Agreement {
@@ -77,5 +94,22 @@ pub fn measure(sessions: [Session], minimums: Minimums) -> Agreement {
     within: score_of(mean(within)),
     retested_symbols: between.size,
     between: if between.size >= minimums.symbols { score_of(mean(between)) } else { none },
+  }
+}
+
+pub spec fn completed_in(session: Session, minimums: Minimums) -> List<SymbolPicks> {
+  session.entries
+    .filter(entry => entry.picks.size >= minimums.picks)
+    .map(entry => SymbolPicks { symbol: entry.symbol, picks: entry.picks })
+}
+
+// Nothing affects a score but the picks for completed symbols.
+pub proof fn only_picks_are_measured(a: [Session], b: [Session], minimums: Minimums) {
+  require identical(
+    a.flat_map(session => completed_in(session, minimums)),
+    b.flat_map(session => completed_in(session, minimums)),
+  )
+  claim if measure(a, minimums) returns first and measure(b, minimums) returns second {
+    first == second
   }
 }

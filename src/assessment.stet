@@ -61,7 +61,7 @@ pub fn assess(volunteer: Volunteer, criteria: Criteria) -> Assessment {
   // Everyone else is scored, if they have a usable session, and from those sessions alone.
   spec usable_ones = result.sessions.filter(one => screening.is_usable(one, criteria.minimums))
   claim (result.class is :unscorable)
-    == (usable_ones.is_empty() or screening.is_one_color(screening.all_picks(result.sessions)))
+    == not screening.is_scorable(result.sessions, criteria.minimums)
   claim result.class == classify(result.outcome, criteria.cutoff)
   claim if result.class is not :unscorable {
     identical(result.usable, usable_ones)

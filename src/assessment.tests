@@ -43,6 +43,17 @@ fn random_answers(session: Str, edit rng: random.Rng) -> List<Answer> {
   answers
 }
 
+test "answers of no color leave both scores as they were" (seed: u32) {
+  var rng = random.new(seed)
+  guesses = random_answers("1", edit rng) + random_answers("2", edit rng)
+  expect assessed(guesses).outcome is :scored(scores) and scores.between is not none
+
+  // They come after the colors in both sessions, and make up the whole of a third.
+  var colorless = ["1", "2", "3"].flat_map(label => steady_answers(label, "none ".repeat(26)))
+  for edit row in colorless { row.trial += 1000 }
+  expect assessed(guesses + colorless).outcome == assessed(guesses).outcome
+}
+
 test "guessing is inconsistent, and no duplicate or one-color session improves it" (seed: u32) {
   var rng = random.new(seed)
   guesses = random_answers("1", edit rng)

@@ -1,14 +1,39 @@
 // NOTES.md's rules about scoring, stated all the way from a volunteer's rows to their result.
 part proofs/rules
 
+import ./agreement { SymbolPicks, completed_in }
 import ./answer { Answer }
 import ./assessment { Criteria, assess }
 import ./naming { ColorName }
 import ./registry { Volunteer }
-import ./screening
+import ./screening { Minimums }
 import ./session { Entry, Pick, Session, are_entries_of, are_sessions_of, picks_made }
 import ./symbol { Symbol }
-import ./trials { counted, counted_in }
+import ./trials { counted, counted_in, is_before, is_same_trial, is_undisputed }
+
+// Rule 1. Adding or removing answers of no color, or blanks, on other trials changes no score.
+pub proof fn no_color_changes_no_score(a: Volunteer, b: Volunteer, criteria: Criteria) {
+  require a.answers.filter(is_color) == b.answers.filter(is_color)
+  require colors_have_own_trials(a.answers), colors_have_own_trials(b.answers)
+  claim if assess(a, criteria) returns first and assess(b, criteria) returns second {
+    first.outcome == second.outcome and first.class == second.class
+  }
+
+  colors_are_still_counted(a.answers, b.answers)
+  colors_are_still_counted(b.answers, a.answers)
+  only_counted_colors_are_scored(a, b, criteria)
+}
+
+pub spec fn is_color(row: Answer) -> Bool { row.response is :color(_) }
+
+// True if no trial has both a color and something else. That would be a conflict, and left out.
+pub spec fn colors_have_own_trials(answers: [Answer]) -> Bool {
+  every row in answers {
+    every other in answers {
+      if is_same_trial(row, other) { is_color(row) == is_color(other) }
+    }
+  }
+}
 
 // Rule 2. Someone who only ever picks one color is never scored, whatever else is in their rows.
 pub proof fn one_color_is_unscorable(volunteer: Volunteer, name: ColorName, criteria: Criteria) {
@@ -42,7 +67,7 @@ pub proof fn few_symbols_are_unscorable(
 ) {
   require symbols.size < criteria.minimums.symbols
   require every row in volunteer.answers {
-    if row.response is :color(_) { symbols.has(row.symbol) }
+    if is_color(row) { symbols.has(row.symbol) }
   }
 
   claim if assess(volunteer, criteria) returns assessed { assessed.class is :unscorable }
@@ -53,6 +78,53 @@ pub proof fn few_symbols_are_unscorable(
     } by {
       picks_come_from_rows(one, assessed.sessions, volunteer.answers)
       few_entries_are_completed(one.entries, symbols, volunteer.answers, criteria.minimums.picks)
+    }
+  }
+}
+
+// Rule 6. Repeating rows, any number of times and in any order, changes no score.
+pub proof fn repeated_rows_change_no_score(a: Volunteer, b: Volunteer, criteria: Criteria) {
+  require a.answers.all(row => b.answers.has(row)), b.answers.all(row => a.answers.has(row))
+  claim identical(counted(a.answers), counted(b.answers))
+  claim if assess(a, criteria) returns first and assess(b, criteria) returns second {
+    first.outcome == second.outcome and first.class == second.class
+  }
+
+  prove every row in a.answers {
+    is_undisputed(row, a.answers) == is_undisputed(row, b.answers)
+  }
+
+  prove every row in counted(a.answers) { counted(b.answers).has(row) }
+  prove every row in counted(b.answers) { counted(a.answers).has(row) }
+
+  same_members_sorted(counted(a.answers), counted(b.answers), is_before)
+  only_counted_colors_are_scored(a, b, criteria)
+}
+
+// True if the same trials count in both, leaving aside those that weren't answered with a color.
+pub spec fn have_same_colors(a: [Answer], b: [Answer]) -> Bool {
+  counted(a).all(row => not is_color(row) or counted(b).has(row))
+    and counted(b).all(row => not is_color(row) or counted(a).has(row))
+}
+
+// Rules 1 and 6 both follow from this.
+pub proof fn only_counted_colors_are_scored(a: Volunteer, b: Volunteer, criteria: Criteria) {
+  require have_same_colors(a.answers, b.answers)
+  claim if assess(a, criteria) returns first and assess(b, criteria) returns second {
+    first.outcome == second.outcome and first.class == second.class
+  }
+
+  if assess(a, criteria) returns first and assess(b, criteria) returns second {
+    same_picks_by_session(first.sessions, a.answers, second.sessions, b.answers)
+    sessions_reduce_to_picks(first.sessions, criteria.minimums)
+    sessions_reduce_to_picks(second.sessions, criteria.minimums)
+    prove screening.is_scorable(first.sessions, criteria.minimums)
+      == screening.is_scorable(second.sessions, criteria.minimums)
+    prove first.sessions.all(one => not screening.has_enough_symbols(one, criteria.minimums))
+      == second.sessions.all(one => not screening.has_enough_symbols(one, criteria.minimums))
+    prove (first.class is :unscorable) == (second.class is :unscorable)
+    if first.class is not :unscorable {
+      agreement.only_picks_are_measured(first.usable, second.usable, criteria.minimums)
     }
   }
 }

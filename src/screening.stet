@@ -92,14 +92,17 @@ pub spec fn is_usable(session: Session, minimums: Minimums) -> Bool {
     and not is_nearly_one_color(completed.flat_map(entry => entry.picks))
 }
 
+pub spec fn is_scorable(sessions: [Session], minimums: Minimums) -> Bool {
+  picks = sessions.flat_map(one => one.entries.flat_map(entry => entry.picks))
+  sessions.any(session => is_usable(session, minimums)) and not is_nearly_one_color(picks)
+}
+
 // Returns why a volunteer with these sessions is unscorable, or none if they can be scored.
 pub fn volunteer_flaw(sessions: [Session], minimums: Minimums) -> Flaw? {
   claim (result == :too_few_symbols)
     == every session in sessions { not has_enough_symbols(session, minimums) }
   claim if is_one_color(all_picks(sessions)) { result is not none }
-  claim (result is none)
-    == (sessions.any(session => is_usable(session, minimums))
-      and not is_one_color(all_picks(sessions)))
+  claim (result is none) == is_scorable(sessions, minimums)
 
   flaws = sessions.map(session => session_flaw(session, minimums))
   if flaws.all(flaw => flaw == :too_few_symbols) { return :too_few_symbols }

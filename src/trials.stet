@@ -5,11 +5,14 @@ pub spec fn is_before(a: Answer, b: Answer) -> Bool {
   (a.session, a.symbol, a.trial) < (b.session, b.symbol, b.trial)
 }
 
+pub spec fn is_same_trial(a: Answer, b: Answer) -> Bool {
+  (a.session, a.symbol, a.trial) == (b.session, b.symbol, b.trial)
+}
+
 // True if no row gives another response for the same trial.
 pub spec fn is_undisputed(row: Answer, answers: [Answer]) -> Bool {
   every other in answers {
-    (other.session, other.symbol, other.trial) != (row.session, row.symbol, row.trial)
-      or other.response == row.response
+    if is_same_trial(other, row) { other.response == row.response }
   }
 }
 

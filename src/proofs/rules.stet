@@ -52,3 +52,280 @@ proof fn few_entries_are_completed(
   prove completed.all_distinct(entry => entry.symbol)
   pigeonhole(completed, entry => entry.symbol, symbols)
 }
+
+// What's left of a session once everything but its picks is taken out.
+spec data Picked { label: Text, symbols: List<SymbolPicks> }
+
+spec fn picks_by_symbol(entries: [Entry]) -> List<SymbolPicks> {
+  entries
+    .filter(entry => entry.picks.size > 0)
+    .map(entry => SymbolPicks { symbol: entry.symbol, picks: entry.picks })
+}
+
+spec fn picked_in(one: Session) -> Picked {
+  Picked { label: one.label, symbols: picks_by_symbol(one.entries) }
+}
+
+spec fn has_picks(picked: Picked) -> Bool { picked.symbols.size > 0 }
+
+spec fn picks_by_session(sessions: [Session]) -> List<Picked> {
+  sessions.map(picked_in).filter(has_picks)
+}
+
+spec fn colored(trials: [Answer]) -> List<Answer> {
+  trials.filter(trial => trial.response is :color(_))
+}
+
+// The next lemmas show that the same counted colors give the same picks, session by session.
+proof fn picks_come_from_colors(trials: [Answer], symbol: Symbol) {
+  claim identical(
+    picks_made(trials.filter(trial => trial.symbol == symbol)),
+    picks_made(colored(trials).filter(trial => trial.symbol == symbol)),
+  )
+  claim (picks_made(trials.filter(trial => trial.symbol == symbol)).size > 0)
+    == any trial in colored(trials) { trial.symbol == symbol }
+}
+
+proof fn picks_by_symbol_are_shared(
+  a: [Entry],
+  a_trials: [Answer],
+  b: [Entry],
+  b_trials: [Answer],
+) {
+  require are_entries_of(a, a_trials), are_entries_of(b, b_trials)
+  require identical(colored(a_trials), colored(b_trials))
+  claim picks_by_symbol(a).strictly_sorted((x, y) => x.symbol < y.symbol)
+  claim every x in picks_by_symbol(a) {
+    any y in picks_by_symbol(b) { identical(x, y) }
+  }
+
+  unfold are_entries_of(a, a_trials)
+  unfold are_entries_of(b, b_trials)
+  prove every entry in a {
+    if entry.picks.size > 0 {
+      any other in b {
+        other.symbol == entry.symbol and identical(other.picks, entry.picks)
+      }
+    }
+  } by {
+    picks_come_from_colors(a_trials, entry.symbol)
+    picks_come_from_colors(b_trials, entry.symbol)
+    prove any other in b { other.symbol == entry.symbol }
+  }
+}
+
+proof fn same_picks_by_symbol(a: [Entry], a_trials: [Answer], b: [Entry], b_trials: [Answer]) {
+  require are_entries_of(a, a_trials), are_entries_of(b, b_trials)
+  require identical(colored(a_trials), colored(b_trials))
+  claim identical(picks_by_symbol(a), picks_by_symbol(b))
+
+  picks_by_symbol_are_shared(a, a_trials, b, b_trials)
+  picks_by_symbol_are_shared(b, b_trials, a, a_trials)
+  same_members_sorted(picks_by_symbol(a), picks_by_symbol(b), (x, y) => x.symbol < y.symbol)
+}
+
+proof fn same_colors_in_session(label: Str, a: [Answer], b: [Answer]) {
+  require have_same_colors(a, b)
+  claim identical(colored(counted_in(label, a)), colored(counted_in(label, b)))
+
+  prove every row in colored(counted_in(label, a)) { colored(counted_in(label, b)).has(row) } by {
+    prove counted(a).has(row) and row.session == label and row.response is :color(_)
+    prove counted(b).has(row)
+    prove counted_in(label, b).has(row)
+  }
+
+  prove every row in colored(counted_in(label, b)) { colored(counted_in(label, a)).has(row) } by {
+    prove counted(b).has(row) and row.session == label and row.response is :color(_)
+    prove counted(a).has(row)
+    prove counted_in(label, a).has(row)
+  }
+
+  same_members_sorted(colored(counted_in(label, a)), colored(counted_in(label, b)), is_before)
+}
+
+proof fn picks_need_a_color(entries: [Entry], trials: [Answer]) {
+  require are_entries_of(entries, trials), picks_by_symbol(entries).size > 0
+  claim colored(trials).size > 0
+
+  unfold are_entries_of(entries, trials)
+  picks_come_from_colors(trials, picks_by_symbol(entries)[0].symbol)
+}
+
+proof fn picks_by_session_are_shared(
+  a: [Session],
+  a_rows: [Answer],
+  b: [Session],
+  b_rows: [Answer],
+) {
+  require are_sessions_of(a, a_rows), are_sessions_of(b, b_rows), have_same_colors(a_rows, b_rows)
+  claim picks_by_session(a).strictly_sorted((x, y) => x.label < y.label)
+  claim every x in picks_by_session(a) {
+    any y in picks_by_session(b) { identical(x, y) }
+  }
+
+  prove every one in a {
+    if picks_by_symbol(one.entries).size > 0 {
+      any other in b {
+        other.label == one.label
+          and identical(picks_by_symbol(one.entries), picks_by_symbol(other.entries))
+      }
+    }
+  } by {
+    a_trials = counted_in(one.label, a_rows)
+    b_trials = counted_in(one.label, b_rows)
+    same_colors_in_session(one.label, a_rows, b_rows)
+    picks_need_a_color(one.entries, a_trials)
+    prove b_trials.size > 0
+    prove b_rows.has(b_trials[0]) and b_trials[0].session == one.label
+    prove any other in b { other.label == one.label }
+    if b.first_where(other => other.label == one.label) is some(other) {
+      same_picks_by_symbol(one.entries, a_trials, other.entries, b_trials)
+    }
+  }
+}
+
+proof fn same_picks_by_session(a: [Session], a_rows: [Answer], b: [Session], b_rows: [Answer]) {
+  require are_sessions_of(a, a_rows), are_sessions_of(b, b_rows), have_same_colors(a_rows, b_rows)
+  claim identical(picks_by_session(a), picks_by_session(b))
+
+  picks_by_session_are_shared(a, a_rows, b, b_rows)
+  picks_by_session_are_shared(b, b_rows, a, a_rows)
+  same_members_sorted(picks_by_session(a), picks_by_session(b), (x, y) => x.label < y.label)
+}
+
+// The rest show that screening and scoring see nothing of the sessions but those picks.
+spec fn completed_of(symbols: [SymbolPicks], minimums: Minimums) -> List<SymbolPicks> {
+  symbols.filter(group => group.picks.size >= minimums.picks)
+}
+
+spec fn has_enough(symbols: [SymbolPicks], minimums: Minimums) -> Bool {
+  claim if result { symbols.size > 0 }
+
+  completed_of(symbols, minimums).size >= minimums.symbols
+}
+
+spec fn passes(symbols: [SymbolPicks], minimums: Minimums) -> Bool {
+  has_enough(symbols, minimums)
+    and not screening.is_nearly_one_color(
+      completed_of(symbols, minimums).flat_map(group => group.picks)
+    )
+}
+
+proof fn entries_reduce_to_picks(entries: [Entry], minimums: Minimums) {
+  spec completed = entries.filter(entry => entry.picks.size >= minimums.picks)
+  spec symbols = picks_by_symbol(entries)
+  claim identical(
+    completed_of(symbols, minimums),
+    completed.map(entry => SymbolPicks { symbol: entry.symbol, picks: entry.picks }),
+  )
+  claim identical(
+    completed_of(symbols, minimums).flat_map(group => group.picks),
+    completed.flat_map(entry => entry.picks),
+  )
+  claim identical(symbols.flat_map(group => group.picks), entries.flat_map(entry => entry.picks))
+}
+
+proof fn session_reduces_to_picks(one: Session, minimums: Minimums) {
+  spec symbols = picks_by_symbol(one.entries)
+  claim screening.has_enough_symbols(one, minimums) == has_enough(symbols, minimums)
+  claim screening.is_usable(one, minimums) == passes(symbols, minimums)
+  claim identical(completed_in(one, minimums), completed_of(symbols, minimums))
+  claim identical(
+    one.entries.flat_map(entry => entry.picks),
+    symbols.flat_map(group => group.picks),
+  )
+
+  entries_reduce_to_picks(one.entries, minimums)
+}
+
+proof fn sessions_reduce_to_picks(sessions: [Session], minimums: Minimums) {
+  spec picked = picks_by_session(sessions)
+  claim sessions.any(one => screening.has_enough_symbols(one, minimums))
+    == picked.any(one => has_enough(one.symbols, minimums))
+  claim sessions.any(one => screening.is_usable(one, minimums))
+    == picked.any(one => passes(one.symbols, minimums))
+  claim identical(
+    sessions.flat_map(one => one.entries.flat_map(entry => entry.picks)),
+    picked.flat_map(one => one.symbols.flat_map(group => group.picks)),
+  )
+  claim identical(
+    sessions
+      .filter(one => screening.is_usable(one, minimums))
+      .flat_map(one => completed_in(one, minimums)),
+    picked
+      .filter(one => passes(one.symbols, minimums))
+      .flat_map(one => completed_of(one.symbols, minimums)),
+  )
+
+  prove every one in sessions {
+    symbols = picks_by_symbol(one.entries)
+    screening.has_enough_symbols(one, minimums) == has_enough(symbols, minimums)
+      and screening.is_usable(one, minimums) == passes(symbols, minimums)
+      and identical(completed_in(one, minimums), completed_of(symbols, minimums))
+      and identical(
+        one.entries.flat_map(entry => entry.picks),
+        symbols.flat_map(group => group.picks),
+      )
+  } by {
+    session_reduces_to_picks(one, minimums)
+  }
+
+  views_pass_alike(
+    sessions,
+    picked_in,
+    has_picks,
+    one => screening.has_enough_symbols(one, minimums),
+    one => has_enough(one.symbols, minimums),
+  )
+  views_pass_alike(
+    sessions,
+    picked_in,
+    has_picks,
+    one => screening.is_usable(one, minimums),
+    one => passes(one.symbols, minimums),
+  )
+  filter_flat_map(
+    sessions.map(picked_in),
+    has_picks,
+    one => one.symbols.flat_map(group => group.picks),
+  )
+  flat_map_same(
+    sessions,
+    one => one.entries.flat_map(entry => entry.picks),
+    sessions.map(picked_in),
+    one => one.symbols.flat_map(group => group.picks),
+  )
+  flat_map_same(
+    sessions.filter(one => screening.is_usable(one, minimums)),
+    one => completed_in(one, minimums),
+    picked.filter(one => passes(one.symbols, minimums)),
+    one => completed_of(one.symbols, minimums),
+  )
+}
+
+// If two tests agree on an item and its view, and only pass views that are kept, they pick alike.
+proof fn views_pass_alike<T: Exact, V: Exact>(
+  items: [T],
+  view: fn(T) -> V,
+  is_kept: fn(V) -> Bool,
+  item_passes: fn(T) -> Bool,
+  view_passes: fn(V) -> Bool,
+) {
+  require every item in items { item_passes(item) == view_passes(view(item)) }
+  require every item in items { is_kept(view(item)) or not item_passes(item) }
+
+  spec views = items.map(view).filter(is_kept)
+  claim items.any(item_passes) == views.any(view_passes)
+  claim identical(items.filter(item_passes).map(view), views.filter(view_passes))
+}
+
+proof fn colors_are_still_counted(a: [Answer], b: [Answer]) {
+  require a.filter(is_color) == b.filter(is_color), colors_have_own_trials(b)
+  claim every row in counted(a) { not is_color(row) or counted(b).has(row) }
+
+  prove every row in a { not is_color(row) or b.has(row) } by { prove a.filter(is_color).has(row) }
+  prove every row in b { not is_color(row) or a.has(row) } by { prove b.filter(is_color).has(row) }
+  prove every row in a {
+    if is_color(row) and is_undisputed(row, a) { is_undisputed(row, b) }
+  }
+}
