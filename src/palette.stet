@@ -2,7 +2,7 @@
 import ./color { Rgb }
 import ./naming { ColorName }
 import ./screening { Minimums }
-import ./session { Entry, Pick, Session }
+import ./session { Entry, Pick, Session, entries_for }
 import ./symbol { Symbol }
 
 // What more than half of the answers were, or :mixed if nothing was.
@@ -24,16 +24,62 @@ pub data SymbolColor {
 
 pub type Palette = Map<Symbol, SymbolColor>
 
+spec fn picks_for(symbol: Symbol, sessions: [Session]) -> List<Pick> {
+  entries_for(symbol, sessions).flat_map(entry => entry.picks)
+}
+
+spec fn answer_count(symbol: Symbol, sessions: [Session]) -> Int {
+  picks_for(symbol, sessions).size
+    + entries_for(symbol, sessions).sum(entry => entry.no_color_count)
+}
+
+// True if it's what more than half of the answers for the symbol were, in all of these sessions.
+spec fn is_color_of(found: SymbolColor, symbol: Symbol, sessions: [Session]) -> Bool {
+  opaque
+  picks = picks_for(symbol, sessions)
+  answers = answer_count(symbol, sessions)
+  found.answers == answers
+    and (found.association is :no_color) == (2 * picks.size < answers)
+    and every name: ColorName {
+      (found.association == :named(name)) == (2 * picks.count(pick => pick.name == name) > answers)
+    }
+}
+
 // Leaves out a symbol that was answered fewer times than it takes to complete one.
 pub fn palette_of(sessions: [Session], minimums: Minimums) -> Palette {
   claim if sessions.is_empty() { result.is_empty() }
+  claim every symbol: Symbol {
+    result.has(symbol) == (answer_count(symbol, sessions) >= minimums.picks)
+  }
+
+  claim every symbol, found in result { is_color_of(found, symbol, sessions) }
+
+  pools = session.pooled_entries(sessions)
+  prove every entry in pools {
+    entry.picks.size + entry.no_color_count == answer_count(entry.symbol, sessions)
+  }
 
   var palette = Palette()
-  for entry in session.pooled_entries(sessions) {
+  for at, entry in pools {
+    invariant every symbol, found in palette { is_color_of(found, symbol, sessions) }
+    invariant every symbol, _ in palette { answer_count(symbol, sessions) >= minimums.picks }
+    invariant every done in pools[..at] {
+      palette.has(done.symbol) or answer_count(done.symbol, sessions) < minimums.picks
+    }
+
     answers = entry.picks.size + entry.no_color_count
     if answers < minimums.picks { continue }
     association = association_of(entry)
+    prove every name: ColorName {
+      entry.picks.count(pick => pick.name == name)
+        == picks_for(entry.symbol, sessions).count(pick => pick.name == name)
+    } by {
+      permutation_filter(entry.picks, picks_for(entry.symbol, sessions), pick => pick.name == name)
+    }
+
+    prove entry.picks.size == picks_for(entry.symbol, sessions).size
     typical = typical_color(entry.picks.filter(pick => association == :named(pick.name)))
+    prove is_color_of(SymbolColor { association, typical, answers }, entry.symbol, sessions)
     palette[entry.symbol] = SymbolColor { association, typical, answers }
   }
 
@@ -41,9 +87,11 @@ pub fn palette_of(sessions: [Session], minimums: Minimums) -> Palette {
 }
 
 fn association_of(entry: Entry) -> Association {
-  // A symbol is called black, or any other color, only if most answers were picks of that color.
-  claim if result is :named(name) {
-    2 * entry.picks.count(pick => pick.name == name) > entry.picks.size + entry.no_color_count
+  // A symbol is called black, or any other color, just when most answers were picks of that color.
+  claim every name: ColorName {
+    (result == :named(name))
+      == (2 * entry.picks.count(pick => pick.name == name)
+        > entry.picks.size + entry.no_color_count)
   }
 
   claim (result is :no_color) == (entry.no_color_count > entry.picks.size)

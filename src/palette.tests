@@ -28,6 +28,13 @@ test "sessions are pooled into one color for each symbol" {
   expect described([red, "A #0000ff #0000ff #0000ff", red]) == ["A red #ff0000"]
 }
 
+test "pooling keeps answers of no color apart from the picks" {
+  black = "A #000000 #000000 #000000"
+  expect described([black, "A none none", "A none none"]) == ["A none -"]
+  expect described([black, "A none", "A none none"]) == ["A mixed -"]
+  expect described([black, "A none", "A none; B none"]) == ["A black #000000"]
+}
+
 test "a symbol with too few answers has no color listed" {
   expect described(["A #ff0000 #ff0000 -"]).is_empty()
 }

@@ -190,13 +190,44 @@ fn is_unshuffled(trials: [Answer], symbol_count: Int) -> Bool {
   symbol_count > 1 and 2 * back_to_back > repeats
 }
 
+// A symbol's entries in all of the sessions.
+pub spec fn entries_for(symbol: Symbol, sessions: [Session]) -> List<Entry> {
+  sessions.flat_map(session => session.entries).filter(entry => entry.symbol == symbol)
+}
+
+// True if it has all of its parts' picks, and apart from those, all of their answers of no color.
+pub spec fn is_pool_of(pool: Entry, parts: [Entry]) -> Bool {
+  is_permutation(pool.picks, parts.flat_map(part => part.picks))
+    and pool.no_color_count == parts.sum(part => part.no_color_count)
+}
+
 // Returns one entry for each symbol, in order, with its answers from all of the sessions.
 pub fn pooled_entries(sessions: [Session]) -> List<Entry> {
+  claim result.strictly_sorted((a, b) => a.symbol < b.symbol)
+  claim every pool in result { is_pool_of(pool, entries_for(pool.symbol, sessions)) }
+  claim every symbol: Symbol {
+    entries_for(symbol, sessions).is_empty() or any pool in result { pool.symbol == symbol }
+  }
+
   var entries = sessions.flat_map(session => session.entries)
   entries.sort_by(entry => entry.symbol)
-  entries.chunks_by(entry => entry.symbol).map(parts => Entry {
+  by_symbol = entries.chunks_by(entry => entry.symbol)
+  proof runs_are_symbols(by_symbol, entries, sessions)
+  pools = by_symbol.map(parts => pool_of(parts))
+  prove every at, pool in pools { is_pool_of(pool, entries_for(pool.symbol, sessions)) } by {
+    pool_ignores_order(pool, by_symbol[at], entries_for(pool.symbol, sessions))
+  }
+
+  pools
+}
+
+fn pool_of(parts: [Entry]) -> Entry {
+  require not parts.is_empty()
+  claim result.symbol == parts[0].symbol and is_pool_of(result, parts)
+
+  Entry {
     symbol: parts[0].symbol,
     picks: parts.flat_map(part => part.picks),
     no_color_count: parts.sum(part => part.no_color_count),
-  })
+  }
 }

@@ -69,3 +69,48 @@ proof fn runs_are_trials(runs: [[Answer]], rows: [Answer]) {
   prove every row in counted(rows) { trials.has(row) }
   same_members_sorted(trials, counted(rows), is_before)
 }
+
+// Once all of the sessions' entries are sorted, each run is all of one symbol's.
+proof fn runs_are_symbols(runs: [[Entry]], sorted: [Entry], sessions: [Session]) {
+  require sorted.sorted((a, b) => a.symbol < b.symbol)
+  require is_permutation(sorted, sessions.flat_map(session => session.entries))
+  require identical(runs, sorted.chunks_by(entry => entry.symbol))
+  claim every parts in runs {
+    parts.size > 0 and is_permutation(parts, entries_for(parts[0].symbol, sessions))
+  }
+
+  claim runs.strictly_sorted((a, b) => a[0].symbol < b[0].symbol)
+  claim every symbol: Symbol {
+    entries_for(symbol, sessions).is_empty() or any parts in runs { parts[0].symbol == symbol }
+  }
+
+  entries = sessions.flat_map(session => session.entries)
+  runs_are_groups(sorted, entry => entry.symbol, (a, b) => a < b)
+  permutation_has_same_items(sorted, entries)
+  prove every parts in runs {
+    is_permutation(parts, entries_for(parts[0].symbol, sessions))
+  } by {
+    permutation_filter(sorted, entries, entry => entry.symbol == parts[0].symbol)
+  }
+}
+
+proof fn pool_ignores_order(pool: Entry, a: [Entry], b: [Entry]) {
+  require is_pool_of(pool, a), is_permutation(a, b)
+  claim is_pool_of(pool, b)
+
+  a_picks = a.flat_map(part => part.picks)
+  b_picks = b.flat_map(part => part.picks)
+  prove every pick in a_picks + b_picks { a_picks.count_of(pick) == b_picks.count_of(pick) } by {
+    copies_add_up(a, pick)
+    copies_add_up(b, pick)
+    permutation_sum(a, b, part => part.picks.count_of(pick))
+  }
+
+  permutation_transitive(pool.picks, a_picks, b_picks)
+  permutation_sum(a, b, part => part.no_color_count)
+}
+
+proof fn copies_add_up(parts: [Entry], pick: Pick) {
+  claim parts.flat_map(part => part.picks).count_of(pick)
+    == parts.sum(part => part.picks.count_of(pick))
+}
