@@ -3,6 +3,7 @@
 // Chance means that a color is as popular for this symbol as it is across all symbols. So if
 // everyone likes red for a third of their letters, a third of the As being red isn't news.
 import ./naming { ColorName }
+import ./palette { Association }
 import ./statistics { Draw }
 import ./symbol { Symbol }
 import ./totals { Tally }
@@ -33,6 +34,17 @@ fn Pairing.leads_by_a_tenth(self) -> Bool {
   10 * @count * @votes.total >= 11 * @votes.drawn * @votes.marked
 }
 
+spec fn is_counted_from(pairing: Pairing, tallies: [Tally]) -> Bool {
+  vote = Association.named(pairing.color)
+  pairing.votes.marked == tallies.sum(tally => tally.votes.count(one => one == vote))
+    and pairing.votes.total == tallies.sum(tally => tally.votes.count(one => one is :named(_)))
+    and any tally in tallies {
+      tally.symbol == pairing.symbol
+        and pairing.count == tally.votes.count(one => one == vote)
+        and pairing.votes.drawn == tally.votes.count(one => one is :named(_))
+    }
+}
+
 // Returns them in order of symbol.
 pub fn recurring(tallies: [Tally]) -> List<Pairing> {
   // Each one was chosen by several volunteers, more than expected, and is unlikely to be a fluke.
@@ -41,6 +53,16 @@ pub fn recurring(tallies: [Tally]) -> List<Pairing> {
       and pairing.count * pairing.votes.total > pairing.votes.drawn * pairing.votes.marked
       and pairing.q_value < 0.05
   }
+
+  // It beats its expected count by more than one volunteer, and by a tenth.
+  claim every pairing in result {
+    Draw { total, marked, drawn } = pairing.votes
+    (pairing.count - 1) * total > drawn * marked
+      and 10 * pairing.count * total >= 11 * drawn * marked
+  }
+
+  // Those numbers are the registry's own.
+  claim every pairing in result { is_counted_from(pairing, tallies) }
 
   every_pairing(tallies).filter(pairing => {
     pairing.leads_by_more_than_one()
@@ -51,14 +73,20 @@ pub fn recurring(tallies: [Tally]) -> List<Pairing> {
 
 // Pairings that nobody chose are included, since they were looked at and so count as tests.
 fn every_pairing(tallies: [Tally]) -> List<Pairing> {
+  claim every pairing in result { is_counted_from(pairing, tallies) }
+
   by_color = ColorName.all.map(color => tallies.sum(tally => tally.count_of(:named(color))))
-  total = by_color.sum()
+  total = tallies.sum(tally => tally.votes.count(vote => vote is :named(_)))
 
   var pairings = List<Pairing>()
   for tally in tallies {
+    invariant every pairing in pairings { is_counted_from(pairing, tallies) }
+
     drawn = tally.votes.count(vote => vote is :named(_))
     if drawn == 0 { continue }
     for color in ColorName.all {
+      invariant every pairing in pairings { is_counted_from(pairing, tallies) }
+
       count = tally.count_of(:named(color))
       votes = Draw { total, marked: by_color[Int(color)], drawn }
       p_value = votes.chance_of_at_least(count)
@@ -67,6 +95,11 @@ fn every_pairing(tallies: [Tally]) -> List<Pairing> {
   }
 
   q_values = statistics.q_values(pairings.map(pairing => pairing.p_value))
-  for index, q_value in q_values { pairings[index].q_value = q_value }
+  for index, q_value in q_values {
+    invariant every pairing in pairings { is_counted_from(pairing, tallies) }
+
+    pairings[index].q_value = q_value
+  }
+
   pairings
 }

@@ -1,5 +1,4 @@
 import random
-import ./palette { Association }
 
 fn tally(label: Str, counts: [(Association, Int)]) -> Tally {
   votes = counts.flat_map(((vote, count)) => List.filled(count, vote))
