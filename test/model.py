@@ -5,7 +5,7 @@ import io
 import os
 import random
 import subprocess
-from collections import Counter, defaultdict
+from collections import Counter, defaultdict, namedtuple
 from fractions import Fraction
 from itertools import combinations, product
 from math import comb, dist
@@ -19,6 +19,10 @@ NAMES = {
     "#484848": "gray", "#909090": "gray", "#ffffff": "white",
 }
 SYMBOLS = list("ABCDEFGHIJ") + ["7", "10"]
+ANSWER_FILES = ["first.csv", "second.csv"]
+
+Criteria = namedtuple("Criteria", "cutoff min_picks min_symbols")
+DEFAULTS = Criteria(cutoff=135, min_picks=3, min_symbols=8)
 
 
 def luv(code):
@@ -43,7 +47,7 @@ def invent_rows(rng, volunteer):
         if habit < 0.15:
             own = {symbol: rng.choice(colors) for symbol in SYMBOLS}
         favorites = rng.choice([["#000000", "#484848"], ["#1010f0", "#80c8f0"]])
-        shown = rng.sample(SYMBOLS, rng.choice([7, 8, 9, 12, 12])) * rng.choice([3, 3, 4])
+        shown = rng.sample(SYMBOLS, rng.choice([7, 8, 9, 12, 12])) * rng.choice([2, 3, 3, 3, 4, 4])
         rng.shuffle(shown)
         for trial, symbol in enumerate(shown):
             color = rng.choice(colors) if rng.random() < error_rate else own[symbol]
@@ -68,7 +72,7 @@ def score(pairs):
     return 3 * mean(dist(luv(a), luv(b)) for a, b in pairs)
 
 
-def assess(rows):
+def assess(rows, criteria):
     """Returns the cells after the id in `scores`, and the volunteer's vote for each symbol."""
     rows = set(rows)
     versions = Counter(row[:4] for row in rows)
@@ -79,9 +83,9 @@ def assess(rows):
 
     def completed(session):
         picks = {symbol: [c for c in said if c != "none"] for symbol, said in session.items()}
-        return {symbol: colors for symbol, colors in picks.items() if len(colors) >= 3}
+        return {symbol: own for symbol, own in picks.items() if len(own) >= criteria.min_picks}
 
-    full = [s for s in sessions.values() if len(completed(s)) >= 8]
+    full = [s for s in sessions.values() if len(completed(s)) >= criteria.min_symbols]
     if not full:
         return ["unscorable", "", "", "", "", "too few symbols"], {}
     usable = [s for s in full if not is_one_color(sum(completed(s).values(), []))]
@@ -97,13 +101,13 @@ def assess(rows):
         if len(groups) > 1:
             betweens.append(score(p for a, b in combinations(groups, 2) for p in product(a, b)))
         said = [NAMES.get(color, "none") for s in usable for color in s.get(symbol, [])]
-        if len(said) >= 3:
+        if len(said) >= criteria.min_picks:
             votes[symbol] = next((n for n in said if 2 * said.count(n) > len(said)), "mixed")
 
     within = round(mean(withins), 1)
-    between = round(mean(betweens), 1) if len(betweens) >= 8 else None
-    kind = ("inconsistent" if within >= 135 else "consistent" if between is None
-            else "stable" if between < 135 else "drifting")
+    between = round(mean(betweens), 1) if len(betweens) >= criteria.min_symbols else None
+    kind = ("inconsistent" if within >= criteria.cutoff else "consistent" if between is None
+            else "stable" if between < criteria.cutoff else "drifting")
     cells = [kind, str(len(usable)), str(len(withins)), f"{within:.1f}",
              "" if between is None else f"{between:.1f}", ""]
     return cells, votes
@@ -127,10 +131,13 @@ def pairings(votes):
             yield [symbol, name, str(count), str(drawn), f"{expected:.1f}", *chances]
 
 
-def report(command):
-    arguments = [os.environ["PROGRAM"], command, "--csv", "--roster", "roster.csv", "answers.csv"]
+def report(command, criteria):
+    arguments = [os.environ["PROGRAM"], command, "--csv", "--roster", "roster.csv", *ANSWER_FILES]
+    for name, value in criteria._asdict().items():
+        if value != getattr(DEFAULTS, name):
+            arguments += ["--" + name.replace("_", "-"), str(value)]
     output = subprocess.run(arguments, check=True, capture_output=True, text=True).stdout
-    assert "gone" not in output, f"{command} names a withdrawn volunteer"
+    assert "gone" not in output.lower(), f"{command} names a withdrawn volunteer"
     return list(csv.reader(io.StringIO(output)))
 
 
@@ -140,37 +147,45 @@ def expect_same(actual, expected):
     assert len(actual) == len(expected), f"got {len(actual)} rows, but expected {len(expected)}"
 
 
-def check(seed):
+def check(seed, criteria):
     rng = random.Random(seed)
     active = [f"v{number:03}" for number in range(300)]
     withdrawn = [f"gone{number}" for number in range(30)]
     invented = {volunteer: invent_rows(rng, volunteer) for volunteer in active + withdrawn}
     rows = sum(invented.values(), [])
     rng.shuffle(rows)
-    with open("answers.csv", "w") as file:
-        csv.writer(file).writerows([("volunteer", "session", "trial", "symbol", "color")] + rows)
+    rows = [(rng.choice([who, who.upper(), f" {who}"]), *rest) for who, *rest in rows]
+    for at, name in enumerate(ANSWER_FILES):
+        with open(name, "w") as file:
+            csv.writer(file).writerows([("volunteer", "session", "trial", "symbol", "color")]
+                                       + rows[at::len(ANSWER_FILES)])
     with open("roster.csv", "w") as file:
         csv.writer(file).writerows([("volunteer", "status")] + [(v, "active") for v in invented]
                                    + [(v, "withdrawn") for v in withdrawn])
 
-    results = [(volunteer, *assess(invented[volunteer])) for volunteer in active]
+    results = [(volunteer, *assess(invented[volunteer], criteria)) for volunteer in active]
     assert len({(cells[0], cells[5]) for _, cells, _ in results}) == 6, "an outcome wasn't tried"
-    expect_same(report("scores")[1:], [[volunteer, *cells] for volunteer, cells, _ in results])
-    expect_same([[row[0], row[2], row[3]] for row in report("colors")[1:]],
+    expect_same(report("scores", criteria)[1:],
+                [[volunteer, *cells] for volunteer, cells, _ in results])
+    expect_same([[row[0], row[2], row[3]] for row in report("colors", criteria)[1:]],
                 [[volunteer, *vote] for volunteer, _, own in results for vote in own.items()])
 
     votes = [vote for _, cells, own in results if cells[0] in ("stable", "consistent")
              for vote in own.items()]
-    header, *totals = report("totals")
+    header, *totals = report("totals", criteria)
     expect_same(totals, [[symbol, str(sum(s == symbol for s, _ in votes))]
                          + [str(votes.count((symbol, name))) for name in header[2:]]
                          for symbol in SYMBOLS])
 
-    found = sorted(report("pairings")[1:])
+    found = sorted(report("pairings", criteria)[1:])
     expect_same(found, sorted(pairings(votes)))
     assert found[0][:2] == ["A", "red"], "the planted pairing wasn't found"
-    report("notes")
+    report("notes", criteria)
 
 
 for seed in range(3):
-    check(seed)
+    check(seed, DEFAULTS)
+check(3, Criteria(cutoff=60.5, min_picks=3, min_symbols=8))
+check(4, Criteria(cutoff=135, min_picks=2, min_symbols=2))
+check(5, Criteria(cutoff=135, min_picks=4, min_symbols=7))
+check(6, Criteria(cutoff=170, min_picks=2, min_symbols=12))
