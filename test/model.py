@@ -5,7 +5,7 @@ import io
 import os
 import random
 import subprocess
-from collections import Counter, defaultdict, namedtuple
+from collections import Counter, namedtuple
 from fractions import Fraction
 from itertools import combinations, product
 from math import comb, dist
@@ -18,11 +18,15 @@ NAMES = {
     "#801090": "purple", "#ffb0c8": "pink", "#804010": "brown", "#000000": "black",
     "#484848": "gray", "#909090": "gray", "#ffffff": "white",
 }
+PALE = ["#ffb0c8", "#80c8f0", "#909090", "#ffffff"]
 SYMBOLS = list("ABCDEFGHIJ") + ["7", "10"]
 ANSWER_FILES = ["first.csv", "second.csv"]
 
 Criteria = namedtuple("Criteria", "cutoff min_picks min_symbols")
 DEFAULTS = Criteria(cutoff=135, min_picks=3, min_symbols=8)
+
+# `scores` is the cells after the id. `said` is each listed symbol's answers in the scored sessions.
+Result = namedtuple("Result", "scores said notes")
 
 
 def luv(code):
@@ -38,17 +42,23 @@ def luv(code):
     return (lightness, 13 * lightness * (u - 0.1978398), 13 * lightness * (v - 0.4683363))
 
 
-def invent_rows(rng, volunteer):
+def invent_rows(rng, volunteer, criteria):
     colors, rows = list(NAMES), []
     own = {symbol: rng.choice(colors) for symbol in SYMBOLS} | {"A": "#f01010"}
+    if rng.random() < 0.1:
+        own = {symbol: rng.choice(PALE) for symbol in SYMBOLS}
     error_rate, none_rate = rng.choice([0, 0.1, 0.3, 1]), rng.choice([0, 0, 0.05, 0.3])
     for session in range(rng.choice([0, 1, 1, 2, 2, 3])):
         habit = rng.random()
         if habit < 0.15:
             own = {symbol: rng.choice(colors) for symbol in SYMBOLS}
         favorites = rng.choice([["#000000", "#484848"], ["#1010f0", "#80c8f0"]])
-        shown = rng.sample(SYMBOLS, rng.choice([7, 8, 9, 12, 12])) * rng.choice([2, 3, 3, 3, 4, 4])
+        rounds = criteria.min_picks + rng.choice([-1] + [0, 0, 1] * 4)
+        shown = rng.sample(SYMBOLS, rng.choice([7, 8, 9, 12, 12])) * rounds
         rng.shuffle(shown)
+        if rng.random() < 0.1:  # The repeats come back to back, until a point that varies.
+            end = rng.randrange(len(shown) // 2, len(shown) + 1)
+            shown[:end] = sorted(shown[:end])
         for trial, symbol in enumerate(shown):
             color = rng.choice(colors) if rng.random() < error_rate else own[symbol]
             if habit > 0.85 and rng.random() < 0.85:
@@ -61,8 +71,12 @@ def invent_rows(rng, volunteer):
     return rows
 
 
+def center_of(picks):
+    return [median(axis) for axis in zip(*map(luv, picks))]
+
+
 def is_one_color(picks):
-    center = [median(axis) for axis in zip(*map(luv, picks))]
+    center = center_of(picks)
     nearby = sum(dist(luv(pick), center) <= 30 for pick in picks)
     same_name = max(Counter(NAMES[pick] for pick in picks).values())
     return Fraction(max(nearby, same_name), len(picks)) >= Fraction(4, 5)
@@ -72,45 +86,114 @@ def score(pairs):
     return 3 * mean(dist(luv(a), luv(b)) for a, b in pairs)
 
 
+def counted_trials(rows):
+    """Returns one copy of each row that no other disputes, in the order they were shown."""
+    versions = Counter(row[:4] for row in set(rows))
+    return sorted(row for row in set(rows) if versions[row[:4]] == 1)
+
+
+def answers_by_symbol(rows):
+    trials = counted_trials(rows)
+    answers = {symbol: [trial[4] for trial in trials if trial[3] == symbol] for symbol in SYMBOLS}
+    return {symbol: said for symbol, said in answers.items() if said}
+
+
+def picks_in(said):
+    return [color for color in said if color.startswith("#")]
+
+
+def completed(session, criteria):
+    return {symbol: picks_in(said) for symbol, said in session.items()
+            if len(picks_in(said)) >= criteria.min_picks}
+
+
+def with_noun(number, one, several):
+    return f"{number} {one if number == 1 else several}"
+
+
+def session_notes(rows, criteria):
+    trials, session = counted_trials(rows), answers_by_symbol(rows)
+    if copies := sum(rows.count(trial) - 1 for trial in trials):
+        yield "duplicate_rows", f"ignored {with_noun(copies, 'copy', 'copies')} of other rows"
+    if conflicts := len({row[:4] for row in rows}) - len(trials):
+        left_out = with_noun(conflicts, "trial", "trials")
+        yield "conflicting_trials", f"left out {left_out} whose rows disagree"
+    if blanks := sum(trial[4] == "" for trial in trials):
+        yield "blank_trials", f"{with_noun(blanks, 'trial', 'trials')} had no answer"
+    back_to_back = sum(a[3] == b[3] for a, b in zip(trials, trials[1:]))
+    if len(session) > 1 and back_to_back > (len(trials) - len(session)) / 2:
+        yield "unshuffled", "most repeats came back to back, which makes them easy to recall"
+    if colorless := [symbol for symbol, said in session.items() if "none" in said]:
+        yield "no_color", "answered no color at least once for " + " ".join(colorless)
+    done = completed(session, criteria)
+    only_none = [symbol for symbol in colorless if not picks_in(session[symbol])]
+    if short := [symbol for symbol in session if symbol not in done and symbol not in only_none]:
+        yield "incomplete_symbols", f"under {criteria.min_picks} colors for " + " ".join(short)
+    if len(done) < criteria.min_symbols:
+        needed = f"{len(done)} of the {criteria.min_symbols} symbols needed"
+        yield "too_few_symbols", f"set aside: completed {needed}"
+    elif is_one_color(sum(done.values(), [])):
+        yield "one_color", "set aside: nearly every pick was the same color"
+
+
 def assess(rows, criteria):
-    """Returns the cells after the id in `scores`, and the volunteer's vote for each symbol."""
-    rows = set(rows)
-    versions = Counter(row[:4] for row in rows)
-    sessions = defaultdict(lambda: defaultdict(list))
-    for row in rows:
-        if versions[row[:4]] == 1 and row[4]:
-            sessions[row[1]][row[3]].append(row[4])
+    sessions, notes = [], []
+    for label in sorted({row[1] for row in rows}):
+        own_rows = [row for row in rows if row[1] == label]
+        sessions.append(answers_by_symbol(own_rows))
+        notes += [[str(label), *note] for note in session_notes(own_rows, criteria)]
+    if not rows:
+        notes.append(["", "no_answers", "on the roster, but has no rows"])
 
-    def completed(session):
-        picks = {symbol: [c for c in said if c != "none"] for symbol, said in session.items()}
-        return {symbol: own for symbol, own in picks.items() if len(own) >= criteria.min_picks}
-
-    full = [s for s in sessions.values() if len(completed(s)) >= criteria.min_symbols]
+    full = [s for s in sessions if len(completed(s, criteria)) >= criteria.min_symbols]
     if not full:
-        return ["unscorable", "", "", "", "", "too few symbols"], {}
-    usable = [s for s in full if not is_one_color(sum(completed(s).values(), []))]
-    picks = [c for s in sessions.values() for said in s.values() for c in said if c != "none"]
-    if not usable or is_one_color(picks):
-        return ["unscorable", "", "", "", "", "nearly one color"], {}
+        return Result(["unscorable", "", "", "", "", "too few symbols"], {}, notes)
+    usable = [s for s in full if not is_one_color(sum(completed(s, criteria).values(), []))]
+    if not usable or is_one_color(picks_in(trial[4] for trial in counted_trials(rows))):
+        notes.append(["", "one_color", "unscorable: picked nearly one color"])
+        return Result(["unscorable", "", "", "", "", "nearly one color"], {}, notes)
 
-    withins, betweens, votes = [], [], {}
+    withins, betweens, centers, said = [], [], [], {}
+    scored = [completed(session, criteria) for session in usable]
     for symbol in SYMBOLS:
-        groups = [completed(s)[symbol] for s in usable if symbol in completed(s)]
+        groups = [session[symbol] for session in scored if symbol in session]
         if groups:
             withins.append(mean(score(combinations(group, 2)) for group in groups))
+            centers.append(center_of(sum(groups, [])))
         if len(groups) > 1:
             betweens.append(score(p for a, b in combinations(groups, 2) for p in product(a, b)))
-        said = [NAMES.get(color, "none") for s in usable for color in s.get(symbol, [])]
-        if len(said) >= criteria.min_picks:
-            votes[symbol] = next((n for n in said if 2 * said.count(n) > len(said)), "mixed")
+        answers = [color for s in usable for color in s.get(symbol, []) if color]
+        if len(answers) >= criteria.min_picks:
+            said[symbol] = answers
 
     within = round(mean(withins), 1)
     between = round(mean(betweens), 1) if len(betweens) >= criteria.min_symbols else None
     kind = ("inconsistent" if within >= criteria.cutoff else "consistent" if between is None
             else "stable" if between < criteria.cutoff else "drifting")
+    if len(usable) > 1 and between is None:
+        needed = f"{len(betweens)} of the {criteria.min_symbols} symbols needed"
+        notes.append(["", "little_overlap", f"no between score: retested {needed}"])
+    palette_score = round(3 * mean(dist(a, b) for a, b in combinations(centers, 2)), 1)
+    if kind in ("stable", "consistent") and palette_score < criteria.cutoff:
+        detail = "different symbols' colors are alike enough to pass the cutoff"
+        notes.append(["", "narrow_palette", detail])
     cells = [kind, str(len(usable)), str(len(withins)), f"{within:.1f}",
              "" if between is None else f"{between:.1f}", ""]
-    return cells, votes
+    return Result(cells, said, notes)
+
+
+def vote_of(answers):
+    names = [NAMES.get(color, "none") for color in answers]
+    return next((name for name in names if 2 * names.count(name) > len(names)), "mixed")
+
+
+def most_typical(answers):
+    """Returns the picks with the vote's name that are nearest their median. There may be a tie."""
+    picks = [pick for pick in picks_in(answers) if NAMES[pick] == vote_of(answers)]
+    if not picks:
+        return {""}
+    distances = {pick: dist(luv(pick), center_of(picks)) for pick in picks}
+    return {pick for pick in picks if distances[pick] < min(distances.values()) + 1e-9}
 
 
 def pairings(votes):
@@ -151,7 +234,7 @@ def check(seed, criteria):
     rng = random.Random(seed)
     active = [f"v{number:03}" for number in range(300)]
     withdrawn = [f"gone{number}" for number in range(30)]
-    invented = {volunteer: invent_rows(rng, volunteer) for volunteer in active + withdrawn}
+    invented = {who: invent_rows(rng, who, criteria) for who in active + withdrawn}
     rows = sum(invented.values(), [])
     rng.shuffle(rows)
     rows = [(rng.choice([who, who.upper(), f" {who}"]), *rest) for who, *rest in rows]
@@ -163,15 +246,27 @@ def check(seed, criteria):
         csv.writer(file).writerows([("volunteer", "status")] + [(v, "active") for v in invented]
                                    + [(v, "withdrawn") for v in withdrawn])
 
-    results = [(volunteer, *assess(invented[volunteer], criteria)) for volunteer in active]
-    assert len({(cells[0], cells[5]) for _, cells, _ in results}) == 6, "an outcome wasn't tried"
+    results = {volunteer: assess(invented[volunteer], criteria) for volunteer in active}
+    outcomes = {(result.scores[0], result.scores[5]) for result in results.values()}
+    assert len(outcomes) == 6, "an outcome wasn't tried"
     expect_same(report("scores", criteria)[1:],
-                [[volunteer, *cells] for volunteer, cells, _ in results])
-    expect_same([[row[0], row[2], row[3]] for row in report("colors", criteria)[1:]],
-                [[volunteer, *vote] for volunteer, _, own in results for vote in own.items()])
+                [[volunteer, *result.scores] for volunteer, result in results.items()])
 
-    votes = [vote for _, cells, own in results if cells[0] in ("stable", "consistent")
-             for vote in own.items()]
+    colors = report("colors", criteria)[1:]
+    expect_same([row[:4] + row[5:] for row in colors],
+                [[volunteer, result.scores[0], symbol, vote_of(answers), str(len(answers))]
+                 for volunteer, result in results.items()
+                 for symbol, answers in result.said.items()])
+    for volunteer, _, symbol, _, typical, _ in colors:
+        wanted = most_typical(results[volunteer].said[symbol])
+        assert typical in wanted, f"got {typical} for {volunteer} {symbol}, but expected {wanted}"
+
+    notes = [[volunteer, *note] for volunteer, result in results.items() for note in result.notes]
+    expect_same(report("notes", criteria)[1:], notes)
+
+    votes = [(symbol, vote_of(answers)) for result in results.values()
+             if result.scores[0] in ("stable", "consistent")
+             for symbol, answers in result.said.items()]
     header, *totals = report("totals", criteria)
     expect_same(totals, [[symbol, str(sum(s == symbol for s, _ in votes))]
                          + [str(votes.count((symbol, name))) for name in header[2:]]
@@ -180,12 +275,14 @@ def check(seed, criteria):
     found = sorted(report("pairings", criteria)[1:])
     expect_same(found, sorted(pairings(votes)))
     assert found[0][:2] == ["A", "red"], "the planted pairing wasn't found"
-    report("notes", criteria)
+    return {note[2] for note in notes}
 
 
-for seed in range(3):
-    check(seed, DEFAULTS)
-check(3, Criteria(cutoff=60.5, min_picks=3, min_symbols=8))
-check(4, Criteria(cutoff=135, min_picks=2, min_symbols=2))
-check(5, Criteria(cutoff=135, min_picks=4, min_symbols=7))
-check(6, Criteria(cutoff=170, min_picks=2, min_symbols=12))
+RUNS = [DEFAULTS] * 3 + [
+    Criteria(cutoff=60.5, min_picks=3, min_symbols=8),
+    Criteria(cutoff=135, min_picks=2, min_symbols=2),
+    Criteria(cutoff=135, min_picks=4, min_symbols=7),
+    Criteria(cutoff=170, min_picks=2, min_symbols=12),
+]
+kinds_of_note = set().union(*(check(seed, criteria) for seed, criteria in enumerate(RUNS)))
+assert len(kinds_of_note) == 11, "a kind of note wasn't tried"
