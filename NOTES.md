@@ -27,7 +27,8 @@ SPEC.md is a short brief, so these were decided here. A researcher should confir
 
 ## Other rules
 - Volunteer ids, session labels, headers and the words in cells ignore case and surrounding spaces.
-  An id is printed as it's first spelled on the roster, and a session label in lower case.
+  Ids also ignore invisible characters, such as a zero-width space. An id is printed as it's first
+  spelled on the roster, and a session label in lower case.
 - If the roster lists someone twice, a withdrawal wins. An active volunteer with no rows is
   unscorable.
 - An option that takes a value is refused if it's given twice, so a second roster can't replace

@@ -1,8 +1,7 @@
 // Puts each volunteer in a consistency class.
-import unicode
 import ./agreement { Agreement, Score }
 import ./palette { Palette }
-import ./registry { Registry, Volunteer }
+import ./registry { Registry, Volunteer, key_of }
 import ./screening { Flaw, Minimums }
 import ./session { Session }
 
@@ -93,14 +92,14 @@ pub fn assess(volunteer: Volunteer, criteria: Criteria) -> Assessment {
 pub fn assess_all(from: Registry, criteria: Criteria) -> List<Assessment> {
   // Each active volunteer has exactly one, however their id is spelled, and nobody else has any.
   claim every key: Text {
-    result.count(one => unicode.name_key(one.id) == key) == Int(from.volunteers.has(key))
+    result.count(one => key_of(one.id) == key) == Int(from.volunteers.has(key))
   }
 
-  claim every one in result { not from.withdrawn.has(unicode.name_key(one.id)) }
+  claim every one in result { not from.withdrawn.has(key_of(one.id)) }
 
   // Each is made from that volunteer's answers alone.
   claim every one in result {
-    identical(one, assess(from.volunteers[unicode.name_key(one.id)], criteria))
+    identical(one, assess(from.volunteers[key_of(one.id)], criteria))
   }
 
   var assessments = from.volunteers.map((_, volunteer) => assess(volunteer, criteria))

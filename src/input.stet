@@ -11,7 +11,7 @@ pub fn read_roster(text: Str) -> Registry {
   var roster = Registry.new()
   for_each_row(text, ["volunteer", "status"], row => {
     id = cell(row, "volunteer")
-    if not answer.is_label(id) {
+    if not answer.is_label(id) or registry.key_of(id).is_empty() {
       fail bad_row(row, "the volunteer must be a label on one line")
     }
 

@@ -36,6 +36,13 @@ test "a withdrawal wins over an active row" {
   expect read_roster("volunteer,status\n" + rows).volunteers.is_empty()
 }
 
+test "an invisible character doesn't keep a withdrawal from matching" {
+  id = each("wes\u{200b}", "\u{feff}wes", "w\u{ad}es", "wes \u{2060}")
+  expect read_roster("volunteer,status\nwes,active\n{id},withdrawn\n").volunteers.is_empty()
+  expect read_roster("volunteer,status\n{id},active\nwes,withdrawn\n").volunteers.is_empty()
+  expect answer_counts(load(header + "{id},1,1,A,none\n")) == ["Ann=0"]
+}
+
 test "a bad roster is refused" {
   expect read_roster("volunteer,status\nwes,withdrew\n") fails BadInput {
     line: 2,
@@ -43,6 +50,7 @@ test "a bad roster is refused" {
   }
 
   expect read_roster("volunteer,status\nann,active\n,active\n") fails BadInput { line: 3, .. }
+  expect read_roster("volunteer,status\n\u{200b},active\n") fails BadInput { line: 2, .. }
   expect read_roster("") fails BadInput { line: 1, .. }
 }
 

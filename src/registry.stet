@@ -8,7 +8,20 @@ pub type Status = active | withdrawn
 // `id` is spelled as on the roster.
 pub data Volunteer { id: Text, answers: List<Answer> = [] }
 
-// Both collections are keyed by `unicode.name_key` of the id.
+// Ids that look the same are one person. Otherwise a character that was pasted in unseen could
+// keep a withdrawal from matching.
+pub fn key_of(id: Str) -> Text {
+  if id.bytes.is_ascii() { return unicode.name_key(id) }
+
+  var visible = ""
+  for c in id.chars {
+    if not unicode.is_default_ignorable(c) { visible.push_char(c) }
+  }
+
+  unicode.name_key(visible)
+}
+
+// Both collections are keyed by `key_of` the id.
 pub type Registry {
   pub readonly volunteers: Map<Text, Volunteer>,
   pub readonly withdrawn: Set<Text>,
@@ -17,7 +30,7 @@ pub type Registry {
   claim every key, _ in @volunteers { not @withdrawn.has(key) }
 
   // Each volunteer is filed under their own id, so nobody can be here twice.
-  claim every key, volunteer in @volunteers { key == unicode.name_key(volunteer.id) }
+  claim every key, volunteer in @volunteers { key == key_of(volunteer.id) }
 
 pub type NotOnRoster {}
 
@@ -25,7 +38,7 @@ pub fn Registry.new() -> Registry { Registry { volunteers: Map(), withdrawn: Set
 
 // Someone may be listed twice, and then a withdrawal wins, whichever row comes first.
 pub fn Registry.enroll(edit self, id: Str, status: Status) {
-  spec own_key = unicode.name_key(id)
+  spec own_key = key_of(id)
   claim @withdrawn.has(own_key) == (status is :withdrawn or (old @withdrawn).has(own_key))
   claim @volunteers.has(own_key) == not @withdrawn.has(own_key)
   claim every key in old @withdrawn { @withdrawn.has(key) }
@@ -42,7 +55,7 @@ pub fn Registry.enroll(edit self, id: Str, status: Status) {
 
   claim every key in @withdrawn { key == own_key or (old @withdrawn).has(key) }
 
-  key = unicode.name_key(id)
+  key = key_of(id)
   match status {
     :withdrawn => {
       @volunteers.swap_remove(key)
@@ -55,7 +68,7 @@ pub fn Registry.enroll(edit self, id: Str, status: Status) {
 }
 
 pub fn Registry.record(edit self, id: Str, cells: AnswerCells) {
-  spec own_key = unicode.name_key(id)
+  spec own_key = key_of(id)
 
   // A withdrawn volunteer's row changes nothing, and can't even cause an error.
   claim if (old @withdrawn).has(own_key) { succeeds and identical(self, old self) }
@@ -76,7 +89,7 @@ pub fn Registry.record(edit self, id: Str, cells: AnswerCells) {
     other == own_key or @volunteers.get(other) == (old @volunteers).get(other)
   }
 
-  key = unicode.name_key(id)
+  key = key_of(id)
   if @withdrawn.has(key) { return }
   edit volunteer = @volunteers.get(key) else fail NotOnRoster {}
   volunteer.answers.push(Answer.parse(cells))
