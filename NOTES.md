@@ -31,6 +31,7 @@ SPEC.md is a short brief, so these were decided here. A researcher should confir
   spelled on the roster, and a session label in lower case.
 - If the roster lists someone twice, a withdrawal wins. An active volunteer with no rows is
   unscorable.
+- A roster is refused if a quoted cell runs on over a line that reads as a withdrawal.
 - An option that takes a value is refused if it's given twice, so a second roster can't replace
   the first.
 - The first bad row stops the run, with nothing printed but its file, line and fault. Its cells

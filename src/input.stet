@@ -15,12 +15,27 @@ pub fn read_roster(text: Str) -> Registry {
       fail bad_row(row, "the volunteer must be a label on one line")
     }
 
+    if row.row.any(each_cell => hides_a_withdrawal(each_cell)) {
+      fail bad_row(row, "a quoted cell runs on over a withdrawal, so look for a stray quote")
+    }
+
     status = Status.from_name(cell(row, "status").lower_ascii())
       else fail bad_row(row, "the status must be active or withdrawn")
     roster.enroll(id, status)
   })
 
   roster
+}
+
+const separators = ascii_set(",;\t|")
+
+// Two stray quotes in a column of remarks are valid CSV, and make the rows between them one cell.
+fn hides_a_withdrawal(text: Str) -> Bool {
+  (_, some(later_lines)) = text.cut('\n') else return false
+  later_lines.lines().any(line => {
+    parts = line.split_in(separators).list()
+    parts.size > 1 and parts.any(part => unicode.name_key(part) == "withdrawn")
+  })
 }
 
 pub fn read_answers(edit into: Registry, text: Str) {

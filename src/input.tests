@@ -43,6 +43,22 @@ test "an invisible character doesn't keep a withdrawal from matching" {
   expect answer_counts(load(header + "{id},1,1,A,none\n")) == ["Ann=0"]
 }
 
+test "stray quotes on the roster can't swallow a withdrawal" {
+  rows = "volunteer,status,remarks\nwes,active,\nann,active,\"\nwes, Withdrawn,\"\n"
+  text = rows.replace(",", each(",", ";", "\t", "|")).replace("\n", each("\n", "\r\n"))
+  expect read_roster(text) fails BadInput {
+    line: 3,
+    reason: "a quoted cell runs on over a withdrawal, so look for a stray quote",
+  }
+
+  expect read_roster(rows.replace("\n", "\r")) fails BadInput { line: 1, .. }
+}
+
+test "a remark on the roster may have several lines" {
+  text = "volunteer,status,remarks\nann,active,\"moved, and has not\nwithdrawn\"\n"
+  expect answer_counts(read_roster(text)) == ["ann=0"]
+}
+
 test "a bad roster is refused" {
   expect read_roster("volunteer,status\nwes,withdrew\n") fails BadInput {
     line: 2,
