@@ -1,0 +1,40 @@
+import ./answer { Answer }
+import ./color { Rgb }
+import ./examples { answers_in }
+import ./registry { Volunteer }
+import ./screening { Minimums }
+
+// With so few choices, short lists often have retests, ties, repeated rows and conflicts.
+type Choice = Int where 0 <= it <= 2
+type Shade = black | white | red | other(Rgb) | no_color | blank
+data Showing { session: Choice, symbol: Choice, shades: [Shade; 3] }
+
+fn rows_for(showing: Showing) -> List<Answer> {
+  cells = showing.shades.map(shade => match shade {
+    :black => "#000000"
+    :white => "#ffffff"
+    :red => "#ff0000"
+    :other(color) => color.hex()
+    :no_color => "none"
+    :blank => "-"
+  })
+
+  answers_in("{showing.session}", "{showing.symbol} {cells.join(" ")}")
+}
+
+test "no report panics or has a ragged row at the lowest minimums" (people: [List<Showing>; 3]) {
+  criteria = Criteria { minimums: Minimums { picks: 2, symbols: 2 } }
+  assessments = people.map(showings => {
+    answers = showings.flat_map(showing => rows_for(showing))
+    assessment.assess(Volunteer { id: "ann", answers }, criteria)
+  })
+
+  sheets = [
+    scores(assessments),
+    colors(assessments),
+    notes(assessments, criteria),
+    totals(assessments),
+    pairings(assessments),
+  ]
+  for sheet in sheets { expect sheet.rows.all(row => row.size == sheet.columns.size) }
+}
