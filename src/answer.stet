@@ -33,6 +33,8 @@ pub table BadCell | message: Str {
 }
 
 pub fn Answer.parse(cells: AnswerCells) -> Answer {
+  claim if succeeds { Response.parse(cells.color) == result.response }
+
   if not is_label(cells.session) { fail BadCell.session }
   Answer {
     session: unicode.name_key(cells.session),
