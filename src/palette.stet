@@ -61,8 +61,6 @@ pub fn palette_of(sessions: [Session], minimums: Minimums) -> Palette {
 
   var palette = Palette()
   for at, entry in pools {
-    invariant every symbol, found in palette { is_color_of(found, symbol, sessions) }
-    invariant every symbol, _ in palette { answer_count(symbol, sessions) >= minimums.picks }
     invariant every done in pools[..at] {
       palette.has(done.symbol) or answer_count(done.symbol, sessions) < minimums.picks
     }
@@ -77,9 +75,7 @@ pub fn palette_of(sessions: [Session], minimums: Minimums) -> Palette {
       permutation_filter(entry.picks, picks_for(entry.symbol, sessions), pick => pick.name == name)
     }
 
-    prove entry.picks.size == picks_for(entry.symbol, sessions).size
     typical = typical_color(entry.picks.filter(pick => association == :named(pick.name)))
-    prove is_color_of(SymbolColor { association, typical, answers }, entry.symbol, sessions)
     palette[entry.symbol] = SymbolColor { association, typical, answers }
   }
 

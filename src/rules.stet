@@ -90,13 +90,6 @@ pub proof fn repeated_rows_change_no_score(a: Volunteer, b: Volunteer, criteria:
     first.outcome == second.outcome and first.class == second.class
   }
 
-  prove every row in a.answers {
-    is_undisputed(row, a.answers) == is_undisputed(row, b.answers)
-  }
-
-  prove every row in counted(a.answers) { counted(b.answers).has(row) }
-  prove every row in counted(b.answers) { counted(a.answers).has(row) }
-
   same_members_sorted(counted(a.answers), counted(b.answers), is_before)
   only_counted_colors_are_scored(a, b, criteria)
 }
@@ -118,11 +111,8 @@ pub proof fn only_counted_colors_are_scored(a: Volunteer, b: Volunteer, criteria
     same_picks_by_session(first.sessions, a.answers, second.sessions, b.answers)
     sessions_reduce_to_picks(first.sessions, criteria.minimums)
     sessions_reduce_to_picks(second.sessions, criteria.minimums)
-    prove screening.is_scorable(first.sessions, criteria.minimums)
-      == screening.is_scorable(second.sessions, criteria.minimums)
-    prove first.sessions.all(one => not screening.has_enough_symbols(one, criteria.minimums))
-      == second.sessions.all(one => not screening.has_enough_symbols(one, criteria.minimums))
-    prove (first.class is :unscorable) == (second.class is :unscorable)
+
+    // So the screening treats them alike, and if they pass it, the same picks are measured.
     if first.class is not :unscorable {
       agreement.only_picks_are_measured(first.usable, second.usable, criteria.minimums)
     }

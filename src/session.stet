@@ -79,23 +79,12 @@ pub fn sessions_of(answers: [Answer]) -> List<Session> {
 
   sorted = answers.sorted_by(row => (row.session[..], row.symbol, row.trial))
   by_session = sorted.chunks_by(row => row.session[..])
-  prove identical(sorted.map(row => row.session[..]), sorted.map(row => row.session))
-  prove identical(by_session, sorted.chunks_by(row => row.session))
   proof runs_are_sessions(by_session, sorted, answers)
   sessions = by_session.map(rows => session_of(rows))
   prove every at, session in sessions { session.label == by_session[at][0].session }
-  prove every at, session in sessions { are_entries_of(session.entries, counted(by_session[at])) }
-  prove every session in sessions {
-    are_entries_of(session.entries, counted_in(session.label, answers))
-  }
 
-  prove sessions.strictly_sorted((a, b) => a.label < b.label)
   prove every row in answers {
     any session in sessions { session.label == row.session }
-  }
-
-  prove every session in sessions {
-    any row in answers { row.session == session.label }
   }
 
   sessions

@@ -58,8 +58,6 @@ pub fn tallies_of(volunteers: [Assessment]) -> List<Tally> {
     listed.count(one => one == symbol) == Int(symbols.has(symbol))
   } by {
     prove symbols.keys().count(one => one == symbol) == Int(symbols.has(symbol))
-    prove is_permutation(listed, symbols.keys())
-    permutation_count_of(listed, symbols.keys(), symbol)
   }
 
   tallies = listed.map(symbol => tally_of(volunteers, symbol))

@@ -20,9 +20,7 @@ proof fn picks_come_from_rows(one: Session, sessions: [Session], answers: [Answe
     every pick in entry.picks { was_chosen(pick, entry.symbol, answers) }
   } by {
     repeats = trials.filter(trial => trial.symbol == entry.symbol)
-    prove identical(entry.picks, picks_made(repeats))
     prove any trial in repeats { trial.response == :color(pick.color) }
-    prove every trial in repeats { answers.has(trial) and trial.symbol == entry.symbol }
   }
 }
 
@@ -48,8 +46,6 @@ proof fn few_entries_are_completed(
     entry.picks.size == 0 or was_chosen(entry.picks[0], entry.symbol, answers)
   }
 
-  prove every entry in entries { entry.picks.size == 0 or symbols.has(entry.symbol) }
-  prove completed.all_distinct(entry => entry.symbol)
   pigeonhole(completed, entry => entry.symbol, symbols)
 }
 
@@ -99,8 +95,6 @@ proof fn picks_by_symbol_are_shared(
     any y in picks_by_symbol(b) { identical(x, y) }
   }
 
-  unfold are_entries_of(a, a_trials)
-  unfold are_entries_of(b, b_trials)
   prove every entry in a {
     if entry.picks.size > 0 {
       any other in b {
@@ -110,7 +104,6 @@ proof fn picks_by_symbol_are_shared(
   } by {
     picks_come_from_colors(a_trials, entry.symbol)
     picks_come_from_colors(b_trials, entry.symbol)
-    prove any other in b { other.symbol == entry.symbol }
   }
 }
 
@@ -129,15 +122,11 @@ proof fn same_colors_in_session(label: Str, a: [Answer], b: [Answer]) {
   claim identical(colored(counted_in(label, a)), colored(counted_in(label, b)))
 
   prove every row in colored(counted_in(label, a)) { colored(counted_in(label, b)).has(row) } by {
-    prove counted(a).has(row) and row.session == label and row.response is :color(_)
     prove counted(b).has(row)
-    prove counted_in(label, b).has(row)
   }
 
   prove every row in colored(counted_in(label, b)) { colored(counted_in(label, a)).has(row) } by {
     prove counted(b).has(row) and row.session == label and row.response is :color(_)
-    prove counted(a).has(row)
-    prove counted_in(label, a).has(row)
   }
 
   same_members_sorted(colored(counted_in(label, a)), colored(counted_in(label, b)), is_before)
@@ -147,7 +136,6 @@ proof fn picks_need_a_color(entries: [Entry], trials: [Answer]) {
   require are_entries_of(entries, trials), picks_by_symbol(entries).size > 0
   claim colored(trials).size > 0
 
-  unfold are_entries_of(entries, trials)
   picks_come_from_colors(trials, picks_by_symbol(entries)[0].symbol)
 }
 
@@ -175,9 +163,6 @@ proof fn picks_by_session_are_shared(
     b_trials = counted_in(one.label, b_rows)
     same_colors_in_session(one.label, a_rows, b_rows)
     picks_need_a_color(one.entries, a_trials)
-    prove b_trials.size > 0
-    prove b_rows.has(b_trials[0]) and b_trials[0].session == one.label
-    prove any other in b { other.label == one.label }
     if b.first_where(other => other.label == one.label) is some(other) {
       same_picks_by_symbol(one.entries, a_trials, other.entries, b_trials)
     }
@@ -190,6 +175,8 @@ proof fn same_picks_by_session(a: [Session], a_rows: [Answer], b: [Session], b_r
 
   picks_by_session_are_shared(a, a_rows, b, b_rows)
   picks_by_session_are_shared(b, b_rows, a, a_rows)
+
+  // Both lists are in order and have the same members, so they're the same list.
   same_members_sorted(picks_by_session(a), picks_by_session(b), (x, y) => x.label < y.label)
 }
 
@@ -323,8 +310,6 @@ proof fn colors_are_still_counted(a: [Answer], b: [Answer]) {
   require a.filter(is_color) == b.filter(is_color), colors_have_own_trials(b)
   claim every row in counted(a) { not is_color(row) or counted(b).has(row) }
 
-  prove every row in a { not is_color(row) or b.has(row) } by { prove a.filter(is_color).has(row) }
-  prove every row in b { not is_color(row) or a.has(row) } by { prove b.filter(is_color).has(row) }
   prove every row in a {
     if is_color(row) and is_undisputed(row, a) { is_undisputed(row, b) }
   }

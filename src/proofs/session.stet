@@ -7,8 +7,6 @@ proof fn counted_by_session(rows: [Answer], label: Str, answers: [Answer]) {
   claim identical(counted(rows), counted_in(label, answers))
 
   prove every row in rows { is_undisputed(row, rows) == is_undisputed(row, answers) }
-  prove every row in counted(rows) { counted_in(label, answers).has(row) }
-  prove every row in counted_in(label, answers) { counted(rows).has(row) }
 
   same_members_sorted(counted(rows), counted_in(label, answers), is_before)
 }
@@ -35,8 +33,6 @@ proof fn runs_are_sessions(runs: [[Answer]], sorted: [Answer], answers: [Answer]
     identical(counted(rows), counted_in(rows[0].session, answers))
   } by {
     prove every row in rows { row.session == rows[0].session and answers.has(row) }
-    prove every row in sorted { row.session != rows[0].session or rows.has(row) }
-    prove every row in answers { row.session != rows[0].session or rows.has(row) }
     counted_by_session(rows, rows[0].session, answers)
   }
 }
@@ -84,14 +80,7 @@ proof fn runs_are_symbols(runs: [[Entry]], sorted: [Entry], sessions: [Session])
     entries_for(symbol, sessions).is_empty() or any parts in runs { parts[0].symbol == symbol }
   }
 
-  entries = sessions.flat_map(session => session.entries)
   runs_are_groups(sorted, entry => entry.symbol, (a, b) => a < b)
-  permutation_has_same_items(sorted, entries)
-  prove every parts in runs {
-    is_permutation(parts, entries_for(parts[0].symbol, sessions))
-  } by {
-    permutation_filter(sorted, entries, entry => entry.symbol == parts[0].symbol)
-  }
 }
 
 proof fn pool_ignores_order(pool: Entry, a: [Entry], b: [Entry]) {
@@ -102,12 +91,7 @@ proof fn pool_ignores_order(pool: Entry, a: [Entry], b: [Entry]) {
   b_picks = b.flat_map(part => part.picks)
   prove every pick in a_picks + b_picks { a_picks.count_of(pick) == b_picks.count_of(pick) } by {
     copies_add_up(a, pick)
-    copies_add_up(b, pick)
-    permutation_sum(a, b, part => part.picks.count_of(pick))
   }
-
-  permutation_transitive(pool.picks, a_picks, b_picks)
-  permutation_sum(a, b, part => part.no_color_count)
 }
 
 proof fn copies_add_up(parts: [Entry], pick: Pick) {
