@@ -14,6 +14,9 @@ SPEC.md is a short brief, so these were decided here. A researcher should confir
   volunteers' picks aren't evidence of a lasting pairing.
 - **What is chance?** A color's share across all symbols in this registry. Leads of under a tenth
   aren't reported, even where a large registry makes them significant.
+- **When is a row a repeat?** Only when its volunteer, session, symbol and trial all match. So a
+  session that's exported again under another label counts as a retest, and can make someone
+  `stable`. A repeat with another color leaves its trial out, which can move a score either way.
 - **Are `a` and `A` one symbol?** Yes. A study that compares the two cases needs two registries.
 
 ## Rules that must always hold

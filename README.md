@@ -66,23 +66,36 @@ beats `expected` by more than one volunteer and by at least a tenth. The test tr
 independent, though each volunteer gives several, so take `p` and `q` as approximate.
 
 ## What's proved, and what's tested
-Proved, for every input:
-- Only a cell that starts with `#` is read as a color, and a symbol's picks are just the colors
-  that were chosen for it, so an answer of no color never becomes a pick. A symbol is given a color
-  name only if most of its answers were picks with that name. Pooling those answers across sessions
-  is only tested.
-- A volunteer with no session of enough completed symbols is unscorable. So is one who has the same
-  color name for four picks in five. Gathering rows into sessions and picks, catching one color by
-  distance or in a single session, and that everyone else gets a score, are only tested.
-- In a symbol's totals, each stable or consistent volunteer who has an entry for it is counted
-  exactly once, under their own color, and nobody else is counted. Matching rows to volunteers, and
-  that every such symbol is listed, are only tested.
-- Once a withdrawal is read, the registry holds nothing about that volunteer, and their answers
-  change nothing in it and raise no error. Reading the CSV, and that no report or message shows
-  them, are only tested.
-- A listed pairing has at least two volunteers, more than its expected count, and `q` below 0.05.
-  Working out those numbers, and that no pairing is missed, are only tested.
+Proved, for every input and every setting of the options, in any run that finishes:
+- **No color.** Only a cell that starts with `#` is read as a color. Adding or removing answers of
+  no color, or blanks, never changes a class, `within` or `between`, unless one shares its trial
+  with a color, which is a conflict. A volunteer's color for a symbol is a name, or `none`, exactly
+  when more than half of their answers in the scored sessions were that.
+- **Repeated rows.** A volunteer's sessions hold one copy of each trial whose rows agree, and
+  nothing else. Repeating or reordering their rows never changes a class or a score.
+- **Unscorable volunteers.** A volunteer is unscorable exactly when the rules above say so, and
+  then has no score and no colors. So anyone whose picks all have one name is, and so is anyone
+  with colors for too few symbols. Everyone else is scored from just the sessions that weren't set
+  aside. The names, medians and distances that those rules use are only tested.
+- **Withdrawals.** Once a withdrawal is read, the volunteer's rows change nothing and raise no
+  error, and no file of answers can bring them back. An active volunteer's row is filed under them
+  alone. Each active volunteer is assessed once, from their own rows, and nobody else is. `scores`
+  has one row for each assessment, and each row of `colors` and `notes` begins with the id of one.
+  Reading the CSV, telling which ids are the same, and that no other cell or message shows a
+  withdrawn volunteer, are only tested.
+- **Totals.** Each stable or consistent volunteer who has a color, `none` or `mixed` for a symbol is
+  counted exactly once, under that, and nobody else is counted. Each symbol that has such a
+  volunteer gets one row, with their number. The columns for each color are only tested.
+- **Pairings.** A listed pairing's count, and the counts that give its expected count, are those of
+  the totals. It beats that by more than one volunteer and by a tenth, and has `q` below 0.05.
+  Working out `p` and `q`, printing the numbers, and that no pairing is missed, are only tested.
 
-Everything else is only tested, including the color conversion, the names, the scores, the handling
-of duplicate rows and the notes. test/model.py compares the program with a separate plain model, and
-test/large.py runs it on a million answers, which takes about 2 seconds and 300 MB for each command.
+src/rules.stet states the rules about scoring from a volunteer's rows to their result, and the other
+claims are beside the code. Overflow, indexes and `require` lines that the compiler doesn't prove
+are checked at run time, and would stop the run.
+
+Everything else is only tested, including the color conversion, the names, the scores' arithmetic,
+`typical`, the notes, and the command line with its refusal of a second roster. test/model.py
+compares every column of all five reports with a separate plain model, under five sets of options.
+test/large.py runs the program on a million answers, which takes 2 to 3 seconds and about 300 MB for
+each command.
