@@ -11,6 +11,11 @@ fn answer_counts(loaded: Registry) -> List<Text> {
   loaded.volunteers.map((_, volunteer) => "{volunteer.id}={volunteer.answers.size}")
 }
 
+fn line_refused(read_file: fn() fails BadInput) -> Int? {
+  read_file() catch e { return e.line }
+  none
+}
+
 test "answers are filed under the roster's spelling" {
   expect answer_counts(load(header + "ann,1,1,A,#ff0000\n ANN ,1,2,B,none\n")) == ["Ann=2"]
 }
@@ -94,4 +99,25 @@ test "stray quotes can't pull a withdrawn volunteer's row into a label" {
     line: 2,
     reason: "the session must be a label on one line",
   }
+}
+
+test "stray quotes can't hide a withdrawal in the header, in their first row or after a CR" {
+  (text, line) = each(
+    ("volunteer,status,\"remarks\nwes,withdrawn,\"\nwes,active,\n", 1),
+    ("volunteer,site,status\nwes,\",withdrawn\nann,\",active\n", 2),
+    ("volunteer,status,site\nwes,active,\nann,active,\"\rwes,withdrawn,\"\n", 3),
+  )
+
+  expect line_refused(() => { _ = read_roster(text) }) == line
+}
+
+test "stray quotes can't give a withdrawn volunteer's answer to someone else" {
+  text = "volunteer,site,session,trial,symbol,color\nann,\",1,1,A,none\nwes,\",2,1,Q,#123456\n"
+  expect load(text) fails BadInput { line: 2, .. }
+}
+
+test "stray quotes can't drop an answer" {
+  first = each("ann", "wes")
+  text = "volunteer,session,trial,symbol,color,site\n{first},1,1,A,none,\"\nann,1,2,B,none,\"\n"
+  expect load(text) fails BadInput { line: 2, .. }
 }
