@@ -121,3 +121,48 @@ test "stray quotes can't drop an answer" {
   text = "volunteer,session,trial,symbol,color,site\n{first},1,1,A,none,\"\nann,1,2,B,none,\"\n"
   expect load(text) fails BadInput { line: 2, .. }
 }
+
+// Returns every text in which a quote opens at one cell, and closes at a cell of a later row.
+fn with_stray_quotes(rows: [List<Text>], separator: Str, ending: Str) -> List<Text> {
+  var texts = List<Text>()
+  width = rows[0].size
+  for opens in 0..(rows.size - 1) * width {
+    for closes in (opens / width + 1) * width..rows.size * width {
+      var damaged = copy rows
+      damaged[opens / width][opens % width].insert(0, "\"")
+      damaged[closes / width][closes % width].add("\"")
+      texts.push(damaged.map(row => row.join(separator) + ending).join(""))
+    }
+  }
+
+  texts
+}
+
+// Splits each line into cells, and moves the first `count` columns to the end.
+fn rotated(lines: [Str], count: Int) -> List<List<Text>> {
+  lines.map(line => {
+    cells: List<Text> = line.split(',').map(part => "{part}")
+    cells[count..] + cells[..count]
+  })
+}
+
+test "a roster whose rows are joined by quotes is refused, wherever they are" {
+  lines = ["volunteer,site,status,memo", "wes,,withdrawn,", "ann,,active,x", "bob,x,Withdrawn,"]
+  rows = rotated(lines, each(0..4))
+  texts = with_stray_quotes(rows, each(",", ";", "\t", "|"), each("\n", "\r\n"))
+  accepted = texts.filter(text => line_refused(() => { _ = read_roster(text) }) is none)
+  expect accepted.size == 0
+}
+
+test "answers whose rows are joined by quotes are refused, wherever they are" {
+  lines = [
+    "volunteer,site,session,trial,symbol,color,memo",
+    "ann,,1,1,A,#ff0000,",
+    "wes,,,,,,",
+    "ann,x,1,2,B,none,x",
+  ]
+  rows = rotated(lines, each(0..7))
+  texts = with_stray_quotes(rows, each(",", ";", "\t", "|"), each("\n", "\r\n"))
+  accepted = texts.filter(text => line_refused(() => { _ = load(text) }) is none)
+  expect accepted.size == 0
+}
