@@ -34,7 +34,9 @@ SPEC.md is a short brief, so these were decided here. A researcher should confir
   spelled on the roster, and a session label in lower case.
 - If the roster lists someone twice, a withdrawal wins. An active volunteer with no rows is
   unscorable.
-- A roster is refused if a quoted cell runs on over a line that reads as a withdrawal.
+- A quoted cell may have several lines, but a file is refused if one joins lines that could each be
+  a row, or joins such a line to the header. On the roster that's a line of several cells with a
+  status among them. In the answers it's a full-width line with a color, `none` or an empty cell.
 - An option that takes a value is refused if it's given twice, so a second roster can't replace
   the first.
 - The first bad row stops the run, with nothing printed but its file, line and fault. Its cells

@@ -1,25 +1,30 @@
 // Reads the roster and the answers from CSV text.
 import csv
 import unicode
-import ./answer { AnswerCells, BadCell }
+import ./answer { AnswerCells, BadCell, Response }
 import ./registry { NotOnRoster, Registry, Status }
 
 // `reason` never quotes the file, so it can't name a withdrawn volunteer.
 pub data BadInput { line: Int, reason: Text }
 
+type FileKind = roster | answers
+
+fn FileKind.columns(self) -> List<Text> {
+  match self {
+    :roster => ["volunteer", "status"]
+    :answers => ["volunteer", "session", "trial", "symbol", "color"]
+  }
+}
+
 pub fn read_roster(text: Str) -> Registry {
   var roster = Registry.new()
-  for_each_row(text, ["volunteer", "status"], row => {
+  for_each_row(text, :roster, row => {
     id = cell(row, "volunteer")
     if not answer.is_label(id) or registry.key_of(id).is_empty() {
       fail bad_row(row, "the volunteer must be a label on one line")
     }
 
-    if row.row.any(each_cell => hides_a_withdrawal(each_cell)) {
-      fail bad_row(row, "a quoted cell runs on over a withdrawal, so look for a stray quote")
-    }
-
-    status = Status.from_name(cell(row, "status").lower_ascii())
+    status = parse_status(cell(row, "status"))
       else fail bad_row(row, "the status must be active or withdrawn")
     roster.enroll(id, status)
   })
@@ -27,23 +32,14 @@ pub fn read_roster(text: Str) -> Registry {
   roster
 }
 
-const separators = ascii_set(",;\t|")
-
-// Two stray quotes in a column of remarks are valid CSV, and make the rows between them one cell.
-fn hides_a_withdrawal(text: Str) -> Bool {
-  (_, some(later_lines)) = text.cut('\n') else return false
-  later_lines.lines().any(line => {
-    parts = line.split_in(separators).list()
-    parts.size > 1 and parts.any(part => unicode.name_key(part) == "withdrawn")
-  })
-}
+fn parse_status(text: Str) -> Status? { Status.from_name(text.lower_ascii()) }
 
 pub fn read_answers(edit into: Registry, text: Str) {
   // No file of answers can bring a volunteer back, or add one.
   claim identical(into.withdrawn, old into.withdrawn)
   claim every key: Text { into.volunteers.has(key) == (old into.volunteers).has(key) }
 
-  for_each_row(text, ["volunteer", "session", "trial", "symbol", "color"], row => {
+  for_each_row(text, :answers, row => {
     cells = AnswerCells {
       session: cell(row, "session"),
       trial: cell(row, "trial"),
@@ -60,17 +56,24 @@ pub fn read_answers(edit into: Registry, text: Str) {
   })
 }
 
-fn for_each_row(text: Str, columns: [Str], handle: fn(csv.Reader) fails BadInput) {
+fn for_each_row(text: Str, kind: FileKind, handle: fn(csv.Reader) fails BadInput) {
   {
-    var reader = csv.named_reader(text, csv.guess_separator(text))
+    separator = csv.guess_separator(text)
+    var reader = csv.named_reader(text, separator)
+    if kind.header_hides_a_row(reader.names, separator) {
+      fail BadInput { line: 1, reason: stray_quote }
+    }
+
     reader.rename_columns(name => unicode.name_key(name))
-    for column in columns {
+    for column in kind.columns() {
       if not reader.names.has(column) {
         fail BadInput { line: 1, reason: "the header has no column called {column}" }
       }
     }
 
     while reader.next() {
+      if kind.row_hides_another(reader.row, separator) { fail bad_row(reader, stray_quote) }
+
       // Spreadsheets export an empty row as a line of separators.
       if not reader.row.all(each_cell => each_cell.is_blank()) { handle(reader) }
     }
@@ -84,3 +87,35 @@ fn cell(row: csv.Reader, column: Str) -> Str {
 }
 
 fn bad_row(row: csv.Reader, reason: Str) -> BadInput { BadInput { line: row.line, reason } }
+
+// Two stray quotes, such as ditto marks, are valid CSV. They make one row out of the start of the
+// row that has the first and the end of the row that has the second, and one cell of all between.
+const stray_quote = "a quoted cell runs on into another row, so look for a stray quote"
+const line_breaks = ascii_set("\r\n")
+
+fn FileKind.header_hides_a_row(self, names: [Text], separator: csv.Separator) -> Bool {
+  lines = unquoted_lines(names, separator)
+  lines[1..].any(line => @could_be_row(line, lines[0].size))
+}
+
+fn FileKind.row_hides_another(self, cells: [Text], separator: csv.Separator) -> Bool {
+  cells.any(text => text.find_in(line_breaks) is not none)
+    and unquoted_lines(cells, separator).count(line => @could_be_row(line, cells.size)) > 1
+}
+
+// Returns the cells that each of a row's lines would have if there were no quotes.
+fn unquoted_lines(cells: [Text], separator: csv.Separator) -> List<List<Text>> {
+  whole = cells.join("{Char(separator)}")
+  whole.split_in(line_breaks)
+    .map(line => line.split(separator).map(part => copy unicode.trim(part)))
+}
+
+// Tells a row from one line of a long remark. A line that was added to the roster by hand may
+// leave off the last cells, so only answers have to be as wide as their header.
+fn FileKind.could_be_row(self, cells: [Text], width: Int) -> Bool {
+  if cells.size < @columns().size { return false }
+  match self {
+    :roster => cells.any(text => parse_status(text) is not none)
+    :answers => cells.size >= width and cells.any(text => Response.parse(text) is not none)
+  }
+}

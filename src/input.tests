@@ -53,7 +53,7 @@ test "stray quotes on the roster can't swallow a withdrawal" {
   text = rows.replace(",", each(",", ";", "\t", "|")).replace("\n", each("\n", "\r\n"))
   expect read_roster(text) fails BadInput {
     line: 3,
-    reason: "a quoted cell runs on over a withdrawal, so look for a stray quote",
+    reason: "a quoted cell runs on into another row, so look for a stray quote",
   }
 
   expect read_roster(rows.replace("\n", "\r")) fails BadInput { line: 1, .. }
@@ -62,6 +62,16 @@ test "stray quotes on the roster can't swallow a withdrawal" {
 test "a remark on the roster may have several lines" {
   text = "volunteer,status,remarks\nann,active,\"moved, and has not\nwithdrawn\"\n"
   expect answer_counts(read_roster(text)) == ["ann=0"]
+}
+
+test "a heading or a remark may have several lines, in any column" {
+  remark = "\"moved, twice,\nand says that A is red, B blue, C pink, D tan, E gray, F black\""
+  roster = "volunteer,\"remarks\n(site, date)\",status\nann,{remark},active\n"
+  var loaded = read_roster(roster)
+  heading = "volunteer,session,trial,symbol,color,\"remarks\n(site, date)\""
+  read_answers(edit loaded, "{heading}\nann,1,1,A,none,{remark}\n")
+  read_answers(edit loaded, "{heading},a,b,c,d,e\nann,1,2,A,none,\"one\ntwo\",,,,,\n")
+  expect answer_counts(loaded) == ["ann=2"]
 }
 
 test "a bad roster is refused" {
@@ -97,7 +107,7 @@ test "bad answers are refused by line, without naming anyone" {
 test "stray quotes can't pull a withdrawn volunteer's row into a label" {
   expect load(header + "ann,\"1,1,A,none\nwes,1,1,A,none\nann,1\",2,B,none\n") fails BadInput {
     line: 2,
-    reason: "the session must be a label on one line",
+    reason: "a quoted cell runs on into another row, so look for a stray quote",
   }
 }
 
