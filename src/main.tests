@@ -209,3 +209,28 @@ test "a reader that goes away ends the tool with 141" with scenarios {
     expect process.wait_for_exit(1m) == 141
   })
 }
+
+test "a withdrawal matches an id whose space was typed another way" with scenarios {
+  id = each("wes\u{a0}b", "wes  b")
+  with_tool(() => {
+    before = printed("scores")
+    write_file("roster", roster_text.replace("wes,withdrawn", "wes b,active\n{id},withdrawn"))
+    write_file("first", first_answers().replace("wes,", "wes b,"))
+    expect printed("scores") == before
+  })
+}
+
+test "a copy of a session under a label that looks the same isn't a retest" with scenarios {
+  with_tool(() => {
+    write_file("retest", first_answers().replace("ann,1,", "ann,1\u{200b},"))
+    expect printed("scores --csv").lines()[1] == "ann,consistent,1,8,0.0,,"
+  })
+}
+
+test "an invisible character doesn't make a second A" with scenarios {
+  with_tool(() => {
+    before = printed("totals")
+    write_file("first", first_answers().replace(",A,", ",A\u{200d},"))
+    expect printed("totals") == before
+  })
+}
