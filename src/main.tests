@@ -1,6 +1,8 @@
 // These tests run the real main on a simulated machine.
 import csv
+import random
 import tasks
+import unicode
 import server/scenarios { CommandResult, run_command, start_command, write_file }
 import ./examples { answers_header, answers_in, csv_rows, rainbow, steady_answers }
 
@@ -232,5 +234,60 @@ test "an invisible character doesn't make a second A" with scenarios {
     before = printed("totals")
     write_file("first", first_answers().replace(",A,", ",A\u{200d},"))
     expect printed("totals") == before
+  })
+}
+
+const invisible_chars = chars_where(c => unicode.is_default_ignorable(c))
+const space_chars = chars_where(c => c.is_space())
+
+// Leaves out controls and direction marks, since a label that has one is refused.
+fn chars_where(is_wanted: fn(Char) -> Bool) -> List<Char> {
+  var found = List<Char>()
+  for code in 0..0x1_0000 {
+    if Char.of(u32(code)) is some(c) and is_wanted(c) and not c.is_unsafe_to_print() {
+      found.push(c)
+    }
+  }
+
+  found
+}
+
+// Returns text that looks the same, with invisible characters added and other kinds of space.
+fn disguised(text: Str, edit rng: random.Rng) -> Text {
+  var changed = ""
+  for c in " {text} ".chars {
+    if rng.below(3) == 0 {
+      changed.push_char(invisible_chars[rng.below(invisible_chars.size)])
+    }
+
+    if c == ' ' {
+      for _ in 0..=rng.below(2) { changed.push_char(space_chars[rng.below(space_chars.size)]) }
+    } else {
+      changed.push_char(c)
+    }
+  }
+
+  changed
+}
+
+test "no report changes with what can't be seen in an id, session or symbol" (seed: u32)
+    with scenarios {
+  with_tool(() => {
+    var rng = random.new(seed)
+    roster = roster_text.replace("wes,withdrawn", "wes b,active")
+    plain = first_answers().replace("wes,", "wes b,").replace("bob,1,", "bob,day 1,")
+    write_file("roster", "{roster}\nwes b,withdrawn\n")
+    write_file("first", plain)
+    commands = ["scores", "colors", "notes", "totals", "pairings"]
+    before = commands.map(command => printed(command))
+
+    var rows = csv.rows(plain, ',')
+    for edit row in rows[1..] {
+      for column in [0, 1, 3] { row[column] = disguised(row[column], edit rng) }
+    }
+
+    write_file("roster", "{roster}\n{disguised("wes b", edit rng)},withdrawn\n")
+    write_file("first", rows.map(row => row.join(",")).join("\n"))
+    expect commands.map(command => printed(command)) == before
   })
 }
