@@ -30,8 +30,11 @@ SPEC.md is a short brief, so these were decided here. A researcher should confir
 
 ## Other rules
 - Volunteer ids, session labels, headers and the words in cells ignore case and surrounding spaces.
-  Ids also ignore invisible characters, such as a zero-width space. An id is printed as it's first
-  spelled on the roster, and a session label in lower case.
+  Ids, session labels and symbols also ignore invisible characters, such as a zero-width space, and
+  any run of spaces of any kind is one space. An id is printed as it's first spelled on the roster,
+  and a session label in lower case.
+- An id on the roster, or a session label, is refused if it has a control character or a mark that
+  changes the direction of text.
 - If the roster lists someone twice, a withdrawal wins. An active volunteer with no rows is
   unscorable.
 - A quoted cell may have several lines, but a file is refused if one joins lines that could each be

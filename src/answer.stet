@@ -1,6 +1,6 @@
 // What a volunteer answered on one trial.
-import unicode
 import ./color { Rgb }
+import ./spelling
 import ./symbol { Symbol }
 
 // :no_color is a real answer, and holds nothing that could be scored. :blank is a skipped trial.
@@ -35,16 +35,11 @@ pub table BadCell | message: Str {
 pub fn Answer.parse(cells: AnswerCells) -> Answer {
   claim if succeeds { Response.parse(cells.color) == result.response }
 
-  if not is_label(cells.session) { fail BadCell.session }
+  if not spelling.is_label(cells.session) { fail BadCell.session }
   Answer {
-    session: unicode.name_key(cells.session),
+    session: spelling.key_of(cells.session),
     trial: cells.trial.parse_digits(10) else fail BadCell.trial,
     symbol: Symbol.parse(cells.symbol) else fail BadCell.symbol,
     response: Response.parse(cells.color) else fail BadCell.color,
   }
-}
-
-// Labels are printed. One with a line break may be other people's rows, caught by a stray quote.
-pub fn is_label(text: Str) -> Bool {
-  not text.is_empty() and not text.chars.any(c => c.is_unsafe_to_print() or c is '\n' | '\r')
 }

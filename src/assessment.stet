@@ -1,9 +1,10 @@
 // Puts each volunteer in a consistency class.
 import ./agreement { Agreement, Score }
 import ./palette { Palette }
-import ./registry { Registry, Volunteer, key_of }
+import ./registry { Registry, Volunteer }
 import ./screening { Flaw, Minimums }
 import ./session { Session }
+import ./spelling { key_of }
 
 pub const published_cutoff: Score = 135.0  // Rothen, Seth, Witzel and Ward (2013)
 

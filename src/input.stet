@@ -3,6 +3,7 @@ import csv
 import unicode
 import ./answer { AnswerCells, BadCell, Response }
 import ./registry { NotOnRoster, Registry, Status }
+import ./spelling
 
 // `reason` never quotes the file, so it can't name a withdrawn volunteer.
 pub data BadInput { line: Int, reason: Text }
@@ -20,7 +21,7 @@ pub fn read_roster(text: Str) -> Registry {
   var roster = Registry.new()
   for_each_row(text, :roster, row => {
     id = cell(row, "volunteer")
-    if not answer.is_label(id) or registry.key_of(id).is_empty() {
+    if not spelling.is_label(id) {
       fail bad_row(row, "the volunteer must be a label on one line")
     }
 

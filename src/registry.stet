@@ -1,25 +1,12 @@
 // The volunteers and their answers. Withdrawn volunteers are dropped here, as the data comes in,
 // so that no later code has anything of theirs to show.
-import unicode
 import ./answer { Answer, AnswerCells }
+import ./spelling { key_of }
 
 pub type Status = active | withdrawn
 
 // `id` is spelled as on the roster.
 pub data Volunteer { id: Text, answers: List<Answer> = [] }
-
-// Ids that look the same are one person. Otherwise a character that was pasted in unseen could
-// keep a withdrawal from matching.
-pub fn key_of(id: Str) -> Text {
-  if id.bytes.is_ascii() { return unicode.name_key(id) }
-
-  var visible = ""
-  for c in id.chars {
-    if not unicode.is_default_ignorable(c) { visible.push_char(c) }
-  }
-
-  unicode.name_key(visible)
-}
 
 // Both collections are keyed by `key_of` the id.
 pub type Registry {

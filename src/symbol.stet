@@ -1,5 +1,6 @@
 // The letters and numbers that volunteers are shown.
 import unicode
+import ./spelling
 
 // Letters sort first, and then numbers by length, so that 9 comes before 10.
 pub type Symbol { digit_count: Int, pub readonly label: Text }
@@ -7,7 +8,8 @@ pub type Symbol { digit_count: Int, pub readonly label: Text }
 pub Symbol is Ordered
 
 // Reads one letter of any script, in either case, or a whole number.
-pub fn Symbol.parse(text: Str) -> Symbol? {
+pub fn Symbol.parse(typed: Str) -> Symbol? {
+  text = spelling.as_seen(typed)
   first = try text.chars.first()
   if text.chars.all(c => unicode.is_digit(c)) {
     return Symbol { digit_count: text.char_count(), label: text }

@@ -9,7 +9,7 @@ test "a letter is one symbol however it's typed" {
 }
 
 test "words and punctuation aren't symbols" {
-  expect Symbol.parse(each("", " ", "AB", "A1", "-1", "1.5", "?", "A\n")) is none
+  expect Symbol.parse(each("", " ", "AB", "A1", "-1", "1.5", "?", "A\n", "\u{3164}")) is none
 }
 
 test "letters come first, and numbers are in numeric order" {

@@ -1,0 +1,26 @@
+// Text that looks the same has to match. Otherwise a character that was pasted in unseen could
+// hide a withdrawal, or make one session or symbol count as two.
+import unicode
+
+// Drops invisible characters and surrounding spaces, and puts one plain space between words.
+pub fn as_seen(text: Str) -> Text {
+  if text.bytes.all(byte => byte is '!'..='~') { return text }
+
+  var visible = ""
+  for c in text.chars {
+    if not unicode.is_default_ignorable(c) { visible.push_char(c) }
+  }
+
+  // Tabs and line breaks stay.
+  words = unicode.split_where(visible, c => c.is_space() and not c.is_unsafe_to_print())
+  words.filter(word => not word.is_empty()).join(" ")
+}
+
+// Two ids, or two session labels, are the same if their keys are.
+pub fn key_of(label: Str) -> Text { unicode.name_key(as_seen(label)) }
+
+// Labels are printed. One with a line break may be other people's rows, caught by a stray quote.
+pub fn is_label(text: Str) -> Bool {
+  not as_seen(text).is_empty()
+    and not text.chars.any(c => c.is_unsafe_to_print() or c is '\n' | '\r')
+}
