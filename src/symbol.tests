@@ -16,3 +16,10 @@ test "letters come first, and numbers are in numeric order" {
   symbols = ["10", "b", "9", "Ж", "A", "0"].map(text => symbol(text))
   expect symbols.sorted().map(s => s.label).join(" ") == "A B Ж 0 9 10"
 }
+
+test "a dotless ı isn't an i" { expect symbol("ı") != symbol("i") }
+
+test "ß and İ are each one symbol in both cases" {
+  (small, capital) = each(("ß", "ẞ"), ("i\u{307}", "İ"))
+  expect symbol(small) == symbol(capital)
+}
