@@ -23,3 +23,20 @@ test "ß and İ are each one symbol in both cases" {
   (small, capital) = each(("ß", "ẞ"), ("i\u{307}", "İ"))
   expect symbol(small) == symbol(capital)
 }
+
+test "every letter is one symbol in all of its cases, and stays the same letter" {
+  for code in 0..0x2_0000 {
+    c = Char.of(u32(code)) else continue
+    if not unicode.is_letter(c) or unicode.is_default_ignorable(c) { continue }
+
+    // Unicode's case folding says which letters differ only in case.
+    typed = "{c}"
+    key = unicode.name_key(typed)
+    expect unicode.name_key(symbol(typed).label) == key
+    for other in [unicode.lower(typed), unicode.upper(typed), unicode.nfd(typed)] {
+      if unicode.name_key(other) == key and unicode.grapheme_count(other) == 1 {
+        expect symbol(other) == symbol(typed)
+      }
+    }
+  }
+}
