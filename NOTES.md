@@ -18,6 +18,8 @@ SPEC.md is a short brief, so these were decided here. A researcher should confir
   session that's exported again under another label counts as a retest, and can make someone
   `stable`. A repeat with another color leaves its trial out, which can move a score either way.
 - **Are `a` and `A` one symbol?** Yes. A study that compares the two cases needs two registries.
+  `I` is always the capital of `i`, and `ı` and `İ` are symbols of their own, so a Turkish study has
+  to keep to one case.
 
 ## Rules that must always hold
 1. An answer of no color is never scored as black, or as any other color.

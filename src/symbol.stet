@@ -17,8 +17,18 @@ pub fn Symbol.parse(typed: Str) -> Symbol? {
 
   if not unicode.is_letter(first) or unicode.grapheme_count(text) != 1 { return none }
 
-  // One character at a time, so that ß stays one letter and doesn't become SS.
+  // Accents are taken apart first, since some accented letters exist in only one case.
   var capital = ""
-  for c in unicode.nfc(text).chars { capital.push_char(unicode.upper_char(c)) }
-  Symbol { digit_count: 0, label: capital }
+  for c in unicode.nfd(text).chars {
+    capital.push_char(if unicode.is_letter(c) { capital_of(c) } else { c })
+  }
+
+  Symbol { digit_count: 0, label: unicode.nfc(capital) }
+}
+
+// A letter with no capital of its own stays small, so ß doesn't become SS, nor ı the capital of i.
+fn capital_of(letter: Char) -> Char {
+  folded = unicode.fold_char(letter)
+  capital = unicode.upper_char(folded)
+  if unicode.fold_char(capital) == folded { capital } else { folded }
 }
