@@ -176,3 +176,20 @@ test "answers whose rows are joined by quotes are refused, wherever they are" {
   accepted = texts.filter(text => line_refused(() => { _ = load(text) }) is none)
   expect accepted.size == 0
 }
+
+test "two ignored columns may have the same name" {
+  expect answer_counts(read_roster("volunteer,status,date,Date\nann,active,1,2\n")) == ["ann=0"]
+}
+
+test "an empty row above the header is skipped" {
+  expect answer_counts(load(",,,,\n" + header + "ann,1,1,A,none\n")) == ["Ann=1"]
+}
+
+test "a mistake in the header is reported at the header's line" {
+  expect read_roster("\n\nvolunteer,state\n") fails BadInput { line: 3, .. }
+}
+
+test "commas in an ignored column aren't taken for the separator" {
+  text = "volunteer;status;street, town, county, code\nann;active;1 Elm St, Ayr, Ayrshire, KA7\n"
+  expect answer_counts(read_roster(text)) == ["ann=0"]
+}
