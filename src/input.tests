@@ -193,3 +193,37 @@ test "commas in an ignored column aren't taken for the separator" {
   text = "volunteer;status;street, town, county, code\nann;active;1 Elm St, Ayr, Ayrshire, KA7\n"
   expect answer_counts(read_roster(text)) == ["ann=0"]
 }
+
+table Clutter | text: Str {
+  nothing     | ""
+  word        | "date"
+  capital     | "Date"
+  commas      | "a,b,c,d,e,f,g,h,i,j"
+  semicolons  | "a;b;c;d;e;f;g;h;i;j"
+  bars        | "a|b|c|d|e|f|g|h|i|j"
+}
+
+// Adds each column at its position, and then each empty row at its own.
+fn cluttered(text: Str, separator: Str, columns: [(u8, Clutter)], empty_rows: [u8]) -> Text {
+  var rows = csv.rows(text, ',')
+  for (at, clutter) in columns {
+    written = if clutter.text.contains(separator) { "\"{clutter.text}\"" } else { "{clutter.text}" }
+    for edit row in rows { row.insert(Int(at) % (row.size + 1), written) }
+  }
+
+  for at in empty_rows {
+    rows.insert(Int(at) % (rows.size + 1), List.filled(rows[0].size, ""))
+  }
+
+  rows.map(row => row.join(separator)).join("\n")
+}
+
+test "other columns and empty rows change nothing" (columns: [(u8, Clutter)], empty_rows: [u8]) {
+  answers = header + "ann,1,1,A,#ff0000\nwes,1,1,A,none\nann,2,5,B,\n"
+  plain = load(answers)
+  for separator in [",", ";", "\t", "|"] {
+    var loaded = read_roster(cluttered(roster_text, separator, columns, empty_rows))
+    read_answers(edit loaded, cluttered(answers, separator, columns, empty_rows))
+    expect (loaded.volunteers, loaded.withdrawn) == (plain.volunteers, plain.withdrawn)
+  }
+}
