@@ -46,7 +46,8 @@ SPEC.md is a short brief, so these were decided here. A researcher should confir
   the first.
 - The first bad row stops the run, with nothing printed but its file, line and fault. Its cells
   aren't quoted. A withdrawn volunteer's row only has to be valid CSV.
-- Cells may be separated by commas, semicolons, tabs or bars. Empty rows are skipped.
+- Cells may be separated by commas, semicolons, tabs or bars: the first of those that gives the
+  header its columns. A column that's read can't be there twice. Empty rows are skipped.
 - `no color` and `no colour` mean `none`. Codes such as `0`, `NA` and `transparent` are refused.
 - Letters of any script are accepted. Accents count, and `07` and `7` are different symbols.
 - Rows with the same volunteer, session, symbol and trial are one trial. If their colors differ,

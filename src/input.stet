@@ -57,37 +57,74 @@ pub fn read_answers(edit into: Registry, text: Str) {
   })
 }
 
-fn for_each_row(text: Str, kind: FileKind, handle: fn(csv.Reader) fails BadInput) {
-  {
-    separator = csv.guess_separator(text)
-    var reader = csv.named_reader(text, separator)
-    if kind.header_hides_a_row(reader.names, separator) {
-      fail BadInput { line: 1, reason: stray_quote }
-    }
+// There's one cell for each of the header's names.
+type Row { line: Int, names: [Text], cells: [Text] }
 
-    reader.rename_columns(name => unicode.name_key(name))
-    for column in kind.columns() {
-      if not reader.names.has(column) {
-        fail BadInput { line: 1, reason: "the header has no column called {column}" }
-      }
+fn for_each_row(text: Str, kind: FileKind, handle: fn(Row) fails BadInput) {
+  {
+    separator = kind.separator_of(text)
+    var reader = csv.reader(text, separator)
+    names = read_header(edit reader)
+    if kind.header_fault(names, reader.row, separator) is some(reason) {
+      fail BadInput { line: reader.line, reason }
     }
 
     while reader.next() {
-      if kind.row_hides_another(reader.row, separator) { fail bad_row(reader, stray_quote) }
+      row = Row { line: reader.line, names, cells: reader.row }
+      if row.cells.size != names.size {
+        fail bad_row(row, "a row has a different number of cells than the header")
+      }
 
-      // Spreadsheets export an empty row as a line of separators.
-      if not reader.row.all(each_cell => each_cell.is_blank()) { handle(reader) }
+      if kind.row_hides_another(row.cells, separator) { fail bad_row(row, stray_quote) }
+      if not is_empty_row(row.cells) { handle(row) }
     }
   } catch csv.ParseError(e) {
     fail BadInput { line: e.line, reason: "{e.kind.message()}" }
   }
 }
 
-fn cell(row: csv.Reader, column: Str) -> Str {
-  unicode.trim(row.get(column) else panic("the header was checked"))
+fn cell(row: Row, column: Str) -> Str {
+  unicode.trim(row.cells[row.names.find(column) else panic("the header was checked")])
 }
 
-fn bad_row(row: csv.Reader, reason: Str) -> BadInput { BadInput { line: row.line, reason } }
+fn bad_row(row: Row, reason: Str) -> BadInput { BadInput { line: row.line, reason } }
+
+// Spreadsheets export an empty row as a line of separators.
+fn is_empty_row(cells: [Text]) -> Bool { cells.all(text => text.is_blank()) }
+
+// Returns the names in the first row that isn't empty.
+fn read_header(edit reader: csv.Reader) -> List<Text> {
+  while reader.next() {
+    if not is_empty_row(reader.row) { return reader.row.map(name => unicode.name_key(name)) }
+  }
+
+  []
+}
+
+const separators: [csv.Separator; 4] = [',', ';', '\t', '|']
+
+// Returns the separator that gives the header its columns. If none does, the file will be refused,
+// and a guess serves to say why.
+fn FileKind.separator_of(self, text: Str) -> csv.Separator {
+  for separator in separators {
+    var reader = csv.reader(text, separator)
+    names = read_header(edit reader) catch csv.ParseError(_) { continue }
+    if @columns().all(column => names.has(column)) { return separator }
+  }
+
+  csv.guess_separator(text)
+}
+
+fn FileKind.header_fault(self, names: [Text], cells: [Text], separator: csv.Separator) -> Text? {
+  if @header_hides_a_row(cells, separator) { return stray_quote }
+  for column in @columns() {
+    count = names.count(name => name == column)
+    if count == 0 { return "the header has no column called {column}" }
+    if count > 1 { return "the header has more than one column called {column}" }
+  }
+
+  none
+}
 
 // Two stray quotes, such as ditto marks, are valid CSV. They make one row out of the start of the
 // row that has the first and the end of the row that has the second, and one cell of all between.

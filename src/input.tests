@@ -181,6 +181,20 @@ test "two ignored columns may have the same name" {
   expect answer_counts(read_roster("volunteer,status,date,Date\nann,active,1,2\n")) == ["ann=0"]
 }
 
+test "a second status column is refused, since it could hide a withdrawal" {
+  expect read_roster("volunteer,status, Status\nwes,active,withdrawn\n") fails BadInput {
+    line: 1,
+    reason: "the header has more than one column called status",
+  }
+}
+
+test "a row with too many cells is refused, since it could hide a withdrawal" {
+  expect read_roster("volunteer,status\nann,active,wes,withdrawn\n") fails BadInput {
+    line: 2,
+    reason: "a row has a different number of cells than the header",
+  }
+}
+
 test "an empty row above the header is skipped" {
   expect answer_counts(load(",,,,\n" + header + "ann,1,1,A,none\n")) == ["Ann=1"]
 }
