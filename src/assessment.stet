@@ -31,6 +31,10 @@ pub fn classify(outcome: Outcome, cutoff: Score) -> Class {
   // Nobody is called stable without a retest.
   claim if result is :stable { outcome is :scored(scores) and scores.between is not none }
 
+  // A retest is never ignored, and only disagreement within a session makes someone inconsistent.
+  claim if result is :consistent { outcome is :scored(scores) and scores.between is none }
+  claim (result is :inconsistent) == (outcome is :scored(scores) and scores.within >= cutoff)
+
   :scored(scores) = outcome else return :unscorable
   if scores.within >= cutoff { return :inconsistent }
   between = scores.between else return :consistent

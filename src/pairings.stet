@@ -61,6 +61,16 @@ pub fn recurring(tallies: [Tally]) -> List<Pairing> {
       and 10 * pairing.count * total >= 11 * drawn * marked
   }
 
+  // No pairing that was tested, and meets all of that, is left out.
+  claim every tested in every_pairing(tallies) {
+    Draw { total, marked, drawn } = tested.votes
+    if (tested.count - 1) * total > drawn * marked
+        and 10 * tested.count * total >= 11 * drawn * marked
+        and tested.q_value < 0.05 {
+      any pairing in result { identical(pairing, tested) }
+    }
+  }
+
   // Those numbers are the registry's own.
   claim every pairing in result { is_counted_from(pairing, tallies) }
 

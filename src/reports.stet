@@ -50,6 +50,8 @@ pub fn colors(assessments: [Assessment]) -> Sheet {
     any volunteer in assessments { is_about(row, volunteer) }
   }
 
+  claim result.rows.size == assessments.sum(volunteer => volunteer.colors.size)
+
   var rows = List<List<Text>>()
   for volunteer in assessments {
     for symbol, entry in volunteer.colors {
@@ -100,11 +102,21 @@ spec fn is_headed_by(row: [Text], tally: Tally) -> Bool {
   row.first() == tally.symbol.label and row.get(1) == "{tally.votes.size}"
 }
 
+// True if each later column has the number of votes for what its title names.
+spec fn has_counts_of(row: [Text], tally: Tally, columns: [Column]) -> Bool {
+  every vote: Association {
+    any at in 2..columns.size {
+      columns[at].title == vote.label() and row.get(at) == "{tally.count_of(vote)}"
+    }
+  }
+}
+
 pub fn totals(assessments: [Assessment]) -> Sheet {
   // Each tally has one row.
   spec tallies = tallies_of(assessments)
   claim result.rows.size == tallies.size
   claim every at, row in result.rows { is_headed_by(row, tallies[at]) }
+  claim every at, row in result.rows { has_counts_of(row, tallies[at], result.columns) }
 
   associations = ColorName.all.map(name => Association.named(name)) + [:no_color, :mixed]
   var columns: List<Column> = [words("symbol"), numbers("volunteers")]
@@ -115,6 +127,7 @@ pub fn totals(assessments: [Assessment]) -> Sheet {
 
 fn tally_row(tally: Tally, associations: [Association]) -> List<Text> {
   claim is_headed_by(result, tally)
+  claim every at, vote in associations { result.get(2 + at) == "{tally.count_of(vote)}" }
 
   var row: List<Text> = [tally.symbol.label, "{tally.votes.size}"]
   for association in associations { row.push("{tally.count_of(association)}") }
