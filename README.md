@@ -27,7 +27,8 @@ The example's volunteers are made up. Its report begins:
 
 All take the same files and options. `--csv` prints CSV, and `--cutoff`, `--min-picks` and
 `--min-symbols` change the 135, 3 and 8 below. The exit code is 1 for a mistake in a file, which is
-reported with its line, 2 for a wrong option or an unreadable file, and 3 if output was lost.
+reported with its line, 2 for a wrong option or a file that's unreadable or isn't UTF-8, and 3 if
+output was lost. A closed pipe, as after `| head`, ends it quietly with 141.
 
 ## The files
 Both kinds are UTF-8 CSV with a header. Other columns are ignored.
@@ -70,32 +71,37 @@ Proved, for every input and every setting of the options, in any run that finish
 - **No color.** Only a cell that starts with `#` is read as a color. Adding or removing answers of
   no color, or blanks, never changes a class, `within` or `between`, unless one shares its trial
   with a color, which is a conflict. A volunteer's color for a symbol is a name, or `none`, exactly
-  when more than half of their answers in the scored sessions were that.
+  when more than half of their answers in the scored sessions were that, and there were at least
+  `--min-picks` answers.
 - **Repeated rows.** A volunteer's sessions hold one copy of each trial whose rows agree, and
   nothing else. Repeating or reordering their rows never changes a class or a score.
 - **Unscorable volunteers.** A volunteer is unscorable exactly when the rules above say so, and
   then has no score and no colors. So anyone whose picks all have one name is, and so is anyone
   with colors for too few symbols. Everyone else is scored from just the sessions that weren't set
   aside. The names, medians and distances that those rules use are only tested.
-- **Withdrawals.** Once a withdrawal is read, the volunteer's rows change nothing and raise no
-  error, and no file of answers can bring them back. An active volunteer's row is filed under them
-  alone. Each active volunteer is assessed once, from their own rows, and nobody else is. `scores`
-  has one row for each assessment, and each row of `colors` and `notes` begins with the id of one.
-  Reading the CSV, telling which ids are the same, and that no other cell or message shows a
-  withdrawn volunteer, are only tested.
+- **Classes.** A scored volunteer's class is the one that the table above gives for their scores.
+- **Withdrawals.** Once a withdrawal is recorded, a row that's read as that volunteer's changes
+  nothing and raises no error, and no file of answers can bring them back. An active volunteer's row
+  is filed under them alone. Each active volunteer is assessed once, from their own rows, and nobody
+  else is. `scores` has one row for each assessment, and each row of `colors` and `notes` begins
+  with the id of one. It's only tested that every row of every file is read, including each
+  withdrawal on the roster. So are catching stray quotes, telling which ids are the same, and that
+  no other cell or message shows a withdrawn volunteer.
 - **Totals.** Each stable or consistent volunteer who has a color, `none` or `mixed` for a symbol is
   counted exactly once, under that, and nobody else is counted. Each symbol that has such a
-  volunteer gets one row, with their number. The columns for each color are only tested.
+  volunteer gets one row, with their number, and each count is under its own color's heading.
 - **Pairings.** A listed pairing's count, and the counts that give its expected count, are those of
   the totals. It beats that by more than one volunteer and by a tenth, and has `q` below 0.05.
-  Working out `p` and `q`, printing the numbers, and that no pairing is missed, are only tested.
+  Every pairing that's considered and meets those limits is listed. Working out `p` and `q`,
+  printing the pairings, and that every symbol is considered with every color, are only tested.
 
 src/rules.stet states the rules about scoring from a volunteer's rows to their result, and the other
 claims are beside the code. Overflow, indexes and `require` lines that the compiler doesn't prove
 are checked at run time, and would stop the run.
 
-Everything else is only tested, including the color conversion, the names, the scores' arithmetic,
-`typical`, the notes, and the command line with its refusal of a second roster. test/model.py
-compares every column of all five reports with a separate plain model, under five sets of options.
+Everything else is only tested, including which spellings are one session or symbol, the color
+conversion, the names, the scores' arithmetic, `typical`, the notes, and the command line with its
+refusal of a second roster. test/model.py compares every column of all five reports with a separate
+plain model, under five sets of options.
 test/large.py runs the program on a million answers, which takes 2 to 3 seconds and about 300 MB for
 each command.
