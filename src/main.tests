@@ -291,3 +291,51 @@ test "no report changes with what can't be seen in an id, session or symbol" (se
     expect commands.map(command => printed(command)) == before
   })
 }
+
+// Runs a command on these rows, with minimums that are low enough for short examples.
+fn run_small(command: Str, roster_rows: Str, answer_rows: Str) -> CommandResult {
+  write_file("roster", "volunteer,status\n{roster_rows}")
+  write_file("first", answers_header + answer_rows)
+  run_command("{command} --min-picks 2 --min-symbols 2 --roster roster first")
+}
+
+fn printed_small(command: Str, roster_rows: Str, answer_rows: Str) -> Text {
+  result = run_small(command, roster_rows, answer_rows)
+  expect (result.exit_code, result.stderr) == (0, "")
+  result.stdout
+}
+
+fn session_rows(id: Str, session: Str, plan: Str) -> Text {
+  csv_rows(id, answers_in(session, plan))
+}
+
+const close_picks = "A #ff0000 #f00000; B #0000ff #0000f0; C #00a000 #009000"
+const wavering_picks = "A #ff0000 #ff0000 #00ff00; B #0000ff #0000ff #ffff00"
+
+test "a roster is refused if a withdrawal lost or gained leading zeros" with scenarios {
+  (command, roster, id, line) = each(
+    ("scores --csv", "007,active\n008,active\n7,withdrawn\n", "007", 4),
+    ("totals --csv", "007,withdrawn\n8,active\n7,active\n", "7", 2),
+  )
+
+  reason = "this withdrawal differs from an active id only in leading zeros"
+  with_tool(() => {
+    expect run_small(command, roster, session_rows(id, "1", close_picks))
+      == CommandResult { exit_code: 1, stderr: "colorscore: roster: line {line}: {reason}\n" }
+  })
+}
+
+test "ids that differ in leading zeros may both be active, or both withdrawn" with scenarios {
+  roster = "007,active\n08,active\n8,active\n70,active\n7,withdrawn\n007,withdrawn\n99,withdrawn\n"
+  answers = ["007", "08", "70"].map(id => session_rows(id, "1", close_picks)).join("")
+    + session_rows("8", "1", wavering_picks)
+  with_tool(() => {
+    expect printed_small("scores --csv", roster, answers) == """
+      volunteer,class,sessions,symbols,within,between,reason
+      08,consistent,1,3,29.9,,
+      70,consistent,1,3,29.9,,
+      8,inconsistent,1,2,516.0,,
+
+      """
+  })
+}
