@@ -18,6 +18,8 @@ fn FileKind.columns(self) -> List<Text> {
 }
 
 pub fn read_roster(text: Str) -> Registry {
+  claim if succeeds { result.has_no_withdrawn_number() }
+
   var roster = Registry.new()
   for_each_row(text, :roster, row => {
     id = cell(row, "volunteer")

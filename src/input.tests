@@ -241,3 +241,41 @@ test "other columns and empty rows change nothing" (columns: [(u8, Clutter)], em
     expect (loaded.volunteers, loaded.withdrawn) == (plain.volunteers, plain.withdrawn)
   }
 }
+
+// These are few and alike, so that short rosters often have near misses.
+table Stem | text: Str               | is_number: Bool {
+  zero     | "0"                     | true
+  seven    | "7"                     | true
+  seventy  | "70"                    | true
+  long     | "700000000000000000000" | true
+  lettered | "7a"                    | false
+  decimal  | "7.0"                   | false
+  arabic   | "\u{667}"               | false
+}
+
+type Zeros = Int where 0 <= it <= 2
+data Listing { stem: Stem, zeros: Zeros, has_unseen_mark: Bool, status: Status }
+
+fn Listing.row(self) -> Text {
+  mark = if @has_unseen_mark { "\u{200b}" } else { "" }
+  "{mark}{"0".repeat(@zeros)}{@stem.text},{@status.name}\n"
+}
+
+test "a roster is refused at the first withdrawal of a number that stays active" (rows: [Listing]) {
+  withdrawals = rows.filter(row => row.status is :withdrawn)
+  active = rows.filter(row => {
+    not withdrawals.any(gone => (gone.stem, gone.zeros) == (row.stem, row.zeros))
+  })
+
+  first = rows.find_where(row => {
+    row.status is :withdrawn and row.stem.is_number and active.any(one => one.stem == row.stem)
+  })
+
+  text = "volunteer,status\n" + rows.map(listing => listing.row()).join("")
+  expect line_refused(() => { _ = read_roster(text) }) == first.map(at => at + 2)
+}
+
+test "a bad row is reported before an earlier withdrawal that lost its zeros" {
+  text = "volunteer,status\n007,active\n7,withdrawn\n007,withdrew\n"
+  expect read_roster(text) fails BadInput { line: 4, .. }
+}

@@ -41,6 +41,8 @@ fn load(roster: cli.File, answers: [cli.File]) -> Registry {
     any input.read_roster(_) returned listed { identical(result.withdrawn, listed.withdrawn) }
   }
 
+  claim if succeeds { result.has_no_withdrawn_number() }
+
   var loaded = input.read_roster(io.read_text(roster.path())) catch BadInput(problem) {
     fail BadFile { name: roster.text(), problem }
   }

@@ -1,7 +1,7 @@
 // The volunteers and their answers. Withdrawn volunteers are dropped here, as the data comes in,
 // so that no later code has anything of theirs to show.
 import ./answer { Answer, AnswerCells }
-import ./spelling { key_of }
+import ./spelling { is_zero_padded, key_of }
 
 pub type Status = active | withdrawn
 
@@ -18,6 +18,13 @@ pub type Registry {
 
   // Each volunteer is filed under their own id, so nobody can be here twice.
   claim every key, volunteer in @volunteers { key == key_of(volunteer.id) }
+
+// True if nobody is active whose numeric id was withdrawn with more or fewer leading zeros.
+pub spec fn Registry.has_no_withdrawn_number(self) -> Bool {
+  every key, _ in @volunteers {
+    every gone in @withdrawn { not is_zero_padded(key, gone) and not is_zero_padded(gone, key) }
+  }
+}
 
 pub type NotOnRoster {}
 

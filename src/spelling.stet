@@ -24,3 +24,10 @@ pub fn is_label(text: Str) -> Bool {
   not as_seen(text).is_empty()
     and not text.chars.any(c => c.is_unsafe_to_print() or c is '\n' | '\r')
 }
+
+// True if `long` is all digits, and is `short` with any number of zeros before it.
+pub spec fn is_zero_padded(long: [u8], short: [u8]) -> Bool {
+  long.all(byte => byte is '0'..='9')
+    and long.ends_with(short)
+    and every at in 0..long.size - short.size { long[at] == '0' }
+}
