@@ -14,6 +14,7 @@
 5. A withdrawn volunteer appears nowhere: not in a row, a total, a note or an error message.
 6. A row that was exported twice never makes anyone look more consistent.
 7. A pairing is reported only if it's commoner than chance would suggest.
+8. Nobody is listed whose numeric id was withdrawn with more or fewer leading zeros.
 
 ## Other rules
 - Every command requires the roster, so that a withdrawal can't be forgotten. Answers from someone
@@ -27,6 +28,8 @@
   changes the direction of text.
 - If the roster lists someone twice, a withdrawal wins. An active volunteer with no rows is
   unscorable.
+- Leading zeros are checked once the whole roster is read, so any bad row is reported first. The
+  error gives the line of the first withdrawal that clashes, and neither id.
 - A quoted cell may have several lines, but a file is refused if one joins lines that could each be
   a row, or joins such a line to the header. On the roster that's a line of several cells with a
   status among them. In the answers it's a full-width line with a color, `none` or an empty cell.

@@ -38,6 +38,11 @@ Both kinds are UTF-8 CSV with a header. Other columns are ignored.
   label), `trial` (its position in the session), `symbol` (a letter or a whole number) and `color`.
   A color is `#rrggbb` in sRGB, `none` for an answer of no color, or empty for a skipped trial.
 
+Spreadsheets turn `007` into `7`. So a roster is refused if a withdrawn id and one that's still
+active are both made of the digits 0 to 9, and differ only in leading zeros. Two such ids that are
+both active are two people, and both may be withdrawn. **Other mistyped withdrawals can't be
+caught,** so it's safest to change the status in the volunteer's own row.
+
 ## How it scores
 A symbol is **completed** by 3 colors in one session. A session is set aside if it completes fewer
 than 8 symbols, or if its picks for them are **nearly one color**: four in five have the same name,
@@ -87,6 +92,9 @@ Proved, for every input and every setting of the options, in any run that finish
   with the id of one. It's only tested that every row of every file is read, including each
   withdrawal on the roster. So are catching stray quotes, telling which ids are the same, and that
   no other cell or message shows a withdrawn volunteer.
+- **Leading zeros.** If the files are accepted, nobody is active whose numeric id was recorded as
+  withdrawn with more or fewer leading zeros. The error's line, and that other rosters are accepted,
+  are only tested.
 - **Totals.** Each stable or consistent volunteer who has a color, `none` or `mixed` for a symbol is
   counted exactly once, under that, and nobody else is counted. Each symbol that has such a
   volunteer gets one row, with their number, and each count is under its own color's heading.

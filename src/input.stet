@@ -20,8 +20,10 @@ fn FileKind.columns(self) -> List<Text> {
 pub fn read_roster(text: Str) -> Registry {
   claim if succeeds { result.has_no_withdrawn_number() }
 
-  var roster = Registry.new()
+  var roster = Registry.new(), withdrawal_lines = Map<Text, Int>()
   for_each_row(text, :roster, row => {
+    invariant every key in roster.withdrawn { withdrawal_lines.has(key) }
+
     id = cell(row, "volunteer")
     if not spelling.is_label(id) {
       fail bad_row(row, "the volunteer must be a label on one line")
@@ -30,9 +32,36 @@ pub fn read_roster(text: Str) -> Registry {
     status = parse_status(cell(row, "status"))
       else fail bad_row(row, "the status must be active or withdrawn")
     roster.enroll(id, status)
+    if status is :withdrawn {
+      _ = withdrawal_lines.get_or_insert(spelling.key_of(id), row.line)
+    }
   })
 
+  check_leading_zeros(roster, withdrawal_lines)
   roster
+}
+
+// Spreadsheets turn 007 into 7, so a withdrawal of either may have been meant for the other.
+fn check_leading_zeros(roster: Registry, withdrawal_lines: Map<Text, Int>) {
+  proved require every key in roster.withdrawn { withdrawal_lines.has(key) }
+  claim if succeeds { roster.has_no_withdrawn_number() }
+
+  active = Set.of(roster.volunteers.filter_map((key, _) => spelling.significant_digits(key)))
+  for key, line in withdrawal_lines {
+    if spelling.significant_digits(key) is some(digits) and active.has(digits) {
+      reason = "this withdrawal differs from an active id only in leading zeros"
+      fail BadInput { line, reason }
+    }
+  }
+
+  prove every key, _ in roster.volunteers {
+    every gone in roster.withdrawn {
+      not spelling.is_zero_padded(key, gone) and not spelling.is_zero_padded(gone, key)
+    }
+  } by {
+    spelling.padding_keeps_digits(key, gone)
+    spelling.padding_keeps_digits(gone, key)
+  }
 }
 
 fn parse_status(text: Str) -> Status? { Status.from_name(text.lower_ascii()) }

@@ -22,7 +22,9 @@ pub type Registry {
 // True if nobody is active whose numeric id was withdrawn with more or fewer leading zeros.
 pub spec fn Registry.has_no_withdrawn_number(self) -> Bool {
   every key, _ in @volunteers {
-    every gone in @withdrawn { not is_zero_padded(key, gone) and not is_zero_padded(gone, key) }
+    every gone in @withdrawn {
+      not is_zero_padded(key, gone) and not is_zero_padded(gone, key)
+    }
   }
 }
 

@@ -31,3 +31,15 @@ pub spec fn is_zero_padded(long: [u8], short: [u8]) -> Bool {
     and long.ends_with(short)
     and every at in 0..long.size - short.size { long[at] == '0' }
 }
+
+// Returns the digits that follow any leading zeros, or none if the key has anything but 0 to 9.
+pub fn significant_digits(key: Str) -> List<u8>? {
+  if not key.bytes.all(byte => byte.is_digit()) { return none }
+  key.bytes[key.bytes.skip(0, "0")..]
+}
+
+pub proof fn padding_keeps_digits(long: Str, short: Str) {
+  claim if is_zero_padded(long, short) {
+    significant_digits(long) is not none and significant_digits(long) == significant_digits(short)
+  }
+}
