@@ -339,3 +339,38 @@ test "ids that differ in leading zeros may both be active, or both withdrawn" wi
       """
   })
 }
+
+test "an early export's blanks don't erase a later one's answers" with scenarios {
+  early = session_rows("ann", "1", "A #ff0000 #ff0000 -; B #0000ff #0000ff -")
+  later = session_rows("ann", "1", wavering_picks)
+  with_tool(() => {
+    expect printed_small("scores --csv", "ann,active\n", early + later) == """
+      volunteer,class,sessions,symbols,within,between,reason
+      ann,inconsistent,1,2,516.0,,
+
+      """
+  })
+}
+
+test "a blank that gives way is noted as a copy, and two answers still conflict" with scenarios {
+  answers = session_rows("ann", "1", close_picks) + """
+    ann,1,1,A,
+    ann,1,7,D,
+    ann,1,7,D,none
+    ann,1,8,A,
+    ann,1,8,A,none
+    ann,1,8,A,#ff0000
+    ann,1,9,B,
+    ann,1,9,B,
+    """
+  with_tool(() => {
+    expect printed_small("notes --csv", "ann,active\n", answers) == """
+      volunteer,session,note,detail
+      ann,1,duplicate_rows,ignored 3 copies of other rows
+      ann,1,conflicting_trials,left out 1 trial whose rows disagree
+      ann,1,blank_trials,1 trial had no answer
+      ann,1,no_color,answered no color at least once for D
+
+      """
+  })
+}
