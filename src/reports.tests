@@ -38,3 +38,31 @@ test "no report panics or has a ragged row at the lowest minimums" (people: [Lis
   ]
   for sheet in sheets { expect sheet.rows.all(row => row.size == sheet.columns.size) }
 }
+
+// A whole session, with three rounds of three symbols.
+type Sitting = [[Shade; 3]; 3]
+
+fn rows_of(sittings: [Sitting; 2]) -> List<Answer> {
+  var rows = List<Answer>()
+  for session, sitting in sittings {
+    for symbol, shades in sitting { rows += rows_for(Showing { session, symbol, shades }) }
+  }
+
+  rows
+}
+
+// Prints a volunteer's class, scores, colors and totals, by criteria that drawn rows often meet.
+fn results_of(answers: [Answer]) -> Text {
+  criteria = Criteria { minimums: Minimums { picks: 2, symbols: 2 }, cutoff: 300.0 }
+  assessed = [assessment.assess(Volunteer { id: "ann", answers }, criteria)]
+  scores(assessed).to_csv() + colors(assessed).to_csv() + totals(assessed).to_csv()
+}
+
+test "blank rows change no result" (sittings: [Sitting; 2], blanks: [(Choice, Choice)]) {
+  answers = rows_of(sittings)
+
+  // They fall on answered trials, and on new trials, symbols and sessions.
+  added = blanks.flat_map(((session, symbol)) => answers_in("{session}", "{symbol + 1} - - - -"))
+  expect results_of(answers + added) == results_of(answers)
+  expect results_of(added + answers) == results_of(answers)
+}

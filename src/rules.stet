@@ -94,6 +94,21 @@ pub proof fn repeated_rows_change_no_score(a: Volunteer, b: Volunteer, criteria:
   only_counted_colors_are_scored(a, b, criteria)
 }
 
+// Rule 9. Adding or removing blank rows, for any trial, changes no score.
+pub proof fn blanks_change_no_score(a: Volunteer, b: Volunteer, criteria: Criteria) {
+  require differ_only_in_blanks(a.answers, b.answers)
+  claim if assess(a, criteria) returns first and assess(b, criteria) returns second {
+    first.outcome == second.outcome and first.class == second.class
+  }
+
+  only_counted_colors_are_scored(a, b, criteria)
+}
+
+pub spec fn differ_only_in_blanks(a: [Answer], b: [Answer]) -> Bool {
+  a.all(row => row.response is :blank or b.has(row))
+    and b.all(row => row.response is :blank or a.has(row))
+}
+
 // True if the same trials count in both, leaving aside those that weren't answered with a color.
 pub spec fn have_same_colors(a: [Answer], b: [Answer]) -> Bool {
   counted(a).all(row => not is_color(row) or counted(b).has(row))
