@@ -15,6 +15,7 @@
 6. A row that was exported twice never makes anyone look more consistent.
 7. A pairing is reported only if it's commoner than chance would suggest.
 8. Nobody is listed whose numeric id was withdrawn with more or fewer leading zeros.
+9. Adding a blank row for a trial never changes a class, a score, a color or a total.
 
 ## Other rules
 - Every command requires the roster, so that a withdrawal can't be forgotten. Answers from someone
@@ -44,8 +45,9 @@
 - `a` and `A` are one symbol, so a study that compares the two cases needs two registries. `I` is
   always the capital of `i`, and `ı` and `İ` are symbols of their own, so a Turkish study has to
   keep to one case.
-- Rows with the same volunteer, session, symbol and trial are one trial. If their colors differ,
-  the trial is left out. Both cases get a note.
+- Rows with the same volunteer, session, symbol and trial are one trial, and a blank gives way to
+  an answer, of a color or none. The spare rows count as copies in the `duplicate_rows` note. A
+  trial with two different answers is left out, and counts only in `conflicting_trials`.
 - Two symbols with the same trial number both count, with no note.
 - A retest that's all no color is set aside, and contradicts nothing.
 - The cutoff of 135 is from Rothen, Seth, Witzel and Ward (2013), and is for one session. It's used

@@ -74,12 +74,13 @@ independent, though each volunteer gives several, so take `p` and `q` as approxi
 ## What's proved, and what's tested
 Proved, for every input and every setting of the options, in any run that finishes:
 - **No color.** Only a cell that starts with `#` is read as a color. Adding or removing answers of
-  no color, or blanks, never changes a class, `within` or `between`, unless one shares its trial
-  with a color, which is a conflict. A volunteer's color for a symbol is a name, or `none`, exactly
-  when more than half of their answers in the scored sessions were that, and there were at least
-  `--min-picks` answers.
-- **Repeated rows.** A volunteer's sessions hold one copy of each trial whose rows agree, and
-  nothing else. Repeating or reordering their rows never changes a class or a score.
+  no color never changes a class, `within` or `between`, unless one shares its trial with a color,
+  which is a conflict. A volunteer's color for a symbol is a name, or `none`, exactly when more than
+  half of their answers in the scored sessions were that, and there were at least `--min-picks`
+  answers.
+- **Repeated rows and blanks.** A volunteer's sessions hold one row for each trial that doesn't have
+  two different answers, and nothing else. That row is blank only if the trial has no answer.
+  Repeating or reordering rows, or adding or removing blank ones, never changes a class or a score.
 - **Unscorable volunteers.** A volunteer is unscorable exactly when the rules above say so, and
   then has no score and no colors. So anyone whose picks all have one name is, and so is anyone
   with colors for too few symbols. Everyone else is scored from just the sessions that weren't set

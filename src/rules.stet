@@ -11,7 +11,7 @@ import ./session { Entry, Pick, Session, are_entries_of, are_sessions_of, picks_
 import ./symbol { Symbol }
 import ./trials { counted, counted_in, is_before, is_same_trial, is_undisputed }
 
-// Rule 1. Adding or removing answers of no color, or blanks, on other trials changes no score.
+// Rule 1. Adding or removing blanks, or answers of no color on other trials, changes no score.
 pub proof fn no_color_changes_no_score(a: Volunteer, b: Volunteer, criteria: Criteria) {
   require a.answers.filter(is_color) == b.answers.filter(is_color)
   require colors_have_own_trials(a.answers), colors_have_own_trials(b.answers)
@@ -26,11 +26,11 @@ pub proof fn no_color_changes_no_score(a: Volunteer, b: Volunteer, criteria: Cri
 
 pub spec fn is_color(row: Answer) -> Bool { row.response is :color(_) }
 
-// True if no trial has both a color and something else. That would be a conflict, and left out.
+// True if no trial has both a color and an answer of no color. That's a conflict, and is left out.
 pub spec fn colors_have_own_trials(answers: [Answer]) -> Bool {
   every row in answers {
     every other in answers {
-      if is_same_trial(row, other) { is_color(row) == is_color(other) }
+      if is_same_trial(row, other) and is_color(row) { other.response is not :no_color }
     }
   }
 }

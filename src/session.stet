@@ -6,7 +6,7 @@ import ./color { Luv, Rgb }
 import ./naming { ColorName }
 import ./proofs/runs { runs_are_groups }
 import ./symbol { Symbol }
-import ./trials { counted, counted_in, is_before, is_undisputed }
+import ./trials { counted, counted_in, is_before, is_same_trial, is_undisputed }
 
 // A color that was chosen on one trial.
 pub data Pick { color: Rgb, point: Luv, name: ColorName }
@@ -115,7 +115,7 @@ spec fn is_one_sorted_session(rows: [Answer]) -> Bool {
 
 data Sifted { trials: List<Answer>, duplicate_rows: Size, conflicting_trials: Size }
 
-// Keeps one row for each trial, unless its rows disagree.
+// Keeps one row for each trial, unless it has two different answers.
 fn sift(rows: [Answer]) -> Sifted {
   proved require is_one_sorted_session(rows)
   claim identical(result.trials, counted(rows))
@@ -125,10 +125,11 @@ fn sift(rows: [Answer]) -> Sifted {
 
   var trials = List<Answer>(), duplicate_rows = 0, conflicting_trials = 0
   for at, copies in by_trial {
-    invariant identical(trials, undisputed_firsts(by_trial[..at], rows))
+    invariant identical(trials, undisputed_leads(by_trial[..at], rows))
 
-    if copies.all(row => row.response == copies[0].response) {
-      trials.push(copies[0])
+    lead = lead_row(copies)
+    if copies.all(row => row.response == lead.response or row.response is :blank) {
+      trials.push(lead)
       duplicate_rows += copies.size - 1
     } else {
       conflicting_trials += 1  // There's no telling which row is right, so none is used.
@@ -136,6 +137,14 @@ fn sift(rows: [Answer]) -> Sifted {
   }
 
   Sifted { trials, duplicate_rows, conflicting_trials }
+}
+
+// Returns the row that stands for a trial. A blank gives way, since a later export may fill it in.
+fn lead_row(copies: [Answer]) -> read Answer {
+  require not copies.is_empty()
+  claim result == lead_of(copies)
+
+  copies[copies.find_where(row => row.response is not :blank) else 0]
 }
 
 fn entries_of(trials: [Answer]) -> List<Entry> {

@@ -9,10 +9,10 @@ pub spec fn is_same_trial(a: Answer, b: Answer) -> Bool {
   (a.session, a.symbol, a.trial) == (b.session, b.symbol, b.trial)
 }
 
-// True if no row gives another response for the same trial.
+// True if no row gives another answer for the same trial. A blank disputes nothing.
 pub spec fn is_undisputed(row: Answer, answers: [Answer]) -> Bool {
   every other in answers {
-    if is_same_trial(other, row) { other.response == row.response }
+    if is_same_trial(other, row) { other.response == row.response or other.response is :blank }
   }
 }
 

@@ -68,6 +68,8 @@ def invent_rows(rng, volunteer, criteria):
             rows.append((volunteer, session, trial, symbol, color))
             if rng.random() < 0.03:
                 rows.append((volunteer, session, trial, symbol, rng.choice([color, color, "none"])))
+            if rng.random() < 0.03:
+                rows.append((volunteer, session, trial, symbol, ""))
     return rows
 
 
@@ -88,8 +90,10 @@ def score(pairs):
 
 def counted_trials(rows):
     """Returns one copy of each row that no other disputes, in the order they were shown."""
-    versions = Counter(row[:4] for row in set(rows))
-    return sorted(row for row in set(rows) if versions[row[:4]] == 1)
+    answered = {row[:4] for row in rows if row[4]}
+    left = {row for row in rows if row[4] or row[:4] not in answered}
+    versions = Counter(row[:4] for row in left)
+    return sorted(row for row in left if versions[row[:4]] == 1)
 
 
 def answers_by_symbol(rows):
@@ -113,9 +117,10 @@ def with_noun(number, one, several):
 
 def session_notes(rows, criteria):
     trials, session = counted_trials(rows), answers_by_symbol(rows)
-    if copies := sum(rows.count(trial) - 1 for trial in trials):
+    row_counts = Counter(row[:4] for row in rows)
+    if copies := sum(row_counts[trial[:4]] - 1 for trial in trials):
         yield "duplicate_rows", f"ignored {with_noun(copies, 'copy', 'copies')} of other rows"
-    if conflicts := len({row[:4] for row in rows}) - len(trials):
+    if conflicts := len(row_counts) - len(trials):
         left_out = with_noun(conflicts, "trial", "trials")
         yield "conflicting_trials", f"left out {left_out} whose rows disagree"
     if blanks := sum(trial[4] == "" for trial in trials):

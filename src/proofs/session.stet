@@ -37,29 +37,42 @@ proof fn runs_are_sessions(runs: [[Answer]], sorted: [Answer], answers: [Answer]
   }
 }
 
-spec fn undisputed_firsts(runs: [[Answer]], rows: [Answer]) -> List<Answer> {
-  require every copies in runs { copies.size > 0 }
+spec fn lead_of(copies: [Answer]) -> Answer {
+  require copies.size > 0
+  claim copies.has(result)
+  claim (result.response is :blank) == copies.all(row => row.response is :blank)
 
-  runs.map(copies => copies[0]).filter(row => is_undisputed(row, rows))
+  copies.first_where(row => row.response is not :blank) else copies[0]
 }
 
-// In a sorted session, each run is all of one trial's rows, so its first row can stand for it.
+spec fn undisputed_leads(runs: [[Answer]], rows: [Answer]) -> List<Answer> {
+  require every copies in runs { copies.size > 0 }
+
+  runs.map(copies => lead_of(copies)).filter(row => is_undisputed(row, rows))
+}
+
+// In a sorted session, each run is all of one trial's rows, so its lead row can stand for it.
 proof fn runs_are_trials(runs: [[Answer]], rows: [Answer]) {
   require is_one_sorted_session(rows)
   require identical(runs, rows.chunks_by(row => (row.symbol, row.trial)))
   claim every copies in runs {
-    copies.all(row => row.response == copies[0].response) == is_undisputed(copies[0], rows)
+    copies.all(row => row.response == lead_of(copies).response or row.response is :blank)
+      == is_undisputed(lead_of(copies), rows)
   }
 
-  claim identical(undisputed_firsts(runs, rows), counted(rows))
+  claim identical(undisputed_leads(runs, rows), counted(rows))
 
   unfold is_one_sorted_session(rows)
   runs_are_groups(rows, row => (row.symbol, row.trial), (a, b) => a < b)
-  firsts = runs.map(copies => copies[0])
-  trials = undisputed_firsts(runs, rows)
-  prove firsts.strictly_sorted(is_before)
-  prove every row in firsts { rows.has(row) }
-  prove every row in rows { not is_undisputed(row, rows) or firsts.has(row) }
+  prove every copies in runs {
+    rows.has(lead_of(copies)) and is_same_trial(lead_of(copies), copies[0])
+  }
+
+  leads = runs.map(copies => lead_of(copies))
+  trials = undisputed_leads(runs, rows)
+  prove leads.strictly_sorted(is_before)
+  prove every row in leads { rows.has(row) }
+  prove every row in rows { not is_undisputed(row, rows) or leads.has(row) }
   prove trials.strictly_sorted(is_before)
   prove every row in trials { counted(rows).has(row) }
   prove every row in counted(rows) { trials.has(row) }
