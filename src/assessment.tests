@@ -1,7 +1,7 @@
 import random
 import ./answer { Answer }
 import ./color { Rgb }
-import ./examples { assessed, rainbow, steady_answers }
+import ./examples { assessed, rainbow, reordered, steady_answers }
 
 fn class_of(within: Score, between: Score?) -> Class {
   classify(:scored(Agreement { symbols: 8, within, retested_symbols: 8, between }), 135.0)
@@ -19,7 +19,7 @@ test "a retest confirms or contradicts the first session" {
   first = steady_answers("1", rainbow)
   reversed = rainbow.words().list().reversed().join(" ")
   expect assessed(first).class == :consistent
-  expect assessed(first + steady_answers("2", rainbow)).class == :stable
+  expect assessed(first + reordered(steady_answers("2", rainbow))).class == :stable
   expect assessed(first + steady_answers("2", reversed)).class == :drifting
 }
 

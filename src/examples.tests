@@ -34,6 +34,11 @@ pub fn steady_answers(session: Str, responses: Str, repeats: Size = 3) -> List<A
   answers_in(session, parts.join(";"))
 }
 
+// Returns a session's answers in another order, as a real retest would have them.
+pub fn reordered(answers: [Answer], shift: Int = 1) -> List<Answer> {
+  answers.map(row => Answer { ..row, trial: (row.trial - 1 + shift) % answers.size + 1 })
+}
+
 pub fn assessed(answers: [Answer]) -> Assessment {
   assessment.assess(Volunteer { id: "ann", answers: copy answers }, Criteria {})
 }

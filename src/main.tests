@@ -4,7 +4,7 @@ import random
 import tasks
 import unicode
 import server/scenarios { CommandResult, run_command, start_command, write_file }
-import ./examples { answers_header, answers_in, csv_rows, rainbow, steady_answers }
+import ./examples { answers_header, answers_in, csv_rows, rainbow, reordered, steady_answers }
 
 const roster_text = """
   volunteer,status
@@ -30,7 +30,7 @@ fn with_tool(scene: fn()) {
   scenarios.run(main, autostart: false, () => {
     write_file("roster", roster_text)
     write_file("first", first_answers())
-    write_file("retest", answers_header + csv_rows("ann", steady_answers("2", rainbow)))
+    write_file("retest", answers_header + csv_rows("ann", reordered(steady_answers("2", rainbow))))
     scene()
   })
 }

@@ -1,5 +1,5 @@
 import ./answer { Answer }
-import ./examples { answers_in, assessed, rainbow, steady_answers }
+import ./examples { answers_in, assessed, rainbow, reordered, steady_answers }
 
 fn noted(answers: [Answer]) -> List<Text> {
   notes_on(assessed(answers), Criteria {})
@@ -7,7 +7,7 @@ fn noted(answers: [Answer]) -> List<Text> {
 }
 
 test "a clean record has no notes" {
-  expect noted(steady_answers("1", rainbow) + steady_answers("2", rainbow)).is_empty()
+  expect noted(steady_answers("1", rainbow) + reordered(steady_answers("2", rainbow))).is_empty()
 }
 
 test "rows that weren't used are accounted for" {

@@ -1,9 +1,12 @@
 import ./answer { Answer }
-import ./examples { assessed, rainbow, steady_answers }
+import ./examples { assessed, rainbow, reordered, steady_answers }
 
 test "a volunteer counts once for a symbol, however many picks and sessions they have" {
   var keen = List<Answer>()
-  for session in 1..=5 { keen += steady_answers("{session}", rainbow, repeats: 6) }
+  for session in 1..=5 {
+    keen += reordered(steady_answers("{session}", rainbow, repeats: 6), shift: session)
+  }
+
   tallies = tallies_of([assessed(keen), assessed(steady_answers("1", rainbow + " none"))])
   expect tallies.map(tally => tally.votes.size) == [2, 2, 2, 2, 2, 2, 2, 2, 1]
   expect tallies[0].count_of(:named(:red)) == 2

@@ -19,8 +19,8 @@ with open("roster.csv", "w") as roster, open("answers.csv", "w") as answers:
         own = [(symbol, f"#{rng.getrandbits(24):06x}") for symbol in SYMBOLS]
         if rng.random() < 0.3:
             own[0] = ("A", "#ff0000")
-        for session in (1, 2):
-            for trial, (symbol, color) in enumerate(own * 3):
+        for session, order in enumerate([own, own[::-1]], 1):
+            for trial, (symbol, color) in enumerate(order * 3):
                 answers.write(f"v{volunteer},{session},{trial},{symbol},{color}\n")
 
 
