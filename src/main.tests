@@ -374,3 +374,62 @@ test "a blank that gives way is noted as a copy, and two answers still conflict"
       """
   })
 }
+
+const three_active = "ann,active\nbob,active\ncat,active\n"
+const all_but_last_pick = "A #ff0000 #f00000; B #0000ff #0000f0; C #00a000"
+
+test "a session exported again isn't a retest, but one in another order is" with scenarios {
+  answers = session_rows("ann", "1", close_picks)
+    + session_rows("ann", "01", close_picks)
+    + session_rows("bob", "1", all_but_last_pick)
+    + session_rows("bob", "2", close_picks)
+    + session_rows("cat", "1", close_picks)
+    + session_rows("cat", "2", "C #009000 #00a000; B #0000f0 #0000ff; A #f00000 #ff0000")
+  with_tool(() => {
+    expect printed_small("scores --csv", three_active, answers) == """
+      volunteer,class,sessions,symbols,within,between,reason
+      ann,consistent,1,3,29.9,,
+      bob,consistent,1,3,29.9,,
+      cat,stable,2,3,29.9,15.0,
+
+      """
+  })
+}
+
+test "a copy's only note names the first kept session that has its colors" with scenarios {
+  answers = session_rows("ann", "1", close_picks)
+    + session_rows("ann", "01", close_picks)
+    + session_rows("bob", "a", "A #ff0000; B #0000ff")
+    + session_rows("bob", "b", all_but_last_pick)
+    + session_rows("bob", "c", close_picks)
+    + session_rows("bob", "d", close_picks)
+    + "bob,d,7,D,none\n"
+    + session_rows("cat", "1", close_picks)
+    + session_rows("cat", "2", "A none none; B none none; C none none")
+  with_tool(() => {
+    expect printed_small("notes --csv", three_active, answers) == """
+      volunteer,session,note,detail
+      ann,1,copied_session,set aside: a copy of session 01
+      bob,a,copied_session,set aside: a copy of session c
+      bob,b,copied_session,set aside: a copy of session c
+      bob,d,copied_session,set aside: a copy of session c
+      cat,2,no_color,answered no color at least once for A B C
+      cat,2,too_few_symbols,set aside: completed 0 of the 2 symbols needed
+
+      """
+  })
+}
+
+test "a copy adds no answers to a volunteer's colors" with scenarios {
+  rows = session_rows("ann", "spring", "A #ff0000 #ff0000; B #0000ff #0000ff; C #00a000")
+    + "ann,spring,6,D,none\n"
+  answers = rows + rows.replace("spring", "spring-copy")
+  with_tool(() => {
+    expect printed_small("colors", "ann,active\n", answers) == """
+      volunteer  class       symbol  color  typical  answers
+      ann        consistent  A       red    #ff0000        2
+      ann        consistent  B       blue   #0000ff        2
+
+      """
+  })
+}
