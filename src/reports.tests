@@ -66,3 +66,33 @@ test "blank rows change no result" (sittings: [Sitting; 2], blanks: [(Choice, Ch
   expect results_of(answers + added) == results_of(answers)
   expect results_of(added + answers) == results_of(answers)
 }
+
+// These sort before, between and after the labels 0 and 1.
+table Label | text: Str {
+  before    | "#1"
+  between   | "01"
+  after     | "copy"
+}
+
+test "a session that's exported again, whole or in part, counts once" (
+  sittings: [Sitting; 2],
+  label: Label,
+  left_out: [(Choice, Choice)],
+) {
+  answers = rows_of(sittings)
+  original = answers.filter(row => row.session == "1")
+  part = original.filter(row => {
+    not left_out.any(((symbol, round)) => row.symbol.label == "{symbol}" and row.trial == round + 1)
+  })
+
+  // If the export has every color and the first label, it's the original that's set aside.
+  again = part.map(row => Answer { ..row, session: label.text })
+  has_every_color = original.all(row => row.response is not :color(_) or part.has(row))
+  once = if has_every_color and label.text < "1" {
+    answers.filter(row => row.session != "1") + again
+  } else {
+    answers
+  }
+
+  expect results_of(answers + again) == results_of(once)
+}

@@ -9,7 +9,7 @@ import ./registry { Volunteer }
 import ./screening { Minimums }
 import ./session { Entry, Pick, Session, are_entries_of, are_sessions_of, picks_made }
 import ./symbol { Symbol }
-import ./trials { counted, counted_in, is_before, is_same_trial, is_undisputed }
+import ./trials { counted, counted_in, is_before, is_same_trial, is_undisputed, is_within }
 
 // Rule 1. Adding or removing blanks, or answers of no color on other trials, changes no score.
 pub proof fn no_color_changes_no_score(a: Volunteer, b: Volunteer, criteria: Criteria) {
@@ -107,6 +107,17 @@ pub proof fn blanks_change_no_score(a: Volunteer, b: Volunteer, criteria: Criter
 pub spec fn differ_only_in_blanks(a: [Answer], b: [Answer]) -> Bool {
   a.all(row => row.response is :blank or b.has(row))
     and b.all(row => row.response is :blank or a.has(row))
+}
+
+// Rule 10. No session is scored beside another that has all of its rows with a color.
+pub proof fn copies_are_not_retests(volunteer: Volunteer, criteria: Criteria) {
+  claim if assess(volunteer, criteria) returns assessed {
+    every i, one in assessed.usable {
+      every j, other in assessed.usable {
+        i == j or not is_within(one.label, other.label, volunteer.answers)
+      }
+    }
+  }
 }
 
 // True if the same trials count in both, leaving aside those that weren't answered with a color.

@@ -33,3 +33,17 @@ pub spec fn counted(answers: [Answer]) -> List<Answer> {
 pub spec fn counted_in(session: Str, answers: [Answer]) -> List<Answer> {
   counted(answers).filter(trial => trial.session == session)
 }
+
+// True if each row with a color in the session `part` is also in the session `whole`.
+pub spec fn is_within(part: Str, whole: Str, answers: [Answer]) -> Bool {
+  every row in answers {
+    if row.session == part and row.response is :color(_) { is_also_in(whole, row, answers) }
+  }
+}
+
+pub spec fn is_also_in(session: Str, row: Answer, answers: [Answer]) -> Bool {
+  any other in answers {
+    other.session == session
+      and (other.symbol, other.trial, other.response) == (row.symbol, row.trial, row.response)
+  }
+}
