@@ -5,6 +5,10 @@
   same name, or are close together. So someone who picks grays at random, from black to white, can
   be `consistent` and count in the totals, with a `narrow_palette` note. That note could make them
   unscorable instead.
+- **Should exports that only overlap count once?** A copy needs all of its colors in one other
+  session. So two partial exports under different labels both count if each has a color that the
+  other lacks and the whole session isn't given. So does an export in which a color was corrected.
+  Either can make someone `stable`, but neither can be told from a real retest with fixed swatches.
 
 ## Rules that must always hold
 1. An answer of no color is never scored as black, or as any other color.
@@ -16,6 +20,7 @@
 7. A pairing is reported only if it's commoner than chance would suggest.
 8. Nobody is listed whose numeric id was withdrawn with more or fewer leading zeros.
 9. Adding a blank row for a trial never changes a class, a score, a color or a total.
+10. A session that's exported again, whole or in part, under any label, never counts as a retest.
 
 ## Other rules
 - Every command requires the roster, so that a withdrawal can't be forgotten. Answers from someone
@@ -48,6 +53,9 @@
 - Rows with the same volunteer, session, symbol and trial are one trial, and a blank gives way to
   an answer, of a color or none. The spare rows count as copies in the `duplicate_rows` note. A
   trial with two different answers is left out, and counts only in `conflicting_trials`.
+- A copied session's only note is `copied_session`. It names the first kept session, by label, that
+  has all of the copy's rows with a color. Rows are compared before conflicting trials are left out.
+- An answer of no color that's only in a copy counts for nothing, like the rest of that copy.
 - Two symbols with the same trial number both count, with no note.
 - A retest that's all no color is set aside, and contradicts nothing.
 - The cutoff of 135 is from Rothen, Seth, Witzel and Ward (2013), and is for one session. It's used

@@ -44,6 +44,13 @@ both active are two people, and both may be withdrawn. **Other mistyped withdraw
 caught,** so it's safest to change the status in the volunteer's own row.
 
 ## How it scores
+A session is a **copy** if it has a row with a color, and all such rows are also in one other
+session of that volunteer, with the same symbol, trial and color. So a partial export is a copy too.
+Of sessions that are copies of each other and of nothing larger, the one whose label comes first as
+text is kept. A copy gets a note, and counts for nothing below. The same colors in another order are
+a real retest. But a real retest that matches trial for trial, as it might with fixed swatches in a
+fixed order, counts once.
+
 A symbol is **completed** by 3 colors in one session. A session is set aside if it completes fewer
 than 8 symbols, or if its picks for them are **nearly one color**: four in five have the same name,
 or lie within 30 of their median in CIELUV.
@@ -78,7 +85,10 @@ Proved, for every input and every setting of the options, in any run that finish
   which is a conflict. A volunteer's color for a symbol is a name, or `none`, exactly when more than
   half of their answers in the scored sessions were that, and there were at least `--min-picks`
   answers.
-- **Repeated rows and blanks.** A volunteer's sessions hold one row for each trial that doesn't have
+- **Copied sessions.** Just the sessions that the rule above calls copies are left out as copies.
+  No session is scored beside another that has all of its rows with a color, and each copy's rows
+  with a color are all in one session that's kept. Which session its note names is only tested.
+- **Repeated rows and blanks.** The kept sessions hold one row for each trial that doesn't have
   two different answers, and nothing else. That row is blank only if the trial has no answer.
   Repeating or reordering rows, or adding or removing blank ones, never changes a class or a score.
 - **Unscorable volunteers.** A volunteer is unscorable exactly when the rules above say so, and

@@ -1,10 +1,12 @@
 // Puts each volunteer in a consistency class.
 import ./agreement { Agreement, Score }
+import ./copies
 import ./palette { Palette }
 import ./registry { Registry, Volunteer }
 import ./screening { Flaw, Minimums }
 import ./session { Session }
 import ./spelling { key_of }
+import ./trials { without_copies }
 
 pub const published_cutoff: Score = 135.0  // Rothen, Seth, Witzel and Ward (2013)
 
@@ -43,7 +45,8 @@ pub fn classify(outcome: Outcome, cutoff: Score) -> Class {
 
 pub data Assessment {
   id: Text,
-  sessions: List<Session>,
+  originals: Map<Text, Text>,  // The label of each copied session, and of the one that it copies.
+  sessions: List<Session>,  // All but the copies.
   usable: List<Session>,  // The sessions that were scored, so an unscorable volunteer has none.
   outcome: Outcome,
   class: Class,
@@ -52,7 +55,7 @@ pub data Assessment {
 
 pub fn assess(volunteer: Volunteer, criteria: Criteria) -> Assessment {
   claim result.id == volunteer.id
-  claim session.are_sessions_of(result.sessions, volunteer.answers)
+  claim session.are_sessions_of(result.sessions, without_copies(volunteer.answers))
 
   claim if result.sessions.all(one => not screening.has_enough_symbols(one, criteria.minimums)) {
     result.class is :unscorable
@@ -79,7 +82,8 @@ pub fn assess(volunteer: Volunteer, criteria: Criteria) -> Assessment {
   claim (result.outcome == :unscorable(:too_few_symbols))
     == result.sessions.all(one => not screening.has_enough_symbols(one, criteria.minimums))
 
-  sessions = session.sessions_of(volunteer.answers)
+  originals = copies.originals_by_copy(volunteer.answers)
+  sessions = session.sessions_of(volunteer.answers.filter(row => not originals.has(row.session)))
   var usable = List<Session>()
   outcome: Outcome = if screening.volunteer_flaw(sessions, criteria.minimums) is some(flaw) {
     :unscorable(flaw)
@@ -90,7 +94,7 @@ pub fn assess(volunteer: Volunteer, criteria: Criteria) -> Assessment {
 
   class = classify(outcome, criteria.cutoff)
   colors = palette.palette_of(usable, criteria.minimums)
-  Assessment { id: volunteer.id, sessions, usable, outcome, class, colors }
+  Assessment { id: volunteer.id, originals, sessions, usable, outcome, class, colors }
 }
 
 // Returns one assessment for each volunteer who hasn't withdrawn, in order of id.

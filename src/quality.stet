@@ -7,6 +7,7 @@ import ./session { Entry, Session }
 
 pub type Kind =
   | no_answers
+  | copied_session
   | duplicate_rows
   | conflicting_trials
   | blank_trials
@@ -29,6 +30,12 @@ pub fn notes_on(volunteer: Assessment, criteria: Criteria) -> List<Note> {
     }
   }
 
+  for label, original in volunteer.originals {
+    detail = "set aside: a copy of session {original}"
+    notes.push(Note { session: label, kind: :copied_session, detail })
+  }
+
+  notes.sort_by(note => note.session else "")
   for (kind, detail) in overall_findings(volunteer, criteria) {
     notes.push(Note { session: none, kind, detail })
   }

@@ -9,7 +9,10 @@ import ./registry { Volunteer }
 import ./screening { Minimums }
 import ./session { Entry, Pick, Session, are_entries_of, are_sessions_of, picks_made }
 import ./symbol { Symbol }
-import ./trials { counted, counted_in, is_before, is_same_trial, is_undisputed, is_within }
+import ./trials {
+  counted, counted_in, gives_way, has_color, is_also_in, is_before, is_copy, is_same_trial,
+  is_undisputed, is_within, without_copies,
+}
 
 // Rule 1. Adding or removing blanks, or answers of no color on other trials, changes no score.
 pub proof fn no_color_changes_no_score(a: Volunteer, b: Volunteer, criteria: Criteria) {
@@ -21,6 +24,7 @@ pub proof fn no_color_changes_no_score(a: Volunteer, b: Volunteer, criteria: Cri
 
   colors_are_still_counted(a.answers, b.answers)
   colors_are_still_counted(b.answers, a.answers)
+  same_colors_without_copies(a.answers, b.answers)
   only_counted_colors_are_scored(a, b, criteria)
 }
 
@@ -50,7 +54,7 @@ pub proof fn one_color_is_unscorable(volunteer: Volunteer, name: ColorName, crit
         every pick in entry.picks { pick.name == name }
       }
     } by {
-      picks_come_from_rows(one, assessed.sessions, volunteer.answers)
+      picks_come_from_rows(one, assessed.sessions, without_copies(volunteer.answers))
     }
 
     prove every pick in picks { pick.name == name }
@@ -76,8 +80,13 @@ pub proof fn few_symbols_are_unscorable(
     prove every one in assessed.sessions {
       not screening.has_enough_symbols(one, criteria.minimums)
     } by {
-      picks_come_from_rows(one, assessed.sessions, volunteer.answers)
-      few_entries_are_completed(one.entries, symbols, volunteer.answers, criteria.minimums.picks)
+      picks_come_from_rows(one, assessed.sessions, without_copies(volunteer.answers))
+      few_entries_are_completed(
+        one.entries,
+        symbols,
+        without_copies(volunteer.answers),
+        criteria.minimums.picks,
+      )
     }
   }
 }
@@ -91,6 +100,7 @@ pub proof fn repeated_rows_change_no_score(a: Volunteer, b: Volunteer, criteria:
   }
 
   same_members_sorted(counted(a.answers), counted(b.answers), is_before)
+  same_colors_without_copies(a.answers, b.answers)
   only_counted_colors_are_scored(a, b, criteria)
 }
 
@@ -101,6 +111,7 @@ pub proof fn blanks_change_no_score(a: Volunteer, b: Volunteer, criteria: Criter
     first.outcome == second.outcome and first.class == second.class
   }
 
+  same_colors_without_copies(a.answers, b.answers)
   only_counted_colors_are_scored(a, b, criteria)
 }
 
@@ -118,6 +129,34 @@ pub proof fn copies_are_not_retests(volunteer: Volunteer, criteria: Criteria) {
       }
     }
   }
+
+  if assess(volunteer, criteria) returns assessed {
+    prove assessed.usable.strictly_sorted((a, b) => a.label < b.label)
+    prove every one in assessed.usable { is_original(one.label, volunteer.answers) } by {
+      usable_has_color(one, without_copies(volunteer.answers), criteria.minimums)
+    }
+
+    originals_are_apart(volunteer.answers)
+  }
+}
+
+// Setting copies aside loses no color, since each session is within one that's kept.
+pub proof fn every_session_has_an_original(label: Str, answers: [Answer]) {
+  decreases answers.count(row => gives_way(label, row.session, answers))
+  claim if has_color(label, answers) {
+    any kept in without_copies(answers) { is_within(label, kept.session, answers) }
+  }
+
+  unfold is_copy(label, answers)
+  if answers.first_where(row => gives_way(label, row.session, answers)) is some(next) {
+    fewer_are_ahead(label, next, answers)
+    every_session_has_an_original(next.session, answers)
+    prove every row in answers {
+      if is_within(next.session, row.session, answers) { is_within(label, row.session, answers) }
+    } by {
+      within_is_transitive(label, next.session, row.session, answers)
+    }
+  }
 }
 
 // True if the same trials count in both, leaving aside those that weren't answered with a color.
@@ -126,15 +165,20 @@ pub spec fn have_same_colors(a: [Answer], b: [Answer]) -> Bool {
     and counted(b).all(row => not is_color(row) or counted(a).has(row))
 }
 
-// Rules 1 and 6 both follow from this.
+// Rules 1, 6 and 9 all follow from this.
 pub proof fn only_counted_colors_are_scored(a: Volunteer, b: Volunteer, criteria: Criteria) {
-  require have_same_colors(a.answers, b.answers)
+  require have_same_colors(without_copies(a.answers), without_copies(b.answers))
   claim if assess(a, criteria) returns first and assess(b, criteria) returns second {
     first.outcome == second.outcome and first.class == second.class
   }
 
   if assess(a, criteria) returns first and assess(b, criteria) returns second {
-    same_picks_by_session(first.sessions, a.answers, second.sessions, b.answers)
+    same_picks_by_session(
+      first.sessions,
+      without_copies(a.answers),
+      second.sessions,
+      without_copies(b.answers),
+    )
     sessions_reduce_to_picks(first.sessions, criteria.minimums)
     sessions_reduce_to_picks(second.sessions, criteria.minimums)
 

@@ -74,16 +74,16 @@ pub spec fn are_sessions_of(sessions: [Session], answers: [Answer]) -> Bool {
 }
 
 // The result is sorted throughout, so nothing that follows depends on the order of the rows.
-pub fn sessions_of(answers: [Answer]) -> List<Session> {
-  claim are_sessions_of(result, answers)
+pub fn sessions_of(take answers: List<Answer>) -> List<Session> {
+  claim are_sessions_of(result, old answers)
 
-  sorted = answers.sorted_by(row => (row.session[..], row.symbol, row.trial))
-  by_session = sorted.chunks_by(row => row.session[..])
-  proof runs_are_sessions(by_session, sorted, answers)
+  answers.sort_by(row => (row.session[..], row.symbol, row.trial))
+  by_session = answers.chunks_by(row => row.session[..])
+  proof runs_are_sessions(by_session, answers, old answers)
   sessions = by_session.map(rows => session_of(rows))
   prove every at, session in sessions { session.label == by_session[at][0].session }
 
-  prove every row in answers {
+  prove every row in old answers {
     any session in sessions { session.label == row.session }
   }
 

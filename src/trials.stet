@@ -47,3 +47,21 @@ pub spec fn is_also_in(session: Str, row: Answer, answers: [Answer]) -> Bool {
       and (other.symbol, other.trial, other.response) == (row.symbol, row.trial, row.response)
   }
 }
+
+pub spec fn has_color(session: Str, answers: [Answer]) -> Bool {
+  any row in answers { row.session == session and row.response is :color(_) }
+}
+
+// True if `other` has all of this session's colors, and either has more or comes first.
+pub spec fn gives_way(session: Str, other: Str, answers: [Answer]) -> Bool {
+  is_within(session, other, answers) and (other < session or not is_within(other, session, answers))
+}
+
+pub spec fn is_copy(session: Str, answers: [Answer]) -> Bool {
+  opaque
+  has_color(session, answers) and any row in answers { gives_way(session, row.session, answers) }
+}
+
+pub spec fn without_copies(answers: [Answer]) -> List<Answer> {
+  answers.filter(row => not is_copy(row.session, answers))
+}

@@ -48,7 +48,7 @@ def invent_rows(rng, volunteer, criteria):
     if rng.random() < 0.1:
         own = {symbol: rng.choice(PALE) for symbol in SYMBOLS}
     error_rate, none_rate = rng.choice([0, 0.1, 0.3, 1]), rng.choice([0, 0, 0.05, 0.3])
-    for session in range(rng.choice([0, 1, 1, 2, 2, 3])):
+    for session in "123"[:rng.choice([0, 1, 1, 2, 2, 3])]:
         habit = rng.random()
         if habit < 0.15:
             own = {symbol: rng.choice(colors) for symbol in SYMBOLS}
@@ -70,7 +70,19 @@ def invent_rows(rng, volunteer, criteria):
                 rows.append((volunteer, session, trial, symbol, rng.choice([color, color, "none"])))
             if rng.random() < 0.03:
                 rows.append((volunteer, session, trial, symbol, ""))
+    for label in rng.sample(["01", "10", "2b", "copy"], rng.choice([0, 0, 0, 1, 3]) if rows else 0):
+        rows += exported_again(rng, rows, label)
     return rows
+
+
+def exported_again(rng, rows, label):
+    """Returns all or part of a session under a new label. A few have one answer changed."""
+    source, share = rng.choice(rows)[1], rng.choice([1, 1, 0.95, 0.5, 0.05])
+    again = [(who, label, *rest) for who, session, *rest in rows
+             if session == source and rng.random() < share]
+    if again and rng.random() < 0.2:
+        again[0] = (*again[0][:4], rng.choice(["", "none", "#ffffff"]))
+    return again
 
 
 def center_of(picks):
@@ -141,12 +153,25 @@ def session_notes(rows, criteria):
         yield "one_color", "set aside: nearly every pick was the same color"
 
 
+def originals_by_copy(rows):
+    colors = {label: {row[2:] for row in rows if row[1] == label and row[4].startswith("#")}
+              for label in {row[1] for row in rows}}
+    largest = [label for label in colors if not any(colors[label] < c for c in colors.values())]
+    kept = {min(twin for twin in largest if colors[twin] == colors[label]) for label in largest}
+    return {label: min(original for original in kept if colors[label] <= colors[original])
+            for label in colors if colors[label] and label not in kept}
+
+
 def assess(rows, criteria):
-    sessions, notes = [], []
+    sessions, notes, originals = [], [], originals_by_copy(rows)
     for label in sorted({row[1] for row in rows}):
+        if label in originals:
+            detail = f"set aside: a copy of session {originals[label]}"
+            notes.append([label, "copied_session", detail])
+            continue
         own_rows = [row for row in rows if row[1] == label]
         sessions.append(answers_by_symbol(own_rows))
-        notes += [[str(label), *note] for note in session_notes(own_rows, criteria)]
+        notes += [[label, *note] for note in session_notes(own_rows, criteria)]
     if not rows:
         notes.append(["", "no_answers", "on the roster, but has no rows"])
 
@@ -154,7 +179,8 @@ def assess(rows, criteria):
     if not full:
         return Result(["unscorable", "", "", "", "", "too few symbols"], {}, notes)
     usable = [s for s in full if not is_one_color(sum(completed(s, criteria).values(), []))]
-    if not usable or is_one_color(picks_in(trial[4] for trial in counted_trials(rows))):
+    picks = picks_in(trial[4] for trial in counted_trials(rows) if trial[1] not in originals)
+    if not usable or is_one_color(picks):
         notes.append(["", "one_color", "unscorable: picked nearly one color"])
         return Result(["unscorable", "", "", "", "", "nearly one color"], {}, notes)
 
@@ -279,7 +305,7 @@ def check(seed, criteria):
 
     found = sorted(report("pairings", criteria)[1:])
     expect_same(found, sorted(pairings(votes)))
-    assert found[0][:2] == ["A", "red"], "the planted pairing wasn't found"
+    assert ["A", "red"] in [row[:2] for row in found], "the planted pairing wasn't found"
     return {note[2] for note in notes}
 
 
@@ -290,4 +316,4 @@ RUNS = [DEFAULTS] * 3 + [
     Criteria(cutoff=170, min_picks=2, min_symbols=12),
 ]
 kinds_of_note = set().union(*(check(seed, criteria) for seed, criteria in enumerate(RUNS)))
-assert len(kinds_of_note) == 11, "a kind of note wasn't tried"
+assert len(kinds_of_note) == 12, "a kind of note wasn't tried"

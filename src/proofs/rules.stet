@@ -314,3 +314,97 @@ proof fn colors_are_still_counted(a: [Answer], b: [Answer]) {
     if is_color(row) and is_undisputed(row, a) { is_undisputed(row, b) }
   }
 }
+
+spec fn have_same_color_rows(a: [Answer], b: [Answer]) -> Bool {
+  a.all(row => not is_color(row) or b.has(row)) and b.all(row => not is_color(row) or a.has(row))
+}
+
+// Only the rows with a color decide which sessions are copies.
+proof fn is_still_within(part: Str, whole: Str, a: [Answer], b: [Answer]) {
+  require have_same_color_rows(a, b)
+  claim if is_within(part, whole, a) { is_within(part, whole, b) }
+}
+
+proof fn is_still_a_copy(label: Str, a: [Answer], b: [Answer]) {
+  require have_same_color_rows(a, b)
+  claim if is_copy(label, a) { is_copy(label, b) }
+
+  unfold is_copy(label, a)
+  unfold is_copy(label, b)
+  if has_color(label, a) and a.first_where(row => gives_way(label, row.session, a)) is some(other) {
+    is_still_within(label, other.session, a, b)
+    is_still_within(other.session, label, b, a)
+    prove has_color(label, b)
+    prove has_color(other.session, b)
+  }
+}
+
+proof fn copies_dispute_nothing(answers: [Answer]) {
+  claim every row: Answer {
+    counted(without_copies(answers)).has(row)
+      == (counted(answers).has(row) and not is_copy(row.session, answers))
+  }
+
+  prove every row in without_copies(answers) {
+    is_undisputed(row, without_copies(answers)) == is_undisputed(row, answers)
+  }
+}
+
+proof fn same_colors_without_copies(a: [Answer], b: [Answer]) {
+  require have_same_color_rows(a, b), have_same_colors(a, b)
+  claim have_same_colors(without_copies(a), without_copies(b))
+
+  prove every label: Text { is_copy(label, a) == is_copy(label, b) } by {
+    is_still_a_copy(label, a, b)
+    is_still_a_copy(label, b, a)
+  }
+
+  copies_dispute_nothing(a)
+  copies_dispute_nothing(b)
+}
+
+proof fn within_is_transitive(a: Str, b: Str, c: Str, answers: [Answer]) {
+  claim if is_within(a, b, answers) and is_within(b, c, answers) { is_within(a, c, answers) }
+}
+
+// Sessions can't give way to each other in a circle.
+proof fn fewer_are_ahead(label: Str, next: Answer, answers: [Answer]) {
+  require answers.has(next), gives_way(label, next.session, answers)
+  claim answers.count(row => gives_way(next.session, row.session, answers))
+    < answers.count(row => gives_way(label, row.session, answers))
+
+  prove every row in answers {
+    if gives_way(next.session, row.session, answers) { gives_way(label, row.session, answers) }
+  } by {
+    within_is_transitive(label, next.session, row.session, answers)
+    within_is_transitive(row.session, label, next.session, answers)
+    within_is_transitive(next.session, row.session, label, answers)
+  }
+
+  prove not gives_way(next.session, next.session, answers)
+}
+
+spec fn is_original(label: Str, answers: [Answer]) -> Bool {
+  has_color(label, answers) and not is_copy(label, answers)
+}
+
+proof fn usable_has_color(one: Session, rows: [Answer], minimums: Minimums) {
+  require are_entries_of(one.entries, counted_in(one.label, rows))
+  require screening.is_usable(one, minimums)
+  claim has_color(one.label, rows)
+
+  trials = counted_in(one.label, rows)
+  session_reduces_to_picks(one, minimums)
+  picks_need_a_color(one.entries, trials)
+  prove rows.has(colored(trials)[0])
+}
+
+proof fn originals_are_apart(answers: [Answer]) {
+  claim every a: Text {
+    every b: Text {
+      if is_original(a, answers) and is_original(b, answers) and a != b {
+        not is_within(a, b, answers)
+      }
+    }
+  }
+}
