@@ -90,7 +90,8 @@ Proved, for every input and every setting of the options, in any run that finish
   with a color are all in one session that's kept. Which session its note names is only tested.
 - **Repeated rows and blanks.** The kept sessions hold one row for each trial that doesn't have
   two different answers, and nothing else. That row is blank only if the trial has no answer.
-  Repeating or reordering rows, or adding or removing blank ones, never changes a class or a score.
+  Repeating or reordering rows never changes a class or a score. Adding or removing blank rows
+  changes neither, nor a volunteer's color for any symbol, and so no total.
 - **Unscorable volunteers.** A volunteer is unscorable exactly when the rules above say so, and
   then has no score and no colors. So anyone whose picks all have one name is, and so is anyone
   with colors for too few symbols. Everyone else is scored from just the sessions that weren't set

@@ -82,6 +82,24 @@ pub fn palette_of(sessions: [Session], minimums: Minimums) -> Palette {
   palette
 }
 
+pub spec fn have_same_answers(symbol: Symbol, a: [Session], b: [Session]) -> Bool {
+  identical(picks_for(symbol, a), picks_for(symbol, b))
+    and answer_count(symbol, a) == answer_count(symbol, b)
+}
+
+// Nothing affects a symbol's color but its picks and its answers of no color.
+pub proof fn only_answers_are_named(
+  symbol: Symbol,
+  a: [Session],
+  b: [Session],
+  minimums: Minimums,
+) {
+  require have_same_answers(symbol, a, b)
+  claim if palette_of(a, minimums) returns first and palette_of(b, minimums) returns second {
+    first.get(symbol)?.association == second.get(symbol)?.association
+  }
+}
+
 fn association_of(entry: Entry) -> Association {
   // A symbol is called black, or any other color, just when most answers were picks of that color.
   claim every name: ColorName {

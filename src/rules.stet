@@ -1,13 +1,14 @@
 // NOTES.md's rules about scoring, stated all the way from a volunteer's rows to their result.
-part proofs/rules
+part proofs/blanks, proofs/rules
 
 import ./agreement { SymbolPicks, completed_in }
 import ./answer { Answer }
 import ./assessment { Criteria, assess }
 import ./naming { ColorName }
+import ./palette { have_same_answers }
 import ./registry { Volunteer }
 import ./screening { Minimums }
-import ./session { Entry, Pick, Session, are_entries_of, are_sessions_of, picks_made }
+import ./session { Entry, Pick, Session, are_entries_of, are_sessions_of, is_entry_of, picks_made }
 import ./symbol { Symbol }
 import ./trials {
   counted, counted_in, gives_way, has_color, is_also_in, is_before, is_copy, is_same_trial,
@@ -113,6 +114,35 @@ pub proof fn blanks_change_no_score(a: Volunteer, b: Volunteer, criteria: Criter
 
   same_colors_without_copies(a.answers, b.answers)
   only_counted_colors_are_scored(a, b, criteria)
+}
+
+// Nor does it change a symbol's color. Totals are made of just classes and colors.
+pub proof fn blanks_change_no_color(
+  a: Volunteer,
+  b: Volunteer,
+  symbol: Symbol,
+  criteria: Criteria,
+) {
+  require differ_only_in_blanks(a.answers, b.answers)
+  claim if assess(a, criteria) returns first and assess(b, criteria) returns second {
+    first.colors.get(symbol)?.association == second.colors.get(symbol)?.association
+  }
+
+  blanks_change_no_score(a, b, criteria)
+  if assess(a, criteria) returns first
+      and assess(b, criteria) returns second
+      and first.class is not :unscorable {
+    blanks_make_no_copies(a.answers, b.answers)
+    same_usable_answers(
+      symbol,
+      first.sessions,
+      without_copies(a.answers),
+      second.sessions,
+      without_copies(b.answers),
+      criteria.minimums,
+    )
+    palette.only_answers_are_named(symbol, first.usable, second.usable, criteria.minimums)
+  }
 }
 
 pub spec fn differ_only_in_blanks(a: [Answer], b: [Answer]) -> Bool {

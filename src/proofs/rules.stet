@@ -227,6 +227,10 @@ proof fn session_reduces_to_picks(one: Session, minimums: Minimums) {
 
 proof fn sessions_reduce_to_picks(sessions: [Session], minimums: Minimums) {
   spec picked = picks_by_session(sessions)
+  claim identical(
+    sessions.filter(one => screening.is_usable(one, minimums)).map(picked_in),
+    picked.filter(one => passes(one.symbols, minimums)),
+  )
   claim sessions.any(one => screening.has_enough_symbols(one, minimums))
     == picked.any(one => has_enough(one.symbols, minimums))
   claim sessions.any(one => screening.is_usable(one, minimums))
