@@ -37,3 +37,15 @@ assert len(rows_of("colors")) == VOLUNTEERS * len(SYMBOLS)
 assert rows_of("notes") == []
 assert [row[1] for row in rows_of("totals")] == [str(VOLUNTEERS)] * len(SYMBOLS)
 assert [row[:2] for row in rows_of("pairings")] == [["A", "red"]]
+
+# One volunteer has 200,000 short sessions that all begin alike, and half of them are copies.
+# Comparing every pair would take many minutes.
+ORIGINALS = 100_000
+with open("answers.csv", "w") as answers:
+    answers.write("volunteer,session,trial,symbol,color\n")
+    for session in range(2 * ORIGINALS):
+        answers.write(f"v0,{session:06},1,A,#ff0000\n")
+        answers.write(f"v0,{session:06},2,B,#{session % ORIGINALS:06x}\n")
+
+copies = [(int(row[1]), int(row[-1])) for row in rows_of("notes") if row[2] == "copied_session"]
+assert copies == [(ORIGINALS + session, session) for session in range(ORIGINALS)]
