@@ -165,8 +165,6 @@ pub proof fn copies_are_not_retests(volunteer: Volunteer, criteria: Criteria) {
     prove every one in assessed.usable { is_original(one.label, volunteer.answers) } by {
       usable_has_color(one, without_copies(volunteer.answers), criteria.minimums)
     }
-
-    originals_are_apart(volunteer.answers)
   }
 }
 
@@ -177,14 +175,11 @@ pub proof fn every_session_has_an_original(label: Str, answers: [Answer]) {
     any kept in without_copies(answers) { is_within(label, kept.session, answers) }
   }
 
-  unfold is_copy(label, answers)
   if answers.first_where(row => gives_way(label, row.session, answers)) is some(next) {
     fewer_are_ahead(label, next, answers)
     every_session_has_an_original(next.session, answers)
     prove every row in answers {
       if is_within(next.session, row.session, answers) { is_within(label, row.session, answers) }
-    } by {
-      within_is_transitive(label, next.session, row.session, answers)
     }
   }
 }

@@ -4,10 +4,7 @@ proof fn blanks_make_no_copies(a: [Answer], b: [Answer]) {
   require differ_only_in_blanks(a, b)
   claim differ_only_in_blanks(without_copies(a), without_copies(b))
 
-  prove every label: Text { is_copy(label, a) == is_copy(label, b) } by {
-    is_still_a_copy(label, a, b)
-    is_still_a_copy(label, b, a)
-  }
+  same_copies(a, b)
 }
 
 spec fn picks_of(symbol: Symbol, entries: [Entry]) -> List<Pick> {
@@ -47,9 +44,7 @@ proof fn entries_ignore_blanks(symbol: Symbol, entries: [Entry], trials: [Answer
   prove shown.count(trial => trial.response is :no_color)
     == repeats.count(trial => trial.response is :no_color)
   own = entries.filter(entry => entry.symbol == symbol)
-  prove own.strictly_sorted((x, y) => x.symbol < y.symbol)
   prove own.size < 2 or own[0].symbol < own[1].symbol
-  prove own.size <= 1
   if own.size == 0 { prove shown.size == 0 } else { prove is_entry_of(own[0], shown) }
 }
 

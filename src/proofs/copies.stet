@@ -49,10 +49,5 @@ proof fn exports_decide_copies(label: Str, exports: Exports, answers: [Answer]) 
       and exports[label].has_all(others) == is_within(other, label, answers)
   } by {
     subsets_are_within(label, other, exports, answers)
-    subsets_are_within(other, label, exports, answers)
-  }
-
-  prove every other in answers {
-    if gives_way(label, other.session, answers) { exports.has(other.session) }
   }
 }

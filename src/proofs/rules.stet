@@ -323,7 +323,6 @@ spec fn have_same_color_rows(a: [Answer], b: [Answer]) -> Bool {
   a.all(row => not is_color(row) or b.has(row)) and b.all(row => not is_color(row) or a.has(row))
 }
 
-// Only the rows with a color decide which sessions are copies.
 proof fn is_still_within(part: Str, whole: Str, a: [Answer], b: [Answer]) {
   require have_same_color_rows(a, b)
   claim if is_within(part, whole, a) { is_within(part, whole, b) }
@@ -333,13 +332,17 @@ proof fn is_still_a_copy(label: Str, a: [Answer], b: [Answer]) {
   require have_same_color_rows(a, b)
   claim if is_copy(label, a) { is_copy(label, b) }
 
-  unfold is_copy(label, a)
-  unfold is_copy(label, b)
   if has_color(label, a) and a.first_where(row => gives_way(label, row.session, a)) is some(other) {
-    is_still_within(label, other.session, a, b)
     is_still_within(other.session, label, b, a)
-    prove has_color(label, b)
-    prove has_color(other.session, b)
+  }
+}
+
+// Only the rows with a color decide which sessions are copies.
+proof fn same_copies(a: [Answer], b: [Answer]) {
+  require have_same_color_rows(a, b)
+  claim every label: Text { is_copy(label, a) == is_copy(label, b) } by {
+    is_still_a_copy(label, a, b)
+    is_still_a_copy(label, b, a)  // The same argument gives the other direction.
   }
 }
 
@@ -358,17 +361,9 @@ proof fn same_colors_without_copies(a: [Answer], b: [Answer]) {
   require have_same_color_rows(a, b), have_same_colors(a, b)
   claim have_same_colors(without_copies(a), without_copies(b))
 
-  prove every label: Text { is_copy(label, a) == is_copy(label, b) } by {
-    is_still_a_copy(label, a, b)
-    is_still_a_copy(label, b, a)
-  }
-
+  same_copies(a, b)
   copies_dispute_nothing(a)
   copies_dispute_nothing(b)
-}
-
-proof fn within_is_transitive(a: Str, b: Str, c: Str, answers: [Answer]) {
-  claim if is_within(a, b, answers) and is_within(b, c, answers) { is_within(a, c, answers) }
 }
 
 // Sessions can't give way to each other in a circle.
@@ -379,13 +374,7 @@ proof fn fewer_are_ahead(label: Str, next: Answer, answers: [Answer]) {
 
   prove every row in answers {
     if gives_way(next.session, row.session, answers) { gives_way(label, row.session, answers) }
-  } by {
-    within_is_transitive(label, next.session, row.session, answers)
-    within_is_transitive(row.session, label, next.session, answers)
-    within_is_transitive(next.session, row.session, label, answers)
   }
-
-  prove not gives_way(next.session, next.session, answers)
 }
 
 spec fn is_original(label: Str, answers: [Answer]) -> Bool {
@@ -398,17 +387,6 @@ proof fn usable_has_color(one: Session, rows: [Answer], minimums: Minimums) {
   claim has_color(one.label, rows)
 
   trials = counted_in(one.label, rows)
-  session_reduces_to_picks(one, minimums)
   picks_need_a_color(one.entries, trials)
   prove rows.has(colored(trials)[0])
-}
-
-proof fn originals_are_apart(answers: [Answer]) {
-  claim every a: Text {
-    every b: Text {
-      if is_original(a, answers) and is_original(b, answers) and a != b {
-        not is_within(a, b, answers)
-      }
-    }
-  }
 }
