@@ -9,6 +9,9 @@
   session. So two partial exports under different labels both count if each has a color that the
   other lacks and the whole session isn't given. So does an export in which a color was corrected.
   Either can make someone `stable`, but neither can be told from a real retest with fixed swatches.
+- **Should the fuller of two copies be kept?** The first label is, even if only the other has some
+  answers of no color. Those are then lost, along with any conflict that they made, which can change
+  a color, a total or a score. The session with more answers could be kept instead.
 
 ## Rules that must always hold
 1. An answer of no color is never scored as black, or as any other color.
@@ -55,7 +58,6 @@
   trial with two different answers is left out, and counts only in `conflicting_trials`.
 - A copied session's only note is `copied_session`. It names the first kept session, by label, that
   has all of the copy's rows with a color. Rows are compared before conflicting trials are left out.
-- An answer of no color that's only in a copy counts for nothing, like the rest of that copy.
 - Two symbols with the same trial number both count, with no note.
 - A retest that's all no color is set aside, and contradicts nothing.
 - The cutoff of 135 is from Rothen, Seth, Witzel and Ward (2013), and is for one session. It's used

@@ -124,4 +124,4 @@ conversion, the names, the scores' arithmetic, `typical`, the notes, and the com
 refusal of a second roster. test/model.py compares every column of all five reports with a separate
 plain model, under five sets of options.
 test/large.py runs the program on a million answers, which takes 2 to 3 seconds and about 300 MB for
-each command.
+each command. It also tries one volunteer with 200,000 short sessions.
