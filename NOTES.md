@@ -1,17 +1,10 @@
 # Notes
 
 ## Open questions
-- **Should random grays be unscorable?** Nearly one color means four picks in five that have the
-  same name, or are close together. So someone who picks grays at random, from black to white, can
-  be `consistent` and count in the totals, with a `narrow_palette` note. That note could make them
-  unscorable instead.
-- **Should exports that only overlap count once?** A copy needs all of its colors in one other
-  session. So two partial exports under different labels both count if each has a color that the
-  other lacks and the whole session isn't given. So does an export in which a color was corrected.
-  Either can make someone `stable`, but neither can be told from a real retest with fixed swatches.
-- **Should the fuller of two copies be kept?** The first label is, even if only the other has some
-  answers of no color. Those are then lost, along with any conflict that they made, which can change
-  a color, a total or a score. The session with more answers could be kept instead.
+- **Should a retest that's too short for either kind still count against them?** Each kind needs 8
+  symbols of its own in a session. So a retest of 5 letters and 5 numbers, all in new colors, makes
+  someone `drifting`, but is set aside for both kinds. Both are then `consistent` and count in the
+  totals, with `kind_differs` notes. They could take the overall class instead.
 
 ## Rules that must always hold
 1. An answer of no color is never scored as black, or as any other color.
@@ -23,7 +16,13 @@
 7. A pairing is reported only if it's commoner than chance would suggest.
 8. Nobody is listed whose numeric id was withdrawn with more or fewer leading zeros.
 9. Adding a blank row for a trial never changes a class, a score, a color or a total.
-10. A session that's exported again, whole or in part, under any label, never counts as a retest.
+10. A copy never counts as a retest, under any label. A session is a copy if all of its rows with a
+    color are in one other session, so exports that only overlap, or differ in a color, aren't.
+11. Nobody, and no kind of symbol, is stable or consistent unless each of its scores beats its own
+    chance level.
+12. A kind that's inconsistent, indistinct, drifting or nearly one color adds nothing to totals or
+    pairings, however good the other kind is.
+13. An unscorable volunteer never counts in totals or pairings.
 
 ## Other rules
 - Every command requires the roster, so that a withdrawal can't be forgotten. Answers from someone
@@ -63,11 +62,15 @@
 - The cutoff of 135 is from Rothen, Seth, Witzel and Ward (2013), and is for one session. It's used
   between sessions too, where it hasn't been validated.
 - A symbol needs as many answers as `--min-picks`, of a color or none, across the scored sessions
-  to appear in a volunteer's colors and in the totals.
-- Scores are rounded to one decimal place before they're compared with the cutoff.
+  to appear in a volunteer's colors and in the totals. If its kind was scored, those are the
+  sessions that were scored for that kind.
+- Scores and `chance` are rounded to one decimal place before anything is compared.
+- A number in any script's digits is of the kind `numbers`.
+- A kind with too few symbols never has a `kind_differs` note, since it goes by the overall class.
 - The `unshuffled` note means that more than half of a session's repeats came straight after the
   same symbol. The `narrow_palette` note means that a stable or consistent volunteer's colors for
   different symbols would pass the cutoff as if they were one symbol's. Neither changes a class.
+  All notes but `kind_differs` are about whole sessions and the overall class.
 - Volunteers are listed by id as text, and symbols as letters and then numbers. The order of the
   answers' rows and files makes no difference.
 - In CSV output, a cell that a spreadsheet would run as a formula has a `'` put before it.
