@@ -56,19 +56,24 @@ pub fn histories_of(sessions: [Session], minimums: Minimums) -> Map<Symbol, Hist
 // The picks for one symbol in one session. Scores see only these, and never an answer of no color.
 pub data SymbolPicks { symbol: Symbol, picks: List<Pick> }
 
-fn completed_picks(sessions: [Session], minimums: Minimums) -> List<SymbolPicks> {
-  claim identical(result, sessions.flat_map(session => completed_in(session, minimums)))
+fn SymbolPicks.points(self) -> List<Luv> { @picks.map(pick => pick.point) }
 
-  sessions.flat_map(session => {
+// Returns a list for each session.
+fn completed_picks(sessions: [Session], minimums: Minimums) -> List<List<SymbolPicks>> {
+  claim identical(result, sessions.map(session => completed_in(session, minimums)))
+
+  sessions.map(session => {
     completed_entries(session, minimums)
       .map(entry => SymbolPicks { symbol: entry.symbol, picks: entry.picks })
   })
 }
 
-fn group_by_symbol(completed: [SymbolPicks]) -> Map<Symbol, History> {
+fn group_by_symbol(by_session: [List<SymbolPicks>]) -> Map<Symbol, History> {
   var histories = Map<Symbol, History>()
-  for group in completed {
-    histories.get_or_insert(group.symbol, []).push(group.picks.map(pick => pick.point))
+  for completed in by_session {
+    for group in completed {
+      histories.get_or_insert(group.symbol, []).push(group.points())
+    }
   }
 
   histories
@@ -79,21 +84,26 @@ pub data Agreement {
   within: Score,
   retested_symbols: Size,
   between: Score?,  // This is none if too few symbols were completed in two sessions.
+  chance: Score,    // What the same picks would score if they had nothing to do with the symbols.
 }
 
-// The sessions have to be usable ones, and at least one. Each symbol weighs the same in a score.
+// The sessions have to be usable ones, and at least one. Each symbol weighs the same in a score,
+// and each session weighs the same in the chance level.
 pub fn measure(sessions: [Session], minimums: Minimums) -> Agreement {
-  agreement_in(histories_of(sessions, minimums).values(), minimums)
+  agreement_in(completed_picks(sessions, minimums), minimums)
 }
 
-fn agreement_in(histories: [History], minimums: Minimums) -> Agreement {
+fn agreement_in(by_session: [List<SymbolPicks>], minimums: Minimums) -> Agreement {
+  histories = group_by_symbol(by_session).values()
   within = histories.map(history => mean(history.map(points => spread(points))))
   between = histories.filter(history => history.size >= 2).map(history => spread_across(history))
+  chance = by_session.map(completed => spread_across(completed.map(group => group.points())))
   Agreement {
     symbols: within.size,
     within: score_of(mean(within)),
     retested_symbols: between.size,
     between: if between.size >= minimums.symbols { score_of(mean(between)) } else { none },
+    chance: score_of(mean(chance)),
   }
 }
 
@@ -106,8 +116,8 @@ pub spec fn completed_in(session: Session, minimums: Minimums) -> List<SymbolPic
 // Nothing affects a score but the picks for completed symbols.
 pub proof fn only_picks_are_measured(a: [Session], b: [Session], minimums: Minimums) {
   require identical(
-    a.flat_map(session => completed_in(session, minimums)),
-    b.flat_map(session => completed_in(session, minimums)),
+    a.map(session => completed_in(session, minimums)),
+    b.map(session => completed_in(session, minimums)),
   )
   claim if measure(a, minimums) returns first and measure(b, minimums) returns second {
     first == second

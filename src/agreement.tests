@@ -14,7 +14,7 @@ fn agreement_of(plans: [Str]) -> Agreement {
 
 test "three picks score the sum of their distances, averaged over symbols" {
   expect agreement_of(["A k k w; B w w w"])
-    == Agreement { symbols: 2, within: 100.0, retested_symbols: 0, between: none }
+    == Agreement { symbols: 2, within: 100.0, retested_symbols: 0, between: none, chance: 200.0 }
 }
 
 test "more picks stay on the same scale" {
@@ -28,7 +28,7 @@ test "no color adds no distance, and an incomplete symbol isn't scored" {
 
 test "colors that change between sessions show only in the between score" {
   expect agreement_of(["A k k k; B w w w", "A w w w; B w w w"])
-    == Agreement { symbols: 2, within: 0.0, retested_symbols: 2, between: 150.0 }
+    == Agreement { symbols: 2, within: 0.0, retested_symbols: 2, between: 150.0, chance: 150.0 }
 }
 
 test "the same scatter in two sessions isn't agreement" {
@@ -45,4 +45,15 @@ test "there's no between score from too few symbols" {
   agreement = agreement_of(["A k k k; B w w w", "A k k k; C w w w"])
   expect (agreement.symbols, agreement.retested_symbols) == (3, 1)
   expect agreement.between is none
+}
+
+test "chance pairs the picks for different completed symbols, and each pair weighs the same" {
+  expect agreement_of(["A k k k; B w w w"]).chance == 300.0
+  expect agreement_of(["A k k k none; B w w w -; C k w none"]).chance == 300.0
+  expect agreement_of(["A k k k; B k k k; C w w w w w w"]).chance == 240.0  // 36 of 45 pairs
+}
+
+test "chance never pairs two sessions, and each session weighs the same" {
+  expect agreement_of(["A k k k; B w w w", "A w w w; B k k k"]).chance == 300.0
+  expect agreement_of(["A k k k; B w w w", "A k k k; B k k k; C w w w w w w"]).chance == 270.0
 }

@@ -4,7 +4,8 @@ import ./color { Rgb }
 import ./examples { assessed, rainbow, reordered, steady_answers }
 
 fn class_of(within: Score, between: Score?) -> Class {
-  classify(:scored(Agreement { symbols: 8, within, retested_symbols: 8, between }), 135.0)
+  scores = Agreement { symbols: 8, within, retested_symbols: 8, between, chance: 400.0 }
+  classify(:scored(scores), 135.0)
 }
 
 test "a score has to be below the cutoff" {

@@ -45,11 +45,11 @@ fn printed(command: Str) -> Text {
 test "scores lists each active volunteer" with scenarios {
   with_tool(() => {
     expect printed("scores") == """
-      volunteer  class       sessions  symbols  within  between  reason
-      ann        stable             2        8     0.0      0.0
-      bob        consistent         1        8    25.0
-      cal        unscorable                                      nearly one color
-      dee        unscorable                                      too few symbols
+      volunteer  class       sessions  symbols  within  between  chance  reason
+      ann        stable             2        8     0.0      0.0   441.4
+      bob        consistent         1        8    25.0            435.9
+      cal        unscorable                                              nearly one color
+      dee        unscorable                                              too few symbols
 
       """
   })
@@ -132,9 +132,9 @@ test "every report is as if a withdrawn volunteer had never joined" with scenari
 
 test "the criteria can be changed" with scenarios {
   with_tool(() => {
-    expect printed("scores --csv --cutoff 25").contains("\nbob,inconsistent,1,8,25.0,,\n")
-    expect printed("scores --csv --min-symbols 9").contains("\nann,unscorable,,,,,too few")
-    expect printed("scores --csv --min-picks 4").contains("\nann,unscorable,,,,,too few")
+    expect printed("scores --csv --cutoff 25").contains("\nbob,inconsistent,1,8,25.0,,435.9,\n")
+    expect printed("scores --csv --min-symbols 9").contains("\nann,unscorable,,,,,,too few")
+    expect printed("scores --csv --min-picks 4").contains("\nann,unscorable,,,,,,too few")
   })
 }
 
@@ -225,7 +225,7 @@ test "a withdrawal matches an id whose space was typed another way" with scenari
 test "a copy of a session under a label that looks the same isn't a retest" with scenarios {
   with_tool(() => {
     write_file("retest", first_answers().replace("ann,1,", "ann,1\u{200b},"))
-    expect printed("scores --csv").lines()[1] == "ann,consistent,1,8,0.0,,"
+    expect printed("scores --csv").lines()[1] == "ann,consistent,1,8,0.0,,441.4,"
   })
 }
 
@@ -331,10 +331,10 @@ test "ids that differ in leading zeros may both be active, or both withdrawn" wi
     + session_rows("8", "1", wavering_picks)
   with_tool(() => {
     expect printed_small("scores --csv", roster, answers) == """
-      volunteer,class,sessions,symbols,within,between,reason
-      08,consistent,1,3,29.9,,
-      70,consistent,1,3,29.9,,
-      8,inconsistent,1,2,516.0,,
+      volunteer,class,sessions,symbols,within,between,chance,reason
+      08,consistent,1,3,29.9,,665.1,
+      70,consistent,1,3,29.9,,665.1,
+      8,inconsistent,1,2,516.0,,658.5,
 
       """
   })
@@ -345,8 +345,8 @@ test "an early export's blanks don't erase a later one's answers" with scenarios
   later = session_rows("ann", "1", wavering_picks)
   with_tool(() => {
     expect printed_small("scores --csv", "ann,active\n", early + later) == """
-      volunteer,class,sessions,symbols,within,between,reason
-      ann,inconsistent,1,2,516.0,,
+      volunteer,class,sessions,symbols,within,between,chance,reason
+      ann,inconsistent,1,2,516.0,,658.5,
 
       """
   })
@@ -387,10 +387,10 @@ test "a session exported again isn't a retest, but one in another order is" with
     + session_rows("cat", "2", "C #009000 #00a000; B #0000f0 #0000ff; A #f00000 #ff0000")
   with_tool(() => {
     expect printed_small("scores --csv", three_active, answers) == """
-      volunteer,class,sessions,symbols,within,between,reason
-      ann,consistent,1,3,29.9,,
-      bob,consistent,1,3,29.9,,
-      cat,stable,2,3,29.9,15.0,
+      volunteer,class,sessions,symbols,within,between,chance,reason
+      ann,consistent,1,3,29.9,,665.1,
+      bob,consistent,1,3,29.9,,665.1,
+      cat,stable,2,3,29.9,15.0,665.1,
 
       """
   })

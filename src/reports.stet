@@ -24,6 +24,7 @@ pub fn scores(assessments: [Assessment]) -> Sheet {
       numbers("symbols"),
       numbers("within"),
       numbers("between"),
+      numbers("chance"),
       words("reason"),
     ],
     rows: assessments.map(volunteer => score_row(volunteer)),
@@ -37,9 +38,10 @@ fn score_row(volunteer: Assessment) -> List<Text> {
       "{scores.symbols}",
       scores.within.text(),
       scores.between.map(between => between.text()) else "",
+      scores.chance.text(),
       "",
     ]
-    :unscorable(flaw) => ["", "", "", "", flaw.reason]
+    :unscorable(flaw) => ["", "", "", "", "", flaw.reason]
   }
 
   [volunteer.id, volunteer.class.name] + details

@@ -7,6 +7,7 @@ import random
 import subprocess
 from collections import Counter, namedtuple
 from fractions import Fraction
+from functools import cache
 from itertools import combinations, product
 from math import comb, dist
 from statistics import mean, median
@@ -29,6 +30,7 @@ DEFAULTS = Criteria(cutoff=135, min_picks=3, min_symbols=8)
 Result = namedtuple("Result", "scores said notes")
 
 
+@cache
 def luv(code):
     levels = [int(code[at:at + 2], 16) / 255 for at in (1, 3, 5)]
     r, g, b = [c / 12.92 if c <= 0.04045 else ((c + 0.055) / 1.055) ** 2.4 for c in levels]
@@ -98,6 +100,10 @@ def is_one_color(picks):
 
 def score(pairs):
     return 3 * mean(dist(luv(a), luv(b)) for a, b in pairs)
+
+
+def pairs_across(groups):
+    return [pair for a, b in combinations(groups, 2) for pair in product(a, b)]
 
 
 def counted_trials(rows):
@@ -177,12 +183,12 @@ def assess(rows, criteria):
 
     full = [s for s in sessions if len(completed(s, criteria)) >= criteria.min_symbols]
     if not full:
-        return Result(["unscorable", "", "", "", "", "too few symbols"], {}, notes)
+        return Result(["unscorable", "", "", "", "", "", "too few symbols"], {}, notes)
     usable = [s for s in full if not is_one_color(sum(completed(s, criteria).values(), []))]
     picks = picks_in(trial[4] for trial in counted_trials(rows) if trial[1] not in originals)
     if not usable or is_one_color(picks):
         notes.append(["", "one_color", "unscorable: picked nearly one color"])
-        return Result(["unscorable", "", "", "", "", "nearly one color"], {}, notes)
+        return Result(["unscorable", "", "", "", "", "", "nearly one color"], {}, notes)
 
     withins, betweens, centers, said = [], [], [], {}
     scored = [completed(session, criteria) for session in usable]
@@ -192,13 +198,14 @@ def assess(rows, criteria):
             withins.append(mean(score(combinations(group, 2)) for group in groups))
             centers.append(center_of(sum(groups, [])))
         if len(groups) > 1:
-            betweens.append(score(p for a, b in combinations(groups, 2) for p in product(a, b)))
+            betweens.append(score(pairs_across(groups)))
         answers = [color for s in usable for color in s.get(symbol, []) if color]
         if len(answers) >= criteria.min_picks:
             said[symbol] = answers
 
     within = round(mean(withins), 1)
     between = round(mean(betweens), 1) if len(betweens) >= criteria.min_symbols else None
+    chance = round(mean(score(pairs_across(session.values())) for session in scored), 1)
     kind = ("inconsistent" if within >= criteria.cutoff else "consistent" if between is None
             else "stable" if between < criteria.cutoff else "drifting")
     if len(usable) > 1 and between is None:
@@ -209,7 +216,7 @@ def assess(rows, criteria):
         detail = "different symbols' colors are alike enough to pass the cutoff"
         notes.append(["", "narrow_palette", detail])
     cells = [kind, str(len(usable)), str(len(withins)), f"{within:.1f}",
-             "" if between is None else f"{between:.1f}", ""]
+             "" if between is None else f"{between:.1f}", f"{chance:.1f}", ""]
     return Result(cells, said, notes)
 
 
@@ -278,7 +285,7 @@ def check(seed, criteria):
                                    + [(v, "withdrawn") for v in withdrawn])
 
     results = {volunteer: assess(invented[volunteer], criteria) for volunteer in active}
-    outcomes = {(result.scores[0], result.scores[5]) for result in results.values()}
+    outcomes = {(result.scores[0], result.scores[-1]) for result in results.values()}
     assert len(outcomes) == 6, "an outcome wasn't tried"
     expect_same(report("scores", criteria)[1:],
                 [[volunteer, *result.scores] for volunteer, result in results.items()])

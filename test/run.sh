@@ -21,8 +21,8 @@ expect_text() {
 printf 'volunteer,status\nann,active\nwes,withdrawn\n' > roster.csv
 printf 'volunteer,session,trial,symbol,color\nann,1,1,A,none\nwes,1,1,A,none\n' > answers.csv
 cat > expected <<END
-volunteer,class,sessions,symbols,within,between,reason
-ann,unscorable,,,,,too few symbols
+volunteer,class,sessions,symbols,within,between,chance,reason
+ann,unscorable,,,,,,too few symbols
 END
 expect_exit 0 "$PROGRAM" scores --csv --roster roster.csv answers.csv
 diff expected out

@@ -242,10 +242,10 @@ proof fn sessions_reduce_to_picks(sessions: [Session], minimums: Minimums) {
   claim identical(
     sessions
       .filter(one => screening.is_usable(one, minimums))
-      .flat_map(one => completed_in(one, minimums)),
+      .map(one => completed_in(one, minimums)),
     picked
       .filter(one => passes(one.symbols, minimums))
-      .flat_map(one => completed_of(one.symbols, minimums)),
+      .map(one => completed_of(one.symbols, minimums)),
   )
 
   prove every one in sessions {
@@ -286,11 +286,10 @@ proof fn sessions_reduce_to_picks(sessions: [Session], minimums: Minimums) {
     sessions.map(picked_in),
     one => one.symbols.flat_map(group => group.picks),
   )
-  flat_map_same(
+  map_same(
     sessions.filter(one => screening.is_usable(one, minimums)),
     one => completed_in(one, minimums),
-    picked.filter(one => passes(one.symbols, minimums)),
-    one => completed_of(one.symbols, minimums),
+    one => completed_of(picked_in(one).symbols, minimums),
   )
 }
 
