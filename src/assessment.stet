@@ -9,13 +9,21 @@ import ./spelling { key_of }
 import ./trials { without_copies }
 
 pub const published_cutoff: Score = 135.0  // Rothen, Seth, Witzel and Ward (2013)
+pub const default_chance_percent = 65      // This is our own choice, and isn't a published figure.
 
-pub data Criteria { minimums: Minimums = Minimums {}, cutoff: Score = published_cutoff }
+pub type Percent = Int where 1 <= it <= 100
+
+pub data Criteria {
+  minimums: Minimums = Minimums {},
+  cutoff: Score = published_cutoff,
+  chance_percent: Percent = default_chance_percent,
+}
 
 pub table Class | counts_in_totals: Bool {
   stable        | true   // Agrees within sessions and between them.
   consistent    | true   // Agrees within sessions, and has no retest to compare.
   drifting      | false  // Agrees within sessions, but not between them.
+  indistinct    | false  // Passes the cutoff, but guessing among the same colors might too.
   inconsistent  | false
   unscorable    | false
 }
@@ -23,24 +31,51 @@ pub table Class | counts_in_totals: Bool {
 // An unscorable volunteer has no score, so none can be printed by mistake.
 pub type Outcome = scored(Agreement) | unscorable(Flaw)
 
-pub fn classify(outcome: Outcome, cutoff: Score) -> Class {
+// Both numbers are already rounded, and their tenths are compared exactly.
+fn beats_chance(score: Score, chance: Score, percent: Percent) -> Bool {
+  100 * score.units < percent * chance.units
+}
+
+// True if the score is strictly below that percentage of its own chance level.
+pub spec fn is_below_chance(score: Score, scores: Agreement, criteria: Criteria) -> Bool {
+  score.units * 100 < scores.chance.units * criteria.chance_percent
+}
+
+// True if each score is below both the cutoff and its share of the chance level.
+pub spec fn passes_both_tests(outcome: Outcome, criteria: Criteria) -> Bool {
+  :scored(scores) = outcome else return false
+  worst = max(scores.within, scores.between else scores.within)
+  worst < criteria.cutoff and is_below_chance(worst, scores, criteria)
+}
+
+pub fn classify(outcome: Outcome, criteria: Criteria) -> Class {
   claim (result is :unscorable) == (outcome is :unscorable(_))
-  claim if outcome is :scored(scores) {
-    result.counts_in_totals
-      == (scores.within < cutoff and (scores.between else scores.within) < cutoff)
-  }
+  claim (result is :stable | :consistent) == passes_both_tests(outcome, criteria)
+  claim result.counts_in_totals == (result is :stable | :consistent)
 
   // Nobody is called stable without a retest.
   claim if result is :stable { outcome is :scored(scores) and scores.between is not none }
 
-  // A retest is never ignored, and only disagreement within a session makes someone inconsistent.
+  // A retest is never ignored, and only disagreement within a session makes someone inconsistent
+  // or indistinct.
   claim if result is :consistent { outcome is :scored(scores) and scores.between is none }
-  claim (result is :inconsistent) == (outcome is :scored(scores) and scores.within >= cutoff)
+  claim (result is :inconsistent)
+    == (outcome is :scored(scores) and scores.within >= criteria.cutoff)
+  claim (result is :indistinct)
+    == (outcome is :scored(scores)
+      and scores.within < criteria.cutoff
+      and not is_below_chance(scores.within, scores, criteria))
 
+  Criteria { cutoff, chance_percent, .. } = criteria
   :scored(scores) = outcome else return :unscorable
   if scores.within >= cutoff { return :inconsistent }
+  if not beats_chance(scores.within, scores.chance, chance_percent) { return :indistinct }
   between = scores.between else return :consistent
-  if between < cutoff { :stable } else { :drifting }
+  if between < cutoff and beats_chance(between, scores.chance, chance_percent) {
+    :stable
+  } else {
+    :drifting
+  }
 }
 
 pub data Assessment {
@@ -69,7 +104,7 @@ pub fn assess(volunteer: Volunteer, criteria: Criteria) -> Assessment {
   spec usable_ones = result.sessions.filter(one => screening.is_usable(one, criteria.minimums))
   claim (result.class is :unscorable)
     == not screening.is_scorable(result.sessions, criteria.minimums)
-  claim result.class == classify(result.outcome, criteria.cutoff)
+  claim result.class == classify(result.outcome, criteria)
   claim if result.class is not :unscorable {
     identical(result.usable, usable_ones)
       and agreement.measure(result.usable, criteria.minimums) returns _
@@ -92,7 +127,7 @@ pub fn assess(volunteer: Volunteer, criteria: Criteria) -> Assessment {
     :scored(agreement.measure(usable, criteria.minimums))
   }
 
-  class = classify(outcome, criteria.cutoff)
+  class = classify(outcome, criteria)
   colors = palette.palette_of(usable, criteria.minimums)
   Assessment { id: volunteer.id, originals, sessions, usable, outcome, class, colors }
 }

@@ -1,11 +1,12 @@
+import arrays
 import random
 import ./answer { Answer }
 import ./color { Rgb }
 import ./examples { assessed, rainbow, reordered, steady_answers }
 
-fn class_of(within: Score, between: Score?) -> Class {
-  scores = Agreement { symbols: 8, within, retested_symbols: 8, between, chance: 400.0 }
-  classify(:scored(scores), 135.0)
+fn class_of(within: Score, between: Score?, chance: Score = 400.0) -> Class {
+  scores = Agreement { symbols: 8, within, retested_symbols: 8, between, chance }
+  classify(:scored(scores), Criteria {})
 }
 
 test "a score has to be below the cutoff" {
@@ -14,6 +15,19 @@ test "a score has to be below the cutoff" {
   expect class_of(134.9, 135.0) == :drifting
   expect class_of(135.0, none) == :inconsistent
   expect class_of(135.0, 0.0) == :inconsistent
+}
+
+test "a score has to be strictly below 65 percent of chance" {
+  expect class_of(64.9, none, chance: 100.0) == :consistent
+  expect class_of(65.0, none, chance: 100.0) == :indistinct
+  expect class_of(65.0, 0.0, chance: 100.0) == :indistinct
+  expect class_of(64.9, 64.9, chance: 100.0) == :stable
+  expect class_of(64.9, 65.0, chance: 100.0) == :drifting
+  expect class_of(135.0, none, chance: 100.0) == :inconsistent
+
+  // The limit here is 65.065, and isn't rounded again.
+  expect class_of(65.0, none, chance: 100.1) == :consistent
+  expect class_of(65.1, none, chance: 100.1) == :indistinct
 }
 
 test "a retest confirms or contradicts the first session" {
@@ -63,4 +77,24 @@ test "guessing is inconsistent, and no duplicate or one-color session improves i
   var padded = guesses + guesses + steady_answers("2", "#ff0000 ".repeat(26))
   rng.shuffle(edit padded)
   expect assessed(padded).outcome == assessed(guesses).outcome
+}
+
+test "guessing among pastels or grays passes the cutoff, but doesn't beat chance" {
+  is_gray = each(false, true)
+  var rng = random.new(1), classes = Map<Class, Int>()
+  for _ in 0..100 {
+    var guesses = steady_answers("1", "none ".repeat(26))
+    for edit row in guesses {
+      [red, green, blue] = arrays.map([0; 3], _ => u8(192 + rng.below(64)))
+      level = u8(rng.below(256))
+      pastel = Rgb { red, green, blue }
+      row.response =
+        :color(if is_gray { Rgb { red: level, green: level, blue: level } } else { pastel })
+    }
+
+    classes.increment(assessed(guesses).class)
+  }
+
+  expect classes.all((class, _) => not class.counts_in_totals)
+  expect classes[:indistinct] > 50
 }

@@ -3,7 +3,7 @@ import cli
 import io
 import system
 import ./agreement { Score }
-import ./assessment { Assessment, Criteria }
+import ./assessment { Assessment, Criteria, Percent }
 import ./input { BadInput }
 import ./registry { Registry }
 import ./reports
@@ -15,7 +15,8 @@ data Options {
   command: Command,
   roster: cli.File,  // CSV with the columns volunteer and status (active or withdrawn)
   csv: Bool,  // print CSV instead of aligned columns
-  cutoff: Cutoff = assessment.published_cutoff,  // a score below this is consistent
+  cutoff: Cutoff = assessment.published_cutoff,  // a score must be below this
+  chance_percent: Percent = assessment.default_chance_percent,  // and below N percent of chance
   min_picks: Minimum = screening.default_picks,  // colors that complete a symbol in a session
   min_symbols: Minimum = screening.default_symbols,  // completed symbols that a session needs
 }
@@ -62,7 +63,7 @@ fn assess(roster: cli.File, answers: [cli.File], criteria: Criteria) -> List<Ass
 
 fn build_report(options: Options) -> Sheet {
   minimums = Minimums { picks: options.min_picks, symbols: options.min_symbols }
-  criteria = Criteria { minimums, cutoff: options.cutoff }
+  criteria = Criteria { minimums, cutoff: options.cutoff, chance_percent: options.chance_percent }
   match options.command {
     :scores(answers) => reports.scores(assess(options.roster, answers, criteria))
     :colors(answers) => reports.colors(assess(options.roster, answers, criteria))

@@ -433,3 +433,34 @@ test "a copy adds no answers to a volunteer's colors" with scenarios {
       """
   })
 }
+
+test "a score at or above the chosen share of chance is indistinct or drifting" with scenarios {
+  pastels = "A #ffd0d0 #ffd0d0; B #d0ffd0 #d0ffd0; C #d0d0ff #d0d0ff"
+  answers = session_rows("ann", "1", "A #000000 #ffffff; B #000000 #000000; C #ffffff #ffffff")
+    + session_rows("bob", "1", pastels)
+    + session_rows("bob", "2", "A #d0ffd0 #d0ffd0; B #ffd0d0 #ffd0d0; C #d0d0ff #d0d0ff")
+    + session_rows("cat", "1", pastels)
+    + session_rows("cat", "2", "C #d0d0ff #d0d0ff; A #ffd0d0 #ffd0d0; B #d0ffd0 #c8ffc8")
+  with_tool(() => {
+    expect printed_small("scores --csv --chance-percent 50", three_active, answers) == """
+      volunteer,class,sessions,symbols,within,between,chance,reason
+      ann,indistinct,1,3,100.0,,200.0,
+      bob,drifting,2,3,0.0,116.3,185.0,
+      cat,stable,2,3,3.2,3.2,187.9,
+
+      """
+
+    lenient = printed_small("scores --csv --chance-percent {each(63, 100)}", three_active, answers)
+    expect csv.rows(lenient, ',')[1..].map(row => row[1]) == ["consistent", "stable", "stable"]
+  })
+}
+
+test "the share of chance is a whole number from 1 to 100" with scenarios {
+  percent = each("0", "101", "64.5", "-1", "half")
+  with_tool(() => {
+    result = run_command("scores --chance-percent {percent} --roster roster first")
+    expect (result.exit_code, result.stdout) == (2, "")
+    expect result.stderr.contains("chance-percent")
+    expect printed("scores --csv --chance-percent 1").contains("\nbob,indistinct,")
+  })
+}

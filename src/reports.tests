@@ -53,7 +53,12 @@ fn rows_of(sittings: [Sitting; 2]) -> List<Answer> {
 
 // Prints a volunteer's class, scores, colors and totals, by criteria that drawn rows often meet.
 fn results_of(answers: [Answer]) -> Text {
-  criteria = Criteria { minimums: Minimums { picks: 2, symbols: 2 }, cutoff: 300.0 }
+  criteria = Criteria {
+    minimums: Minimums { picks: 2, symbols: 2 },
+    cutoff: 300.0,
+    chance_percent: 100,
+  }
+
   assessed = [assessment.assess(Volunteer { id: "ann", answers }, criteria)]
   scores(assessed).to_csv() + colors(assessed).to_csv() + totals(assessed).to_csv()
 }

@@ -20,28 +20,33 @@ NAMES = {
     "#484848": "gray", "#909090": "gray", "#ffffff": "white",
 }
 PALE = ["#ffb0c8", "#80c8f0", "#909090", "#ffffff"]
+GRAYS = ["#000000", "#484848", "#909090", "#ffffff"]
 SYMBOLS = list("ABCDEFGHIJ") + ["7", "10"]
 ANSWER_FILES = ["first.csv", "second.csv"]
 
-Criteria = namedtuple("Criteria", "cutoff min_picks min_symbols")
+Criteria = namedtuple("Criteria", "cutoff min_picks min_symbols chance_percent", defaults=[65])
 DEFAULTS = Criteria(cutoff=135, min_picks=3, min_symbols=8)
 
 # `scores` is the cells after the id. `said` is each listed symbol's answers in the scored sessions.
 Result = namedtuple("Result", "scores said notes")
 
 
-@cache
-def luv(code):
+def luminance_and_chromaticity(code):
     levels = [int(code[at:at + 2], 16) / 255 for at in (1, 3, 5)]
     r, g, b = [c / 12.92 if c <= 0.04045 else ((c + 0.055) / 1.055) ** 2.4 for c in levels]
     x = 0.4124564 * r + 0.3575761 * g + 0.1804375 * b
     y = 0.2126729 * r + 0.7151522 * g + 0.0721750 * b
     z = 0.0193339 * r + 0.1191920 * g + 0.9503041 * b
-    if y == 0:
+    return y, 4 * x / (x + 15 * y + 3 * z), 9 * y / (x + 15 * y + 3 * z)
+
+
+@cache
+def luv(code):
+    if code == "#000000":
         return (0, 0, 0)
-    lightness = 116 * y ** (1 / 3) - 16  # No other color here is dark enough for the linear part.
-    u, v = 4 * x / (x + 15 * y + 3 * z), 9 * y / (x + 15 * y + 3 * z)
-    return (lightness, 13 * lightness * (u - 0.1978398), 13 * lightness * (v - 0.4683363))
+    (y, u, v), (white_y, white_u, white_v) = map(luminance_and_chromaticity, [code, "#ffffff"])
+    lightness = 116 * (y / white_y) ** (1 / 3) - 16  # None is dark enough for the linear part.
+    return (lightness, 13 * lightness * (u - white_u), 13 * lightness * (v - white_v))
 
 
 def invent_rows(rng, volunteer, criteria):
@@ -50,6 +55,8 @@ def invent_rows(rng, volunteer, criteria):
     if rng.random() < 0.1:
         own = {symbol: rng.choice(PALE) for symbol in SYMBOLS}
     error_rate, none_rate = rng.choice([0, 0.1, 0.3, 1]), rng.choice([0, 0, 0.05, 0.3])
+    if rng.random() < 0.1:  # These guess, among colors that are close enough to pass the cutoff.
+        colors, error_rate = rng.choice([PALE, GRAYS, ["#909090", "#ffffff", "#ffffff"]]), 1
     for session in "123"[:rng.choice([0, 1, 1, 2, 2, 3])]:
         habit = rng.random()
         if habit < 0.15:
@@ -168,6 +175,17 @@ def originals_by_copy(rows):
             for label in colors if colors[label] and label not in kept}
 
 
+def class_of(within, between, chance, criteria):
+    limit = Fraction(str(chance)) * criteria.chance_percent / 100
+    if within >= criteria.cutoff:
+        return "inconsistent"
+    if Fraction(str(within)) >= limit:
+        return "indistinct"
+    if between is None:
+        return "consistent"
+    return "stable" if between < criteria.cutoff and Fraction(str(between)) < limit else "drifting"
+
+
 def assess(rows, criteria):
     sessions, notes, originals = [], [], originals_by_copy(rows)
     for label in sorted({row[1] for row in rows}):
@@ -206,8 +224,7 @@ def assess(rows, criteria):
     within = round(mean(withins), 1)
     between = round(mean(betweens), 1) if len(betweens) >= criteria.min_symbols else None
     chance = round(mean(score(pairs_across(session.values())) for session in scored), 1)
-    kind = ("inconsistent" if within >= criteria.cutoff else "consistent" if between is None
-            else "stable" if between < criteria.cutoff else "drifting")
+    kind = class_of(within, between, chance, criteria)
     if len(usable) > 1 and between is None:
         needed = f"{len(betweens)} of the {criteria.min_symbols} symbols needed"
         notes.append(["", "little_overlap", f"no between score: retested {needed}"])
@@ -286,7 +303,7 @@ def check(seed, criteria):
 
     results = {volunteer: assess(invented[volunteer], criteria) for volunteer in active}
     outcomes = {(result.scores[0], result.scores[-1]) for result in results.values()}
-    assert len(outcomes) == 6, "an outcome wasn't tried"
+    assert len(outcomes) == 7, "an outcome wasn't tried"
     expect_same(report("scores", criteria)[1:],
                 [[volunteer, *result.scores] for volunteer, result in results.items()])
 
@@ -321,6 +338,7 @@ RUNS = [DEFAULTS] * 3 + [
     Criteria(cutoff=135, min_picks=2, min_symbols=2),
     Criteria(cutoff=135, min_picks=4, min_symbols=7),
     Criteria(cutoff=170, min_picks=2, min_symbols=12),
+    Criteria(cutoff=135, min_picks=3, min_symbols=4, chance_percent=30),
 ]
 kinds_of_note = set().union(*(check(seed, criteria) for seed, criteria in enumerate(RUNS)))
 assert len(kinds_of_note) == 12, "a kind of note wasn't tried"
