@@ -78,32 +78,24 @@ pub fn classify(outcome: Outcome, criteria: Criteria) -> Class {
   }
 }
 
-pub data Assessment {
-  id: Text,
-  originals: Map<Text, Text>,  // The label of each copied session, and of the one that it copies.
-  sessions: List<Session>,  // All but the copies.
-  usable: List<Session>,  // The sessions that were scored, so an unscorable volunteer has none.
+// What some sessions show.
+pub data Verdict {
+  usable: List<Session>,  // The sessions that were scored, so an unscorable verdict has none.
   outcome: Outcome,
   class: Class,
   colors: Palette,  // From the usable sessions.
 }
 
-pub fn assess(volunteer: Volunteer, criteria: Criteria) -> Assessment {
-  claim result.id == volunteer.id
-  claim session.are_sessions_of(result.sessions, without_copies(volunteer.answers))
-
-  claim if result.sessions.all(one => not screening.has_enough_symbols(one, criteria.minimums)) {
+pub fn judge(sessions: [Session], criteria: Criteria) -> Verdict {
+  claim if sessions.all(one => not screening.has_enough_symbols(one, criteria.minimums)) {
     result.class is :unscorable
   }
 
-  claim if screening.is_one_color(screening.all_picks(result.sessions)) {
-    result.class is :unscorable
-  }
+  claim if screening.is_one_color(screening.all_picks(sessions)) { result.class is :unscorable }
 
-  // Everyone else is scored, if they have a usable session, and from those sessions alone.
-  spec usable_ones = result.sessions.filter(one => screening.is_usable(one, criteria.minimums))
-  claim (result.class is :unscorable)
-    == not screening.is_scorable(result.sessions, criteria.minimums)
+  // Anything else is scored, if it has a usable session, and from those sessions alone.
+  spec usable_ones = sessions.filter(one => screening.is_usable(one, criteria.minimums))
+  claim (result.class is :unscorable) == not screening.is_scorable(sessions, criteria.minimums)
   claim result.class == classify(result.outcome, criteria)
   claim if result.class is not :unscorable {
     identical(result.usable, usable_ones)
@@ -112,13 +104,11 @@ pub fn assess(volunteer: Volunteer, criteria: Criteria) -> Assessment {
       and identical(result.colors, palette.palette_of(result.usable, criteria.minimums))
   }
 
-  // An unscorable volunteer has the right reason, and nothing that could be reported or counted.
+  // An unscorable verdict has the right reason, and nothing that could be reported or counted.
   claim if result.class is :unscorable { result.usable.is_empty() and result.colors.is_empty() }
   claim (result.outcome == :unscorable(:too_few_symbols))
-    == result.sessions.all(one => not screening.has_enough_symbols(one, criteria.minimums))
+    == sessions.all(one => not screening.has_enough_symbols(one, criteria.minimums))
 
-  originals = copies.originals_by_copy(volunteer.answers)
-  sessions = session.sessions_of(volunteer.answers.filter(row => not originals.has(row.session)))
   var usable = List<Session>()
   outcome: Outcome = if screening.volunteer_flaw(sessions, criteria.minimums) is some(flaw) {
     :unscorable(flaw)
@@ -129,7 +119,26 @@ pub fn assess(volunteer: Volunteer, criteria: Criteria) -> Assessment {
 
   class = classify(outcome, criteria)
   colors = palette.palette_of(usable, criteria.minimums)
-  Assessment { id: volunteer.id, originals, sessions, usable, outcome, class, colors }
+  Verdict { usable, outcome, class, colors }
+}
+
+pub data Assessment {
+  id: Text,
+  originals: Map<Text, Text>,  // The label of each copied session, and of the one that it copies.
+  sessions: List<Session>,     // All but the copies.
+  overall: Verdict,
+}
+
+pub fn assess(volunteer: Volunteer, criteria: Criteria) -> Assessment {
+  claim result.id == volunteer.id
+  claim session.are_sessions_of(result.sessions, without_copies(volunteer.answers))
+  claim judge(result.sessions, criteria) returns _
+    and identical(result.overall, judge(result.sessions, criteria))
+
+  originals = copies.originals_by_copy(volunteer.answers)
+  sessions = session.sessions_of(volunteer.answers.filter(row => not originals.has(row.session)))
+  overall = judge(sessions, criteria)
+  Assessment { id: volunteer.id, originals, sessions, overall }
 }
 
 // Returns one assessment for each volunteer who hasn't withdrawn, in order of id.

@@ -33,18 +33,19 @@ test "a score has to be strictly below 65 percent of chance" {
 test "a retest confirms or contradicts the first session" {
   first = steady_answers("1", rainbow)
   reversed = rainbow.words().list().reversed().join(" ")
-  expect assessed(first).class == :consistent
-  expect assessed(first + reordered(steady_answers("2", rainbow))).class == :stable
-  expect assessed(first + steady_answers("2", reversed)).class == :drifting
+  expect assessed(first).overall.class == :consistent
+  expect assessed(first + reordered(steady_answers("2", rainbow))).overall.class == :stable
+  expect assessed(first + steady_answers("2", reversed)).overall.class == :drifting
 }
 
 test "perfect agreement on one color gets no score" {
-  result = assessed(steady_answers("1", "#000000 ".repeat(26)))
+  result = assessed(steady_answers("1", "#000000 ".repeat(26))).overall
   expect (result.class, result.outcome) == (:unscorable, :unscorable(:one_color))
 }
 
 test "an unscorable volunteer keeps no colors, even from a varied session" {
-  result = assessed(steady_answers("1", rainbow) + steady_answers("2", "#ff0000 ".repeat(26), 4))
+  result =
+    assessed(steady_answers("1", rainbow) + steady_answers("2", "#ff0000 ".repeat(26), 4)).overall
   expect (result.class, result.usable.size, result.colors.size) == (:unscorable, 0, 0)
 }
 
@@ -61,22 +62,22 @@ fn random_answers(session: Str, edit rng: random.Rng) -> List<Answer> {
 test "answers of no color leave both scores as they were" (seed: u32) {
   var rng = random.new(seed)
   guesses = random_answers("1", edit rng) + random_answers("2", edit rng)
-  expect assessed(guesses).outcome is :scored(scores) and scores.between is not none
+  expect assessed(guesses).overall.outcome is :scored(scores) and scores.between is not none
 
   // They come after the colors in both sessions, and make up the whole of a third.
   var colorless = ["1", "2", "3"].flat_map(label => steady_answers(label, "none ".repeat(26)))
   for edit row in colorless { row.trial += 1000 }
-  expect assessed(guesses + colorless).outcome == assessed(guesses).outcome
+  expect assessed(guesses + colorless).overall.outcome == assessed(guesses).overall.outcome
 }
 
 test "guessing is inconsistent, and no duplicate or one-color session improves it" (seed: u32) {
   var rng = random.new(seed)
   guesses = random_answers("1", edit rng)
-  expect assessed(guesses).class == :inconsistent
+  expect assessed(guesses).overall.class == :inconsistent
 
   var padded = guesses + guesses + steady_answers("2", "#ff0000 ".repeat(26))
   rng.shuffle(edit padded)
-  expect assessed(padded).outcome == assessed(guesses).outcome
+  expect assessed(padded).overall.outcome == assessed(guesses).overall.outcome
 }
 
 test "guessing among pastels or grays passes the cutoff, but doesn't beat chance" {
@@ -92,7 +93,7 @@ test "guessing among pastels or grays passes the cutoff, but doesn't beat chance
         :color(if is_gray { Rgb { red: level, green: level, blue: level } } else { pastel })
     }
 
-    classes.increment(assessed(guesses).class)
+    classes.increment(assessed(guesses).overall.class)
   }
 
   expect classes.all((class, _) => not class.counts_in_totals)

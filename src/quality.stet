@@ -99,16 +99,17 @@ fn symbol_findings(session: Session, minimums: Minimums) -> Findings {
 fn overall_findings(volunteer: Assessment, criteria: Criteria) -> Findings {
   var found = Findings()
   if volunteer.sessions.is_empty() { found.push((:no_answers, "on the roster, but has no rows")) }
-  match volunteer.outcome {
+  match volunteer.overall.outcome {
     :unscorable(:one_color) => found.push((:one_color, "unscorable: picked nearly one color"))
     :unscorable(:too_few_symbols) => {}
-    :scored(scores) => if volunteer.usable.size > 1 and scores.between is none {
+    :scored(scores) => if volunteer.overall.usable.size > 1 and scores.between is none {
       retested = shortfall(scores.retested_symbols, criteria.minimums)
       found.push((:little_overlap, "no between score: retested {retested}"))
     }
   }
 
-  if volunteer.class.counts_in_totals and has_narrow_palette(volunteer.usable, criteria) {
+  if volunteer.overall.class.counts_in_totals
+      and has_narrow_palette(volunteer.overall.usable, criteria) {
     found.push((:narrow_palette, "different symbols' colors are alike enough to pass the cutoff"))
   }
 

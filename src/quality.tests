@@ -35,7 +35,7 @@ test "a session that's set aside says why" {
 test "an unshuffled session is scored, with a warning" {
   var answers = steady_answers("1", rainbow)
   for position in 0..answers.size { answers[position].trial = position }
-  expect assessed(answers).class == :consistent
+  expect assessed(answers).overall.class == :consistent
   expect noted(answers)
     == ["1 unshuffled: most repeats came back to back, which makes them easy to recall"]
 }

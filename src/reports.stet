@@ -14,7 +14,7 @@ pub fn scores(assessments: [Assessment]) -> Sheet {
   // Each volunteer has one row, with their own class.
   claim result.rows.size == assessments.size
   claim every at, row in result.rows { is_about(row, assessments[at]) }
-  claim every at, row in result.rows { row.get(1) == assessments[at].class.name }
+  claim every at, row in result.rows { row.get(1) == assessments[at].overall.class.name }
 
   Sheet {
     columns: [
@@ -32,9 +32,9 @@ pub fn scores(assessments: [Assessment]) -> Sheet {
 }
 
 fn score_row(volunteer: Assessment) -> List<Text> {
-  details: List<Text> = match volunteer.outcome {
+  details: List<Text> = match volunteer.overall.outcome {
     :scored(scores) => [
-      "{volunteer.usable.size}",
+      "{volunteer.overall.usable.size}",
       "{scores.symbols}",
       scores.within.text(),
       scores.between.map(between => between.text()) else "",
@@ -44,7 +44,7 @@ fn score_row(volunteer: Assessment) -> List<Text> {
     :unscorable(flaw) => ["", "", "", "", "", flaw.reason]
   }
 
-  [volunteer.id, volunteer.class.name] + details
+  [volunteer.id, volunteer.overall.class.name] + details
 }
 
 pub fn colors(assessments: [Assessment]) -> Sheet {
@@ -52,15 +52,15 @@ pub fn colors(assessments: [Assessment]) -> Sheet {
     any volunteer in assessments { is_about(row, volunteer) }
   }
 
-  claim result.rows.size == assessments.sum(volunteer => volunteer.colors.size)
+  claim result.rows.size == assessments.sum(volunteer => volunteer.overall.colors.size)
 
   var rows = List<List<Text>>()
   for volunteer in assessments {
-    for symbol, entry in volunteer.colors {
+    for symbol, entry in volunteer.overall.colors {
       typical = entry.typical.map(color => color.hex()) else ""
       rows.push([
         volunteer.id,
-        volunteer.class.name,
+        volunteer.overall.class.name,
         symbol.label,
         entry.association.label(),
         typical,

@@ -20,7 +20,7 @@ pub proof fn no_color_changes_no_score(a: Volunteer, b: Volunteer, criteria: Cri
   require a.answers.filter(is_color) == b.answers.filter(is_color)
   require colors_have_own_trials(a.answers), colors_have_own_trials(b.answers)
   claim if assess(a, criteria) returns first and assess(b, criteria) returns second {
-    first.outcome == second.outcome and first.class == second.class
+    first.overall.outcome == second.overall.outcome and first.overall.class == second.overall.class
   }
 
   colors_are_still_counted(a.answers, b.answers)
@@ -46,7 +46,7 @@ pub proof fn one_color_is_unscorable(volunteer: Volunteer, name: ColorName, crit
     if row.response is :color(color) { naming.name_of(color) == name }
   }
 
-  claim if assess(volunteer, criteria) returns assessed { assessed.class is :unscorable }
+  claim if assess(volunteer, criteria) returns assessed { assessed.overall.class is :unscorable }
 
   if assess(volunteer, criteria) returns assessed {
     picks = assessed.sessions.flat_map(one => one.entries.flat_map(entry => entry.picks))
@@ -75,7 +75,7 @@ pub proof fn few_symbols_are_unscorable(
     if is_color(row) { symbols.has(row.symbol) }
   }
 
-  claim if assess(volunteer, criteria) returns assessed { assessed.class is :unscorable }
+  claim if assess(volunteer, criteria) returns assessed { assessed.overall.class is :unscorable }
 
   if assess(volunteer, criteria) returns assessed {
     prove every one in assessed.sessions {
@@ -97,7 +97,7 @@ pub proof fn repeated_rows_change_no_score(a: Volunteer, b: Volunteer, criteria:
   require a.answers.all(row => b.answers.has(row)), b.answers.all(row => a.answers.has(row))
   claim identical(counted(a.answers), counted(b.answers))
   claim if assess(a, criteria) returns first and assess(b, criteria) returns second {
-    first.outcome == second.outcome and first.class == second.class
+    first.overall.outcome == second.overall.outcome and first.overall.class == second.overall.class
   }
 
   same_members_sorted(counted(a.answers), counted(b.answers), is_before)
@@ -109,7 +109,7 @@ pub proof fn repeated_rows_change_no_score(a: Volunteer, b: Volunteer, criteria:
 pub proof fn blanks_change_no_score(a: Volunteer, b: Volunteer, criteria: Criteria) {
   require differ_only_in_blanks(a.answers, b.answers)
   claim if assess(a, criteria) returns first and assess(b, criteria) returns second {
-    first.outcome == second.outcome and first.class == second.class
+    first.overall.outcome == second.overall.outcome and first.overall.class == second.overall.class
   }
 
   same_colors_without_copies(a.answers, b.answers)
@@ -125,13 +125,13 @@ pub proof fn blanks_change_no_color(
 ) {
   require differ_only_in_blanks(a.answers, b.answers)
   claim if assess(a, criteria) returns first and assess(b, criteria) returns second {
-    first.colors.get(symbol)?.association == second.colors.get(symbol)?.association
+    first.overall.colors.get(symbol)?.association == second.overall.colors.get(symbol)?.association
   }
 
   blanks_change_no_score(a, b, criteria)
   if assess(a, criteria) returns first
       and assess(b, criteria) returns second
-      and first.class is not :unscorable {
+      and first.overall.class is not :unscorable {
     blanks_make_no_copies(a.answers, b.answers)
     same_usable_answers(
       symbol,
@@ -141,7 +141,9 @@ pub proof fn blanks_change_no_color(
       without_copies(b.answers),
       criteria.minimums,
     )
-    palette.only_answers_are_named(symbol, first.usable, second.usable, criteria.minimums)
+    palette.only_answers_are_named(
+      symbol, first.overall.usable, second.overall.usable, criteria.minimums,
+    )
   }
 }
 
@@ -153,16 +155,16 @@ pub spec fn differ_only_in_blanks(a: [Answer], b: [Answer]) -> Bool {
 // Rule 10. No session is scored beside another that has all of its rows with a color.
 pub proof fn copies_are_not_retests(volunteer: Volunteer, criteria: Criteria) {
   claim if assess(volunteer, criteria) returns assessed {
-    every i, one in assessed.usable {
-      every j, other in assessed.usable {
+    every i, one in assessed.overall.usable {
+      every j, other in assessed.overall.usable {
         i == j or not is_within(one.label, other.label, volunteer.answers)
       }
     }
   }
 
   if assess(volunteer, criteria) returns assessed {
-    prove assessed.usable.strictly_sorted((a, b) => a.label < b.label)
-    prove every one in assessed.usable { is_original(one.label, volunteer.answers) } by {
+    prove assessed.overall.usable.strictly_sorted((a, b) => a.label < b.label)
+    prove every one in assessed.overall.usable { is_original(one.label, volunteer.answers) } by {
       usable_has_color(one, without_copies(volunteer.answers), criteria.minimums)
     }
   }
@@ -194,7 +196,7 @@ pub spec fn have_same_colors(a: [Answer], b: [Answer]) -> Bool {
 pub proof fn only_counted_colors_are_scored(a: Volunteer, b: Volunteer, criteria: Criteria) {
   require have_same_colors(without_copies(a.answers), without_copies(b.answers))
   claim if assess(a, criteria) returns first and assess(b, criteria) returns second {
-    first.outcome == second.outcome and first.class == second.class
+    first.overall.outcome == second.overall.outcome and first.overall.class == second.overall.class
   }
 
   if assess(a, criteria) returns first and assess(b, criteria) returns second {
@@ -208,8 +210,10 @@ pub proof fn only_counted_colors_are_scored(a: Volunteer, b: Volunteer, criteria
     sessions_reduce_to_picks(second.sessions, criteria.minimums)
 
     // So the screening treats them alike, and if they pass it, the same picks are measured.
-    if first.class is not :unscorable {
-      agreement.only_picks_are_measured(first.usable, second.usable, criteria.minimums)
+    if first.overall.class is not :unscorable {
+      agreement.only_picks_are_measured(
+        first.overall.usable, second.overall.usable, criteria.minimums,
+      )
     }
   }
 }

@@ -13,11 +13,11 @@ pub fn Tally.count_of(self, association: Association) -> Size {
 fn vote_of(volunteer: Assessment, symbol: Symbol) -> Association? {
   // Only a stable or consistent volunteer has a vote, and it's their own color for the symbol.
   claim (result is not none)
-    == (volunteer.class is :stable | :consistent and volunteer.colors.has(symbol))
-  claim if result is some(vote) { vote == volunteer.colors[symbol].association }
+    == (volunteer.overall.class is :stable | :consistent and volunteer.overall.colors.has(symbol))
+  claim if result is some(vote) { vote == volunteer.overall.colors[symbol].association }
 
-  if not volunteer.class.counts_in_totals { return none }
-  volunteer.colors.get(symbol)?.association
+  if not volunteer.overall.class.counts_in_totals { return none }
+  volunteer.overall.colors.get(symbol)?.association
 }
 
 fn tally_of(volunteers: [Assessment], symbol: Symbol) -> Tally {
@@ -50,7 +50,7 @@ pub fn tallies_of(volunteers: [Assessment]) -> List<Tally> {
       symbols.has(symbol) == volunteers[..at].any(one => vote_of(one, symbol) is not none)
     }
 
-    if volunteer.class.counts_in_totals { symbols.extend(volunteer.colors.keys()) }
+    if volunteer.overall.class.counts_in_totals { symbols.extend(volunteer.overall.colors.keys()) }
   }
 
   listed = symbols.keys().sorted()

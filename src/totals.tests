@@ -16,6 +16,6 @@ test "a volunteer counts once for a symbol, however many picks and sessions they
 test "drifting and unscorable volunteers add no votes, and no symbols" {
   drifting = assessed(steady_answers("1", rainbow) + steady_answers("2", "#00ffff " + rainbow))
   unscorable = assessed(steady_answers("1", "#ff0000 ".repeat(26)))
-  expect (drifting.class, unscorable.class) == (:drifting, :unscorable)
+  expect (drifting.overall.class, unscorable.overall.class) == (:drifting, :unscorable)
   expect tallies_of([drifting, unscorable]).is_empty()
 }
