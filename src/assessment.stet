@@ -6,6 +6,7 @@ import ./registry { Registry, Volunteer }
 import ./screening { Flaw, Minimums }
 import ./session { Session }
 import ./spelling { key_of }
+import ./symbol { SymbolKind }
 import ./trials { without_copies }
 
 pub const published_cutoff: Score = 135.0  // Rothen, Seth, Witzel and Ward (2013)
@@ -127,6 +128,15 @@ pub data Assessment {
   originals: Map<Text, Text>,  // The label of each copied session, and of the one that it copies.
   sessions: List<Session>,     // All but the copies.
   overall: Verdict,
+  letters: Verdict,
+  numbers: Verdict,
+}
+
+pub fn Assessment.of_kind(self, kind: SymbolKind) -> read Verdict {
+  match kind {
+    :letters => @letters
+    :numbers => @numbers
+  }
 }
 
 pub fn assess(volunteer: Volunteer, criteria: Criteria) -> Assessment {
@@ -135,10 +145,22 @@ pub fn assess(volunteer: Volunteer, criteria: Criteria) -> Assessment {
   claim judge(result.sessions, criteria) returns _
     and identical(result.overall, judge(result.sessions, criteria))
 
+  // Each kind is judged by the same rules, from its own part of the sessions that were scored.
+  claim every kind: SymbolKind {
+    session.with_only(kind, result.overall.usable) returns _
+      and judge(session.with_only(kind, result.overall.usable), criteria) returns _
+      and identical(
+        result.of_kind(kind),
+        judge(session.with_only(kind, result.overall.usable), criteria),
+      )
+  }
+
   originals = copies.originals_by_copy(volunteer.answers)
   sessions = session.sessions_of(volunteer.answers.filter(row => not originals.has(row.session)))
   overall = judge(sessions, criteria)
-  Assessment { id: volunteer.id, originals, sessions, overall }
+  letters = judge(session.with_only(:letters, overall.usable), criteria)
+  numbers = judge(session.with_only(:numbers, overall.usable), criteria)
+  Assessment { id: volunteer.id, originals, sessions, overall, letters, numbers }
 }
 
 // Returns one assessment for each volunteer who hasn't withdrawn, in order of id.

@@ -3,6 +3,7 @@ import random
 import ./answer { Answer }
 import ./color { Rgb }
 import ./examples { assessed, rainbow, reordered, steady_answers }
+import ./symbol { Symbol }
 
 fn class_of(within: Score, between: Score?, chance: Score = 400.0) -> Class {
   scores = Agreement { symbols: 8, within, retested_symbols: 8, between, chance }
@@ -98,4 +99,17 @@ test "guessing among pastels or grays passes the cutoff, but doesn't beat chance
 
   expect classes.all((class, _) => not class.counts_in_totals)
   expect classes[:indistinct] > 50
+}
+
+test "a session that's set aside as a whole isn't scored for a kind" {
+  numbers = steady_answers("1", rainbow).map(row => {
+    Answer { ..row, symbol: Symbol.parse("{row.trial % 8}") else panic("not a symbol") }
+  })
+
+  // The retest's numbers are varied, but its letters make it nearly one color.
+  retest = reordered(numbers).map(row => Answer { ..row, session: "2" })
+  result = assessed(numbers + retest + steady_answers("2", "#000000 ".repeat(26), repeats: 4))
+  expect (result.overall.usable.size, result.numbers.usable.size) == (1, 1)
+  expect result.numbers.class == :consistent
+  expect result.letters.outcome == :unscorable(:too_few_symbols)
 }

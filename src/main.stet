@@ -23,6 +23,7 @@ data Options {
 
 type Command =
   | scores(answers: AnswerFiles)    // each volunteer's class and scores
+  | kinds(answers: AnswerFiles)     // the same for their letters and their numbers apart
   | colors(answers: AnswerFiles)    // each scored volunteer's color for each symbol
   | notes(answers: AnswerFiles)     // data quality notes
   | totals(answers: AnswerFiles)    // volunteers with each color for each symbol
@@ -66,6 +67,7 @@ fn build_report(options: Options) -> Sheet {
   criteria = Criteria { minimums, cutoff: options.cutoff, chance_percent: options.chance_percent }
   match options.command {
     :scores(answers) => reports.scores(assess(options.roster, answers, criteria))
+    :kinds(answers) => reports.kinds(assess(options.roster, answers, criteria))
     :colors(answers) => reports.colors(assess(options.roster, answers, criteria))
     :notes(answers) => reports.notes(assess(options.roster, answers, criteria), criteria)
     :totals(answers) => reports.totals(assess(options.roster, answers, criteria))

@@ -117,7 +117,7 @@ test "pairings lists what recurs across volunteers" with scenarios {
 }
 
 test "every report is as if a withdrawn volunteer had never joined" with scenarios {
-  command = each("scores", "colors", "notes", "totals", "pairings")
+  command = each("scores", "kinds", "colors", "notes", "totals", "pairings")
   with_tool(() => {
     before = printed(command)
     write_file("roster", roster_text.replace("wes,withdrawn", "wes,active"))
@@ -278,7 +278,7 @@ test "no report changes with what can't be seen in an id, session or symbol" (se
     plain = first_answers().replace("wes,", "wes b,").replace("bob,1,", "bob,day 1,")
     write_file("roster", "{roster}\nwes b,withdrawn\n")
     write_file("first", plain)
-    commands = ["scores", "colors", "notes", "totals", "pairings"]
+    commands = ["scores", "kinds", "colors", "notes", "totals", "pairings"]
     before = commands.map(command => printed(command))
 
     var rows = csv.rows(plain, ',')
@@ -456,11 +456,94 @@ test "a score at or above the chosen share of chance is indistinct or drifting" 
 }
 
 test "the share of chance is a whole number from 1 to 100" with scenarios {
+  command = each("scores", "kinds")
   percent = each("0", "101", "64.5", "-1", "half")
   with_tool(() => {
-    result = run_command("scores --chance-percent {percent} --roster roster first")
+    result = run_command("{command} --chance-percent {percent} --roster roster first")
     expect (result.exit_code, result.stdout) == (2, "")
     expect result.stderr.contains("chance-percent")
     expect printed("scores --csv --chance-percent 1").contains("\nbob,indistinct,")
+  })
+}
+
+// Builds a session in which each symbol gets its one response twice, from text such as "A none".
+fn steady_rows(id: Str, session: Str, plan: Str) -> Text {
+  parts = plan.split(';').map(part => "{part} {part.words().last() else panic("empty part")}")
+  session_rows(id, session, parts.join(";"))
+}
+
+// Ann guesses numbers and Bob letters, Cat leaves letters black, Dan guesses grays, Eve has one
+// number with a color, Fay picks nearly one color, and Gus has withdrawn.
+const mixed_roster = three_active + "dan,active\neve,active\nfay,active\ngus,withdrawn\n"
+
+fn mixed_answers() -> Text {
+  letters = "A #ff0000 #f00000; B #0000ff #0000f0; C #00a000 #00a000"
+  session_rows("ann", "1", "{letters}; 1 #ffff00 #00a000; 2 #800080 #0000ff")
+    + session_rows(
+      "bob",
+      "1",
+      "A #ff0000 #00ff00; B #0000ff #ffff00; 1 #ff0000 #ff0000; 2 #0000ff #0000ff",
+    )
+    + steady_rows("cat", "1", "A #000000; B #000000; C #000000; 1 #ffff00; 2 #00a000")
+    + session_rows("dan", "1", "A #000000 #707070; B #606060 #ffffff; C #808080 #b0b0b0")
+    + steady_rows("eve", "1", "A #ff0000; B #ffff00; 1 #0000ff; 2 none")
+    + steady_rows("fay", "1", "A #000000; B #000000; C #000000; 1 #000000; 2 #ff0000")
+    + steady_rows("gus", "1", "A #ff0000; B #0000ff; 1 #ffff00; 2 #00a000")
+}
+
+test "scores judges all of a volunteer's symbols together" with scenarios {
+  with_tool(() => {
+    expect printed_small("scores --csv", mixed_roster, mixed_answers()) == """
+      volunteer,class,sessions,symbols,within,between,chance,reason
+      ann,consistent,1,5,116.6,,530.8,
+      bob,inconsistent,1,4,387.0,,587.6,
+      cat,consistent,1,5,0.0,,249.7,
+      dan,indistinct,1,3,124.8,,118.7,
+      eve,consistent,1,3,0.0,,683.1,
+      fay,unscorable,,,,,,nearly one color
+
+      """
+  })
+}
+
+test "kinds judges each scored volunteer's letters and numbers apart" with scenarios {
+  with_tool(() => {
+    expect printed_small("kinds", mixed_roster, mixed_answers()) == """
+      volunteer  kind     class         sessions  symbols  within  between  chance  reason
+      ann        letters  consistent           1        3    19.9            672.2
+      ann        numbers  inconsistent         1        2   261.6            592.0
+      bob        letters  inconsistent         1        2   774.0            587.2
+      bob        numbers  consistent           1        2     0.0            751.2
+      cat        letters  unscorable                                                nearly one color
+      cat        numbers  consistent           1        2     0.0            246.9
+      dan        letters  indistinct           1        3   124.8            118.7
+      dan        numbers  unscorable                                                too few symbols
+      eve        letters  consistent           1        2     0.0            558.7
+      eve        numbers  unscorable                                                too few symbols
+
+      """
+  })
+}
+
+// Ann leaves her letters black in the first session, and colors them in the second.
+fn late_letters() -> Text {
+  steady_rows("ann", "1", "A #000000; B #000000; 1 #ffff00; 2 #00a000")
+    + steady_rows("ann", "2", "2 #00a000; 1 #ffff00; B #0000ff; A #ff0000")
+}
+
+test "a session can be set aside for one kind alone" with scenarios {
+  answers = late_letters()
+    + steady_rows("bob", "1", "A #ff0000; B #0000ff; 1 #ffff00; 2 #00a000")
+    + steady_rows("bob", "2", "B #0000ff; A #ff0000; 2 #ffff00; 1 #00a000")
+    + steady_rows("bob", "3", "A #ff0000; B #0000ff")
+  with_tool(() => {
+    expect printed_small("kinds --csv", "ann,active\nbob,active\n", answers) == """
+      volunteer,kind,class,sessions,symbols,within,between,chance,reason
+      ann,letters,consistent,1,2,0.0,,751.2,
+      ann,numbers,stable,2,2,0.0,0.0,246.9,
+      bob,letters,stable,3,2,0.0,0.0,751.2,
+      bob,numbers,drifting,2,2,0.0,246.9,246.9,
+
+      """
   })
 }

@@ -1,10 +1,11 @@
 // Lays out each report as a sheet.
-import ./assessment { Assessment, Criteria }
+import ./assessment { Assessment, Criteria, Verdict }
 import ./naming { ColorName }
 import ./pairings { recurring }
 import ./palette { Association }
 import ./quality
 import ./sheet { Column, Sheet, numbers, words }
+import ./symbol { SymbolKind }
 import ./totals { Tally, tallies_of }
 
 // True if the row begins with this volunteer's id.
@@ -17,24 +18,58 @@ pub fn scores(assessments: [Assessment]) -> Sheet {
   claim every at, row in result.rows { row.get(1) == assessments[at].overall.class.name }
 
   Sheet {
-    columns: [
-      words("volunteer"),
-      words("class"),
-      numbers("sessions"),
-      numbers("symbols"),
-      numbers("within"),
-      numbers("between"),
-      numbers("chance"),
-      words("reason"),
-    ],
-    rows: assessments.map(volunteer => score_row(volunteer)),
+    columns: [words("volunteer")] + verdict_columns(),
+    rows: assessments.map(volunteer => [volunteer.id] + verdict_cells(volunteer.overall)),
   }
 }
 
-fn score_row(volunteer: Assessment) -> List<Text> {
-  details: List<Text> = match volunteer.overall.outcome {
+pub fn kinds(assessments: [Assessment]) -> Sheet {
+  // Each scored volunteer has a row for letters and then one for numbers, with that kind's class.
+  spec scored = assessments.filter(volunteer => volunteer.overall.class is not :unscorable)
+  claim result.rows.size == 2 * scored.size
+  claim every at, volunteer in scored {
+    is_kind_row(result.rows[2 * at], volunteer, :letters)
+      and is_kind_row(result.rows[2 * at + 1], volunteer, :numbers)
+  }
+
+  var rows = List<List<Text>>()
+  for volunteer in assessments {
+    if volunteer.overall.class is :unscorable { continue }
+    rows.push(kind_row(volunteer, :letters))
+    rows.push(kind_row(volunteer, :numbers))
+  }
+
+  Sheet { columns: [words("volunteer"), words("kind")] + verdict_columns(), rows }
+}
+
+spec fn is_kind_row(row: [Text], volunteer: Assessment, kind: SymbolKind) -> Bool {
+  is_about(row, volunteer)
+    and row.get(1) == kind.name
+    and row.get(2) == volunteer.of_kind(kind).class.name
+}
+
+fn kind_row(volunteer: Assessment, kind: SymbolKind) -> List<Text> {
+  claim is_kind_row(result, volunteer, kind)
+
+  [volunteer.id, kind.name] + verdict_cells(volunteer.of_kind(kind))
+}
+
+fn verdict_columns() -> List<Column> {
+  [
+    words("class"),
+    numbers("sessions"),
+    numbers("symbols"),
+    numbers("within"),
+    numbers("between"),
+    numbers("chance"),
+    words("reason"),
+  ]
+}
+
+fn verdict_cells(verdict: Verdict) -> List<Text> {
+  details: List<Text> = match verdict.outcome {
     :scored(scores) => [
-      "{volunteer.overall.usable.size}",
+      "{verdict.usable.size}",
       "{scores.symbols}",
       scores.within.text(),
       scores.between.map(between => between.text()) else "",
@@ -44,7 +79,7 @@ fn score_row(volunteer: Assessment) -> List<Text> {
     :unscorable(flaw) => ["", "", "", "", "", flaw.reason]
   }
 
-  [volunteer.id, volunteer.overall.class.name] + details
+  [verdict.class.name] + details
 }
 
 pub fn colors(assessments: [Assessment]) -> Sheet {

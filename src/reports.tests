@@ -7,7 +7,10 @@ import ./screening { Minimums }
 // With so few choices, short lists often have retests, ties, repeated rows and conflicts.
 type Choice = Int where 0 <= it <= 2
 type Shade = black | white | red | other(Rgb) | no_color | blank
-data Showing { session: Choice, symbol: Choice, shades: [Shade; 3] }
+data Showing { session: Choice, symbol: SymbolChoice, shades: [Shade; 3] }
+
+const symbols = ["0", "1", "2", "A", "B", "C"]
+type SymbolChoice = Int where 0 <= it < 6
 
 fn rows_for(showing: Showing) -> List<Answer> {
   cells = showing.shades.map(shade => match shade {
@@ -19,7 +22,7 @@ fn rows_for(showing: Showing) -> List<Answer> {
     :blank => "-"
   })
 
-  answers_in("{showing.session}", "{showing.symbol} {cells.join(" ")}")
+  answers_in("{showing.session}", "{symbols[showing.symbol]} {cells.join(" ")}")
 }
 
 test "no report panics or has a ragged row at the lowest minimums" (people: [List<Showing>; 3]) {
@@ -31,6 +34,7 @@ test "no report panics or has a ragged row at the lowest minimums" (people: [Lis
 
   sheets = [
     scores(assessments),
+    kinds(assessments),
     colors(assessments),
     notes(assessments, criteria),
     totals(assessments),
@@ -39,8 +43,8 @@ test "no report panics or has a ragged row at the lowest minimums" (people: [Lis
   for sheet in sheets { expect sheet.rows.all(row => row.size == sheet.columns.size) }
 }
 
-// A whole session, with three rounds of three symbols.
-type Sitting = [[Shade; 3]; 3]
+// A whole session, with three rounds of three numbers and two letters.
+type Sitting = [[Shade; 3]; 5]
 
 fn rows_of(sittings: [Sitting; 2]) -> List<Answer> {
   var rows = List<Answer>()
@@ -51,7 +55,7 @@ fn rows_of(sittings: [Sitting; 2]) -> List<Answer> {
   rows
 }
 
-// Prints a volunteer's class, scores, colors and totals, by criteria that drawn rows often meet.
+// Prints a volunteer's classes, scores, colors and totals, by criteria that drawn rows often meet.
 fn results_of(answers: [Answer]) -> Text {
   criteria = Criteria {
     minimums: Minimums { picks: 2, symbols: 2 },
@@ -60,14 +64,16 @@ fn results_of(answers: [Answer]) -> Text {
   }
 
   assessed = [assessment.assess(Volunteer { id: "ann", answers }, criteria)]
-  scores(assessed).to_csv() + colors(assessed).to_csv() + totals(assessed).to_csv()
+  sheets = [scores(assessed), kinds(assessed), colors(assessed), totals(assessed)]
+  sheets.map(sheet => sheet.to_csv()).join("")
 }
 
-test "blank rows change no result" (sittings: [Sitting; 2], blanks: [(Choice, Choice)]) {
+test "blank rows change no result" (sittings: [Sitting; 2], blanks: [(Choice, SymbolChoice)]) {
   answers = rows_of(sittings)
 
   // They fall on answered trials, and on new trials, symbols and sessions.
-  added = blanks.flat_map(((session, symbol)) => answers_in("{session}", "{symbol + 1} - - - -"))
+  added =
+    blanks.flat_map(((session, symbol)) => answers_in("{session}", "{symbols[symbol]} - - - -"))
   expect results_of(answers + added) == results_of(answers)
   expect results_of(added + answers) == results_of(answers)
 }
@@ -82,12 +88,14 @@ table Label | text: Str {
 test "a session that's exported again, whole or in part, counts once" (
   sittings: [Sitting; 2],
   label: Label,
-  left_out: [(Choice, Choice)],
+  left_out: [(SymbolChoice, Choice)],
 ) {
   answers = rows_of(sittings)
   original = answers.filter(row => row.session == "1")
   part = original.filter(row => {
-    not left_out.any(((symbol, round)) => row.symbol.label == "{symbol}" and row.trial == round + 1)
+    not left_out.any(
+      ((symbol, round)) => row.symbol.label == symbols[symbol] and row.trial == round + 1
+    )
   })
 
   // If the export has every color and the first label, it's the original that's set aside.

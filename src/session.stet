@@ -5,7 +5,7 @@ import ./answer { Answer }
 import ./color { Luv, Rgb }
 import ./naming { ColorName }
 import ./proofs/runs { runs_are_groups }
-import ./symbol { Symbol }
+import ./symbol { Symbol, SymbolKind }
 import ./trials { counted, counted_in, is_before, is_same_trial, is_undisputed }
 
 // A color that was chosen on one trial.
@@ -27,6 +27,22 @@ pub data Session {
   conflicting_trials: Size = 0,
   blank_trials: Size = 0,
   is_unshuffled: Bool = false,
+}
+
+// Returns the sessions as if they held only one kind of symbol. They're for scoring, not for notes.
+pub fn with_only(kind: SymbolKind, sessions: [Session]) -> List<Session> {
+  claim result.size == sessions.size
+  claim every at, part in result { is_part_of(part, kind, sessions[at]) }
+
+  sessions.map(whole => Session {
+    label: whole.label,
+    entries: whole.entries.filter(entry => entry.symbol.kind() == kind),
+  })
+}
+
+pub spec fn is_part_of(part: Session, kind: SymbolKind, whole: Session) -> Bool {
+  part.label == whole.label
+    and identical(part.entries, whole.entries.filter(entry => entry.symbol.kind() == kind))
 }
 
 // A pick for each trial that was answered with a color, and for no other.

@@ -7,6 +7,12 @@ pub type Symbol { digit_count: Int, pub readonly label: Text }
 
 pub Symbol is Ordered
 
+pub type SymbolKind = letters | numbers
+
+pub fn Symbol.kind(self) -> SymbolKind {
+  if @digit_count > 0 { :numbers } else { :letters }
+}
+
 // Reads one letter of any script, in either case, or a whole number.
 pub fn Symbol.parse(typed: Str) -> Symbol? {
   text = spelling.as_seen(typed)

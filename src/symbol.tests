@@ -17,6 +17,11 @@ test "letters come first, and numbers are in numeric order" {
   expect symbols.sorted().map(s => s.label).join(" ") == "A B Ж 0 9 10"
 }
 
+test "a symbol of any script is a letter or a number" {
+  expect symbol(each("a", "O", "É", "Ж", "三")).kind() == :letters
+  expect symbol(each("0", "07", "10", "٣")).kind() == :numbers
+}
+
 test "a dotless ı isn't an i" { expect symbol("ı") != symbol("i") }
 
 test "ß and İ are each one symbol in both cases" {

@@ -33,6 +33,7 @@ def rows_of(command):
 
 
 assert [row[1] for row in rows_of("scores")] == ["stable"] * VOLUNTEERS
+assert [row[2] for row in rows_of("kinds")] == ["stable"] * 2 * VOLUNTEERS
 assert len(rows_of("colors")) == VOLUNTEERS * len(SYMBOLS)
 assert rows_of("notes") == []
 assert [row[1] for row in rows_of("totals")] == [str(VOLUNTEERS)] * len(SYMBOLS)

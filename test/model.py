@@ -10,7 +10,7 @@ from fractions import Fraction
 from functools import cache
 from itertools import combinations, product
 from math import comb, dist
-from statistics import mean, median
+from statistics import fmean as mean, median
 
 # Each color is far from the edge of its name, so the model needs no naming of its own.
 NAMES = {
@@ -21,14 +21,17 @@ NAMES = {
 }
 PALE = ["#ffb0c8", "#80c8f0", "#909090", "#ffffff"]
 GRAYS = ["#000000", "#484848", "#909090", "#ffffff"]
-SYMBOLS = list("ABCDEFGHIJ") + ["7", "10"]
+KINDS = {"letters": list("ABCDEFGHIJ"), "numbers": list("123456789") + ["10"]}
+SYMBOLS = KINDS["letters"] + KINDS["numbers"]
+COUNTED = ("stable", "consistent")
 ANSWER_FILES = ["first.csv", "second.csv"]
 
 Criteria = namedtuple("Criteria", "cutoff min_picks min_symbols chance_percent", defaults=[65])
 DEFAULTS = Criteria(cutoff=135, min_picks=3, min_symbols=8)
 
-# `scores` is the cells after the id. `said` is each listed symbol's answers in the scored sessions.
-Result = namedtuple("Result", "scores said notes")
+# `cells` begins with the class. `said` is each listed symbol's answers in the usable sessions.
+Verdict = namedtuple("Verdict", "cells usable said")
+Result = namedtuple("Result", "overall kinds notes")
 
 
 def luminance_and_chromaticity(code):
@@ -57,19 +60,23 @@ def invent_rows(rng, volunteer, criteria):
     error_rate, none_rate = rng.choice([0, 0.1, 0.3, 1]), rng.choice([0, 0, 0.05, 0.3])
     if rng.random() < 0.1:  # These guess, among colors that are close enough to pass the cutoff.
         colors, error_rate = rng.choice([PALE, GRAYS, ["#909090", "#ffffff", "#ffffff"]]), 1
+    odd_kind, odd_colors = rng.choice([[], *KINDS.values()]), rng.choice([colors, PALE, GRAYS[:1]])
     for session in "123"[:rng.choice([0, 1, 1, 2, 2, 3])]:
         habit = rng.random()
         if habit < 0.15:
             own = {symbol: rng.choice(colors) for symbol in SYMBOLS}
+        odd_rate = rng.choice([0, 0.7, 1, 1])  # One kind may be guessed or left black.
         favorites = rng.choice([["#000000", "#484848"], ["#1010f0", "#80c8f0"]])
         rounds = criteria.min_picks + rng.choice([-1] + [0, 0, 1] * 4)
-        shown = rng.sample(SYMBOLS, rng.choice([7, 8, 9, 12, 12])) * rounds
+        shown = rng.sample(SYMBOLS, rng.choice([7, 8, 9, 12, 16, 20, 20, 20])) * rounds
         rng.shuffle(shown)
         if rng.random() < 0.1:  # The repeats come back to back, until a point that varies.
             end = rng.randrange(len(shown) // 2, len(shown) + 1)
             shown[:end] = sorted(shown[:end])
         for trial, symbol in enumerate(shown):
             color = rng.choice(colors) if rng.random() < error_rate else own[symbol]
+            if symbol in odd_kind and rng.random() < odd_rate:
+                color = rng.choice(odd_colors)
             if habit > 0.85 and rng.random() < 0.85:
                 color = rng.choice(favorites)
             if rng.random() < none_rate:
@@ -186,6 +193,34 @@ def class_of(within, between, chance, criteria):
     return "stable" if between < criteria.cutoff and Fraction(str(between)) < limit else "drifting"
 
 
+def histories_of(usable, criteria):
+    """Returns each completed symbol's picks, with a list for each session that completed it."""
+    scored = [completed(session, criteria) for session in usable]
+    histories = [[session[symbol] for session in scored if symbol in session] for symbol in SYMBOLS]
+    return [groups for groups in histories if groups]
+
+
+def judge(sessions, criteria):
+    full = [s for s in sessions if len(completed(s, criteria)) >= criteria.min_symbols]
+    if not full:
+        return Verdict(["unscorable", "", "", "", "", "", "too few symbols"], [], {})
+    usable = [s for s in full if not is_one_color(sum(completed(s, criteria).values(), []))]
+    if not usable or is_one_color(picks_in(c for s in sessions for c in sum(s.values(), []))):
+        return Verdict(["unscorable", "", "", "", "", "", "nearly one color"], [], {})
+
+    histories = histories_of(usable, criteria)
+    withins = [mean(score(combinations(group, 2)) for group in groups) for groups in histories]
+    betweens = [score(pairs_across(groups)) for groups in histories if len(groups) > 1]
+    within = round(mean(withins), 1)
+    between = round(mean(betweens), 1) if len(betweens) >= criteria.min_symbols else None
+    chance = round(mean(score(pairs_across(completed(s, criteria).values())) for s in usable), 1)
+    cells = [class_of(within, between, chance, criteria), str(len(usable)), str(len(withins)),
+             f"{within:.1f}", "" if between is None else f"{between:.1f}", f"{chance:.1f}", ""]
+    answers = {symbol: [c for s in usable for c in s.get(symbol, []) if c] for symbol in SYMBOLS}
+    said = {symbol: given for symbol, given in answers.items() if len(given) >= criteria.min_picks}
+    return Verdict(cells, usable, said)
+
+
 def assess(rows, criteria):
     sessions, notes, originals = [], [], originals_by_copy(rows)
     for label in sorted({row[1] for row in rows}):
@@ -199,42 +234,27 @@ def assess(rows, criteria):
     if not rows:
         notes.append(["", "no_answers", "on the roster, but has no rows"])
 
-    full = [s for s in sessions if len(completed(s, criteria)) >= criteria.min_symbols]
-    if not full:
-        return Result(["unscorable", "", "", "", "", "", "too few symbols"], {}, notes)
-    usable = [s for s in full if not is_one_color(sum(completed(s, criteria).values(), []))]
-    picks = picks_in(trial[4] for trial in counted_trials(rows) if trial[1] not in originals)
-    if not usable or is_one_color(picks):
+    overall = judge(sessions, criteria)
+    if overall.cells[-1] == "nearly one color":
         notes.append(["", "one_color", "unscorable: picked nearly one color"])
-        return Result(["unscorable", "", "", "", "", "", "nearly one color"], {}, notes)
+    if not overall.usable:
+        return Result(overall, {}, notes)
 
-    withins, betweens, centers, said = [], [], [], {}
-    scored = [completed(session, criteria) for session in usable]
-    for symbol in SYMBOLS:
-        groups = [session[symbol] for session in scored if symbol in session]
-        if groups:
-            withins.append(mean(score(combinations(group, 2)) for group in groups))
-            centers.append(center_of(sum(groups, [])))
-        if len(groups) > 1:
-            betweens.append(score(pairs_across(groups)))
-        answers = [color for s in usable for color in s.get(symbol, []) if color]
-        if len(answers) >= criteria.min_picks:
-            said[symbol] = answers
-
-    within = round(mean(withins), 1)
-    between = round(mean(betweens), 1) if len(betweens) >= criteria.min_symbols else None
-    chance = round(mean(score(pairs_across(session.values())) for session in scored), 1)
-    kind = class_of(within, between, chance, criteria)
-    if len(usable) > 1 and between is None:
-        needed = f"{len(betweens)} of the {criteria.min_symbols} symbols needed"
+    histories = histories_of(overall.usable, criteria)
+    retested = sum(len(groups) > 1 for groups in histories)
+    if len(overall.usable) > 1 and retested < criteria.min_symbols:
+        needed = f"{retested} of the {criteria.min_symbols} symbols needed"
         notes.append(["", "little_overlap", f"no between score: retested {needed}"])
+    centers = [center_of(sum(groups, [])) for groups in histories]
     palette_score = round(3 * mean(dist(a, b) for a, b in combinations(centers, 2)), 1)
-    if kind in ("stable", "consistent") and palette_score < criteria.cutoff:
+    if overall.cells[0] in COUNTED and palette_score < criteria.cutoff:
         detail = "different symbols' colors are alike enough to pass the cutoff"
         notes.append(["", "narrow_palette", detail])
-    cells = [kind, str(len(usable)), str(len(withins)), f"{within:.1f}",
-             "" if between is None else f"{between:.1f}", f"{chance:.1f}", ""]
-    return Result(cells, said, notes)
+
+    kinds = {kind: judge([{symbol: said for symbol, said in session.items() if symbol in members}
+                          for session in overall.usable], criteria)
+             for kind, members in KINDS.items()}
+    return Result(overall, kinds, notes)
 
 
 def vote_of(answers):
@@ -302,26 +322,29 @@ def check(seed, criteria):
                                    + [(v, "withdrawn") for v in withdrawn])
 
     results = {volunteer: assess(invented[volunteer], criteria) for volunteer in active}
-    outcomes = {(result.scores[0], result.scores[-1]) for result in results.values()}
+    outcomes = {(result.overall.cells[0], result.overall.cells[-1]) for result in results.values()}
     assert len(outcomes) == 7, "an outcome wasn't tried"
     expect_same(report("scores", criteria)[1:],
-                [[volunteer, *result.scores] for volunteer, result in results.items()])
+                [[volunteer, *result.overall.cells] for volunteer, result in results.items()])
+    kinds = [[volunteer, kind, *verdict.cells] for volunteer, result in results.items()
+             for kind, verdict in result.kinds.items()]
+    expect_same(report("kinds", criteria)[1:], kinds)
 
     colors = report("colors", criteria)[1:]
     expect_same([row[:4] + row[5:] for row in colors],
-                [[volunteer, result.scores[0], symbol, vote_of(answers), str(len(answers))]
+                [[volunteer, result.overall.cells[0], symbol, vote_of(answers), str(len(answers))]
                  for volunteer, result in results.items()
-                 for symbol, answers in result.said.items()])
+                 for symbol, answers in result.overall.said.items()])
     for volunteer, _, symbol, _, typical, _ in colors:
-        wanted = most_typical(results[volunteer].said[symbol])
+        wanted = most_typical(results[volunteer].overall.said[symbol])
         assert typical in wanted, f"got {typical} for {volunteer} {symbol}, but expected {wanted}"
 
     notes = [[volunteer, *note] for volunteer, result in results.items() for note in result.notes]
     expect_same(report("notes", criteria)[1:], notes)
 
     votes = [(symbol, vote_of(answers)) for result in results.values()
-             if result.scores[0] in ("stable", "consistent")
-             for symbol, answers in result.said.items()]
+             if result.overall.cells[0] in ("stable", "consistent")
+             for symbol, answers in result.overall.said.items()]
     header, *totals = report("totals", criteria)
     expect_same(totals, [[symbol, str(sum(s == symbol for s, _ in votes))]
                          + [str(votes.count((symbol, name))) for name in header[2:]]
@@ -330,7 +353,7 @@ def check(seed, criteria):
     found = sorted(report("pairings", criteria)[1:])
     expect_same(found, sorted(pairings(votes)))
     assert ["A", "red"] in [row[:2] for row in found], "the planted pairing wasn't found"
-    return {note[2] for note in notes}
+    return {note[2] for note in notes}, {(row[1], row[2], row[-1]) for row in kinds}
 
 
 RUNS = [DEFAULTS] * 3 + [
@@ -340,5 +363,6 @@ RUNS = [DEFAULTS] * 3 + [
     Criteria(cutoff=170, min_picks=2, min_symbols=12),
     Criteria(cutoff=135, min_picks=3, min_symbols=4, chance_percent=30),
 ]
-kinds_of_note = set().union(*(check(seed, criteria) for seed, criteria in enumerate(RUNS)))
-assert len(kinds_of_note) == 12, "a kind of note wasn't tried"
+notes_seen, outcomes_seen = zip(*(check(seed, criteria) for seed, criteria in enumerate(RUNS)))
+assert len(set().union(*notes_seen)) == 12, "a kind of note wasn't tried"
+assert len(set().union(*outcomes_seen)) == 2 * 7, "an outcome wasn't tried for letters or numbers"
