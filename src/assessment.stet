@@ -1,12 +1,12 @@
 // Puts each volunteer in a consistency class.
 import ./agreement { Agreement, Score }
 import ./copies
-import ./palette { Palette }
+import ./palette { Palette, SymbolColor }
 import ./registry { Registry, Volunteer }
 import ./screening { Flaw, Minimums }
 import ./session { Session }
 import ./spelling { key_of }
-import ./symbol { SymbolKind }
+import ./symbol { Symbol, SymbolKind }
 import ./trials { without_copies }
 
 pub const published_cutoff: Score = 135.0  // Rothen, Seth, Witzel and Ward (2013)
@@ -137,6 +137,36 @@ pub fn Assessment.of_kind(self, kind: SymbolKind) -> read Verdict {
     :letters => @letters
     :numbers => @numbers
   }
+}
+
+// Returns the verdict that a kind goes by in the colors and the totals. One with too few symbols
+// can't be judged alone. One that's nearly one color keeps its own verdict, which has no colors.
+pub fn Assessment.verdict_for(self, kind: SymbolKind) -> read Verdict {
+  own = @of_kind(kind)
+  if own.outcome == :unscorable(:too_few_symbols) { @overall } else { own }
+}
+
+pub data ListedColor { class: Class, color: SymbolColor }
+
+// Returns what the volunteer has for one symbol, which is all that the totals see of them.
+pub fn Assessment.color_of(self, symbol: Symbol) -> ListedColor? {
+  verdict = @verdict_for(symbol.kind())
+  ListedColor { class: verdict.class, color: try verdict.colors.get(symbol) }
+}
+
+// Returns all of their colors, letters first.
+pub fn Assessment.colors(self) -> Map<Symbol, ListedColor> {
+  claim every symbol: Symbol { result.get(symbol) == @color_of(symbol) }
+
+  var colors = Map<Symbol, ListedColor>()
+  for kind in SymbolKind.all {
+    verdict = @verdict_for(kind)
+    for symbol, color in verdict.colors {
+      if symbol.kind() == kind { colors[symbol] = ListedColor { class: verdict.class, color } }
+    }
+  }
+
+  colors
 }
 
 pub fn assess(volunteer: Volunteer, criteria: Criteria) -> Assessment {

@@ -547,3 +547,42 @@ test "a session can be set aside for one kind alone" with scenarios {
       """
   })
 }
+
+test "colors has each kind's own class and colors, unless it has too few symbols" with scenarios {
+  others = mixed_answers().lines().filter(row => not row.starts_with("ann,")).join("\n")
+  roster = mixed_roster.replace("dan,active", "dan,withdrawn")
+  with_tool(() => {
+    expect printed_small("colors", roster, late_letters() + others) == """
+      volunteer  class         symbol  color   typical  answers
+      ann        consistent    A       red     #ff0000        2
+      ann        consistent    B       blue    #0000ff        2
+      ann        stable        1       yellow  #ffff00        4
+      ann        stable        2       green   #00a000        4
+      bob        inconsistent  A       mixed                  2
+      bob        inconsistent  B       mixed                  2
+      bob        consistent    1       red     #ff0000        2
+      bob        consistent    2       blue    #0000ff        2
+      cat        consistent    1       yellow  #ffff00        2
+      cat        consistent    2       green   #00a000        2
+      eve        consistent    A       red     #ff0000        2
+      eve        consistent    B       yellow  #ffff00        2
+      eve        consistent    1       blue    #0000ff        2
+      eve        consistent    2       none                   2
+
+      """
+  })
+}
+
+test "totals count a real kind and leave out a guessed one" with scenarios {
+  with_tool(() => {
+    expect printed_small("totals --csv", mixed_roster, mixed_answers()) == """
+      symbol,volunteers,red,orange,yellow,green,blue,purple,pink,brown,black,gray,white,none,mixed
+      A,2,2,0,0,0,0,0,0,0,0,0,0,0,0
+      B,2,0,0,1,0,1,0,0,0,0,0,0,0,0
+      C,1,0,0,0,1,0,0,0,0,0,0,0,0,0
+      1,3,1,0,1,0,1,0,0,0,0,0,0,0,0
+      2,3,0,0,0,1,1,0,0,0,0,0,0,1,0
+
+      """
+  })
+}

@@ -87,15 +87,16 @@ pub fn colors(assessments: [Assessment]) -> Sheet {
     any volunteer in assessments { is_about(row, volunteer) }
   }
 
-  claim result.rows.size == assessments.sum(volunteer => volunteer.overall.colors.size)
+  claim result.rows.size == assessments.sum(volunteer => volunteer.colors().size)
 
   var rows = List<List<Text>>()
   for volunteer in assessments {
-    for symbol, entry in volunteer.overall.colors {
+    for symbol, listed in volunteer.colors() {
+      entry = listed.color
       typical = entry.typical.map(color => color.hex()) else ""
       rows.push([
         volunteer.id,
-        volunteer.overall.class.name,
+        listed.class.name,
         symbol.label,
         entry.association.label(),
         typical,

@@ -11,13 +11,13 @@ pub fn Tally.count_of(self, association: Association) -> Size {
 }
 
 fn vote_of(volunteer: Assessment, symbol: Symbol) -> Association? {
-  // Only a stable or consistent volunteer has a vote, and it's their own color for the symbol.
+  // Only a color that's listed as stable or consistent is a vote, and it's a vote for that color.
   claim (result is not none)
-    == (volunteer.overall.class is :stable | :consistent and volunteer.overall.colors.has(symbol))
-  claim if result is some(vote) { vote == volunteer.overall.colors[symbol].association }
+    == (volunteer.color_of(symbol) is some(listed) and listed.class is :stable | :consistent)
+  claim if result is some(vote) { volunteer.color_of(symbol)?.color.association == vote }
 
-  if not volunteer.overall.class.counts_in_totals { return none }
-  volunteer.overall.colors.get(symbol)?.association
+  listed = try volunteer.color_of(symbol)
+  if listed.class.counts_in_totals { listed.color.association } else { none }
 }
 
 fn tally_of(volunteers: [Assessment], symbol: Symbol) -> Tally {
@@ -28,6 +28,14 @@ fn tally_of(volunteers: [Assessment], symbol: Symbol) -> Tally {
   }
 
   Tally { symbol, votes: volunteers.filter_map(volunteer => vote_of(volunteer, symbol)) }
+}
+
+fn counted_symbols(volunteer: Assessment) -> List<Symbol> {
+  claim every symbol: Symbol {
+    result.has(symbol) == (vote_of(volunteer, symbol) is not none)
+  }
+
+  volunteer.colors().keys().filter(symbol => vote_of(volunteer, symbol) is not none)
 }
 
 // Returns a tally for each symbol that has a vote, in order.
@@ -50,7 +58,7 @@ pub fn tallies_of(volunteers: [Assessment]) -> List<Tally> {
       symbols.has(symbol) == volunteers[..at].any(one => vote_of(one, symbol) is not none)
     }
 
-    if volunteer.overall.class.counts_in_totals { symbols.extend(volunteer.overall.colors.keys()) }
+    symbols.extend(counted_symbols(volunteer))
   }
 
   listed = symbols.keys().sorted()

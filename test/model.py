@@ -221,6 +221,11 @@ def judge(sessions, criteria):
     return Verdict(cells, usable, said)
 
 
+def deciding_verdicts(overall, kinds):
+    return {kind: overall if verdict.cells[-1] == "too few symbols" else verdict
+            for kind, verdict in kinds.items()}
+
+
 def assess(rows, criteria):
     sessions, notes, originals = [], [], originals_by_copy(rows)
     for label in sorted({row[1] for row in rows}):
@@ -330,21 +335,22 @@ def check(seed, criteria):
              for kind, verdict in result.kinds.items()]
     expect_same(report("kinds", criteria)[1:], kinds)
 
+    listed = {(volunteer, symbol): (verdict.cells[0], verdict.said[symbol])
+              for volunteer, result in results.items()
+              for kind, verdict in deciding_verdicts(result.overall, result.kinds).items()
+              for symbol in KINDS[kind] if symbol in verdict.said}
     colors = report("colors", criteria)[1:]
     expect_same([row[:4] + row[5:] for row in colors],
-                [[volunteer, result.overall.cells[0], symbol, vote_of(answers), str(len(answers))]
-                 for volunteer, result in results.items()
-                 for symbol, answers in result.overall.said.items()])
+                [[volunteer, shown, symbol, vote_of(answers), str(len(answers))]
+                 for (volunteer, symbol), (shown, answers) in listed.items()])
     for volunteer, _, symbol, _, typical, _ in colors:
-        wanted = most_typical(results[volunteer].overall.said[symbol])
+        wanted = most_typical(listed[volunteer, symbol][1])
         assert typical in wanted, f"got {typical} for {volunteer} {symbol}, but expected {wanted}"
 
     notes = [[volunteer, *note] for volunteer, result in results.items() for note in result.notes]
     expect_same(report("notes", criteria)[1:], notes)
 
-    votes = [(symbol, vote_of(answers)) for result in results.values()
-             if result.overall.cells[0] in ("stable", "consistent")
-             for symbol, answers in result.overall.said.items()]
+    votes = [(symbol, name) for _, shown, symbol, name, _, _ in colors if shown in COUNTED]
     header, *totals = report("totals", criteria)
     expect_same(totals, [[symbol, str(sum(s == symbol for s, _ in votes))]
                          + [str(votes.count((symbol, name))) for name in header[2:]]
