@@ -586,3 +586,34 @@ test "totals count a real kind and leave out a guessed one" with scenarios {
       """
   })
 }
+
+test "a note says when a kind is counted and the volunteer wouldn't be, or the reverse"
+    with scenarios {
+  with_tool(() => {
+    expect printed_small("notes --csv", mixed_roster, mixed_answers()) == """
+      volunteer,session,note,detail
+      ann,,kind_differs,numbers are left out of totals
+      bob,,kind_differs,numbers are counted in totals
+      cat,,kind_differs,letters are left out of totals
+      eve,1,no_color,answered no color at least once for 2
+      fay,1,one_color,set aside: nearly every pick was the same color
+      fay,,one_color,unscorable: picked nearly one color
+
+      """
+  })
+}
+
+test "black letters with gray numbers beat chance, but aren't counted" with scenarios {
+  answers = steady_rows("ann", "1", "A #000000; B #000000; 1 #a0a0a0; 2 #a0a0a0")
+  with_tool(() => {
+    expect printed_small("scores --csv", "ann,active\n", answers).contains("\nann,consistent,")
+    expect printed_small("totals --csv", "ann,active\n", answers).lines().size == 1
+    expect printed_small("notes --csv", "ann,active\n", answers) == """
+      volunteer,session,note,detail
+      ann,,narrow_palette,different symbols' colors are alike enough to pass the cutoff
+      ann,,kind_differs,letters are left out of totals
+      ann,,kind_differs,numbers are left out of totals
+
+      """
+  })
+}

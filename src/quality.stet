@@ -4,6 +4,7 @@ import ./assessment { Assessment, Criteria }
 import ./color
 import ./screening { Minimums }
 import ./session { Entry, Session }
+import ./symbol { SymbolKind }
 
 pub type Kind =
   | no_answers
@@ -18,6 +19,7 @@ pub type Kind =
   | one_color
   | little_overlap
   | narrow_palette
+  | kind_differs
 
 // `session` is none for a note about the volunteer's whole record.
 pub data Note { session: Text?, kind: Kind, detail: Text }
@@ -36,7 +38,7 @@ pub fn notes_on(volunteer: Assessment, criteria: Criteria) -> List<Note> {
   }
 
   notes.sort_by(note => note.session else "")
-  for (kind, detail) in overall_findings(volunteer, criteria) {
+  for (kind, detail) in overall_findings(volunteer, criteria) + kind_findings(volunteer) {
     notes.push(Note { session: none, kind, detail })
   }
 
@@ -111,6 +113,18 @@ fn overall_findings(volunteer: Assessment, criteria: Criteria) -> Findings {
   if volunteer.overall.class.counts_in_totals
       and has_narrow_palette(volunteer.overall.usable, criteria) {
     found.push((:narrow_palette, "different symbols' colors are alike enough to pass the cutoff"))
+  }
+
+  found
+}
+
+fn kind_findings(volunteer: Assessment) -> Findings {
+  var found = Findings()
+  for kind in SymbolKind.all {
+    is_counted = volunteer.verdict_for(kind).class.counts_in_totals
+    if is_counted == volunteer.overall.class.counts_in_totals { continue }
+    effect = if is_counted { "counted in" } else { "left out of" }
+    found.push((:kind_differs, "{kind.name} are {effect} totals"))
   }
 
   found

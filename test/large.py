@@ -5,6 +5,7 @@ import random
 import subprocess
 import sys
 import time
+from collections import Counter
 
 VOLUNTEERS = int(sys.argv[1]) if len(sys.argv) > 1 else 5000
 SYMBOLS = "ABCDEFGHIJKLMNOPQRSTUVWXYZ0123456789"
@@ -24,19 +25,32 @@ with open("roster.csv", "w") as roster, open("answers.csv", "w") as answers:
                 answers.write(f"v{volunteer},{session},{trial},{symbol},{color}\n")
 
 
-def rows_of(command):
+def rows_of(command, *options):
     started = time.monotonic()
-    arguments = [os.environ["PROGRAM"], command, "--roster", "roster.csv", "answers.csv"]
+    arguments = [os.environ["PROGRAM"], command, *options, "--roster", "roster.csv", "answers.csv"]
     output = subprocess.run(arguments, check=True, capture_output=True, text=True).stdout
     print(f"{command}: {time.monotonic() - started:.1f} s")
     return [line.split() for line in output.splitlines()[1:]]
 
 
 assert [row[1] for row in rows_of("scores")] == ["stable"] * VOLUNTEERS
-assert [row[2] for row in rows_of("kinds")] == ["stable"] * 2 * VOLUNTEERS
-assert len(rows_of("colors")) == VOLUNTEERS * len(SYMBOLS)
-assert rows_of("notes") == []
-assert [row[1] for row in rows_of("totals")] == [str(VOLUNTEERS)] * len(SYMBOLS)
+
+# Ten digits are too few to be judged alone here, so every symbol is listed.
+all_colors = rows_of("colors", "--min-symbols", "11")
+assert len(all_colors) == VOLUNTEERS * len(SYMBOLS)
+
+# A few volunteers happen to have one name for eight digits, which makes those nearly one color.
+names = Counter((row[0], row[3]) for row in all_colors if row[2].isdigit())
+plain = [volunteer for (volunteer, _), count in names.items() if count >= 8]
+kinds = rows_of("kinds")
+assert len(kinds) == 2 * VOLUNTEERS
+assert ([" ".join(row) for row in kinds if row[2] != "stable"]
+        == [f"{volunteer} numbers unscorable nearly one color" for volunteer in plain])
+assert rows_of("colors") == [row for row in all_colors if row[2].isalpha() or row[0] not in plain]
+assert ([" ".join(row) for row in rows_of("notes")]
+        == [f"{volunteer} kind_differs numbers are left out of totals" for volunteer in plain])
+assert ([int(row[1]) for row in rows_of("totals")]
+        == [VOLUNTEERS] * 26 + [VOLUNTEERS - len(plain)] * 10)
 assert [row[:2] for row in rows_of("pairings")] == [["A", "red"]]
 
 # One volunteer has 200,000 short sessions that all begin alike, and half of them are copies.

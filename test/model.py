@@ -259,6 +259,11 @@ def assess(rows, criteria):
     kinds = {kind: judge([{symbol: said for symbol, said in session.items() if symbol in members}
                           for session in overall.usable], criteria)
              for kind, members in KINDS.items()}
+    for kind, verdict in deciding_verdicts(overall, kinds).items():
+        if verdict.cells[0] in COUNTED and overall.cells[0] not in COUNTED:
+            notes.append(["", "kind_differs", f"{kind} are counted in totals"])
+        if overall.cells[0] in COUNTED and verdict.cells[0] not in COUNTED:
+            notes.append(["", "kind_differs", f"{kind} are left out of totals"])
     return Result(overall, kinds, notes)
 
 
@@ -370,5 +375,5 @@ RUNS = [DEFAULTS] * 3 + [
     Criteria(cutoff=135, min_picks=3, min_symbols=4, chance_percent=30),
 ]
 notes_seen, outcomes_seen = zip(*(check(seed, criteria) for seed, criteria in enumerate(RUNS)))
-assert len(set().union(*notes_seen)) == 12, "a kind of note wasn't tried"
+assert len(set().union(*notes_seen)) == 13, "a kind of note wasn't tried"
 assert len(set().union(*outcomes_seen)) == 2 * 7, "an outcome wasn't tried for letters or numbers"
