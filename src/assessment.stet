@@ -52,7 +52,7 @@ pub spec fn passes_both_tests(outcome: Outcome, criteria: Criteria) -> Bool {
 pub fn classify(outcome: Outcome, criteria: Criteria) -> Class {
   claim (result is :unscorable) == (outcome is :unscorable(_))
   claim (result is :stable | :consistent) == passes_both_tests(outcome, criteria)
-  claim result.counts_in_totals == (result is :stable | :consistent)
+  claim result.counts_in_totals == passes_both_tests(outcome, criteria)
 
   // Nobody is called stable without a retest.
   claim if result is :stable { outcome is :scored(scores) and scores.between is not none }
@@ -159,9 +159,18 @@ pub fn Assessment.colors(self) -> Map<Symbol, ListedColor> {
   claim every symbol: Symbol { result.get(symbol) == @color_of(symbol) }
 
   var colors = Map<Symbol, ListedColor>()
-  for kind in SymbolKind.all {
+  for at, kind in SymbolKind.all {
+    invariant every symbol: Symbol {
+      colors.get(symbol) == if Int(symbol.kind()) < at { @color_of(symbol) } else { none }
+    }
+
     verdict = @verdict_for(kind)
     for symbol, color in verdict.colors {
+      invariant every one: Symbol {
+        is_done = Int(one.kind()) < at or (one.kind() == kind and not _rest.has(one))
+        colors.get(one) == if is_done { @color_of(one) } else { none }
+      }
+
       if symbol.kind() == kind { colors[symbol] = ListedColor { class: verdict.class, color } }
     }
   }

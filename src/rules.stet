@@ -3,7 +3,7 @@ part proofs/blanks, proofs/rules
 
 import ./agreement { SymbolPicks, completed_in }
 import ./answer { Answer }
-import ./assessment { Criteria, assess }
+import ./assessment { Criteria, assess, judge }
 import ./naming { ColorName }
 import ./palette { have_same_answers }
 import ./registry { Volunteer }
@@ -155,18 +155,23 @@ pub spec fn differ_only_in_blanks(a: [Answer], b: [Answer]) -> Bool {
 // Rule 10. No session is scored beside another that has all of its rows with a color.
 pub proof fn copies_are_not_retests(volunteer: Volunteer, criteria: Criteria) {
   claim if assess(volunteer, criteria) returns assessed {
-    every i, one in assessed.overall.usable {
-      every j, other in assessed.overall.usable {
-        i == j or not is_within(one.label, other.label, volunteer.answers)
-      }
-    }
+    has_no_copy(assessed.overall.usable, volunteer.answers)
   }
 
   if assess(volunteer, criteria) returns assessed {
-    prove assessed.overall.usable.strictly_sorted((a, b) => a.label < b.label)
-    prove every one in assessed.overall.usable { is_original(one.label, volunteer.answers) } by {
-      usable_has_color(one, without_copies(volunteer.answers), criteria.minimums)
-    }
+    usable_are_originals(
+      assessed.sessions,
+      without_copies(volunteer.answers),
+      volunteer.answers,
+      criteria,
+    )
+    originals_are_apart(assessed.overall.usable, volunteer.answers)
+  }
+}
+
+pub spec fn has_no_copy(sessions: [Session], answers: [Answer]) -> Bool {
+  every i, one in sessions {
+    every j, other in sessions { i == j or not is_within(one.label, other.label, answers) }
   }
 }
 

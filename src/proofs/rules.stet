@@ -389,3 +389,31 @@ proof fn usable_has_color(one: Session, rows: [Answer], minimums: Minimums) {
   picks_need_a_color(one.entries, trials)
   prove rows.has(colored(trials)[0])
 }
+
+spec fn are_originals(sessions: [Session], answers: [Answer]) -> Bool {
+  sessions.strictly_sorted((a, b) => a.label < b.label)
+    and every one in sessions { is_original(one.label, answers) }
+}
+
+proof fn usable_are_originals(
+  sessions: [Session],
+  kept: [Answer],
+  answers: [Answer],
+  criteria: Criteria,
+) {
+  require are_sessions_of(sessions, kept), identical(kept, without_copies(answers))
+  claim if judge(sessions, criteria) returns verdict { are_originals(verdict.usable, answers) }
+
+  usable = sessions.filter(one => screening.is_usable(one, criteria.minimums))
+  prove usable.strictly_sorted((a, b) => a.label < b.label)
+  prove every one in sessions {
+    if screening.is_usable(one, criteria.minimums) { is_original(one.label, answers) }
+  } by {
+    usable_has_color(one, kept, criteria.minimums)
+  }
+}
+
+proof fn originals_are_apart(sessions: [Session], answers: [Answer]) {
+  require are_originals(sessions, answers)
+  claim has_no_copy(sessions, answers)
+}
