@@ -1,18 +1,32 @@
 // NOTES.md's rules about scoring, stated all the way from a volunteer's rows to their result.
-part proofs/blanks, proofs/rules
+part proofs/blanks, proofs/kinds, proofs/rules
 
 import ./agreement { SymbolPicks, completed_in }
 import ./answer { Answer }
-import ./assessment { Criteria, assess, judge }
+import ./assessment { Assessment, Criteria, ListedColor, Verdict, assess, judge }
 import ./naming { ColorName }
 import ./palette { have_same_answers }
 import ./registry { Volunteer }
 import ./screening { Minimums }
-import ./session { Entry, Pick, Session, are_entries_of, are_sessions_of, is_entry_of, picks_made }
-import ./symbol { Symbol }
+import ./session {
+  Entry, Pick, Session, are_entries_of, are_parts_of, are_sessions_of, is_entry_of, picks_made,
+  with_only,
+}
+import ./symbol { Symbol, SymbolKind }
 import ./trials {
   counted, counted_in, gives_way, has_color, is_also_in, is_before, is_copy, is_same_trial,
   is_undisputed, is_within, without_copies,
+}
+
+// True if the classes and scores are the same, both overall and for each kind.
+pub spec fn have_same_scores(a: Assessment, b: Assessment) -> Bool {
+  score_alike(a.overall, b.overall)
+    and score_alike(a.letters, b.letters)
+    and score_alike(a.numbers, b.numbers)
+}
+
+pub spec fn score_alike(a: Verdict, b: Verdict) -> Bool {
+  a.outcome == b.outcome and a.class == b.class and a.usable.size == b.usable.size
 }
 
 // Rule 1. Adding or removing blanks, or answers of no color on other trials, changes no score.
@@ -20,7 +34,7 @@ pub proof fn no_color_changes_no_score(a: Volunteer, b: Volunteer, criteria: Cri
   require a.answers.filter(is_color) == b.answers.filter(is_color)
   require colors_have_own_trials(a.answers), colors_have_own_trials(b.answers)
   claim if assess(a, criteria) returns first and assess(b, criteria) returns second {
-    first.overall.outcome == second.overall.outcome and first.overall.class == second.overall.class
+    have_same_scores(first, second)
   }
 
   colors_are_still_counted(a.answers, b.answers)
@@ -97,7 +111,7 @@ pub proof fn repeated_rows_change_no_score(a: Volunteer, b: Volunteer, criteria:
   require a.answers.all(row => b.answers.has(row)), b.answers.all(row => a.answers.has(row))
   claim identical(counted(a.answers), counted(b.answers))
   claim if assess(a, criteria) returns first and assess(b, criteria) returns second {
-    first.overall.outcome == second.overall.outcome and first.overall.class == second.overall.class
+    have_same_scores(first, second)
   }
 
   same_members_sorted(counted(a.answers), counted(b.answers), is_before)
@@ -109,14 +123,14 @@ pub proof fn repeated_rows_change_no_score(a: Volunteer, b: Volunteer, criteria:
 pub proof fn blanks_change_no_score(a: Volunteer, b: Volunteer, criteria: Criteria) {
   require differ_only_in_blanks(a.answers, b.answers)
   claim if assess(a, criteria) returns first and assess(b, criteria) returns second {
-    first.overall.outcome == second.overall.outcome and first.overall.class == second.overall.class
+    have_same_scores(first, second)
   }
 
   same_colors_without_copies(a.answers, b.answers)
   only_counted_colors_are_scored(a, b, criteria)
 }
 
-// Nor does it change a symbol's color. Totals are made of just classes and colors.
+// Nor does it change a symbol's color, or the class that it's listed with. Totals see nothing else.
 pub proof fn blanks_change_no_color(
   a: Volunteer,
   b: Volunteer,
@@ -125,7 +139,8 @@ pub proof fn blanks_change_no_color(
 ) {
   require differ_only_in_blanks(a.answers, b.answers)
   claim if assess(a, criteria) returns first and assess(b, criteria) returns second {
-    first.overall.colors.get(symbol)?.association == second.overall.colors.get(symbol)?.association
+    first.color_of(symbol)?.class == second.color_of(symbol)?.class
+      and first.color_of(symbol)?.color.association == second.color_of(symbol)?.color.association
   }
 
   blanks_change_no_score(a, b, criteria)
@@ -141,9 +156,10 @@ pub proof fn blanks_change_no_color(
       without_copies(b.answers),
       criteria.minimums,
     )
-    palette.only_answers_are_named(
+    same_answers_are_named_alike(
       symbol, first.overall.usable, second.overall.usable, criteria.minimums,
     )
+    kinds_are_named_alike(symbol, first.overall.usable, second.overall.usable, criteria)
   }
 }
 
@@ -156,6 +172,8 @@ pub spec fn differ_only_in_blanks(a: [Answer], b: [Answer]) -> Bool {
 pub proof fn copies_are_not_retests(volunteer: Volunteer, criteria: Criteria) {
   claim if assess(volunteer, criteria) returns assessed {
     has_no_copy(assessed.overall.usable, volunteer.answers)
+      and has_no_copy(assessed.letters.usable, volunteer.answers)
+      and has_no_copy(assessed.numbers.usable, volunteer.answers)
   }
 
   if assess(volunteer, criteria) returns assessed {
@@ -166,6 +184,8 @@ pub proof fn copies_are_not_retests(volunteer: Volunteer, criteria: Criteria) {
       criteria,
     )
     originals_are_apart(assessed.overall.usable, volunteer.answers)
+    parts_are_apart(:letters, assessed.overall.usable, volunteer.answers, criteria)
+    parts_are_apart(:numbers, assessed.overall.usable, volunteer.answers, criteria)
   }
 }
 
@@ -191,6 +211,68 @@ pub proof fn every_session_has_an_original(label: Str, answers: [Answer]) {
   }
 }
 
+// Rule 11. Nobody, and no kind, is stable or consistent unless each score beats its own chance.
+pub proof fn counted_scores_beat_chance(volunteer: Volunteer, criteria: Criteria) {
+  claim if assess(volunteer, criteria) returns assessed {
+    every verdict in [assessed.overall, assessed.letters, assessed.numbers] {
+      if verdict.class is :stable | :consistent {
+        verdict.outcome is :scored(scores)
+          and 100 * scores.within.units < criteria.chance_percent * scores.chance.units
+          and if scores.between is some(between) {
+            100 * between.units < criteria.chance_percent * scores.chance.units
+          }
+      }
+    }
+  }
+}
+
+// Rules 12 and 13. A symbol is listed with its kind's class and color, or with the overall ones if
+// the kind has too few symbols. So the other kind can't get it counted, or keep it from counting.
+pub proof fn each_kind_counts_alone(volunteer: Volunteer, symbol: Symbol, criteria: Criteria) {
+  claim if assess(volunteer, criteria) returns assessed {
+    own = assessed.of_kind(symbol.kind())
+    listed = assessed.color_of(symbol)
+    match own.outcome {
+      :scored(_) => is_listed_from(listed, symbol, own)
+      :unscorable(:too_few_symbols) => is_listed_from(listed, symbol, assessed.overall)
+      :unscorable(:one_color) => listed is none
+    }
+  }
+
+  claim if assess(volunteer, criteria) returns assessed and assessed.overall.class is :unscorable {
+    assessed.color_of(symbol) is none
+  }
+}
+
+pub spec fn is_listed_from(listed: ListedColor?, symbol: Symbol, verdict: Verdict) -> Bool {
+  listed?.color == verdict.colors.get(symbol)
+    and if listed is some(row) { row.class == verdict.class }
+}
+
+// A kind that was only ever given one color, such as black, is never scored.
+pub proof fn one_color_kind_is_unscorable(
+  volunteer: Volunteer,
+  kind: SymbolKind,
+  name: ColorName,
+  criteria: Criteria,
+) {
+  require every row in volunteer.answers {
+    if row.symbol.kind() == kind and row.response is :color(color) { naming.name_of(color) == name }
+  }
+
+  claim if assess(volunteer, criteria) returns assessed {
+    assessed.of_kind(kind).class is :unscorable
+  }
+
+  if assess(volunteer, criteria) returns assessed {
+    prove every one in assessed.overall.usable { has_only(name, kind, one) } by {
+      picks_come_from_rows(one, assessed.sessions, without_copies(volunteer.answers))
+    }
+
+    one_name_is_unscorable(name, kind, assessed.overall.usable, criteria)
+  }
+}
+
 // True if the same trials count in both, leaving aside those that weren't answered with a color.
 pub spec fn have_same_colors(a: [Answer], b: [Answer]) -> Bool {
   counted(a).all(row => not is_color(row) or counted(b).has(row))
@@ -201,7 +283,7 @@ pub spec fn have_same_colors(a: [Answer], b: [Answer]) -> Bool {
 pub proof fn only_counted_colors_are_scored(a: Volunteer, b: Volunteer, criteria: Criteria) {
   require have_same_colors(without_copies(a.answers), without_copies(b.answers))
   claim if assess(a, criteria) returns first and assess(b, criteria) returns second {
-    first.overall.outcome == second.overall.outcome and first.overall.class == second.overall.class
+    have_same_scores(first, second)
   }
 
   if assess(a, criteria) returns first and assess(b, criteria) returns second {
@@ -211,14 +293,8 @@ pub proof fn only_counted_colors_are_scored(a: Volunteer, b: Volunteer, criteria
       second.sessions,
       without_copies(b.answers),
     )
-    sessions_reduce_to_picks(first.sessions, criteria.minimums)
-    sessions_reduce_to_picks(second.sessions, criteria.minimums)
-
-    // So the screening treats them alike, and if they pass it, the same picks are measured.
-    if first.overall.class is not :unscorable {
-      agreement.only_picks_are_measured(
-        first.overall.usable, second.overall.usable, criteria.minimums,
-      )
-    }
+    same_picks_score_alike(first.sessions, second.sessions, criteria)
+    kinds_score_alike(:letters, first.overall.usable, second.overall.usable, criteria)
+    kinds_score_alike(:numbers, first.overall.usable, second.overall.usable, criteria)
   }
 }

@@ -31,8 +31,7 @@ pub data Session {
 
 // Returns the sessions as if they held only one kind of symbol. They're for scoring, not for notes.
 pub fn with_only(kind: SymbolKind, sessions: [Session]) -> List<Session> {
-  claim result.size == sessions.size
-  claim every at, part in result { is_part_of(part, kind, sessions[at]) }
+  claim are_parts_of(result, kind, sessions)
 
   sessions.map(whole => Session {
     label: whole.label,
@@ -40,9 +39,11 @@ pub fn with_only(kind: SymbolKind, sessions: [Session]) -> List<Session> {
   })
 }
 
-pub spec fn is_part_of(part: Session, kind: SymbolKind, whole: Session) -> Bool {
-  part.label == whole.label
-    and identical(part.entries, whole.entries.filter(entry => entry.symbol.kind() == kind))
+pub spec fn are_parts_of(parts: [Session], kind: SymbolKind, wholes: [Session]) -> Bool {
+  parts.size == wholes.size and every at, whole in wholes {
+    parts[at].label == whole.label
+      and identical(parts[at].entries, whole.entries.filter(entry => entry.symbol.kind() == kind))
+  }
 }
 
 // A pick for each trial that was answered with a color, and for no other.

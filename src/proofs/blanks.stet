@@ -77,12 +77,33 @@ proof fn answers_are_still_counted(label: Str, a: [Answer], b: [Answer]) {
   }
 }
 
+spec fn all_agree_on(symbol: Symbol, a: [Session], b: [Session]) -> Bool {
+  a.size == b.size and every at, one in a { agree_on(symbol, one.entries, b[at].entries) }
+}
+
 proof fn agreement_adds_up(symbol: Symbol, a: [Session], b: [Session]) {
-  require a.size == b.size, every at, one in a { agree_on(symbol, one.entries, b[at].entries) }
+  require all_agree_on(symbol, a, b)
   decreases a.size
   claim agree_on(symbol, a.flat_map(one => one.entries), b.flat_map(one => one.entries))
 
   if a.size > 0 { agreement_adds_up(symbol, a[..a.size - 1], b[..b.size - 1]) }
+}
+
+proof fn same_answers_are_named_alike(
+  symbol: Symbol,
+  a: [Session],
+  b: [Session],
+  minimums: Minimums,
+) {
+  require all_agree_on(symbol, a, b)
+  claim if palette.palette_of(a, minimums) returns first
+      and palette.palette_of(b, minimums) returns second {
+    first.get(symbol)?.association == second.get(symbol)?.association
+  }
+
+  agreement_adds_up(symbol, a, b)
+  prove have_same_answers(symbol, a, b)
+  palette.only_answers_are_named(symbol, a, b, minimums)
 }
 
 // The same sessions are usable with or without the blanks, and each has the same answers.
@@ -100,7 +121,8 @@ proof fn same_usable_answers(
 
   spec a_usable = a.filter(one => screening.is_usable(one, minimums))
   spec b_usable = b.filter(one => screening.is_usable(one, minimums))
-  claim have_same_answers(symbol, a_usable, b_usable)
+  claim all_agree_on(symbol, a_usable, b_usable)
+  claim have_same_picks(a_usable, b_usable)
 
   same_picks_by_session(a, a_rows, b, b_rows)
   sessions_reduce_to_picks(a, minimums)
@@ -111,6 +133,4 @@ proof fn same_usable_answers(
     prove identical(a_usable.map(picked_in)[at], b_usable.map(picked_in)[at])
     sessions_agree(symbol, one, a_rows, b_usable[at], b_rows)
   }
-
-  agreement_adds_up(symbol, a_usable, b_usable)
 }

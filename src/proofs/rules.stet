@@ -293,6 +293,27 @@ proof fn sessions_reduce_to_picks(sessions: [Session], minimums: Minimums) {
   )
 }
 
+spec fn have_same_picks(a: [Session], b: [Session]) -> Bool {
+  identical(a.map(picked_in), b.map(picked_in))
+}
+
+proof fn same_picks_score_alike(a: [Session], b: [Session], criteria: Criteria) {
+  require identical(picks_by_session(a), picks_by_session(b))
+  claim if judge(a, criteria) returns first and judge(b, criteria) returns second {
+    score_alike(first, second) and have_same_picks(first.usable, second.usable)
+  }
+
+  if judge(a, criteria) returns first and judge(b, criteria) returns second {
+    sessions_reduce_to_picks(a, criteria.minimums)
+    sessions_reduce_to_picks(b, criteria.minimums)
+
+    // So the screening treats them alike, and if they pass it, the same picks are measured.
+    if first.class is not :unscorable {
+      agreement.only_picks_are_measured(first.usable, second.usable, criteria.minimums)
+    }
+  }
+}
+
 // If two tests agree on an item and its view, and only pass views that are kept, they pick alike.
 proof fn views_pass_alike<T: Exact, V: Exact>(
   items: [T],
