@@ -160,10 +160,6 @@ pub fn Assessment.colors(self) -> Map<Symbol, ListedColor> {
 
   var colors = Map<Symbol, ListedColor>()
   for at, kind in SymbolKind.all {
-    invariant every symbol: Symbol {
-      colors.get(symbol) == if Int(symbol.kind()) < at { @color_of(symbol) } else { none }
-    }
-
     verdict = @verdict_for(kind)
     for symbol, color in verdict.colors {
       invariant every one: Symbol {

@@ -5,7 +5,7 @@ import ./agreement { SymbolPicks, completed_in }
 import ./answer { Answer }
 import ./assessment { Assessment, Criteria, ListedColor, Verdict, assess, judge }
 import ./naming { ColorName }
-import ./palette { have_same_answers }
+import ./palette
 import ./registry { Volunteer }
 import ./screening { Minimums }
 import ./session {

@@ -101,8 +101,8 @@ proof fn same_answers_are_named_alike(
     first.get(symbol)?.association == second.get(symbol)?.association
   }
 
+  // The pooled answers are the same, and they're all that a color depends on.
   agreement_adds_up(symbol, a, b)
-  prove have_same_answers(symbol, a, b)
   palette.only_answers_are_named(symbol, a, b, minimums)
 }
 

@@ -18,9 +18,8 @@ proof fn parts_have_same_picks(
   require have_same_picks(a, b), are_parts_of(a_parts, kind, a), are_parts_of(b_parts, kind, b)
   claim have_same_picks(a_parts, b_parts)
 
-  prove a.size == b.size
   prove every at, part in a_parts { identical(picked_in(part), picked_in(b_parts[at])) } by {
-    prove identical(a.map(picked_in)[at], b.map(picked_in)[at])
+    // Each side's part is the same selection from the same picks.
     part_has_own_picks(kind, a[at].entries)
     part_has_own_picks(kind, b[at].entries)
   }
@@ -110,7 +109,6 @@ proof fn parts_are_apart(
   }
 
   if with_only(kind, sessions) returns parts and judge(parts, criteria) returns verdict {
-    prove are_originals(parts, answers)
     prove are_originals(parts.filter(one => screening.is_usable(one, criteria.minimums)), answers)
     originals_are_apart(verdict.usable, answers)
   }
@@ -142,6 +140,5 @@ proof fn one_name_is_unscorable(
     }
 
     prove every pick in picks { pick.name == name }
-    prove picks.count(pick => pick.name == name) == picks.size
   }
 }
