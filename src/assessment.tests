@@ -1,4 +1,3 @@
-import arrays
 import random
 import ./answer { Answer }
 import ./color { Rgb }
@@ -81,17 +80,23 @@ test "guessing is inconsistent, and no duplicate or one-color session improves i
   expect assessed(padded).overall.outcome == assessed(guesses).overall.outcome
 }
 
+fn random_pastel(edit rng: random.Rng) -> Rgb {
+  (red, green, blue) = (rng.below(64), rng.below(64), rng.below(64))
+  Rgb { red: u8(192 + red), green: u8(192 + green), blue: u8(192 + blue) }
+}
+
+fn random_gray(edit rng: random.Rng) -> Rgb {
+  level = u8(rng.below(256))
+  Rgb { red: level, green: level, blue: level }
+}
+
 test "guessing among pastels or grays passes the cutoff, but doesn't beat chance" {
   is_gray = each(false, true)
   var rng = random.new(1), classes = Map<Class, Int>()
   for _ in 0..100 {
     var guesses = steady_answers("1", "none ".repeat(26))
     for edit row in guesses {
-      [red, green, blue] = arrays.map([0; 3], _ => u8(192 + rng.below(64)))
-      level = u8(rng.below(256))
-      pastel = Rgb { red, green, blue }
-      row.response =
-        :color(if is_gray { Rgb { red: level, green: level, blue: level } } else { pastel })
+      row.response = :color(if is_gray { random_gray(edit rng) } else { random_pastel(edit rng) })
     }
 
     classes.increment(assessed(guesses).overall.class)
