@@ -9,26 +9,28 @@ files that you name, and prints a report.
 
 The example's volunteers are made up. Its report begins:
 
-    volunteer  class         sessions  symbols  within  between  reason
-    v01        stable               2       10    37.6     33.6
-    v02        consistent           1       10    22.7
-    v03        inconsistent         1       10   289.0
-    v04        drifting             2       10    39.0    406.8
-    v05        unscorable                                        nearly one color
-    v06        unscorable                                        too few symbols
+    volunteer  class         sessions  symbols  within  between  chance  reason
+    v01        stable               2       10    37.6     33.6   382.3
+    v02        consistent           1       10    22.7            386.3
+    v03        inconsistent         1       10   289.0            289.8
+    v04        drifting             2       10    39.0    406.8   353.4
+    v05        unscorable                                                nearly one color
+    v06        unscorable                                                too few symbols
 
 | Command | Prints |
 |-|-|
-| `scores` | Each volunteer's class and scores, and how many sessions and symbols were scored |
+| `scores` | Each volunteer's class, scores and chance level, and how many sessions and symbols were scored |
+| `kinds` | The same for each scored volunteer's letters, and then for their numbers |
 | `colors` | Each scored volunteer's color name for each symbol, with their most typical pick |
 | `notes` | Data quality notes: what was left out and why, and reasons to doubt a score |
 | `totals` | How many volunteers have each color for each symbol |
 | `pairings` | The pairings of a symbol and a color that are commoner than chance |
 
-All take the same files and options. `--csv` prints CSV, and `--cutoff`, `--min-picks` and
-`--min-symbols` change the 135, 3 and 8 below. The exit code is 1 for a mistake in a file, which is
-reported with its line, 2 for a wrong option or a file that's unreadable or isn't UTF-8, and 3 if
-output was lost. A closed pipe, as after `| head`, ends it quietly with 141.
+All take the same files and options. `--csv` prints CSV, and `--cutoff`, `--chance-percent`,
+`--min-picks` and `--min-symbols` change the 135, 65, 3 and 8 below. The exit code is 1 for a
+mistake in a file, which is reported with its line, 2 for a wrong option or a file that's unreadable
+or isn't UTF-8, and 3 if output was lost. A closed pipe, as after `| head`, ends it quietly with
+141.
 
 ## The files
 Both kinds are UTF-8 CSV with a header. Other columns are ignored.
@@ -51,6 +53,10 @@ text is kept. A copy gets a note, and counts for nothing below. The same colors 
 a real retest. But a real retest that matches trial for trial, as it might with fixed swatches in a
 fixed order, counts once.
 
+That rule has two limits. **Exports that only overlap, or have a corrected color, both count,** so
+they can make someone `stable`. And **of two copies the first label is kept, even if the other has
+more answers of no color.** Those are lost, along with any conflict that they made.
+
 A symbol is **completed** by 3 colors in one session. A session is set aside if it completes fewer
 than 8 symbols, or if its picks for them are **nearly one color**: four in five have the same name,
 or lie within 30 of their median in CIELUV.
@@ -59,11 +65,18 @@ A **score** is three times the mean CIELUV distance between pairs of picks for a
 over completed symbols, so lower is more consistent. `within` pairs picks from the same session.
 `between` pairs picks from different sessions, and needs 8 symbols that were completed twice.
 
+Guesses among similar colors, such as pastels or grays, get a low score too. So each volunteer has a
+**chance** level: three times the mean distance between all pairs of picks for different completed
+symbols in one session, averaged equally over the scored sessions. A score **beats chance** if it's
+strictly below 65 percent of that, comparing the printed values exactly. **The 65 is our own choice,
+and isn't a published figure.** `--chance-percent` takes a whole number from 1 to 100.
+
 | Class | Means |
 |-|-|
-| `stable` | `within` and `between` are both below 135 |
-| `consistent` | `within` is below 135, and there's no `between` |
-| `drifting` | `within` is below 135, but `between` isn't |
+| `stable` | `within` and `between` are both below 135, and both beat chance |
+| `consistent` | `within` is below 135 and beats chance, and there's no `between` |
+| `drifting` | `within` is below 135 and beats chance, but `between` fails either test |
+| `indistinct` | `within` is below 135, but doesn't beat chance |
 | `inconsistent` | `within` is 135 or more |
 | `unscorable` | No session is left, or all of the volunteer's picks together are nearly one color |
 
@@ -71,32 +84,65 @@ Each pick is **named** red, orange, yellow, green, blue, purple, pink, brown, bl
 A volunteer's color for a symbol is whatever more than half of their answers were, in the sessions
 that were scored. That may be `none`, and it's `mixed` if nothing has a majority.
 
-**Totals and pairings** count only stable and consistent volunteers. A pairing's `expected` count
-is what the color's share across all symbols predicts, out of the volunteers who have a named color
-for that symbol. `p` is from Fisher's exact test, one-sided, and `q` adjusts it for testing every
-symbol with every color (Benjamini-Hochberg). A pairing is listed if `q` is below 0.05, and it
-beats `expected` by more than one volunteer and by at least a tenth. The test treats votes as
-independent, though each volunteer gives several, so take `p` and `q` as approximate.
+## Letters and numbers
+`scores` judges all of a volunteer's symbols together. Each **kind** of symbol, `letters` or
+`numbers`, is then judged by the same rules and options, as if the volunteer had only their scored
+sessions, and those held only that kind. So a session can be set aside for one kind alone, and each
+kind has its own chance level. Copies are found from whole sessions. An unscorable volunteer has no
+rows in `kinds` or `colors`.
+
+| If a kind is | `colors` shows |
+|-|-|
+| scored | The kind's class, and colors from the sessions that were scored for that kind |
+| unscorable as nearly one color, such as letters all left black | No rows |
+| unscorable with too few symbols | The volunteer's overall class and colors, including `none` |
+
+**A kind with too few symbols can't be judged alone.** So seven digits that were guessed, or left
+black, are counted if good letters make the volunteer consistent overall. And seven real ones are
+left out if guessed letters make the volunteer inconsistent.
+
+The note `kind_differs` says that a kind counts in totals where the volunteer's overall class
+wouldn't, or the reverse. The other notes are about whole sessions and the overall class.
+
+## Totals and pairings
+These count exactly the rows of `colors` whose class is `stable` or `consistent`. So an inconsistent
+volunteer's consistent numbers count, and a consistent volunteer's guessed ones don't.
+
+A pairing's `expected` count is what the color's share across all symbols predicts, out of the
+volunteers who have a named color for that symbol. `p` is from Fisher's exact test, one-sided, and
+`q` adjusts it for testing every symbol with every color (Benjamini-Hochberg). A pairing is listed
+if `q` is below 0.05, and it beats `expected` by more than one volunteer and by at least a tenth.
+The test treats votes as independent, though each volunteer gives several, so take `p` and `q` as
+approximate.
 
 ## What's proved, and what's tested
 Proved, for every input and every setting of the options, in any run that finishes:
 - **No color.** Only a cell that starts with `#` is read as a color. Adding or removing answers of
-  no color never changes a class, `within` or `between`, unless one shares its trial with a color,
-  which is a conflict. A volunteer's color for a symbol is a name, or `none`, exactly when more than
-  half of their answers in the scored sessions were that, and there were at least `--min-picks`
-  answers.
+  no color never changes a class, `within`, `between` or `chance`, overall or for a kind, unless one
+  shares its trial with a color, which is a conflict. A listed color for a symbol is a name, or
+  `none`, exactly when more than half of the answers in the sessions that it's taken from were that,
+  and there were at least `--min-picks` answers.
 - **Copied sessions.** Just the sessions that the rule above calls copies are left out as copies.
-  No session is scored beside another that has all of its rows with a color, and each copy's rows
-  with a color are all in one session that's kept. Which session its note names is only tested.
+  No session is scored, overall or for a kind, beside another that has all of its rows with a color,
+  and each copy's rows with a color are all in one session that's kept. Which session its note names
+  is only tested.
 - **Repeated rows and blanks.** The kept sessions hold one row for each trial that doesn't have
   two different answers, and nothing else. That row is blank only if the trial has no answer.
-  Repeating or reordering rows never changes a class or a score. Adding or removing blank rows
-  changes neither, nor a volunteer's color for any symbol, and so no total.
+  Repeating or reordering rows never changes a class or a score, overall or for a kind. Adding or
+  removing blank rows changes neither, nor a symbol's listed color or class, and so no total.
 - **Unscorable volunteers.** A volunteer is unscorable exactly when the rules above say so, and
   then has no score and no colors. So anyone whose picks all have one name is, and so is anyone
   with colors for too few symbols. Everyone else is scored from just the sessions that weren't set
   aside. The names, medians and distances that those rules use are only tested.
-- **Classes.** A scored volunteer's class is the one that the table above gives for their scores.
+- **Classes.** A scored volunteer's or kind's class is the one that the table above gives for its
+  scores and its chance level. So nobody, and no kind, is stable or consistent unless each score
+  beats chance. Working out the scores and the chance level is only tested.
+- **Kinds.** Each kind is judged by those same rules, from just its own symbols in the scored
+  sessions, so a kind whose picks all have one name is never scored. Each symbol is listed with the
+  class and color that the table of kinds gives, and an unscorable volunteer has none listed.
+  `kinds` has two rows for each scored volunteer, letters first, each with that kind's class, and no
+  others. Telling a letter from a number, and printing the other cells of `kinds` and `colors`, are
+  only tested.
 - **Withdrawals.** Once a withdrawal is recorded, a row that's read as that volunteer's changes
   nothing and raises no error, and no file of answers can bring them back. An active volunteer's row
   is filed under them alone. Each active volunteer is assessed once, from their own rows, and nobody
@@ -107,9 +153,11 @@ Proved, for every input and every setting of the options, in any run that finish
 - **Leading zeros.** If the files are accepted, nobody is active whose numeric id was recorded as
   withdrawn with more or fewer leading zeros. The error's line, and that other rosters are accepted,
   are only tested.
-- **Totals.** Each stable or consistent volunteer who has a color, `none` or `mixed` for a symbol is
-  counted exactly once, under that, and nobody else is counted. Each symbol that has such a
-  volunteer gets one row, with their number, and each count is under its own color's heading.
+- **Totals.** Each volunteer who has a color, `none` or `mixed` listed for a symbol as stable or
+  consistent is counted exactly once, under that, and nobody else is counted. So a kind that's
+  inconsistent, indistinct, drifting or unscorable as nearly one color adds nothing. Each symbol
+  that has such a volunteer gets one row, with their number, and each count is under its own color's
+  heading.
 - **Pairings.** A listed pairing's count, and the counts that give its expected count, are those of
   the totals. It beats that by more than one volunteer and by a tenth, and has `q` below 0.05.
   Every pairing that's considered and meets those limits is listed. Working out `p` and `q`,
@@ -121,7 +169,9 @@ are checked at run time, and would stop the run.
 
 Everything else is only tested, including which spellings are one session or symbol, the color
 conversion, the names, the scores' arithmetic, `typical`, the notes, and the command line with its
-refusal of a second roster. test/model.py compares every column of all five reports with a separate
-plain model, under five sets of options.
-test/large.py runs the program on a million answers, which takes 2 to 3 seconds and about 300 MB for
-each command. It also tries one volunteer with 200,000 short sessions.
+refusal of a second roster. test/model.py compares every column of all six reports with a separate
+plain model, under six sets of options.
+test/large.py runs the program on a million answers, which takes 3 to 4 seconds and about 400 MB for
+each command. It also tries one volunteer with 200,000 short sessions. `chance` compares every pair
+of picks in a session, so very long sessions are slower. A million answers take about 8 seconds in
+sessions of 3,000 trials, and 15 in sessions of 10,000. One session of 100,000 takes about 20.
