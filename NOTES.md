@@ -1,20 +1,22 @@
 # Notes
 
 ## Open questions
-- **Should a retest that's too short for either kind still count against them?** Each kind needs 8
-  symbols of its own in a session. So a retest of 5 letters and 5 numbers, all in new colors, makes
-  someone `drifting`, but is set aside for both kinds. Both are then `consistent` and count in the
-  totals, with `kind_differs` notes. They could take the overall class instead.
+- **Does withdrawing one linked id withdraw the whole person?** The ticket doesn't say. It does for
+  now, since rule 5 is about people. So someone whose spare id was marked `withdrawn` only to stop
+  them being counted twice disappears once it's linked, unless it's made `active` again.
 
 ## Rules that must always hold
 1. An answer of no color is never scored as black, or as any other color.
 2. Someone who picks nearly one color for everything is marked unscorable.
 3. Someone who completes too few symbols is marked unscorable.
-4. Each volunteer counts once per symbol in registry totals, however often they took the test.
-5. A withdrawn volunteer appears nowhere: not in a row, a total, a note or an error message.
+4. Each volunteer counts once per symbol in registry totals, however often they took the test,
+   and under however many linked ids.
+5. A withdrawn volunteer appears nowhere: not in a row, a total, a note or an error message. A
+   withdrawal of any of a person's ids withdraws them all.
 6. A row that was exported twice never makes anyone look more consistent.
 7. A pairing is reported only if it's commoner than chance would suggest.
-8. Nobody is listed whose numeric id was withdrawn with more or fewer leading zeros.
+8. Nobody is listed whose numeric id was withdrawn with more or fewer leading zeros. That covers
+   linked ids, on either side.
 9. Adding a blank row for a trial never changes a class, a score, a color or a total.
 10. A copy never counts as a retest, under any label. A session is a copy if all of its rows with a
     color are in one other session, so exports that only overlap, or differ in a color, aren't.
@@ -23,6 +25,9 @@
 12. A kind that's inconsistent, indistinct, drifting or nearly one color adds nothing to totals or
     pairings, however good the other kind is.
 13. An unscorable volunteer never counts in totals or pairings.
+14. A person's sessions are judged together, by the same rules, whichever of their ids they're under.
+15. No answer is ever filed under somebody else.
+16. A roster with no links gives the same reports as one with no `same_as` column.
 
 ## Other rules
 - Every command requires the roster, so that a withdrawal can't be forgotten. Answers from someone
@@ -30,23 +35,30 @@
   rows may have been erased.
 - Volunteer ids, session labels, headers and the words in cells ignore case and surrounding spaces.
   Ids, session labels and symbols also ignore invisible characters, such as a zero-width space, and
-  any run of spaces of any kind is one space. An id is printed as it's first spelled on the roster,
-  and a session label in lower case.
+  any run of spaces of any kind is one space. An id is printed as it's first spelled in the roster's
+  `volunteer` column, and a session label in lower case.
 - An id on the roster, or a session label, is refused if it has a control character or a mark that
   changes the direction of text.
 - If the roster lists someone twice, a withdrawal wins. An active volunteer with no rows is
   unscorable.
 - Leading zeros are checked once the whole roster is read, so any bad row is reported first. The
   error gives the line of the first withdrawal that clashes, and neither id.
+- Links are checked after that, on withdrawn rows too, and the error names neither id. So a link
+  doesn't excuse a clash of leading zeros. Last, zeros are checked again for the ids that were
+  withdrawn through a link, and that error gives the line of the person's first withdrawal.
+- A `same_as` cell that holds only invisible characters is empty.
+- A session's own label is checked before it's relabeled, so an empty one is still refused. If the
+  new label, such as `v09/1`, is one that the person already has, the two are one session.
 - A quoted cell may have several lines, but a file is refused if one joins lines that could each be
   a row, or joins such a line to the header. On the roster that's a line of several cells with a
   status among them. In the answers it's a full-width line with a color, `none` or an empty cell.
 - An option that takes a value is refused if it's given twice, so a second roster can't replace
   the first.
 - The first bad row stops the run, with nothing printed but its file, line and fault. Its cells
-  aren't quoted. A withdrawn volunteer's row only has to be valid CSV.
+  aren't quoted. A withdrawn volunteer's row of answers only has to be valid CSV.
 - Cells may be separated by commas, semicolons, tabs or bars: the first of those that gives the
-  header its columns. A column that's read can't be there twice. Empty rows are skipped.
+  header its columns. A column that's read can't be there twice, even an empty `same_as`. Empty rows
+  are skipped.
 - `no color` and `no colour` mean `none`. Codes such as `0`, `NA` and `transparent` are refused.
 - Letters of any script are accepted. Accents count, and `07` and `7` are different symbols.
 - `a` and `A` are one symbol, so a study that compares the two cases needs two registries. `I` is
@@ -59,6 +71,8 @@
   has all of the copy's rows with a color. Rows are compared before conflicting trials are left out.
 - Two symbols with the same trial number both count, with no note.
 - A retest that's all no color is set aside, and contradicts nothing.
+- A retest that's too short for a kind says nothing about that kind, even if it makes the volunteer
+  `drifting` overall.
 - The cutoff of 135 is from Rothen, Seth, Witzel and Ward (2013), and is for one session. It's used
   between sessions too, where it hasn't been validated.
 - A symbol needs as many answers as `--min-picks`, of a color or none, across the scored sessions
