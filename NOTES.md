@@ -25,7 +25,8 @@
 12. A kind that's inconsistent, indistinct, drifting or nearly one color adds nothing to totals or
     pairings, however good the other kind is.
 13. An unscorable volunteer never counts in totals or pairings.
-14. A person's sessions are judged together, by the same rules, whichever of their ids they're under.
+14. A person's sessions are judged together, by the same rules, whichever of their ids they're
+    under.
 15. No answer is ever filed under somebody else.
 16. A roster with no links gives the same reports as one with no `same_as` column.
 

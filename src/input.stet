@@ -2,6 +2,7 @@
 import csv
 import unicode
 import ./answer { AnswerCells, BadCell, Response }
+import ./links { BadLink, LinkRow }
 import ./registry { NotOnRoster, Registry, Status }
 import ./spelling
 
@@ -17,10 +18,17 @@ fn FileKind.columns(self) -> List<Text> {
   }
 }
 
+fn FileKind.optional_columns(self) -> List<Text> {
+  match self {
+    :roster => ["same_as"]
+    :answers => []
+  }
+}
+
 pub fn read_roster(text: Str) -> Registry {
   claim if succeeds { result.has_no_withdrawn_number() }
 
-  var roster = Registry.new(), withdrawal_lines = Map<Text, Int>()
+  var roster = Registry.new(), withdrawal_lines = Map<Text, Int>(), link_rows = List<LinkRow>()
   for_each_row(text, :roster, row => {
     invariant every key in roster.withdrawn { withdrawal_lines.has(key) }
 
@@ -35,10 +43,24 @@ pub fn read_roster(text: Str) -> Registry {
     if status is :withdrawn {
       _ = withdrawal_lines.get_or_insert(spelling.key_of(id), row.line)
     }
+
+    if link_in(row) is some(link) { link_rows.push(link) }
   })
 
   check_leading_zeros(roster, withdrawal_lines)
+  _ = links.links_of(link_rows, roster) catch BadLink(bad) {
+    fail BadInput { line: bad.line, reason: bad.fault.message }
+  }
+
   roster
+}
+
+fn link_in(row: Row) -> LinkRow? {
+  if not row.names.has("same_as") { return none }
+  key = spelling.key_of(cell(row, "volunteer"))
+  person = spelling.key_of(cell(row, "same_as"))
+  if person.is_empty() or person == key { return none }
+  LinkRow { line: row.line, key, person }
 }
 
 // Spreadsheets turn 007 into 7, so a withdrawal of either may have been meant for the other.
@@ -148,9 +170,9 @@ fn FileKind.separator_of(self, text: Str) -> csv.Separator {
 
 fn FileKind.header_fault(self, names: [Text], cells: [Text], separator: csv.Separator) -> Text? {
   if @header_hides_a_row(cells, separator) { return stray_quote }
-  for column in @columns() {
+  for column in @columns() + @optional_columns() {
     count = names.count(name => name == column)
-    if count == 0 { return "the header has no column called {column}" }
+    if count == 0 and @columns().has(column) { return "the header has no column called {column}" }
     if count > 1 { return "the header has more than one column called {column}" }
   }
 

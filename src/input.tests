@@ -279,3 +279,48 @@ test "a bad row is reported before an earlier withdrawal that lost its zeros" {
   text = "volunteer,status\n007,active\n7,withdrawn\n007,withdrew\n"
   expect read_roster(text) fails BadInput { line: 4, .. }
 }
+
+const linked_header = "volunteer,status,same_as\n"
+
+fn refusal_of(roster: Str) -> BadInput? {
+  _ = read_roster(roster) catch e { return e }
+  none
+}
+
+test "a bad link is refused at the first row that has one, without naming anyone" {
+  unlisted = "same_as holds an id that isn't on the roster"
+  chained = "same_as holds an id that's itself linked"
+  contradicted = "same_as contradicts an earlier row's link"
+  (rows, line, reason) = each(
+    ("a,active,\nb,active,z\n", 3, unlisted),
+    ("a,active,\nb,withdrawn,z\n", 3, unlisted),
+    ("007,active,\nb,active,7\n", 3, unlisted),
+    ("a,active,b\nb,active,a\n", 2, chained),
+    ("a,active,b\nb,active,\nb,active,z\n", 2, chained),
+    ("a,active,\nb,withdrawn,a\nc,active,b\n", 4, chained),
+    ("c,active,a\nc,active,b\nd,active,z\na,active,\nb,active,\n", 3, contradicted),
+    ("d,active,z\nc,active,a\nc,active,b\na,active,\nb,active,\n", 2, unlisted),
+  )
+
+  expect refusal_of(linked_header + rows) == BadInput { line, reason }
+}
+
+test "a bad row, or a withdrawal that lost its zeros, is reported before an earlier bad link" {
+  rows = each("b,active,\nc,withdrew,\n", "007,active,\n7,withdrawn,\n")
+  expect read_roster(linked_header + "a,active,z\n" + rows) fails BadInput { line: 4, .. }
+}
+
+test "a cell that looks empty, or holds the row's own id, links nothing" {
+  same_as = each("", " ", "\u{200b}", "ann", " ANN\u{200b}")
+  expect answer_counts(read_roster("{linked_header}Ann,active,{same_as}\n")) == ["Ann=0"]
+}
+
+test "a second same_as column is refused on the roster, and ignored in the answers" {
+  expect read_roster("volunteer,status,same_as,Same_As\na,active,,\nb,active,,a\n") fails BadInput {
+    line: 1,
+    reason: "the header has more than one column called same_as",
+  }
+
+  answers = "volunteer,session,trial,symbol,color,same_as,same_as\nann,1,1,A,none,wes,z\n"
+  expect answer_counts(load(answers)) == ["Ann=1"]
+}

@@ -617,3 +617,35 @@ test "black letters with gray numbers beat chance, but aren't counted" with scen
       """
   })
 }
+
+// Replaces the roster with one that has links, and runs a command as `run_small` does.
+fn run_linked(command: Str, roster_rows: Str, answer_rows: Str) -> CommandResult {
+  write_file("roster", "volunteer,status,same_as\n{roster_rows}")
+  write_file("first", answers_header + answer_rows)
+  run_command("{command} --min-picks 2 --min-symbols 2 --roster roster first")
+}
+
+test "a roster is refused if a link leads nowhere, to another link, or two ways" with scenarios {
+  (command, roster, error) = each(
+    (
+      "scores --csv",
+      "ann,active,\nbob,active,\nann2,active,anne\n",
+      "line 4: same_as holds an id that isn't on the roster",
+    ),
+    (
+      "totals --csv",
+      "ann,active,\nann3,active,ann2\nann2,active,ann\n",
+      "line 3: same_as holds an id that's itself linked",
+    ),
+    (
+      "kinds --csv",
+      "ann,active,\nbob,active,\nx7,active,ann\ncy,active,\nx7,active,bob\n",
+      "line 6: same_as contradicts an earlier row's link",
+    ),
+  )
+
+  with_tool(() => {
+    expect run_linked(command, roster, session_rows("ann", "1", close_picks))
+      == CommandResult { exit_code: 1, stderr: "colorscore: roster: {error}\n" }
+  })
+}

@@ -8,6 +8,9 @@ pub type Status = active | withdrawn
 // `id` is spelled as on the roster.
 pub data Volunteer { id: Text, answers: List<Answer> = [] }
 
+// Maps the key of each linked id to the key of the id that its person is known by.
+pub type Links = Map<Text, Text>
+
 // Both collections are keyed by `key_of` the id.
 pub type Registry {
   pub readonly volunteers: Map<Text, Volunteer>,
@@ -31,6 +34,9 @@ pub spec fn Registry.has_no_withdrawn_number(self) -> Bool {
 pub type NotOnRoster {}
 
 pub fn Registry.new() -> Registry { Registry { volunteers: Map(), withdrawn: Set() } }
+
+// True if the id with this key is on the roster, with either status.
+pub fn Registry.lists(self, key: Str) -> Bool { @volunteers.has(key) or @withdrawn.has(key) }
 
 // Someone may be listed twice, and then a withdrawal wins, whichever row comes first.
 pub fn Registry.enroll(edit self, id: Str, status: Status) {
