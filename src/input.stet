@@ -48,10 +48,11 @@ pub fn read_roster(text: Str) -> Registry {
   })
 
   check_leading_zeros(roster, withdrawal_lines)
-  _ = links.links_of(link_rows, roster) catch BadLink(bad) {
+  checked_links = links.links_of(link_rows, roster) catch BadLink(bad) {
     fail BadInput { line: bad.line, reason: bad.fault.message }
   }
 
+  roster.link(checked_links)
   roster
 }
 

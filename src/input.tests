@@ -324,3 +324,100 @@ test "a second same_as column is refused on the roster, and ignored in the answe
   answers = "volunteer,session,trial,symbol,color,same_as,same_as\nann,1,1,A,none,wes,z\n"
   expect answer_counts(load(answers)) == ["Ann=1"]
 }
+
+// Returns each volunteer's id, and the session of each of their answers.
+fn filed(roster_rows: Str, answer_rows: Str) -> List<Text> {
+  var loaded = read_roster(linked_header + roster_rows)
+  read_answers(edit loaded, header + answer_rows)
+  loaded.volunteers.map((_, one) => "{one.id}: {one.answers.map(row => row.session).join(", ")}")
+}
+
+test "a linked id's session is labeled the same however the id is typed" {
+  id = each("Zo\u{eb} B", "ZOE\u{308}\u{a0} b", "zo\u{eb}\u{200b} b\u{200e}")
+  expect filed("Ann,active,\nZO\u{cb} B,active,ann\u{200b}\n", "{id}, Day  1,1,A,none\n")
+    == ["Ann: zo\u{eb} b/day 1"]
+}
+
+test "a linked id's session still needs a label of its own" {
+  expect filed("ann,active,\nann2,active,ann\n", "ann2,,1,A,none\n") fails BadInput {
+    line: 2,
+    reason: "the session must be a label on one line",
+  }
+}
+
+test "a label that looks like a linked one stays with its own volunteer" {
+  answers = "ann,ann2/1,1,A,none\nann2,1,1,A,none\nbob,ann2/1,1,A,none\n"
+  expect filed("ann,active,\nann2,active,ann\nbob,active,\n", answers)
+    == ["ann: ann2/1, ann2/1", "bob: ann2/1"]
+}
+
+test "the rows under each of a withdrawn person's ids are skipped unread" {
+  ids = ["w2", "wes", "w3"]
+  roster = "w2,active,wes\nwes,active,\nw3,active,wes\nann,active,\n{each(ids)},withdrawn,\n"
+  expect filed(roster, ids.map(id => "{id},,x,??,mauve\n").join("")) == ["ann: "]
+}
+
+// These are few, so that short rosters often have links that meet.
+type Id = a | b | c | d | e
+data Enrollment { id: Id, is_withdrawn: Bool, same_as: Id? }
+
+fn Enrollment.link(self) -> Id? {
+  if @same_as == @id { none } else { @same_as }
+}
+
+fn Enrollment.row(self) -> Text {
+  status = if @is_withdrawn { "withdrawn" } else { "active" }
+  "{@id.name},{status},{@same_as.map(id => id.name) else ""}\n"
+}
+
+fn has_bad_link(at: Int, rows: [Enrollment]) -> Bool {
+  target = rows[at].link() else return false
+  not rows.any(row => row.id == target)
+    or rows.any(row => row.id == target and row.link() is not none)
+    or rows[..at].any(row => row.id == rows[at].id and (row.link() else target) != target)
+}
+
+fn known_by(id: Id, rows: [Enrollment]) -> Id {
+  rows.first_where(row => row.id == id and row.link() is not none)?.same_as else id
+}
+
+// Checks a roster against the ticket's words, with one answer under each of its ids.
+fn check_against_model(rows: [Enrollment]) {
+  roster = rows.map(row => row.row()).join("")
+  first_bad = List.filled_by(rows.size, at => has_bad_link(at, rows)).find(true)
+  expect refusal_of(linked_header + roster)?.line == first_bad.map(at => at + 2)
+  if first_bad is not none { return }
+
+  listed = Id.all.filter(id => rows.any(row => row.id == id))
+  var expected = List<Text>()
+  for person in listed {
+    own = listed.filter(id => known_by(id, rows) == person)
+    if own.is_empty() or rows.any(row => row.is_withdrawn and own.has(row.id)) { continue }
+    sessions = own.map(id => if id == person { "1" } else { "{id.name}/1" })
+    expected.push("{person.name}: {sessions.join(", ")}")
+  }
+
+  expect filed(roster, listed.map(id => "{id.name},1,1,A,none\n").join("")).sorted() == expected
+}
+
+test "a roster is refused at its first bad link, or each answer goes to its own person" (
+  rows: [Enrollment],
+) {
+  check_against_model(rows)
+}
+
+// Random links are seldom all good, so here c and d can only be a, and e can only be b.
+test "good links hold in any order, with any withdrawals" (rows: [Enrollment]) {
+  good = rows.map(row => {
+    target: Id? = match row.id {
+      :a | :b => row.id
+      :c | :d => :a
+      :e => :b
+    }
+
+    Enrollment { ..row, same_as: if row.same_as is none { none } else { target } }
+  })
+
+  known = [Id.a, Id.b].map(id => Enrollment { id, is_withdrawn: false, same_as: none })
+  check_against_model(good + known)
+}

@@ -649,3 +649,140 @@ test "a roster is refused if a link leads nowhere, to another link, or two ways"
       == CommandResult { exit_code: 1, stderr: "colorscore: roster: {error}\n" }
   })
 }
+
+fn printed_linked(command: Str, roster_rows: Str, answer_rows: Str) -> Text {
+  result = run_linked(command, roster_rows, answer_rows)
+  expect (result.exit_code, result.stderr) == (0, "")
+  result.stdout
+}
+
+const same_picks = "A #e81010 #f81010; B #1010e8 #1010f8; C #10a810 #109810"
+const changed_picks = "A #ffff00 #f8f000; B #ff0000 #e80000; C #0000ff #0000e8"
+const other_picks = "A #e00808 #f40808; B #0808e0 #0808f4; C #08b008 #089c08"
+
+test "a retest under a linked id is compared with the first test" with scenarios {
+  roster = "ann,active,\nbob,active,\nann2,active,ann\nbob2,active,bob\ncy,active,\n"
+  answers = session_rows("ann", "1", close_picks)
+    + session_rows("ann2", "1", same_picks)
+    + session_rows("bob", "1", close_picks)
+    + session_rows("bob2", "1", changed_picks)
+    + session_rows("cy", "1", other_picks)
+  with_tool(() => {
+    expect printed_linked("scores --csv", roster, answers) == """
+      volunteer,class,sessions,symbols,within,between,chance,reason
+      ann,stable,2,3,30.7,23.4,656.5,
+      bob,drifting,2,3,34.7,615.5,658.9,
+      cy,consistent,1,3,39.3,,644.2,
+
+      """
+  })
+}
+
+test "a person with two ids counts once in the totals" with scenarios {
+  roster = "v09,active, V01 \nv01,active,\nv02,active,\n"
+  answers = session_rows("v01", "1", close_picks)
+    + session_rows("v09", "1", same_picks)
+    + session_rows("v02", "1", changed_picks)
+  with_tool(() => {
+    expect printed_linked("totals --csv", roster, answers) == """
+      symbol,volunteers,red,orange,yellow,green,blue,purple,pink,brown,black,gray,white,none,mixed
+      A,2,1,0,1,0,0,0,0,0,0,0,0,0,0
+      B,2,1,0,0,0,1,0,0,0,0,0,0,0,0
+      C,2,0,0,0,1,1,0,0,0,0,0,0,0,0
+
+      """
+  })
+}
+
+test "the notes give a linked id's sessions their new labels" with scenarios {
+  roster = "V01,active,\nV09,active,v01\nV10,active,v01\n"
+  answers = session_rows("V01", "1", close_picks) + session_rows("V09", "1", same_picks) + """
+    V09,1,7,D,none
+    V09,Spring,1,A,#ff0000
+    V09,Spring,2,A,#f00000
+    V01,1,7,A,
+    """
+  with_tool(() => {
+    expect printed_linked("notes", roster, answers) == """
+      volunteer  session     note             detail
+      V01        1           blank_trials     1 trial had no answer
+      V01        v09/1       no_color         answered no color at least once for D
+      V01        v09/spring  too_few_symbols  set aside: completed 1 of the 2 symbols needed
+
+      """
+  })
+}
+
+test "a person is listed under the id that they're known by, even if it has no rows"
+    with scenarios {
+  roster = "p2,active,P1\np3,active,p1\nP1,active,\n"
+  first = "A #ff0000 #f00000; B #0000ff #0000f0; 1 #ffff00 #f8f000; 2 #00a000 #009000"
+  second = "A #e81010 #f81010; B #0000ff #0000f0; 1 #8000c0 #7800b8; 2 #00a000 #009000"
+  answers = session_rows("p2", "1", first) + session_rows("p3", "1", second)
+  with_tool(() => {
+    expect printed_linked("kinds --csv", roster, answers) == """
+      volunteer,kind,class,sessions,symbols,within,between,chance,reason
+      P1,letters,stable,2,2,30.7,22.1,716.8,
+      P1,numbers,drifting,2,2,25.4,319.3,391.9,
+
+      """
+  })
+}
+
+test "a link on any of an id's rows holds" with scenarios {
+  roster = """
+    ann,active,ANN
+    ann2,active,
+    bob,active,bob
+    ann2,active,ann
+    ann2,active,
+    ann2,active,Ann
+    """
+  answers = session_rows("ann", "1", close_picks)
+    + session_rows("ann2", "1", same_picks)
+    + session_rows("bob", "1", other_picks)
+  with_tool(() => {
+    expect printed_linked("scores --csv", roster, answers) == """
+      volunteer,class,sessions,symbols,within,between,chance,reason
+      ann,stable,2,3,30.7,23.4,656.5,
+      bob,consistent,1,3,39.3,,644.2,
+
+      """
+  })
+}
+
+test "a session that was exported under both ids isn't a retest" with scenarios {
+  roster = "ann,active,\nann2,active,ann\n"
+  answers = session_rows("ann", "1", close_picks) + session_rows("ann2", "1", close_picks)
+  with_tool(() => {
+    expect printed_linked("scores --csv", roster, answers).lines()[1..]
+      == ["ann,consistent,1,3,29.9,,665.1,"]
+    expect printed_linked("notes --csv", roster, answers).lines()[1..]
+      == ["ann,ann2/1,copied_session,set aside: a copy of session 1"]
+  })
+}
+
+const all_commands = ["scores", "kinds", "colors", "notes", "totals", "pairings"]
+
+test "every report is as if a person had never joined, whichever id was withdrawn" with scenarios {
+  ids = ["wes", "wes2", "wes3"]
+  roster = "wes2,active,wes\nwes,active,\nwes3,active,wes\nann,active,\n{each(ids)},withdrawn,\n"
+  ann = session_rows("ann", "1", close_picks)
+  wes = ids.map(id => session_rows(id, "1", same_picks)).join("")
+  with_tool(() => {
+    for command in all_commands {
+      expect printed_linked(command, roster, ann + wes)
+        == printed_small(command, "ann,active\n", ann)
+    }
+  })
+}
+
+test "a same_as column with no links changes no report" with scenarios {
+  roster = mixed_roster.replace("\n", ",\n").replace("bob,active,", "bob,active,Bob")
+  with_tool(() => {
+    for command in all_commands {
+      expect printed_linked(command, roster, mixed_answers())
+        == printed_small(command, mixed_roster, mixed_answers())
+    }
+  })
+}

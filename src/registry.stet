@@ -5,16 +5,17 @@ import ./spelling { is_zero_padded, key_of }
 
 pub type Status = active | withdrawn
 
-// `id` is spelled as on the roster.
+// `id` is the one that they're known by, spelled as on the roster.
 pub data Volunteer { id: Text, answers: List<Answer> = [] }
 
 // Maps the key of each linked id to the key of the id that its person is known by.
 pub type Links = Map<Text, Text>
 
-// Both collections are keyed by `key_of` the id.
+// All three collections are keyed by `key_of` the id.
 pub type Registry {
   pub readonly volunteers: Map<Text, Volunteer>,
   pub readonly withdrawn: Set<Text>,
+  pub readonly links: Links,
 }
   // Nothing is held about a withdrawn volunteer.
   claim every key, _ in @volunteers { not @withdrawn.has(key) }
@@ -33,10 +34,17 @@ pub spec fn Registry.has_no_withdrawn_number(self) -> Bool {
 
 pub type NotOnRoster {}
 
-pub fn Registry.new() -> Registry { Registry { volunteers: Map(), withdrawn: Set() } }
+pub fn Registry.new() -> Registry {
+  Registry { volunteers: Map(), withdrawn: Set(), links: Links() }
+}
 
 // True if the id with this key is on the roster, with either status.
-pub fn Registry.lists(self, key: Str) -> Bool { @volunteers.has(key) or @withdrawn.has(key) }
+pub fn Registry.lists(self, key: Str) -> Bool {
+  @volunteers.has(key) or @withdrawn.has(key) or @links.has(key)
+}
+
+// Returns the key of the id that this one's person is known by.
+pub fn Registry.person_of(self, key: Str) -> Str { @links.get(key) else key }
 
 // Someone may be listed twice, and then a withdrawal wins, whichever row comes first.
 pub fn Registry.enroll(edit self, id: Str, status: Status) {
@@ -69,6 +77,21 @@ pub fn Registry.enroll(edit self, id: Str, status: Status) {
   }
 }
 
+// Makes one person of each set of linked ids, once everyone is enrolled and before any answers are
+// recorded. A withdrawal of any of a person's ids withdraws them all.
+pub fn Registry.link(edit self, links: Links) {
+  for key, person in links {
+    if @withdrawn.has(key) { @withdrawn.add(person) }
+  }
+
+  for key, person in links {
+    if @withdrawn.has(person) { @withdrawn.add(key) }
+  }
+
+  @volunteers.retain((key, _) => not links.has(key) and not @withdrawn.has(key))
+  @links = links
+}
+
 pub fn Registry.record(edit self, id: Str, cells: AnswerCells) {
   spec own_key = key_of(id)
 
@@ -93,6 +116,11 @@ pub fn Registry.record(edit self, id: Str, cells: AnswerCells) {
 
   key = key_of(id)
   if @withdrawn.has(key) { return }
-  edit volunteer = @volunteers.get(key) else fail NotOnRoster {}
-  volunteer.answers.push(Answer.parse(cells))
+  person = @person_of(key)
+  edit volunteer = @volunteers.get(person) else fail NotOnRoster {}
+  var answer = Answer.parse(cells)
+
+  // Each enrollment numbers its own sessions, so the label alone wouldn't tell them apart.
+  if person != key { answer.session = "{key}/{answer.session}" }
+  volunteer.answers.push(answer)
 }
