@@ -47,12 +47,14 @@ pub fn read_roster(text: Str) -> Registry {
     if link_in(row) is some(link) { link_rows.push(link) }
   })
 
-  check_leading_zeros(roster, withdrawal_lines)
+  check_leading_zeros(roster, withdrawal_lines, lost_zeros)
   checked_links = links.links_of(link_rows, roster) catch BadLink(bad) {
     fail BadInput { line: bad.line, reason: bad.fault.message }
   }
 
+  // Links can withdraw more ids, which haven't been checked yet.
   roster.link(checked_links)
+  check_leading_zeros(roster, withdrawal_lines, linked_id_lost_zeros)
   roster
 }
 
@@ -64,20 +66,32 @@ fn link_in(row: Row) -> LinkRow? {
   LinkRow { line: row.line, key, person }
 }
 
+const lost_zeros = "this withdrawal differs from an active id only in leading zeros"
+
+const linked_id_lost_zeros =
+  "this withdrawal covers another id, which differs from an active one only in leading zeros"
+
 // Spreadsheets turn 007 into 7, so a withdrawal of either may have been meant for the other.
-fn check_leading_zeros(roster: Registry, withdrawal_lines: Map<Text, Int>) {
-  proved require every key in roster.withdrawn { withdrawal_lines.has(key) }
+fn check_leading_zeros(roster: Registry, withdrawal_lines: Map<Text, Int>, reason: Str) {
+  proved require every gone in roster.withdrawn {
+    any key, _ in withdrawal_lines { roster.person_of(key) == roster.person_of(gone) }
+  }
+
   claim if succeeds { roster.has_no_withdrawn_number() }
 
-  active = Set.of(roster.volunteers.filter_map((key, _) => spelling.significant_digits(key)))
-  for key, line in withdrawal_lines {
-    if spelling.significant_digits(key) is some(digits) and active.has(digits) {
-      reason = "this withdrawal differs from an active id only in leading zeros"
-      fail BadInput { line, reason }
+  active = Set.of(roster.active_keys().filter_map(key => spelling.significant_digits(key)))
+  var clashing_people = Set<Text>()
+  for gone in roster.withdrawn {
+    if spelling.significant_digits(gone) is some(digits) and active.has(digits) {
+      clashing_people.add(roster.person_of(gone))
     }
   }
 
-  prove every key, _ in roster.volunteers {
+  for key, line in withdrawal_lines {
+    if clashing_people.has(roster.person_of(key)) { fail BadInput { line, reason } }
+  }
+
+  prove every key in roster.active_keys() {
     every gone in roster.withdrawn {
       not spelling.is_zero_padded(key, gone) and not spelling.is_zero_padded(gone, key)
     }

@@ -421,3 +421,27 @@ test "good links hold in any order, with any withdrawals" (rows: [Enrollment]) {
   known = [Id.a, Id.b].map(id => Enrollment { id, is_withdrawn: false, same_as: none })
   check_against_model(good + known)
 }
+
+test "a link doesn't excuse a withdrawal that lost its zeros" {
+  rows = each(
+    "ann,active,\n007,active,ann\n7,withdrawn,\n",
+    "ann,active,\n007,active,\n7,withdrawn,ann\n",
+    "ann,active,\n007,active,\n7,withdrawn,007\n",
+  )
+
+  expect refusal_of(linked_header + rows) == BadInput { line: 4, reason: lost_zeros }
+}
+
+test "an id that's withdrawn through a link can't differ from an active one only in zeros" {
+  gone = each("7,active,wes\nwes,withdrawn,\n", "7,active,\nwes,withdrawn,7\n")
+  active = each("007,active,\n", "007,active,ann\nann,active,\n")
+  expect refusal_of("{linked_header}bob,withdrawn,\n{gone}{active}wes,withdrawn,\n")
+    == BadInput { line: 4, reason: linked_id_lost_zeros }
+  expect refusal_of("{linked_header}{gone}{active}bob,active,z\n")?.reason
+    == "same_as holds an id that isn't on the roster"
+}
+
+test "ids that differ in leading zeros may be linked, and withdrawn together" {
+  expect filed("007,active,\n7,active,007\n", "7,1,1,A,none\n") == ["007: 7/1"]
+  expect filed("007,active,wes\n7,active,wes\nwes,withdrawn,\n", "7,1,1,A,none\n").is_empty()
+}

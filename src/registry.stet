@@ -23,9 +23,9 @@ pub type Registry {
   // Each volunteer is filed under their own id, so nobody can be here twice.
   claim every key, volunteer in @volunteers { key == key_of(volunteer.id) }
 
-// True if nobody is active whose numeric id was withdrawn with more or fewer leading zeros.
+// True if nobody is active with a numeric id that was withdrawn with more or fewer leading zeros.
 pub spec fn Registry.has_no_withdrawn_number(self) -> Bool {
-  every key, _ in @volunteers {
+  every key in @volunteers.keys() + @links.keys().filter(linked => not @withdrawn.has(linked)) {
     every gone in @withdrawn {
       not is_zero_padded(key, gone) and not is_zero_padded(gone, key)
     }
@@ -41,6 +41,11 @@ pub fn Registry.new() -> Registry {
 // True if the id with this key is on the roster, with either status.
 pub fn Registry.lists(self, key: Str) -> Bool {
   @volunteers.has(key) or @withdrawn.has(key) or @links.has(key)
+}
+
+// Returns the keys of all the ids that aren't withdrawn, including linked ones.
+pub fn Registry.active_keys(self) -> List<Text> {
+  @volunteers.keys() + @links.keys().filter(key => not @withdrawn.has(key))
 }
 
 // Returns the key of the id that this one's person is known by.
