@@ -2,6 +2,7 @@
 """Runs every command on a large registry: 5,000 volunteers, or as many as the argument says."""
 import os
 import random
+import re
 import subprocess
 import sys
 import time
@@ -33,7 +34,8 @@ def rows_of(command, *options):
     return [line.split() for line in output.splitlines()[1:]]
 
 
-assert [row[1] for row in rows_of("scores")] == ["stable"] * VOLUNTEERS
+scores = rows_of("scores")
+assert [row[1] for row in scores] == ["stable"] * VOLUNTEERS
 
 # Ten digits are too few to be judged alone here, so every symbol is listed.
 all_colors = rows_of("colors", "--min-symbols", "11")
@@ -53,6 +55,17 @@ assert ([int(row[1]) for row in rows_of("totals")]
         == [VOLUNTEERS] * 26 + [VOLUNTEERS - len(plain)] * 10)
 assert [row[:2] for row in rows_of("pairings")] == [["A", "red"]]
 
+# Each retest is moved to a second id, as its session 1, which changes no score.
+with open("roster.csv", "w") as roster:
+    roster.write("volunteer,status,same_as\n")
+    for volunteer in range(VOLUNTEERS):
+        roster.write(f"v{volunteer}b,active,v{volunteer}\nv{volunteer},active,\n")
+with open("answers.csv") as answers:
+    moved = re.sub(r"(?m)^(v\d+),2,", r"\1b,1,", answers.read())
+with open("answers.csv", "w") as answers:
+    answers.write(moved)
+assert rows_of("scores") == scores
+
 # One volunteer has 200,000 short sessions that all begin alike, and half of them are copies.
 # Comparing every pair would take many minutes.
 ORIGINALS = 100_000
@@ -64,3 +77,14 @@ with open("answers.csv", "w") as answers:
 
 copies = [(int(row[1]), int(row[-1])) for row in rows_of("notes") if row[2] == "copied_session"]
 assert copies == [(ORIGINALS + session, session) for session in range(ORIGINALS)]
+
+# The same sessions are now under 200,000 ids, which are all linked to one.
+with open("roster.csv", "w") as roster, open("answers.csv", "w") as answers:
+    roster.write("volunteer,status,same_as\nv0,active,\n")
+    answers.write("volunteer,session,trial,symbol,color\n")
+    for linked in range(2 * ORIGINALS):
+        roster.write(f"{linked:06},active,v0\n")
+        answers.write(f"{linked:06},1,1,A,#ff0000\n{linked:06},1,2,B,#{linked % ORIGINALS:06x}\n")
+
+assert ([(row[0], row[1], row[-1]) for row in rows_of("notes") if row[2] == "copied_session"]
+        == [("v0", f"{copy:06}/1", f"{original:06}/1") for copy, original in copies])

@@ -101,6 +101,21 @@ def exported_again(rng, rows, label):
     return again
 
 
+def enrolled_again(rng, rows, ids):
+    """Moves some whole sessions to the later ids, each of which numbers its own from 1."""
+    places, counts = {}, Counter()
+    for label in sorted({row[1] for row in rows}):
+        who = rng.choice(ids)
+        counts[who] += 1
+        places[label] = (who, label if who == ids[0] else str(counts[who]))
+    return [(*places[label], *rest) for _, label, *rest in rows]
+
+
+def relabeled(rows, person):
+    return [(person, label if who == person else f"{who}/{label}".lower(), *rest)
+            for who, label, *rest in rows]
+
+
 def center_of(picks):
     return [median(axis) for axis in zip(*map(luv, picks))]
 
@@ -315,11 +330,16 @@ def expect_same(actual, expected):
     assert len(actual) == len(expected), f"got {len(actual)} rows, but expected {len(expected)}"
 
 
-def check(seed, criteria):
+def check(seed, criteria, has_links):
     rng = random.Random(seed)
     active = [f"v{number:03}" for number in range(300)]
     withdrawn = [f"gone{number}" for number in range(30)]
     invented = {who: invent_rows(rng, who, criteria) for who in active + withdrawn}
+    ids = {person: [person] for person in invented}
+    if has_links:
+        for person in rng.sample(list(invented), 150):
+            ids[person] += rng.sample([f"Again-{person}", f"{person}b", f"0{person}"], 2)
+            invented[person] = enrolled_again(rng, invented[person], ids[person])
     rows = sum(invented.values(), [])
     rng.shuffle(rows)
     rows = [(rng.choice([who, who.upper(), f" {who}"]), *rest) for who, *rest in rows]
@@ -327,11 +347,15 @@ def check(seed, criteria):
         with open(name, "w") as file:
             csv.writer(file).writerows([("volunteer", "session", "trial", "symbol", "color")]
                                        + rows[at::len(ANSWER_FILES)])
+    roster = [(who, "active", person.upper()) for person in ids for who in ids[person]]
+    roster += [(rng.choice(ids[person]), "withdrawn", "") for person in withdrawn]
+    if has_links:
+        rng.shuffle(roster)
     with open("roster.csv", "w") as file:
-        csv.writer(file).writerows([("volunteer", "status")] + [(v, "active") for v in invented]
-                                   + [(v, "withdrawn") for v in withdrawn])
+        csv.writer(file).writerows(row if has_links else row[:2]
+                                   for row in [("volunteer", "status", "same_as"), *roster])
 
-    results = {volunteer: assess(invented[volunteer], criteria) for volunteer in active}
+    results = {person: assess(relabeled(invented[person], person), criteria) for person in active}
     outcomes = {(result.overall.cells[0], result.overall.cells[-1]) for result in results.values()}
     assert len(outcomes) == 7, "an outcome wasn't tried"
     expect_same(report("scores", criteria)[1:],
@@ -374,6 +398,8 @@ RUNS = [DEFAULTS] * 3 + [
     Criteria(cutoff=170, min_picks=2, min_symbols=12),
     Criteria(cutoff=135, min_picks=3, min_symbols=4, chance_percent=30),
 ]
-notes_seen, outcomes_seen = zip(*(check(seed, criteria) for seed, criteria in enumerate(RUNS)))
+LINKED_RUNS = [DEFAULTS, Criteria(cutoff=135, min_picks=2, min_symbols=2)]
+notes_seen, outcomes_seen = zip(*(check(seed, criteria, has_links=seed >= len(RUNS))
+                                  for seed, criteria in enumerate(RUNS + LINKED_RUNS)))
 assert len(set().union(*notes_seen)) == 13, "a kind of note wasn't tried"
 assert len(set().union(*outcomes_seen)) == 2 * 7, "an outcome wasn't tried for letters or numbers"
