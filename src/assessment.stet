@@ -207,6 +207,13 @@ pub fn assess_all(from: Registry, criteria: Criteria) -> List<Assessment> {
 
   claim every one in result { not from.withdrawn.has(key_of(one.id)) }
 
+  // A linked id has none of its own, and nobody has one who withdrew under another id.
+  claim every one in result {
+    every key, person in from.links {
+      key != key_of(one.id) and not (person == key_of(one.id) and from.withdrawn.has(key))
+    }
+  }
+
   // Each is made from that volunteer's answers alone.
   claim every one in result {
     identical(one, assess(from.volunteers[key_of(one.id)], criteria))

@@ -27,9 +27,13 @@ fn FileKind.optional_columns(self) -> List<Text> {
 
 pub fn read_roster(text: Str) -> Registry {
   claim if succeeds { result.has_no_withdrawn_number() }
+  claim if succeeds {
+    any links.links_of(_, _) returned checked { identical(result.links, checked) }
+  }
 
   var roster = Registry.new(), withdrawal_lines = Map<Text, Int>(), link_rows = List<LinkRow>()
   for_each_row(text, :roster, row => {
+    invariant roster.links.is_empty()
     invariant every key in roster.withdrawn { withdrawal_lines.has(key) }
 
     id = cell(row, "volunteer")
@@ -82,6 +86,14 @@ fn check_leading_zeros(roster: Registry, withdrawal_lines: Map<Text, Int>, reaso
   active = Set.of(roster.active_keys().filter_map(key => spelling.significant_digits(key)))
   var clashing_people = Set<Text>()
   for gone in roster.withdrawn {
+    invariant every done in roster.withdrawn {
+      if not _rest.has(done)
+          and spelling.significant_digits(done) is some(digits)
+          and active.has(digits) {
+        clashing_people.has(roster.person_of(done))
+      }
+    }
+
     if spelling.significant_digits(gone) is some(digits) and active.has(digits) {
       clashing_people.add(roster.person_of(gone))
     }
@@ -91,6 +103,7 @@ fn check_leading_zeros(roster: Registry, withdrawal_lines: Map<Text, Int>, reaso
     if clashing_people.has(roster.person_of(key)) { fail BadInput { line, reason } }
   }
 
+  prove every gone in roster.withdrawn { not clashing_people.has(roster.person_of(gone)) }
   prove every key in roster.active_keys() {
     every gone in roster.withdrawn {
       not spelling.is_zero_padded(key, gone) and not spelling.is_zero_padded(gone, key)
@@ -104,8 +117,8 @@ fn check_leading_zeros(roster: Registry, withdrawal_lines: Map<Text, Int>, reaso
 fn parse_status(text: Str) -> Status? { Status.from_name(text.lower_ascii()) }
 
 pub fn read_answers(edit into: Registry, text: Str) {
-  // No file of answers can bring a volunteer back, or add one.
-  claim identical(into.withdrawn, old into.withdrawn)
+  // No file of answers can bring a volunteer back, add one or change a link.
+  claim identical(into.withdrawn, old into.withdrawn) and identical(into.links, old into.links)
   claim every key: Text { into.volunteers.has(key) == (old into.volunteers).has(key) }
 
   for_each_row(text, :answers, row => {

@@ -37,10 +37,12 @@ Options is cli.Cli { command as "COMMAND", cutoff as "--cutoff SCORE" }
 type BadFile { name: Text, problem: BadInput }
 
 fn load(roster: cli.File, answers: [cli.File]) -> Registry {
-  // One roster is read, and its withdrawals hold through all of the files.
+  // One roster is read, and its withdrawals and links hold through all of the files.
   claim input.read_roster.calls.size <= 1
   claim if succeeds {
-    any input.read_roster(_) returned listed { identical(result.withdrawn, listed.withdrawn) }
+    any input.read_roster(_) returned listed {
+      identical(result.withdrawn, listed.withdrawn) and identical(result.links, listed.links)
+    }
   }
 
   claim if succeeds { result.has_no_withdrawn_number() }

@@ -23,6 +23,16 @@ pub type Registry {
   // Each volunteer is filed under their own id, so nobody can be here twice.
   claim every key, volunteer in @volunteers { key == key_of(volunteer.id) }
 
+  // A linked id has no entry of its own, and leads straight to someone on the roster.
+  claim every key, person in @links {
+    not @volunteers.has(key) and (@volunteers.has(person) or @withdrawn.has(person))
+  }
+
+  claim every _, person in @links { not @links.has(person) }
+
+  // A person is withdrawn under all of their ids, or none.
+  claim every key, person in @links { @withdrawn.has(key) == @withdrawn.has(person) }
+
 // True if nobody is active with a numeric id that was withdrawn with more or fewer leading zeros.
 pub spec fn Registry.has_no_withdrawn_number(self) -> Bool {
   every key in @volunteers.keys() + @links.keys().filter(linked => not @withdrawn.has(linked)) {
@@ -53,6 +63,9 @@ pub fn Registry.person_of(self, key: Str) -> Str { @links.get(key) else key }
 
 // Someone may be listed twice, and then a withdrawal wins, whichever row comes first.
 pub fn Registry.enroll(edit self, id: Str, status: Status) {
+  proved require @links.is_empty()
+  claim @links.is_empty()
+
   spec own_key = key_of(id)
   claim @withdrawn.has(own_key) == (status is :withdrawn or (old @withdrawn).has(own_key))
   claim @volunteers.has(own_key) == not @withdrawn.has(own_key)
@@ -85,38 +98,74 @@ pub fn Registry.enroll(edit self, id: Str, status: Status) {
 // Makes one person of each set of linked ids, once everyone is enrolled and before any answers are
 // recorded. A withdrawal of any of a person's ids withdraws them all.
 pub fn Registry.link(edit self, links: Links) {
-  for key, person in links {
-    if @withdrawn.has(key) { @withdrawn.add(person) }
+  proved require @links.is_empty()
+  proved require every _, person in links { @lists(person) and not links.has(person) }
+  claim identical(@links, links)
+
+  // An id is withdrawn exactly if one of its person's ids was.
+  claim every key: Text {
+    @withdrawn.has(key) == any gone in old @withdrawn { @person_of(gone) == @person_of(key) }
   }
 
-  for key, person in links {
-    if @withdrawn.has(person) { @withdrawn.add(key) }
+  // Everyone else stays as they were, under the id that they're known by.
+  claim every key: Text {
+    @volunteers.get(key)
+      == if links.has(key) or @withdrawn.has(key) { none } else { (old @volunteers).get(key) }
   }
 
+  @withdrawn = with_other_ids(@withdrawn, links)
   @volunteers.retain((key, _) => not links.has(key) and not @withdrawn.has(key))
   @links = links
 }
 
+// Returns all the ids of the people who have one of these.
+fn with_other_ids(keys: Set<Text>, links: Links) -> Set<Text> {
+  proved require every _, person in links { not links.has(person) }
+  claim every key: Text {
+    result.has(key) == any one in keys { (links.get(one) else one) == (links.get(key) else key) }
+  }
+
+  people = Set.of(keys.keys().map(key => copy (links.get(key) else key)))
+  prove every person in people {
+    not links.has(person) and any one in keys { (links.get(one) else one) == person }
+  }
+
+  linked = Set.of(links.keys().filter(key => people.has(links[key])))
+  prove every key in linked { links.has(key) and people.has(links[key]) }
+  people.union(linked)
+}
+
 pub fn Registry.record(edit self, id: Str, cells: AnswerCells) {
   spec own_key = key_of(id)
+  spec owner = (old @links).get(own_key) else own_key
 
   // A withdrawn volunteer's row changes nothing, and can't even cause an error.
-  claim if (old @withdrawn).has(own_key) { succeeds and identical(self, old self) }
-  claim identical(@withdrawn, old @withdrawn)
+  claim if (old @withdrawn).has(own_key) or (old @withdrawn).has(owner) {
+    succeeds and identical(self, old self)
+  }
+
+  claim identical(@withdrawn, old @withdrawn) and identical(@links, old @links)
 
   // An active volunteer's valid row is added to their answers, once. Any other row is refused.
-  claim if (old @volunteers).get(own_key) is some(before) and Answer.parse(cells) returns answer {
+  // Under a linked id, its session gets a new label, and nothing else about it changes.
+  claim if (old @volunteers).get(owner) is some(before) and Answer.parse(cells) returns answer {
+    session = if @links.has(own_key) {
+      linked_label(own_key, answer.session)
+    } else {
+      answer.session
+    }
+
     succeeds
-      and @volunteers.get(own_key) is some(after)
+      and @volunteers.get(owner) is some(after)
       and after.id == before.id
-      and after.answers == before.answers + [answer]
+      and after.answers == before.answers + [Answer { ..answer, session }]
   } else {
     (fails or @withdrawn.has(own_key)) and identical(self, old self)
   }
 
   // It's filed under nobody else.
   claim every other: Text {
-    other == own_key or @volunteers.get(other) == (old @volunteers).get(other)
+    other == owner or @volunteers.get(other) == (old @volunteers).get(other)
   }
 
   key = key_of(id)
@@ -124,8 +173,13 @@ pub fn Registry.record(edit self, id: Str, cells: AnswerCells) {
   person = @person_of(key)
   edit volunteer = @volunteers.get(person) else fail NotOnRoster {}
   var answer = Answer.parse(cells)
-
-  // Each enrollment numbers its own sessions, so the label alone wouldn't tell them apart.
-  if person != key { answer.session = "{key}/{answer.session}" }
+  if person != key { answer.session = linked_label(key, answer.session) }
   volunteer.answers.push(answer)
+}
+
+// Each enrollment numbers its own sessions, so the label alone wouldn't tell them apart.
+fn linked_label(key: Str, label: Str) -> Text {
+  claim result.bytes == key.bytes + ['/'] + label.bytes
+
+  "{key}/{label}"
 }
