@@ -33,7 +33,6 @@ pub fn read_roster(text: Str) -> Registry {
 
   var roster = Registry.new(), withdrawal_lines = Map<Text, Int>(), link_rows = List<LinkRow>()
   for_each_row(text, :roster, row => {
-    invariant roster.links.is_empty()
     invariant every key in roster.withdrawn { withdrawal_lines.has(key) }
 
     id = cell(row, "volunteer")

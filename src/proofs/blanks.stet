@@ -101,8 +101,10 @@ proof fn same_answers_are_named_alike(
     first.get(symbol)?.association == second.get(symbol)?.association
   }
 
-  // The pooled answers are the same, and they're all that a color depends on.
+  // The pooled answers are the same.
   agreement_adds_up(symbol, a, b)
+
+  // They're all that a color depends on.
   palette.only_answers_are_named(symbol, a, b, minimums)
 }
 

@@ -361,7 +361,7 @@ proof fn is_still_a_copy(label: Str, a: [Answer], b: [Answer]) {
 proof fn same_copies(a: [Answer], b: [Answer]) {
   require have_same_color_rows(a, b)
   claim every label: Text { is_copy(label, a) == is_copy(label, b) } by {
-    is_still_a_copy(label, a, b)
+    is_still_a_copy(label, a, b)  // A copy in a is a copy in b.
     is_still_a_copy(label, b, a)  // The same argument gives the other direction.
   }
 }
