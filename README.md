@@ -35,7 +35,8 @@ or isn't UTF-8, and 3 if output was lost. A closed pipe, as after `| head`, ends
 ## The files
 Both kinds are UTF-8 CSV with a header. Other columns are ignored.
 
-- **The roster** has `volunteer` and `status`, which is `active` or `withdrawn`.
+- **The roster** has `volunteer` and `status`, which is `active` or `withdrawn`. It may also have
+  `same_as`, for people with several ids.
 - **The answers,** in one file or several, have a row for each trial: `volunteer`, `session` (any
   label), `trial` (its position in the session), `symbol` (a letter or a whole number) and `color`.
   A color is `#rrggbb` in sRGB, `none` for an answer of no color, or empty for a skipped trial.
@@ -44,6 +45,28 @@ Spreadsheets turn `007` into `7`. So a roster is refused if a withdrawn id and o
 active are both made of the digits 0 to 9, and differ only in leading zeros. Two such ids that are
 both active are two people, and both may be withdrawn. **Other mistyped withdrawals can't be
 caught,** so it's safest to change the status in the volunteer's own row.
+
+## One person under two ids
+If someone enrolls again, put the id that they should be known by in the new row's `same_as`:
+
+    volunteer,status,same_as
+    V01,active,
+    V09,active,V01
+
+`V09` is now **linked** to `V01`. The person is assessed once, from the answers under both ids, and
+every report lists them as `V01`. Several ids may be linked to one, and the order of the rows
+doesn't matter. A cell that's empty, or holds the row's own id, links nothing. If an id is listed
+twice, a link on either row holds.
+
+A session under a linked id is relabeled `id/label`, in lower case, so session `1` of `V09` is
+`v09/1`, in the notes too. It then follows the usual rules: it's a retest of `V01`'s session `1`,
+unless it's a copy.
+
+The roster is refused at the first row that links to an id that isn't on it, links to an id that's
+itself linked, or contradicts an earlier row's link. A link to the wrong volunteer can't be caught.
+
+**Withdrawing any of a person's ids withdraws the person,** under all of them. So leave a spare id
+`active` unless they've really withdrawn. The check on leading zeros covers all of their ids.
 
 ## How it scores
 A session is a **copy** if it has a row with a color, and all such rows are also in one other
@@ -101,6 +124,10 @@ rows in `kinds` or `colors`.
 black, are counted if good letters make the volunteer consistent overall. And seven real ones are
 left out if guessed letters make the volunteer inconsistent.
 
+**A retest that's too short for a kind says nothing about that kind,** even if it makes the
+volunteer `drifting` overall. So after a retest of 5 letters and 5 numbers, all in new colors, both
+kinds can still be `consistent` and count in the totals.
+
 The note `kind_differs` says that a kind counts in totals where the volunteer's overall class
 wouldn't, or the reverse. The other notes are about whole sessions and the overall class.
 
@@ -150,9 +177,16 @@ Proved, for every input and every setting of the options, in any run that finish
   with the id of one. It's only tested that every row of every file is read, including each
   withdrawal on the roster. So are catching stray quotes, telling which ids are the same, and that
   no other cell or message shows a withdrawn volunteer.
-- **Leading zeros.** If the files are accepted, nobody is active whose numeric id was recorded as
-  withdrawn with more or fewer leading zeros. The error's line, and that other rosters are accepted,
-  are only tested.
+- **Linked ids.** The links that were read are refused exactly when one breaks the rules above, at
+  the line of the first. Otherwise each of them holds, there are no others, and no file of answers
+  changes one. A valid row under a linked id is filed under its active person and nobody else,
+  changed only by the `id/` before its session. So it's assessed with their other rows, by the same
+  rules, and a linked id has no assessment of its own. Linking withdraws an id exactly when one of
+  its person's ids was withdrawn. Reading the `same_as` cells, and that a roster with no links gives
+  the same reports as one without the column, are only tested.
+- **Leading zeros.** If the files are accepted, nobody is active with a numeric id, linked or not,
+  that was recorded as withdrawn with more or fewer leading zeros, even through a link. The error's
+  line, and that other rosters are accepted, are only tested.
 - **Totals.** Each volunteer who has a color, `none` or `mixed` listed for a symbol as stable or
   consistent is counted exactly once, under that, and nobody else is counted. So a kind that's
   inconsistent, indistinct, drifting or unscorable as nearly one color adds nothing. Each symbol
@@ -170,8 +204,9 @@ are checked at run time, and would stop the run.
 Everything else is only tested, including which spellings are one session or symbol, the color
 conversion, the names, the scores' arithmetic, `typical`, the notes, and the command line with its
 refusal of a second roster. test/model.py compares every column of all six reports with a separate
-plain model, under six sets of options.
+plain model, under six sets of options, and two of them again with linked ids.
 test/large.py runs the program on a million answers, which takes 3 to 4 seconds and about 400 MB for
-each command. It also tries one volunteer with 200,000 short sessions. `chance` compares every pair
-of picks in a session, so very long sessions are slower. A million answers take about 8 seconds in
-sessions of 3,000 trials, and 15 in sessions of 10,000. One session of 100,000 takes about 20.
+each command. It also tries one volunteer with 200,000 short sessions, and then with as many linked
+ids. `chance` compares every pair of picks in a session, so very long sessions are slower. A million
+answers take about 8 seconds in sessions of 3,000 trials, and 15 in sessions of 10,000. One session
+of 100,000 takes about 20.
