@@ -548,6 +548,17 @@ test "a session can be set aside for one kind alone" with scenarios {
   })
 }
 
+test "a retest that's too short for a kind says nothing about that kind" with scenarios {
+  answers = steady_rows("ann", "1", "A #ff0000; B #0000ff; 1 #ffff00; 2 #00a000")
+    + steady_rows("ann", "2", "A #00a000; 1 #0000ff")
+  with_tool(() => {
+    expect printed_small("scores --csv", "ann,active\n", answers).contains("\nann,drifting,")
+    expect printed_small("kinds --csv", "ann,active\n", answers).lines()[1..]
+      == ["ann,letters,consistent,1,2,0.0,,751.2,", "ann,numbers,consistent,1,2,0.0,,246.9,"]
+    expect printed_small("totals --csv", "ann,active\n", answers).lines().size == 1 + 4
+  })
+}
+
 test "colors has each kind's own class and colors, unless it has too few symbols" with scenarios {
   others = mixed_answers().lines().filter(row => not row.starts_with("ann,")).join("\n")
   roster = mixed_roster.replace("dan,active", "dan,withdrawn")

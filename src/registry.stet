@@ -17,7 +17,7 @@ pub type Registry {
   pub readonly withdrawn: Set<Text>,
   pub readonly links: Links,
 }
-  // Nothing is held about a withdrawn volunteer.
+  // Nothing is held about a withdrawn volunteer but their ids.
   claim every key, _ in @volunteers { not @withdrawn.has(key) }
 
   // Each volunteer is filed under their own id, so nobody can be here twice.
