@@ -143,68 +143,60 @@ The test treats votes as independent, though each volunteer gives several, so ta
 approximate.
 
 ## What's proved, and what's tested
-Proved, for every input and every setting of the options, in any run that finishes:
+The proofs start from the rows as they were read, and cover every setting of the options, in any run
+that finishes. These steps are **only tested,** and the rules below depend on them:
+- **Reading.** That every row and cell is read as written, including each withdrawal and link, and
+  that stray quotes are caught. Also which spellings are the same id, session or symbol, and which
+  symbols are numbers.
+- **Arithmetic.** The colors' names, medians and distances, the scores and `chance`, and a pairing's
+  `expected`, `p` and `q`. Also whether a retest has enough symbols to give a `between`.
+- **The command line.** That each command runs its own report, with the files and options given, and
+  that a second roster is refused.
+- **Printing.** The notes, the error messages and their line numbers, and most cells of the reports,
+  including that none gives away a withdrawn volunteer. But the ids that begin the rows, the classes
+  in `scores` and `kinds`, and the counts in `totals` are proved.
+
+Given those, this is **proved:**
 - **No color.** Only a cell that starts with `#` is read as a color. Adding or removing answers of
-  no color never changes a class, `within`, `between` or `chance`, overall or for a kind, unless one
-  shares its trial with a color, which is a conflict. A listed color for a symbol is a name, or
-  `none`, exactly when more than half of the answers in the sessions that it's taken from were that,
-  and there were at least `--min-picks` answers.
-- **Copied sessions.** Just the sessions that the rule above calls copies are left out as copies.
-  No session is scored, overall or for a kind, beside another that has all of its rows with a color,
-  and each copy's rows with a color are all in one session that's kept. Which session its note names
-  is only tested.
-- **Repeated rows and blanks.** The kept sessions hold one row for each trial that doesn't have
-  two different answers, and nothing else. That row is blank only if the trial has no answer.
-  Repeating or reordering rows never changes a class or a score, overall or for a kind. Adding or
-  removing blank rows changes neither, nor a symbol's listed color or class, and so no total.
-- **Unscorable volunteers.** A volunteer is unscorable exactly when the rules above say so, and
-  then has no score and no colors. So anyone whose picks all have one name is, and so is anyone
-  with colors for too few symbols. Everyone else is scored from just the sessions that weren't set
-  aside. The names, medians and distances that those rules use are only tested.
-- **Classes.** A scored volunteer's or kind's class is the one that the table above gives for its
-  scores and its chance level. So nobody, and no kind, is stable or consistent unless each score
-  beats chance. Working out the scores and the chance level is only tested.
-- **Kinds.** Each kind is judged by those same rules, from just its own symbols in the scored
-  sessions, so a kind whose picks all have one name is never scored. Each symbol is listed with the
-  class and color that the table of kinds gives, and an unscorable volunteer has none listed.
-  `kinds` has two rows for each scored volunteer, letters first, each with that kind's class, and no
-  others. Telling a letter from a number, and printing the other cells of `kinds` and `colors`, are
-  only tested.
-- **Withdrawals.** Once a withdrawal is recorded, a row that's read as that volunteer's changes
-  nothing and raises no error, and no file of answers can bring them back. An active volunteer's row
-  is filed under them alone. Each active volunteer is assessed once, from their own rows, and nobody
-  else is. `scores` has one row for each assessment, and each row of `colors` and `notes` begins
-  with the id of one. It's only tested that every row of every file is read, including each
-  withdrawal on the roster. So are catching stray quotes, telling which ids are the same, and that
-  no other cell or message shows a withdrawn volunteer.
-- **Linked ids.** The links that were read are refused exactly when one breaks the rules above, at
-  the line of the first. Otherwise each of them holds, there are no others, and no file of answers
-  changes one. A valid row under a linked id is filed under its active person and nobody else,
-  changed only by the `id/` before its session. So it's assessed with their other rows, by the same
-  rules, and a linked id has no assessment of its own. Linking withdraws an id exactly when one of
-  its person's ids was withdrawn. Reading the `same_as` cells, and that a roster with no links gives
-  the same reports as one without the column, are only tested.
-- **Leading zeros.** If the files are accepted, nobody is active with a numeric id, linked or not,
-  that was recorded as withdrawn with more or fewer leading zeros, even through a link. The error's
-  line, and that other rosters are accepted, are only tested.
-- **Totals.** Each volunteer who has a color, `none` or `mixed` listed for a symbol as stable or
-  consistent is counted exactly once, under that, and nobody else is counted. So a kind that's
-  inconsistent, indistinct, drifting or unscorable as nearly one color adds nothing. Each symbol
-  that has such a volunteer gets one row, with their number, and each count is under its own color's
-  heading.
-- **Pairings.** A listed pairing's count, and the counts that give its expected count, are those of
-  the totals. It beats that by more than one volunteer and by a tenth, and has `q` below 0.05.
-  Every pairing that's considered and meets those limits is listed. Working out `p` and `q`,
-  printing the pairings, and that every symbol is considered with every color, are only tested.
+  no color never changes a class, a score or `chance`, unless the same trial also has a color.
+- **Colors.** A volunteer's color for a symbol is a name, or `none`, exactly when more than half of
+  their answers in the scored sessions were that. It takes at least `--min-picks` answers.
+- **Copies.** A session is left out as a copy exactly when the rule above says so, and its colors
+  are then all in a session that's kept. No session is scored beside a copy of it. An export that
+  only overlaps another, or has a corrected color or renumbered trials, isn't a copy.
+- **Repeated rows and blanks.** Each trial of a kept session counts once, or not at all if it has
+  two different answers. Reordering rows, or repeating one in its own session, never changes a class
+  or a score. Blank rows never change a class, a score, a color or a total.
+- **Unscorable volunteers.** A volunteer is unscorable exactly when the rules above say so, and then
+  has no score and no colors. That includes anyone whose picks all have one name, or who has colors
+  for too few symbols. Everyone else is scored from just the sessions that weren't set aside.
+- **Classes.** Each class is the one that the table of classes gives. So nobody, and no kind, is
+  stable or consistent unless each score beats chance.
+- **Kinds.** Letters and numbers are each judged by the same rules, from just their own symbols.
+  Each symbol gets the class and color that the table of kinds gives. So a kind whose picks all have
+  one name is never scored, though it can still be counted if it has too few symbols.
+- **Withdrawals.** A withdrawn volunteer's answers change nothing, and no file of answers can bring
+  them back. Each active volunteer is assessed once, from their own answers, and has one row in
+  `scores`. Nobody else has a row in any report.
+- **Linked ids.** Links are accepted exactly when none breaks the rules above, and then they all
+  hold. An answer under a linked id goes to that person alone, with `id/` before its session, and is
+  judged with their other answers. A linked id is never listed as a volunteer. A person is withdrawn
+  exactly when one of their ids is. That a roster with no links gives the same reports as one
+  without the column is only tested.
+- **Leading zeros.** An accepted roster never leaves an id active that differs from a withdrawn
+  number only in leading zeros, even through a link. That good rosters are accepted is only tested.
+- **Totals.** A volunteer is counted once for a symbol, under their own color, if that color's class
+  is stable or consistent. Nobody else is counted. Each symbol that has anyone counted gets one row.
+- **Pairings.** Of the pairings that are considered, just those are listed that have `q` below 0.05,
+  and beat `expected` by more than one volunteer and by a tenth. They use the same counts as the
+  totals. That every symbol is considered with every color is only tested.
 
 src/rules.stet states the rules about scoring from a volunteer's rows to their result, and the other
 claims are beside the code. Overflow, indexes and `require` lines that the compiler doesn't prove
 are checked at run time, and would stop the run.
 
-Everything else is only tested, including which spellings are one session or symbol, the color
-conversion, the names, the scores' arithmetic, `typical`, the notes, and the command line with its
-refusal of a second roster. test/model.py compares every column of all six reports with a separate
-plain model, under six sets of options, and two of them again with linked ids.
+Everything else is only tested. test/model.py compares every column of all six reports with a
+separate plain model, under six sets of options, and two of them again with linked ids.
 test/large.py runs the program on a million answers, which takes 3 to 4 seconds and about 400 MB for
 each command. It also tries one volunteer with 200,000 short sessions, and then with as many linked
 ids. `chance` compares every pair of picks in a session, so very long sessions are slower. A million
