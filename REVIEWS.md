@@ -1,5 +1,73 @@
 # Reviews
 
+## 2027-01-08, a second look (67b26aa)
+One small bug, which stops a run and gives no wrong answer. The first two questions for the owner
+matter more. The bug and the questions of the review below are still open.
+
+### What was tried
+All of it was run on the built program, mostly where the review below hadn't looked.
+- **Pairings:** simulated registries of 270 to 6,000 volunteers, with known pairings and with none.
+  The four that had none listed none.
+- **Sessions:** two sittings under one label, one sitting twice under one label, a changed retest
+  after many that agree, unshuffled orders, and guessers who leave most symbols black.
+- **Text and options:** 28 odd symbols, direction marks in ids, empty and ragged rows, bare CRs, a
+  roster on each side of the command, odd option values, a file name that isn't UTF-8, and a closed
+  standard output.
+- **Names:** 140,608 colors from across sRGB, with the edges of each name looked at as swatches.
+- **Size:** 30,000 files (3 s), 3,000 sessions of one volunteer with fixed swatches (2 s), and the
+  two slow cases in question 8.
+
+### Bug: an empty row stops the run, unless it's as wide as the header
+**Input.** A roster that ends with a line holding one space, as a file edited by hand may:
+
+    { cat example/roster.csv; echo ' '; } > tmp/roster.csv
+    tmp/main scores --roster tmp/roster.csv example/answers.csv
+
+**Right answer.** The example's usual report, since NOTES.md says that empty rows are skipped. The
+same line is skipped above the header, and so is a row of spaces that has the header's width.
+
+**What it did.** It printed no report and exited with 1, saying `line 16: a row has a different
+number of cells than the header`, of a line that looks empty. The answers are refused in the same
+way for a line of spaces, a tab, `,,` or `,,,,,,`.
+
+### For the owner to decide
+The documents allow these or leave them open, so they aren't counted as bugs. Each was seen, and
+could hurt a user. The worst are first.
+1. **A few real pairings can fill `pairings` with empty ones.** Take 630 volunteers who all see 0 as
+   white and 1 as black, and who split exactly evenly among the other nine colors for each of 2 to
+   9. It lists 74 pairings: the two real ones, and every one of those digits with every one of those
+   colors, such as `2 red`, 70 against 56.0 expected, `q` 0.0381. With 36 symbols, ten real pairings
+   of 30 to 60 percent and 6,000 volunteers, 148 of the 158 rows were for symbols whose colors were
+   drawn at random. That follows README.md's `expected`, since real pairings lower the other colors'
+   shares. The margin of a tenth was added to stop this (08738e7), and isn't enough. Should the
+   baseline change, or README.md warn of it?
+2. **A retest under the first session's label is merged into it,** as when each export calls its
+   session `1`. Of 100 volunteers who changed half of their letters' colors, 99 were `drifting` with
+   labels `1` and `2`. With both labeled `1`, 97 were `consistent`, and so counted. Most got a note
+   of a few conflicting trials, but none says that two sittings were joined. NOTES.md lets two
+   symbols share a trial number with no note. Should that get a note, or be refused?
+3. **A sitting that's there twice under one label, with new trial numbers, lowers `within` by a
+   fifth.** Of 100 borderline volunteers, 18 were `consistent` from one export and 96 from both,
+   with no note. Question 3 below has the same exports under two labels.
+4. **Guessers who leave most symbols black are `consistent`.** Of 200 who left 20 letters black and
+   guessed the other 6 on every trial, 152 were, and their votes counted. Their only note is
+   `narrow_palette`. Of 200 who left every letter black and guessed the digits, 152 were too, though
+   those gave no pairings. Should `scores` call someone consistent when neither kind is?
+5. **Many earlier sessions hide a changed retest.** After eight sessions that agree, a ninth in
+   which every color has changed leaves the volunteer `stable`, with `between` 111.1 and no note.
+6. **Two unshuffled orders get no note:** A B C, A B C, A B C, and A A A, B B B where `trial` counts
+   each symbol's repeats as 1, 2, 3. The spec expects a shuffled order.
+7. **An error can name a withdrawn volunteer through the file's name.** With a file for each
+   volunteer, a `v08.csv` that's cut short in mid-row stops the run and is named, though `v08` has
+   withdrawn. Rule 5 says that no error message shows them, but the message has to give the file.
+8. **Two unlikely shapes of a million answers take minutes.** If 33,000 volunteers each get ten
+   random numbers, `totals` takes 24 s for numbers below 10,000 and 185 s below 100,000, where
+   `colors` takes 4 s. And `scores` takes 136 s for 30,000 full sessions under one id.
+9. **Some digits are split off.** Full-width `３` and `3` get separate rows in `totals`, and the
+   numerals `一` to `十` are judged as letters.
+10. **More doubtful names,** to add to question 10 below. The violet `#5500d2` is blue, the steel
+    blue `#558296` is gray, and the sage `#bec8a5` and the mauve `#a05f78` are brown.
+
 ## 2027-01-08, after linked ids (2a4cfba)
 One bug, in reading the roster's header. None was found in scoring, linking or counting.
 
