@@ -797,3 +797,65 @@ test "a same_as column with no links changes no report" with scenarios {
     }
   })
 }
+
+table swatch(initial: u8) -> Str? {
+  'r'  => "#e01010"
+  'b'  => "#2040e0"
+  'w'  => "#ffffff"
+  'k'  => "#000000"
+  else => none
+}
+
+// Each line has a symbol, and then each volunteer's color for it, or a dot if it wasn't shown.
+fn pairings_among(votes: Str) -> Text {
+  lines = votes.lines().map(line => line.words().list())
+  var roster = "", answers = ""
+  for volunteer in 0..lines[0][1].size {
+    plan = lines.filter_map(line => swatch(line[1][volunteer]).map(color => "{line[0]} {color}"))
+    roster.add("v{volunteer},active\n")
+    answers.add(steady_rows("v{volunteer}", "1", plan.join(";")))
+  }
+
+  printed_small("pairings", roster, answers)
+}
+
+test "strong pairings don't make an even split look like a pairing" with scenarios {
+  votes = """
+    0 wwwwwwwwwwwwwwwwwwwwwwwwwwwwwwwwwwwwwwww
+    1 kkkkkkkkkkkkkkkkkkkkkkkkkkkkkkkkkkkkkkkk
+    2 rbrbrbrbrbrbrbrbrbrbrbrbrbrbrbrbrbrbrbrb
+    3 rrbbrrbbrrbbrrbbrrbbrrbbrrbbrrbbrrbbrrbb
+    4 rrrrbbbbrrrrbbbbrrrrbbbbrrrrbbbbrrrrbbbb
+    """
+  with_tool(() => {
+    expect pairings_among(votes) == """
+      symbol  color  volunteers  out_of  expected        p        q
+      0       white          40      40       8.0  <0.0001  <0.0001
+      1       black          40      40       8.0  <0.0001  <0.0001
+
+      """
+  })
+}
+
+test "a pairing's expected count comes from the median symbol, if that's higher" with scenarios {
+  votes = """
+    A rrrrrrrrrrrrrrrrrrrrrrrrrrrbbb
+    I wwwwwwwwwwwwwwwwwwwwwwwwwwwwww
+    X kkkkkkkkkkkkkkkkkkkkkkkkkkkkkk
+    B rrbbbbbbbbbbbbbbb.rrrrrrrrrrrr
+    C bbbbbbbbbbbrrrrrrrrrrrrrrrbbbb
+    D bbbbrrrrrrrrrrrrrrrrbbbbbbbbbb
+    E rrrrrrrrrrrrrbbbbbbbbbbbbbbrrr
+    F rrrrrbbbbbbbbbbbbb..rrrrrrrrrr
+    """
+  with_tool(() => {
+    // Red's lower middle share is C's 15 of 30, which makes 118 of the 237 votes.
+    expect pairings_among(votes) == """
+      symbol  color  volunteers  out_of  expected        p        q
+      A       red            27      30      14.9  <0.0001  <0.0001
+      I       white          30      30       3.8  <0.0001  <0.0001
+      X       black          30      30       3.8  <0.0001  <0.0001
+
+      """
+  })
+}
