@@ -45,6 +45,17 @@ spec fn is_counted_from(pairing: Pairing, tallies: [Tally]) -> Bool {
     }
 }
 
+// True if at least half of the symbols that have a named vote have a smaller share of its color.
+spec fn beats_median_symbol(pairing: Pairing, tallies: [Tally]) -> Bool {
+  voted = tallies.filter(tally => tally.votes.count(one => one is :named(_)) > 0)
+  beaten = voted.count(tally => {
+    tally.votes.count(one => one == :named(pairing.color)) * pairing.votes.drawn
+      < pairing.count * tally.votes.count(one => one is :named(_))
+  })
+
+  2 * beaten >= voted.size
+}
+
 // Returns them in order of symbol.
 pub fn recurring(tallies: [Tally]) -> List<Pairing> {
   // Each one was chosen by several volunteers, more than expected, and is unlikely to be a fluke.
@@ -53,6 +64,9 @@ pub fn recurring(tallies: [Tally]) -> List<Pairing> {
       and pairing.count * pairing.votes.total > pairing.votes.drawn * pairing.votes.marked
       and pairing.q_value < 0.05
   }
+
+  // What's usual for a symbol is never listed, however strong the other symbols' pairings are.
+  claim every pairing in result { beats_median_symbol(pairing, tallies) }
 
   // It beats its expected count by more than one volunteer, and by a tenth.
   claim every pairing in result {

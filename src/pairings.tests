@@ -68,3 +68,22 @@ test "registries of chance colors rarely show a pairing" {
 
   expect false_alarms <= 5
 }
+
+// How many volunteers have each of the colors for one symbol.
+type Split = [u8; 11]
+
+fn tally_from(label: Str, split: Split, scale: Int = 1) -> Tally {
+  tally(label, ColorName.all.map(color => (Association.named(color), scale * split[Int(color)])))
+}
+
+test "if most symbols have the same shares, none of those has a pairing" (
+  usual: Split,
+  others: [Split; 3],
+) {
+  var tallies = List.filled_by(4, at => tally_from("{at}", usual, scale: at + 1))
+  for at, split in others { tallies.push(tally_from("{10 + at}", split)) }
+
+  // Symbols with no named votes don't make the usual ones a minority.
+  tallies += ["A", "B"].map(label => tally(label, [(:no_color, 9), (:mixed, 9)]))
+  expect recurring(tallies).all(pairing => pairing.symbol.label.size == 2)
+}
