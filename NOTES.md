@@ -14,7 +14,8 @@
 5. A withdrawn volunteer appears nowhere: not in a row, a total, a note or an error message. A
    withdrawal of any of a person's ids withdraws them all.
 6. A row that was exported twice never makes anyone look more consistent.
-7. A pairing is reported only if it's commoner than chance would suggest.
+7. A pairing is reported only if it's commoner than chance would suggest. It has to beat both the
+   color's overall share and the median symbol's.
 8. Nobody is listed whose numeric id was withdrawn with more or fewer leading zeros. That covers
    linked ids, on either side.
 9. Adding a blank row for a trial never changes a class, a score, a color or a total.

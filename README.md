@@ -135,12 +135,20 @@ wouldn't, or the reverse. The other notes are about whole sessions and the overa
 These count exactly the rows of `colors` whose class is `stable` or `consistent`. So an inconsistent
 volunteer's consistent numbers count, and a consistent volunteer's guessed ones don't.
 
-A pairing's `expected` count is what the color's share across all symbols predicts, out of the
-volunteers who have a named color for that symbol. `p` is from Fisher's exact test, one-sided, and
-`q` adjusts it for testing every symbol with every color (Benjamini-Hochberg). A pairing is listed
-if `q` is below 0.05, and it beats `expected` by more than one volunteer and by at least a tenth.
-The test treats votes as independent, though each volunteer gives several, so take `p` and `q` as
-approximate.
+A color's **baseline** is its votes across all symbols, or what the median symbol suggests if that's
+more. For that, take the color's share of each symbol's named votes, skipping symbols that have
+none. The median share, or the lower of two middle ones, is multiplied by all named votes and
+rounded down.
+
+A pairing's `expected` count is what the baseline's share of all named votes predicts, out of the
+volunteers who have a named color for that symbol. `p` is from Fisher's exact test, one-sided, with
+the same baseline, and `q` adjusts it for testing every symbol with every color
+(Benjamini-Hochberg). A pairing is listed if `q` is below 0.05, and it beats `expected` by more than
+one volunteer and by at least a tenth. The test treats votes as independent, though each volunteer
+gives several, so take `p` and `q` as approximate.
+
+Strong pairings lower the other colors' overall shares, which would make ordinary shares elsewhere
+look like pairings. **The median helps with that only while most symbols have no strong pairing.**
 
 ## What's proved, and what's tested
 The proofs start from the rows as they were read, and cover every setting of the options, in any run

@@ -1,7 +1,8 @@
 // Finds the pairings of a symbol and a color that are commoner than chance would suggest.
 //
-// Chance means that a color is as popular for this symbol as it is across all symbols. So if
-// everyone likes red for a third of their letters, a third of the As being red isn't news.
+// Chance means that a color is as popular for this symbol as it is across all symbols, or for the
+// median symbol if that's more. So if everyone likes red for a third of their letters, a third of
+// the As being red isn't news, even if red is rarer overall because 0 is always white.
 import ./naming { ColorName }
 import ./palette { Association }
 import ./statistics { Draw }
@@ -12,7 +13,7 @@ pub data Pairing {
   symbol: Symbol,
   color: ColorName,
   count: Size,
-  votes: Draw,  // The votes that name any color: marked for this color, and drawn for this symbol.
+  votes: Draw,  // The named votes: marked for this color's baseline, and drawn for this symbol.
   p_value: F64,
   q_value: F64 = 1.0,
 }
@@ -28,32 +29,40 @@ fn Pairing.leads_by_more_than_one(self) -> Bool {
   (@count - 1) * @votes.total > @votes.drawn * @votes.marked
 }
 
-// One strong pairing lowers the other colors' shares, which gives those colors a slight lead in
-// every other symbol. In a large registry, that alone would pass the test.
+// In a large registry, even a lead that's too slight to matter would pass the test.
 fn Pairing.leads_by_a_tenth(self) -> Bool {
   10 * @count * @votes.total >= 11 * @votes.drawn * @votes.marked
 }
 
+// True if at least half of the symbols that have a named vote have less of this color than `part`
+// in `whole`.
+spec fn is_above_median(part: Int, whole: Int, color: ColorName, tallies: [Tally]) -> Bool {
+  voted = tallies.filter(tally => tally.votes.count(one => one is :named(_)) > 0)
+  below = voted.count(tally => {
+    tally.votes.count(one => one == :named(color)) * whole
+      < part * tally.votes.count(one => one is :named(_))
+  })
+
+  2 * below >= voted.size
+}
+
+// True if it's the color's votes, or the median share of `total` rounded down, whichever is more.
+spec fn is_baseline(marked: Int, total: Int, color: ColorName, tallies: [Tally]) -> Bool {
+  overall = tallies.sum(tally => tally.votes.count(one => one == :named(color)))
+  marked >= overall
+    and is_above_median(marked + 1, total, color, tallies)
+    and (marked == overall or not is_above_median(marked, total, color, tallies))
+}
+
 spec fn is_counted_from(pairing: Pairing, tallies: [Tally]) -> Bool {
   vote = Association.named(pairing.color)
-  pairing.votes.marked == tallies.sum(tally => tally.votes.count(one => one == vote))
+  is_baseline(pairing.votes.marked, pairing.votes.total, pairing.color, tallies)
     and pairing.votes.total == tallies.sum(tally => tally.votes.count(one => one is :named(_)))
     and any tally in tallies {
       tally.symbol == pairing.symbol
         and pairing.count == tally.votes.count(one => one == vote)
         and pairing.votes.drawn == tally.votes.count(one => one is :named(_))
     }
-}
-
-// True if at least half of the symbols that have a named vote have a smaller share of its color.
-spec fn beats_median_symbol(pairing: Pairing, tallies: [Tally]) -> Bool {
-  voted = tallies.filter(tally => tally.votes.count(one => one is :named(_)) > 0)
-  beaten = voted.count(tally => {
-    tally.votes.count(one => one == :named(pairing.color)) * pairing.votes.drawn
-      < pairing.count * tally.votes.count(one => one is :named(_))
-  })
-
-  2 * beaten >= voted.size
 }
 
 // Returns them in order of symbol.
@@ -66,7 +75,15 @@ pub fn recurring(tallies: [Tally]) -> List<Pairing> {
   }
 
   // What's usual for a symbol is never listed, however strong the other symbols' pairings are.
-  claim every pairing in result { beats_median_symbol(pairing, tallies) }
+  claim every pairing in result {
+    is_above_median(pairing.count, pairing.votes.drawn, pairing.color, tallies)
+  }
+
+  // Nor is anything that's within its color's share of all the named votes.
+  claim every pairing in result {
+    overall = tallies.sum(tally => tally.votes.count(one => one == :named(pairing.color)))
+    pairing.count * pairing.votes.total > overall * pairing.votes.drawn
+  }
 
   // It beats its expected count by more than one volunteer, and by a tenth.
   claim every pairing in result {
@@ -99,14 +116,15 @@ pub fn recurring(tallies: [Tally]) -> List<Pairing> {
 fn every_pairing(tallies: [Tally]) -> List<Pairing> {
   claim every pairing in result { is_counted_from(pairing, tallies) }
 
-  by_color = ColorName.all.map(color => tallies.sum(tally => tally.count_of(:named(color))))
-  total = tallies.sum(tally => tally.votes.count(vote => vote is :named(_)))
+  total = tallies.sum(tally => named_votes(tally))
+  if total == 0 { return [] }
+  by_color = ColorName.all.map(color => baseline(color, total, tallies))
 
   var pairings = List<Pairing>()
   for tally in tallies {
     invariant every pairing in pairings { is_counted_from(pairing, tallies) }
 
-    drawn = tally.votes.count(vote => vote is :named(_))
+    drawn = named_votes(tally)
     if drawn == 0 { continue }
     for color in ColorName.all {
       invariant every pairing in pairings { is_counted_from(pairing, tallies) }
@@ -126,4 +144,17 @@ fn every_pairing(tallies: [Tally]) -> List<Pairing> {
   }
 
   pairings
+}
+
+fn named_votes(tally: Tally) -> Size { tally.votes.count(vote => vote is :named(_)) }
+
+// Returns how many of the `total` named votes chance is taken to give this color.
+fn baseline(color: ColorName, total: Size, tallies: [Tally]) -> Size {
+  require total > 0
+  claim is_baseline(result, total, color, tallies)
+
+  // Rounding down keeps the shares in order, so it can come before the median.
+  voted = tallies.filter(tally => named_votes(tally) > 0)
+  scaled = voted.map(tally => tally.count_of(:named(color)) * total / named_votes(tally))
+  max(tallies.sum(tally => tally.count_of(:named(color))), statistics.lower_median(scaled))
 }

@@ -1,4 +1,4 @@
-// The two tests that separate a recurring pairing from chance.
+// The statistics that separate a recurring pairing from chance.
 
 // Of `total` items, `marked` are marked, and `drawn` are drawn without replacement.
 pub data Draw { total: Size, marked: Size, drawn: Size } where marked <= total, drawn <= total
@@ -38,4 +38,13 @@ pub fn q_values(p_values: [F64]) -> List<F64> {
   }
 
   adjusted
+}
+
+// Returns the middle value, or the lower of the two middle ones.
+pub fn lower_median(values: [Int]) -> Int {
+  require not values.is_empty()
+  claim 2 * values.count(value => value <= result) >= values.size
+  claim 2 * values.count(value => value < result) < values.size
+
+  values.sorted()[(values.size - 1) / 2]
 }

@@ -40,3 +40,9 @@ test "q-values keep their order and allow for ties" {
     == ["0.050", "0.025", "0.050", "0.900", "0.025"]
   expect q_values([]).is_empty()
 }
+
+test "the median of an even number of values is the lower middle one" {
+  expect lower_median([7]) == 7
+  expect lower_median([9, 1, 5]) == 5
+  expect lower_median([9, 1, 5, 3]) == 3
+}

@@ -9,8 +9,8 @@ from collections import Counter, namedtuple
 from fractions import Fraction
 from functools import cache
 from itertools import combinations, product
-from math import comb, dist
-from statistics import fmean as mean, median
+from math import comb, dist, floor
+from statistics import fmean as mean, median, median_low
 
 # Each color is far from the edge of its name, so the model needs no naming of its own.
 NAMES = {
@@ -296,11 +296,17 @@ def most_typical(answers):
     return {pick for pick in picks if distances[pick] < min(distances.values()) + 1e-9}
 
 
+def baseline(name, named):
+    by_symbol = [[n for s, n in named if s == symbol] for symbol in SYMBOLS]
+    typical = median_low(Fraction(names.count(name), len(names)) for names in by_symbol if names)
+    return max(sum(n == name for _, n in named), floor(typical * len(named)))
+
+
 def pairings(votes):
     named = [(symbol, name) for symbol, name in votes if name not in ("none", "mixed")]
     total, tests = len(named), []
     for symbol, name in product(SYMBOLS, set(NAMES.values())):
-        drawn, marked = sum(s == symbol for s, _ in named), sum(n == name for _, n in named)
+        drawn, marked = sum(s == symbol for s, _ in named), baseline(name, named)
         count = named.count((symbol, name))
         ways = sum(comb(marked, k) * comb(total - marked, drawn - k)
                    for k in range(count, drawn + 1))
