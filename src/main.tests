@@ -859,3 +859,18 @@ test "a pairing's expected count comes from the median symbol, if that's higher"
       """
   })
 }
+
+test "a pairing whose q prints as 0.0500 isn't listed" with scenarios {
+  // For A and red, p is 1 in the 1,540 ways to choose 3 of 22 votes, and is the best of 77 tests.
+  ann = "A #e01010; B #ffee20; C #8020b0; D #ff8c00; E #2040e0; F #ff90c0; G #000000"
+  bob = "A #e01010; B #2040e0; C #ffee20; D #808080; E #ff8c00; F #ffffff; G #8020b0"
+  cat = "A #e01010; B #ff8c00; C #000000; D #10a020; E #ff90c0; F #ffee20"
+  answers = steady_rows("ann", "1", ann)
+    + steady_rows("bob", "1", bob)
+    + steady_rows("cat", "1", cat)
+    + steady_rows("dan", "1", "F #ff90c0; G #ff8c00")
+  with_tool(() => {
+    expect printed_small("pairings", three_active + "dan,active\n", answers)
+      == "symbol  color  volunteers  out_of  expected  p  q\n"
+  })
+}
