@@ -67,11 +67,12 @@ spec fn is_counted_from(pairing: Pairing, tallies: [Tally]) -> Bool {
 
 // Returns them in order of symbol.
 pub fn recurring(tallies: [Tally]) -> List<Pairing> {
-  // Each one was chosen by several volunteers, more than expected, and is unlikely to be a fluke.
+  // Each one was chosen by several volunteers, more than expected, and is unlikely to be a fluke:
+  // its q is below 0.05 even when it's rounded to four places.
   claim every pairing in result {
     pairing.count >= 2
       and pairing.count * pairing.votes.total > pairing.votes.drawn * pairing.votes.marked
-      and pairing.q_value < 0.05
+      and pairing.q_value < 0.04995
   }
 
   // What's usual for a symbol is never listed, however strong the other symbols' pairings are.

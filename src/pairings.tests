@@ -87,3 +87,11 @@ test "if most symbols have the same shares, none of those has a pairing" (
   tallies += ["A", "B"].map(label => tally(label, [(:no_color, 9), (:mixed, 9)]))
   expect recurring(tallies).all(pairing => pairing.symbol.label.size == 2)
 }
+
+test "q is rounded to four places before it's compared" {
+  below = [tally("A", [(red, 27), (blue, 20)]), tally("B", [(red, 2), (blue, 12)])]
+  expect found(below) == ["A red", "B blue"]  // q is 0.049945.
+
+  above = [tally("A", [(red, 25), (blue, 9)]), tally("B", [(red, 3), (blue, 9)])]
+  expect found(above).is_empty()  // q is 0.049961.
+}

@@ -109,3 +109,9 @@ test "a session that's exported again, whole or in part, counts once" (
 
   expect results_of(answers + again) == results_of(once)
 }
+
+test "the claims' limit on q is exactly where it begins to print as 0.0500" {
+  limit = 0.04995
+  expect probability(limit) == "0.0500"
+  expect probability(F64.from_bits(limit.bits() - 1)) == "0.0499"
+}
