@@ -143,9 +143,9 @@ rounded down.
 A pairing's `expected` count is what the baseline's share of all named votes predicts, out of the
 volunteers who have a named color for that symbol. `p` is from Fisher's exact test, one-sided, with
 the same baseline, and `q` adjusts it for testing every symbol with every color
-(Benjamini-Hochberg). A pairing is listed if `q` is below 0.05, and it beats `expected` by more than
-one volunteer and by at least a tenth. The test treats votes as independent, though each volunteer
-gives several, so take `p` and `q` as approximate.
+(Benjamini-Hochberg). A pairing is listed if its printed `q` is below 0.0500, and it beats
+`expected` by more than one volunteer and by at least a tenth. The test treats votes as independent,
+though each volunteer gives several, so take `p` and `q` as approximate.
 
 Strong pairings lower the other colors' overall shares, which would make ordinary shares elsewhere
 look like pairings. **The median helps with that only while most symbols have no strong pairing.**

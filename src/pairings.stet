@@ -22,7 +22,8 @@ pub fn Pairing.expected_count(self) -> F64 {
   F64(@votes.drawn) * F64(@votes.marked) / F64(@votes.total)
 }
 
-const false_discovery_rate = 0.05
+// The false discovery rate is 0.05, and this is the smallest q that's printed as 0.0500.
+const q_limit = 0.04995
 
 // A lead of one volunteer isn't a pattern, however unlikely that one choice was.
 fn Pairing.leads_by_more_than_one(self) -> Bool {
@@ -98,7 +99,7 @@ pub fn recurring(tallies: [Tally]) -> List<Pairing> {
     Draw { total, marked, drawn } = tested.votes
     if (tested.count - 1) * total > drawn * marked
         and 10 * tested.count * total >= 11 * drawn * marked
-        and tested.q_value < 0.05 {
+        and tested.q_value < 0.04995 {
       any pairing in result { identical(pairing, tested) }
     }
   }
@@ -107,9 +108,7 @@ pub fn recurring(tallies: [Tally]) -> List<Pairing> {
   claim every pairing in result { is_counted_from(pairing, tallies) }
 
   every_pairing(tallies).filter(pairing => {
-    pairing.leads_by_more_than_one()
-      and pairing.leads_by_a_tenth()
-      and pairing.q_value < false_discovery_rate
+    pairing.leads_by_more_than_one() and pairing.leads_by_a_tenth() and pairing.q_value < q_limit
   })
 }
 

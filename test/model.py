@@ -315,7 +315,7 @@ def pairings(votes):
     for rank, (p, symbol, name, count, drawn, marked) in enumerate(tests):
         q = min(tests[later][0] * len(tests) / (later + 1) for later in range(rank, len(tests)))
         expected = drawn * marked / total
-        if q < 0.05 and count - 1 > expected and count >= 1.1 * expected:
+        if round(q, 4) < 0.05 and count - 1 > expected and count >= 1.1 * expected:
             chances = ["<0.0001" if x < 0.0001 else f"{x:.4f}" for x in (p, q)]
             yield [symbol, name, str(count), str(drawn), f"{expected:.1f}", *chances]
 
