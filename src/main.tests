@@ -874,3 +874,32 @@ test "a pairing whose q prints as 0.0500 isn't listed" with scenarios {
       == "symbol  color  volunteers  out_of  expected  p  q\n"
   })
 }
+
+// Scores Ann, Bob and Bob's second id, under this heading for the roster's links.
+fn scores_under(heading: Str, bob_status: Str) -> List<Text> {
+  roster = "volunteer,status,{heading}\nann,active,\nbob,{bob_status},\nbob2,active,bob\n"
+  answers = session_rows("ann", "1", ann_picks)
+    + session_rows("bob", "1", bob_picks)
+    + session_rows("bob2", "1", "A #14a424 #20b030; B #fcea24 #f0e030")
+  write_file("roster", roster)
+  write_file("first", answers_header + answers)
+  result = run_command("scores --csv --min-picks 2 --min-symbols 2 --roster roster first")
+  expect (result.exit_code, result.stderr) == (0, "")
+  result.stdout.lines()[1..].map(line => copy line)
+}
+
+const ann_picks = "A #e01010 #d81818; B #2040e0 #2848d8"
+const bob_picks = "A #10a020 #18a828; B #ffee20 #f8e828"
+
+test "an invisible character in the same_as heading doesn't undo a withdrawal" with scenarios {
+  with_tool(() => {
+    expect scores_under("same_as\u{200b}", "withdrawn") == ["ann,consistent,1,2,23.0,,641.9,"]
+  })
+}
+
+test "links are read under the heading Same As" with scenarios {
+  with_tool(() => {
+    expect scores_under("Same As", "active")
+      == ["ann,consistent,1,2,23.0,,641.9,", "bob,stable,2,2,15.0,12.5,251.7,"]
+  })
+}
