@@ -445,3 +445,66 @@ test "ids that differ in leading zeros may be linked, and withdrawn together" {
   expect filed("007,active,\n7,active,007\n", "7,1,1,A,none\n") == ["007: 7/1"]
   expect filed("007,active,wes\n7,active,wes\nwes,withdrawn,\n", "7,1,1,A,none\n").is_empty()
 }
+
+// These include the marks that change the direction of text, and the tags from U+E0000.
+const invisible_chars = invisible_in(0, 0x1_0000) + invisible_in(0xe_0000, 0xe_0080)
+
+fn invisible_in(start: u32, end: u32) -> List<Char> {
+  var found = List<Char>()
+  for code in start..end {
+    if Char.of(code) is some(c) and unicode.is_default_ignorable(c) { found.push(c) }
+  }
+
+  found
+}
+
+table LinkHeading | text: Str {
+  underscore      | "same_as"
+  space           | "Same As"
+  wide_space      | "same\u{a0} as"
+  hyphen          | "same-as"
+  joined          | "SameAs"
+}
+
+// Puts an invisible character at each of the positions.
+fn with_unseen(line: Str, marks: [(u8, u16)]) -> Text {
+  var chars = line.char_list()
+  for (at, which) in marks {
+    chars.insert(Int(at) % (chars.size + 1), invisible_chars[Int(which) % invisible_chars.size])
+  }
+
+  chars.map(c => "{c}").join("")
+}
+
+fn loaded_under(roster_header: Str, answers_header: Str, separator: Str) -> Registry {
+  roster = "{roster_header}\nann,active,\na2,active,ann\nwes,withdrawn,\nw2,active,wes\n"
+  answers = "{answers_header}\nann,1,1,A,#ff0000\na2,1,2,B,none\nw2,1,1,A,none\n"
+  var loaded = read_roster(roster.replace(",", separator))
+  read_answers(edit loaded, answers.replace(",", separator))
+  loaded
+}
+
+test "what's read doesn't depend on how a heading is spelled, or what can't be seen in it" (
+  heading: LinkHeading,
+  marks: [(u8, u16)],
+) {
+  plain = loaded_under(linked_header.trim(), header.trim(), ",")
+  roster_header = with_unseen("volunteer,status,{heading.text}", marks)
+  for separator in [",", ";", "\t", "|"] {
+    expect loaded_under(roster_header, with_unseen(header.trim(), marks), separator) == plain
+  }
+}
+
+test "two columns of links are refused, however they're headed" (
+  headings: [LinkHeading; 2],
+  marks: [(u8, u16)],
+) {
+  roster = "volunteer,status,{headings[0].text},{with_unseen(headings[1].text, marks)}\n"
+  expect refusal_of(roster)
+    == BadInput { line: 1, reason: "the header has more than one column called same_as" }
+}
+
+test "a heading that only resembles same_as is ignored" {
+  heading = each("same", "same as last year", "same.as", "sameness")
+  expect read_roster("volunteer,status,{heading}\nann,active,\nbob,active,ann\n").links.is_empty()
+}
