@@ -30,15 +30,17 @@
     under.
 15. No answer is ever filed under somebody else.
 16. A roster with no links gives the same reports as one with no `same_as` column.
+17. An invisible character in a heading never changes a report.
 
 ## Other rules
 - Every command requires the roster, so that a withdrawal can't be forgotten. Answers from someone
   who isn't on it stop the run. A withdrawal that matches nobody doesn't, since that volunteer's
   rows may have been erased.
 - Volunteer ids, session labels, headers and the words in cells ignore case and surrounding spaces.
-  Ids, session labels and symbols also ignore invisible characters, such as a zero-width space, and
-  any run of spaces of any kind is one space. An id is printed as it's first spelled in the roster's
-  `volunteer` column, and a session label in lower case.
+  Ids, session labels, headings and symbols also ignore invisible characters, such as a zero-width
+  space, and any run of spaces of any kind is one space. But one outside a cell's quotes is invalid
+  CSV, and stops the run. An id is printed as it's first spelled in the roster's `volunteer` column,
+  and a session label in lower case.
 - An id on the roster, or a session label, is refused if it has a control character or a mark that
   changes the direction of text.
 - If the roster lists someone twice, a withdrawal wins. An active volunteer with no rows is
@@ -59,8 +61,8 @@
 - The first bad row stops the run, with nothing printed but its file, line and fault. Its cells
   aren't quoted. A withdrawn volunteer's row of answers only has to be valid CSV.
 - Cells may be separated by commas, semicolons, tabs or bars: the first of those that gives the
-  header its columns. A column that's read can't be there twice, even an empty `same_as`. Empty rows
-  are skipped.
+  header its columns. A column that's read can't be there twice, under any of its spellings, even an
+  empty `same_as`. Empty rows are skipped.
 - `no color` and `no colour` mean `none`. Codes such as `0`, `NA` and `transparent` are refused.
 - Letters of any script are accepted. Accents count, and `07` and `7` are different symbols.
 - `a` and `A` are one symbol, so a study that compares the two cases needs two registries. `I` is

@@ -33,10 +33,11 @@ or isn't UTF-8, and 3 if output was lost. A closed pipe, as after `| head`, ends
 141.
 
 ## The files
-Both kinds are UTF-8 CSV with a header. Other columns are ignored.
+Both kinds are UTF-8 CSV with a header. Headings ignore case and invisible characters, and other
+columns are ignored.
 
 - **The roster** has `volunteer` and `status`, which is `active` or `withdrawn`. It may also have
-  `same_as`, for people with several ids.
+  `same_as`, for people with several ids, which can be written `same as`, `same-as` or `sameas`.
 - **The answers,** in one file or several, have a row for each trial: `volunteer`, `session` (any
   label), `trial` (its position in the session), `symbol` (a letter or a whole number) and `color`.
   A color is `#rrggbb` in sRGB, `none` for an answer of no color, or empty for a skipped trial.

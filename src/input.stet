@@ -175,10 +175,16 @@ fn is_empty_row(cells: [Text]) -> Bool { cells.all(text => text.is_blank()) }
 // Returns the names in the first row that isn't empty.
 fn read_header(edit reader: csv.Reader) -> List<Text> {
   while reader.next() {
-    if not is_empty_row(reader.row) { return reader.row.map(name => unicode.name_key(name)) }
+    if not is_empty_row(reader.row) { return reader.row.map(heading => column_name(heading)) }
   }
 
   []
+}
+
+// The column of links may be left out, so a near miss would lose them all without an error.
+fn column_name(heading: Str) -> Text {
+  key = spelling.key_of(heading)
+  if key is "same as" | "same-as" | "sameas" { "same_as" } else { key }
 }
 
 const separators: [csv.Separator; 4] = [',', ';', '\t', '|']

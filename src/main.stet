@@ -13,7 +13,7 @@ import ./sheet { Sheet }
 // Scores volunteers' repeated color choices for letters and numbers.
 data Options {
   command: Command,
-  roster: cli.File,  // CSV with the columns volunteer and status (active or withdrawn)
+  roster: cli.File,  // CSV with volunteer, status (active or withdrawn) and optionally same_as
   csv: Bool,  // print CSV instead of aligned columns
   cutoff: Cutoff = assessment.published_cutoff,  // a score must be below this
   chance_percent: Percent = assessment.default_chance_percent,  // and below N percent of chance

@@ -158,6 +158,12 @@ test "a bad command line is refused" with scenarios {
   })
 }
 
+test "the help names each of the roster's columns" with scenarios {
+  with_tool(() => {
+    expect run_command("--help").stdout.contains(each("volunteer,", "status", "same_as"))
+  })
+}
+
 test "a second roster is refused, since it could hide a withdrawal" with scenarios {
   arguments = each(
     "scores --roster roster --roster second first",

@@ -16,7 +16,7 @@ pub fn as_seen(text: Str) -> Text {
   words.filter(word => not word.is_empty()).join(" ")
 }
 
-// Two ids, or two session labels, are the same if their keys are.
+// Two ids, session labels or headings are the same if their keys are.
 pub fn key_of(label: Str) -> Text { unicode.name_key(as_seen(label)) }
 
 // Labels are printed. One with a line break may be other people's rows, caught by a stray quote.
