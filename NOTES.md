@@ -1,9 +1,7 @@
 # Notes
 
 ## Open questions
-- **Does withdrawing one linked id withdraw the whole person?** The ticket doesn't say. It does for
-  now, since rule 5 is about people. So someone whose spare id was marked `withdrawn` only to stop
-  them being counted twice disappears once it's linked, unless it's made `active` again.
+None.
 
 ## Rules that must always hold
 1. An answer of no color is never scored as black, or as any other color.
