@@ -909,3 +909,44 @@ test "links are read under the heading Same As" with scenarios {
       == ["ann,consistent,1,2,23.0,,641.9,", "bob,stable,2,2,15.0,12.5,251.7,"]
   })
 }
+
+test "guesses don't pass as consistent among symbols that were mostly left black" with scenarios {
+  two_black = "A #000000 #000000; B #000000 #000000"
+  three_black = "{two_black}; C #000000 #000000"
+  guesses = "D #e01010 #ff8c00; E #2040e0 #10a0a0"
+  answers = session_rows("ann", "1", "{three_black}; {guesses}")
+    + session_rows("bob", "1", "{three_black}; D #e01010 #d81818; E #2040e0 #2848d8")
+    + session_rows("cat", "1", "{two_black}; {guesses}")
+    + session_rows("dan", "1", "{three_black}; {guesses}")
+    + "dan,1,11,A,none\ndan,1,12,A,none\n"
+  with_tool(() => {
+    // Exactly half of Cat's symbols are black. Dan's answers of no color don't make A less black.
+    expect printed_small("scores --csv", three_active + "dan,active\n", answers) == """
+      volunteer,class,sessions,symbols,within,between,chance,reason
+      ann,indistinct,1,5,107.8,,281.2,mostly one color
+      bob,consistent,1,5,9.2,,311.5,
+      cat,consistent,1,4,134.8,,345.5,
+      dan,indistinct,1,5,107.8,,281.2,mostly one color
+
+      """
+  })
+}
+
+test "a kind that's mostly one color is left out, though the volunteer is consistent"
+    with scenarios {
+  letters = "A #000000 #000000; B #000000 #000000; C #000000 #000000; "
+    + "D #e01010 #ff8c00; E #2040e0 #10a0a0"
+  answers = session_rows("ann", "1", "{letters}; 1 #ffff00 #ffff00; 2 #00a000 #00a000")
+  with_tool(() => {
+    expect printed_small("scores --csv", "ann,active\n", answers).contains("\nann,consistent,")
+    expect printed_small("kinds --csv", "ann,active\n", answers).lines()[1..] == [
+      "ann,letters,indistinct,1,5,107.8,,281.2,mostly one color",
+      "ann,numbers,consistent,1,2,0.0,,246.9,",
+    ]
+
+    totals = csv.rows(printed_small("totals --csv", "ann,active\n", answers), ',')
+    expect totals[1..].map(row => row[0]) == ["1", "2"]
+    expect printed_small("notes --csv", "ann,active\n", answers).lines()[1..]
+      == ["ann,,kind_differs,letters are left out of totals"]
+  })
+}
