@@ -1,6 +1,7 @@
 import random
 import ./answer { Answer }
 import ./color { Rgb }
+import ./naming
 import ./examples { assessed, rainbow, reordered, steady_answers }
 import ./symbol { Symbol }
 
@@ -117,4 +118,51 @@ test "a session that's set aside as a whole isn't scored for a kind" {
   expect (result.overall.usable.size, result.numbers.usable.size) == (1, 1)
   expect result.numbers.class == :consistent
   expect result.letters.outcome == :unscorable(:too_few_symbols)
+}
+
+// Returns any color that doesn't have the same name as this one.
+fn random_unlike(avoided: Rgb, edit rng: random.Rng) -> Rgb {
+  loop {
+    (red, green, blue) = (rng.below(256), rng.below(256), rng.below(256))
+    color = Rgb { red: u8(red), green: u8(green), blue: u8(blue) }
+    if naming.name_of(color) != naming.name_of(avoided) { return color }
+  }
+}
+
+// Of the 26 letters, from exactly half to just short of nearly all.
+type FilledCount = Int where 13 <= it <= 20
+
+test "filling most letters with one color never hides guesses at the rest" (
+  filler: Rgb,
+  filled_count: FilledCount,
+  is_retested: Bool,
+  seed: u32,
+) {
+  var rng = random.new(seed)
+  guess_percent = rng.below(101)
+  own = Map.of(steady_answers("1", "none ".repeat(26), repeats: 1), row => {
+    (row.symbol, if row.trial <= filled_count { filler } else { random_unlike(filler, edit rng) })
+  })
+
+  var answers = steady_answers("1", "none ".repeat(26))
+  if is_retested {
+    answers += reordered(steady_answers("2", "none ".repeat(26)))
+  }
+
+  for edit row in answers {
+    usual = own[row.symbol]
+    is_guess = usual != filler and rng.below(100) < guess_percent
+    row.response = :color(if is_guess { random_unlike(filler, edit rng) } else { usual })
+  }
+
+  result = assessed(answers)
+  :scored(scores) = result.overall.outcome else return
+  rest = result.overall.usable.map(one => {
+    Session { ..one, entries: one.entries.filter(entry => own[entry.symbol] != filler) }
+  })
+
+  are_guesses = agreement.measure(rest, Minimums {}).within >= published_cutoff
+  by_scores = class_of(scores.within, scores.between, scores.chance)
+  is_caught = filled_count > 13 and are_guesses and by_scores is not :inconsistent
+  expect result.overall.class == if is_caught { :indistinct } else { by_scores }
 }
