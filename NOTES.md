@@ -29,6 +29,8 @@ None.
 15. No answer is ever filed under somebody else.
 16. A roster with no links gives the same reports as one with no `same_as` column.
 17. An invisible character in a heading never changes a report.
+18. Leaving most symbols one color never makes guesses at the rest pass as consistent, by
+    README.md's rule for `mostly one color`. That goes for each kind too.
 
 ## Other rules
 - Every command requires the roster, so that a withdrawal can't be forgotten. Answers from someone
@@ -80,6 +82,8 @@ None.
 - A symbol needs as many answers as `--min-picks`, of a color or none, across the scored sessions
   to appear in a volunteer's colors and in the totals. If its kind was scored, those are the
   sessions that were scored for that kind.
+- The reason `mostly one color` is given only where it changed the class. Someone who also fails to
+  beat chance is `indistinct` with no reason.
 - Scores and `chance` are rounded to one decimal place before anything is compared.
 - A number in any script's digits is of the kind `numbers`.
 - A kind with too few symbols never has a `kind_differs` note, since it goes by the overall class.

@@ -95,12 +95,20 @@ symbols in one session, averaged equally over the scored sessions. A score **bea
 strictly below 65 percent of that, comparing the printed values exactly. **The 65 is our own choice,
 and isn't a published figure.** `--chance-percent` takes a whole number from 1 to 100.
 
+Symbols that were all left one color agree perfectly, which can hide guesses at the rest. So a
+scored symbol is called black if more than half of the picks that `within` uses for it are named
+black, and likewise for every name. If more than half of the scored symbols have one name, and there
+are others, `within` is also worked out for those others alone. If that isn't below 135, a class of
+`stable`, `consistent` or `drifting` becomes `indistinct`, with the reason **`mostly one color`**.
+The printed scores and counts are still those of all the symbols. **Leaving exactly half of them one
+color isn't caught.**
+
 | Class | Means |
 |-|-|
 | `stable` | `within` and `between` are both below 135, and both beat chance |
 | `consistent` | `within` is below 135 and beats chance, and there's no `between` |
 | `drifting` | `within` is below 135 and beats chance, but `between` fails either test |
-| `indistinct` | `within` is below 135, but doesn't beat chance |
+| `indistinct` | `within` is below 135, but doesn't beat chance, or is `mostly one color` as above |
 | `inconsistent` | `within` is 135 or more |
 | `unscorable` | No session is left, or all of the volunteer's picks together are nearly one color |
 

@@ -1,5 +1,6 @@
 // Measures how closely repeated picks agree. Lower is more consistent.
 import ./color { Luv }
+import ./naming { ColorName }
 import ./screening { Minimums, completed_entries }
 import ./session { Pick, Session }
 import ./symbol { Symbol }
@@ -47,7 +48,9 @@ fn spread_across(groups: [List<Luv>]) -> F64 {
 }
 
 // The picks for one symbol, with a list for each session that completed it.
-pub type History = List<List<Luv>>
+pub type History = List<List<Pick>>
+
+pub fn points_of(picks: [Pick]) -> List<Luv> { picks.map(pick => pick.point) }
 
 pub fn histories_of(sessions: [Session], minimums: Minimums) -> Map<Symbol, History> {
   group_by_symbol(completed_picks(sessions, minimums))
@@ -55,8 +58,6 @@ pub fn histories_of(sessions: [Session], minimums: Minimums) -> Map<Symbol, Hist
 
 // The picks for one symbol in one session. Scores see only these, and never an answer of no color.
 pub data SymbolPicks { symbol: Symbol, picks: List<Pick> }
-
-fn SymbolPicks.points(self) -> List<Luv> { @picks.map(pick => pick.point) }
 
 // Returns a list for each session.
 fn completed_picks(sessions: [Session], minimums: Minimums) -> List<List<SymbolPicks>> {
@@ -71,9 +72,7 @@ fn completed_picks(sessions: [Session], minimums: Minimums) -> List<List<SymbolP
 fn group_by_symbol(by_session: [List<SymbolPicks>]) -> Map<Symbol, History> {
   var histories = Map<Symbol, History>()
   for completed in by_session {
-    for group in completed {
-      histories.get_or_insert(group.symbol, []).push(group.points())
-    }
+    for group in completed { histories.get_or_insert(group.symbol, []).push(group.picks) }
   }
 
   histories
@@ -82,6 +81,7 @@ fn group_by_symbol(by_session: [List<SymbolPicks>]) -> Map<Symbol, History> {
 pub data Agreement {
   symbols: Size,
   within: Score,
+  within_rest: Score?,  // If most symbols have one name, `within` for any others alone.
   retested_symbols: Size,
   between: Score?,  // This is none if too few symbols were completed in two sessions.
   chance: Score,    // What the same picks would score if they had nothing to do with the symbols.
@@ -95,16 +95,38 @@ pub fn measure(sessions: [Session], minimums: Minimums) -> Agreement {
 
 fn agreement_in(by_session: [List<SymbolPicks>], minimums: Minimums) -> Agreement {
   histories = group_by_symbol(by_session).values()
-  within = histories.map(history => mean(history.map(points => spread(points))))
-  between = histories.filter(history => history.size >= 2).map(history => spread_across(history))
-  chance = by_session.map(completed => spread_across(completed.map(group => group.points())))
+  between = histories
+    .filter(history => history.size >= 2)
+    .map(history => spread_across(history.map(picks => points_of(picks))))
+  chance = by_session.map(groups => spread_across(groups.map(group => points_of(group.picks))))
   Agreement {
-    symbols: within.size,
-    within: score_of(mean(within)),
+    symbols: histories.size,
+    within: within_of(histories),
+    within_rest: within_rest_of(histories),
     retested_symbols: between.size,
     between: if between.size >= minimums.symbols { score_of(mean(between)) } else { none },
     chance: score_of(mean(chance)),
   }
+}
+
+fn within_of(histories: [History]) -> Score {
+  score_of(mean(histories.map(history => mean(history.map(picks => spread(points_of(picks)))))))
+}
+
+// Symbols that were all left one color agree perfectly, which would hide guesses at the rest.
+fn within_rest_of(histories: [History]) -> Score? {
+  common = try ColorName.all.first_where(name => {
+    2 * histories.count(history => is_named(history, name)) > histories.size
+  })
+
+  rest = histories.filter(history => not is_named(history, common))
+  if rest.is_empty() { none } else { within_of(rest) }
+}
+
+// Unlike a symbol's listed color, this sees only the picks that are scored.
+fn is_named(history: History, name: ColorName) -> Bool {
+  2 * history.sum(picks => picks.count(pick => pick.name == name))
+    > history.sum(picks => picks.size)
 }
 
 pub spec fn completed_in(session: Session, minimums: Minimums) -> List<SymbolPicks> {

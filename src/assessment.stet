@@ -24,7 +24,7 @@ pub table Class | counts_in_totals: Bool {
   stable        | true   // Agrees within sessions and between them.
   consistent    | true   // Agrees within sessions, and has no retest to compare.
   drifting      | false  // Agrees within sessions, but not between them.
-  indistinct    | false  // Passes the cutoff, but guessing among the same colors might too.
+  indistinct    | false  // Passes the cutoff, but guessing might too.
   inconsistent  | false
   unscorable    | false
 }
@@ -49,10 +49,25 @@ pub spec fn passes_both_tests(outcome: Outcome, criteria: Criteria) -> Bool {
   worst < criteria.cutoff and is_below_chance(worst, scores, criteria)
 }
 
+// True if the symbols that don't have the usual color would fail the cutoff alone.
+pub spec fn rest_fails(outcome: Outcome, criteria: Criteria) -> Bool {
+  outcome is :scored(scores) and scores.within_rest is some(rest) and rest >= criteria.cutoff
+}
+
+// True if `within` passes both of its tests, but only because most symbols have one color.
+fn is_mostly_one_color(outcome: Outcome, criteria: Criteria) -> Bool {
+  :scored(scores) = outcome else return false
+  rest = scores.within_rest else return false
+  rest >= criteria.cutoff
+    and scores.within < criteria.cutoff
+    and beats_chance(scores.within, scores.chance, criteria.chance_percent)
+}
+
 pub fn classify(outcome: Outcome, criteria: Criteria) -> Class {
   claim (result is :unscorable) == (outcome is :unscorable(_))
-  claim (result is :stable | :consistent) == passes_both_tests(outcome, criteria)
-  claim result.counts_in_totals == passes_both_tests(outcome, criteria)
+  claim (result is :stable | :consistent)
+    == (passes_both_tests(outcome, criteria) and not rest_fails(outcome, criteria))
+  claim result.counts_in_totals == (result is :stable | :consistent)
 
   // Nobody is called stable without a retest.
   claim if result is :stable { outcome is :scored(scores) and scores.between is not none }
@@ -65,12 +80,13 @@ pub fn classify(outcome: Outcome, criteria: Criteria) -> Class {
   claim (result is :indistinct)
     == (outcome is :scored(scores)
       and scores.within < criteria.cutoff
-      and not is_below_chance(scores.within, scores, criteria))
+      and (not is_below_chance(scores.within, scores, criteria) or rest_fails(outcome, criteria)))
 
   Criteria { cutoff, chance_percent, .. } = criteria
   :scored(scores) = outcome else return :unscorable
   if scores.within >= cutoff { return :inconsistent }
   if not beats_chance(scores.within, scores.chance, chance_percent) { return :indistinct }
+  if is_mostly_one_color(outcome, criteria) { return :indistinct }
   between = scores.between else return :consistent
   if between < cutoff and beats_chance(between, scores.chance, chance_percent) {
     :stable
@@ -84,7 +100,8 @@ pub data Verdict {
   usable: List<Session>,  // The sessions that were scored, so an unscorable verdict has none.
   outcome: Outcome,
   class: Class,
-  colors: Palette,  // From the usable sessions.
+  is_mostly_one_color: Bool,  // True if that alone made the class indistinct.
+  colors: Palette,            // From the usable sessions.
 }
 
 pub fn judge(sessions: [Session], criteria: Criteria) -> Verdict {
@@ -105,6 +122,12 @@ pub fn judge(sessions: [Session], criteria: Criteria) -> Verdict {
       and identical(result.colors, palette.palette_of(result.usable, criteria.minimums))
   }
 
+  // Mostly one color is the reason only for an indistinct class that did beat chance.
+  claim result.is_mostly_one_color
+    == (result.class is :indistinct
+      and result.outcome is :scored(scores)
+      and is_below_chance(scores.within, scores, criteria))
+
   // An unscorable verdict has the right reason, and nothing that could be reported or counted.
   claim if result.class is :unscorable { result.usable.is_empty() and result.colors.is_empty() }
   claim (result.outcome == :unscorable(:too_few_symbols))
@@ -118,9 +141,13 @@ pub fn judge(sessions: [Session], criteria: Criteria) -> Verdict {
     :scored(agreement.measure(usable, criteria.minimums))
   }
 
-  class = classify(outcome, criteria)
-  colors = palette.palette_of(usable, criteria.minimums)
-  Verdict { usable, outcome, class, colors }
+  Verdict {
+    class: classify(outcome, criteria),
+    is_mostly_one_color: is_mostly_one_color(outcome, criteria),
+    colors: palette.palette_of(usable, criteria.minimums),
+    usable,
+    outcome,
+  }
 }
 
 pub data Assessment {

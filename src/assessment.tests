@@ -5,8 +5,8 @@ import ./naming
 import ./examples { assessed, rainbow, reordered, steady_answers }
 import ./symbol { Symbol }
 
-fn class_of(within: Score, between: Score?, chance: Score = 400.0) -> Class {
-  scores = Agreement { symbols: 8, within, retested_symbols: 8, between, chance }
+fn class_of(within: Score, between: Score?, chance: Score = 400.0, rest: Score? = none) -> Class {
+  scores = Agreement { symbols: 8, within, within_rest: rest, retested_symbols: 8, between, chance }
   classify(:scored(scores), Criteria {})
 }
 
@@ -29,6 +29,13 @@ test "a score has to be strictly below 65 percent of chance" {
   // The limit here is 65.065, and isn't rounded again.
   expect class_of(65.0, none, chance: 100.1) == :consistent
   expect class_of(65.1, none, chance: 100.1) == :indistinct
+}
+
+test "the rest of a mostly one-color record have to be below the cutoff too" {
+  between: Score? = each(none, 0.0, 200.0)
+  expect class_of(50.0, between, rest: 134.9) == class_of(50.0, between)
+  expect class_of(50.0, between, rest: 135.0) == :indistinct
+  expect class_of(135.0, between, rest: 300.0) == :inconsistent
 }
 
 test "a retest confirms or contradicts the first session" {

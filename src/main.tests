@@ -932,11 +932,12 @@ test "guesses don't pass as consistent among symbols that were mostly left black
   })
 }
 
+const black_and_guessed = "A #000000 #000000; B #000000 #000000; C #000000 #000000; "
+  + "D #e01010 #ff8c00; E #2040e0 #10a0a0"
+
 test "a kind that's mostly one color is left out, though the volunteer is consistent"
     with scenarios {
-  letters = "A #000000 #000000; B #000000 #000000; C #000000 #000000; "
-    + "D #e01010 #ff8c00; E #2040e0 #10a0a0"
-  answers = session_rows("ann", "1", "{letters}; 1 #ffff00 #ffff00; 2 #00a000 #00a000")
+  answers = session_rows("ann", "1", "{black_and_guessed}; 1 #ffff00 #ffff00; 2 #00a000 #00a000")
   with_tool(() => {
     expect printed_small("scores --csv", "ann,active\n", answers).contains("\nann,consistent,")
     expect printed_small("kinds --csv", "ann,active\n", answers).lines()[1..] == [
@@ -948,5 +949,14 @@ test "a kind that's mostly one color is left out, though the volunteer is consis
     expect totals[1..].map(row => row[0]) == ["1", "2"]
     expect printed_small("notes --csv", "ann,active\n", answers).lines()[1..]
       == ["ann,,kind_differs,letters are left out of totals"]
+  })
+}
+
+test "mostly one color isn't the reason for a class that it didn't change" with scenarios {
+  answers = session_rows("ann", "1", black_and_guessed)
+  (option, class) = each(("--chance-percent 30", "indistinct"), ("--cutoff 100", "inconsistent"))
+  with_tool(() => {
+    expect printed_small("scores --csv {option}", "ann,active\n", answers).lines()[1]
+      == "ann,{class},1,5,107.8,,281.2,"
   })
 }

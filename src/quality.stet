@@ -133,7 +133,10 @@ fn kind_findings(volunteer: Assessment) -> Findings {
 // With colors this alike, a low score doesn't show that each symbol has a color of its own.
 fn has_narrow_palette(usable: [Session], criteria: Criteria) -> Bool {
   histories = agreement.histories_of(usable, criteria.minimums).values()
-  centers = histories.map(history => color.center_of(history.flat_map(points => copy points)))
+  centers = histories.map(history => {
+    color.center_of(history.flat_map(picks => agreement.points_of(picks)))
+  })
+
   agreement.score_of(agreement.spread(centers)) < criteria.cutoff
 }
 

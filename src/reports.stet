@@ -74,7 +74,7 @@ fn verdict_cells(verdict: Verdict) -> List<Text> {
       scores.within.text(),
       scores.between.map(between => between.text()) else "",
       scores.chance.text(),
-      "",
+      if verdict.is_mostly_one_color { "mostly one color" } else { "" },
     ]
     :unscorable(flaw) => ["", "", "", "", "", flaw.reason]
   }

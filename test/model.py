@@ -57,6 +57,9 @@ def invent_rows(rng, volunteer, criteria):
     own = {symbol: rng.choice(colors) for symbol in SYMBOLS} | {"A": "#f01010"}
     if rng.random() < 0.1:
         own = {symbol: rng.choice(PALE) for symbol in SYMBOLS}
+    filler, filled = rng.choice(["#000000", "#ffffff", "#1010f0"]), []
+    if rng.random() < 0.15:  # These leave half or more of the symbols one color.
+        filled = rng.sample(SYMBOLS, rng.randint(10, 15))
     error_rate, none_rate = rng.choice([0, 0.1, 0.3, 1]), rng.choice([0, 0, 0.05, 0.3])
     if rng.random() < 0.1:  # These guess, among colors that are close enough to pass the cutoff.
         colors, error_rate = rng.choice([PALE, GRAYS, ["#909090", "#ffffff", "#ffffff"]]), 1
@@ -77,6 +80,8 @@ def invent_rows(rng, volunteer, criteria):
             color = rng.choice(colors) if rng.random() < error_rate else own[symbol]
             if symbol in odd_kind and rng.random() < odd_rate:
                 color = rng.choice(odd_colors)
+            if symbol in filled and rng.random() < 0.97:
+                color = filler
             if habit > 0.85 and rng.random() < 0.85:
                 color = rng.choice(favorites)
             if rng.random() < none_rate:
@@ -215,6 +220,20 @@ def histories_of(usable, criteria):
     return [groups for groups in histories if groups]
 
 
+def within_of(histories):
+    return round(mean(mean(score(combinations(group, 2)) for group in groups)
+                      for groups in histories), 1)
+
+
+def rest_fails(histories, criteria):
+    names = [vote_of(sum(groups, [])) for groups in histories]
+    common, count = Counter(names).most_common(1)[0]
+    if common == "mixed" or not len(names) / 2 < count < len(names):
+        return False
+    rest = [groups for groups, name in zip(histories, names) if name != common]
+    return within_of(rest) >= criteria.cutoff
+
+
 def judge(sessions, criteria):
     full = [s for s in sessions if len(completed(s, criteria)) >= criteria.min_symbols]
     if not full:
@@ -224,13 +243,15 @@ def judge(sessions, criteria):
         return Verdict(["unscorable", "", "", "", "", "", "nearly one color"], [], {})
 
     histories = histories_of(usable, criteria)
-    withins = [mean(score(combinations(group, 2)) for group in groups) for groups in histories]
     betweens = [score(pairs_across(groups)) for groups in histories if len(groups) > 1]
-    within = round(mean(withins), 1)
+    within = within_of(histories)
     between = round(mean(betweens), 1) if len(betweens) >= criteria.min_symbols else None
     chance = round(mean(score(pairs_across(completed(s, criteria).values())) for s in usable), 1)
-    cells = [class_of(within, between, chance, criteria), str(len(usable)), str(len(withins)),
-             f"{within:.1f}", "" if between is None else f"{between:.1f}", f"{chance:.1f}", ""]
+    shown, reason = class_of(within, between, chance, criteria), ""
+    if shown in (*COUNTED, "drifting") and rest_fails(histories, criteria):
+        shown, reason = "indistinct", "mostly one color"
+    cells = [shown, str(len(usable)), str(len(histories)), f"{within:.1f}",
+             "" if between is None else f"{between:.1f}", f"{chance:.1f}", reason]
     answers = {symbol: [c for s in usable for c in s.get(symbol, []) if c] for symbol in SYMBOLS}
     said = {symbol: given for symbol, given in answers.items() if len(given) >= criteria.min_picks}
     return Verdict(cells, usable, said)
@@ -363,7 +384,7 @@ def check(seed, criteria, has_links):
 
     results = {person: assess(relabeled(invented[person], person), criteria) for person in active}
     outcomes = {(result.overall.cells[0], result.overall.cells[-1]) for result in results.values()}
-    assert len(outcomes) == 7, "an outcome wasn't tried"
+    assert len(outcomes) == 8, "an outcome wasn't tried"
     expect_same(report("scores", criteria)[1:],
                 [[volunteer, *result.overall.cells] for volunteer, result in results.items()])
     kinds = [[volunteer, kind, *verdict.cells] for volunteer, result in results.items()
@@ -408,4 +429,4 @@ LINKED_RUNS = [DEFAULTS, Criteria(cutoff=135, min_picks=2, min_symbols=2)]
 notes_seen, outcomes_seen = zip(*(check(seed, criteria, has_links=seed >= len(RUNS))
                                   for seed, criteria in enumerate(RUNS + LINKED_RUNS)))
 assert len(set().union(*notes_seen)) == 13, "a kind of note wasn't tried"
-assert len(set().union(*outcomes_seen)) == 2 * 7, "an outcome wasn't tried for letters or numbers"
+assert len(set().union(*outcomes_seen)) == 2 * 8, "an outcome wasn't tried for letters or numbers"
