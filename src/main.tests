@@ -960,3 +960,21 @@ test "mostly one color isn't the reason for a class that it didn't change" with 
       == "ann,{class},1,5,107.8,,281.2,"
   })
 }
+
+test "two sittings under one label get a note" with scenarios {
+  second = "B #2444dc #2040e0; A #dc1414 #e01010"
+  answers = session_rows("ann", "1", ann_picks)
+    + session_rows("ann", "1", second)
+    + session_rows("bob", "1", bob_picks)
+    + "bob,1,1,B,\n"
+    + session_rows("cat", "1", ann_picks)
+    + session_rows("cat", "2", second)
+  with_tool(() => {
+    expect printed_small("notes --csv", three_active, answers) == """
+      volunteer,session,note,detail
+      ann,1,shared_trials,symbols share trial numbers: this may be two sittings
+      bob,1,blank_trials,1 trial had no answer
+
+      """
+  })
+}
