@@ -1,4 +1,4 @@
-import ./answer { Answer }
+import ./answer { Answer, AnswerCells }
 import ./examples { answers_in, assessed, rainbow, reordered, steady_answers }
 
 fn noted(answers: [Answer]) -> List<Text> {
@@ -51,4 +51,43 @@ test "a palette of pale colors is scored, with a warning" {
   expect noted(steady_answers("1", "{pale} #ffc0cb #a8f8f8")).is_empty()  // These are 143.9 apart.
   expect noted(steady_answers("1", "{pale} #c0c0c0 #d8d8d8"))
     == ["all narrow_palette: different symbols' colors are alike enough to pass the cutoff"]
+}
+
+// These are few, so that short lists often have shared numbers, conflicts, blanks and copies.
+type Choice = Int where 0 <= it <= 2
+data Row { is_retest: Bool, trial: Choice, symbol: Choice, color: Choice? }
+
+fn Row.answer(self) -> Answer {
+  Answer.parse(AnswerCells {
+    session: if @is_retest { "2" } else { "1" },
+    trial: ["1", "2", "3"][@trial],
+    symbol: ["A", "B", "7"][@symbol],
+    color: if @color is some(color) { ["#ff0000", "#0000ff", "none"][color] } else { "" },
+  })
+}
+
+test "a kept session has one note just if two symbols were answered at one trial number" (
+  rows: [Row],
+) {
+  answers = rows.map(row => row.answer())
+  notes = noted(answers)
+  for label in ["1", "2"] {
+    answered = answers.filter(row => row.session == label and row.response is not :blank)
+    is_shared = answered.any(a => answered.any(b => a.trial == b.trial and a.symbol != b.symbol))
+    is_copy = notes.any(note => note.starts_with("{label} copied_session"))
+    expect notes.count(note => note.starts_with("{label} shared_trials"))
+      == Int(is_shared and not is_copy)
+  }
+}
+
+test "shared numbers are noted between conflicts and blanks, even if those trials conflict" {
+  answers = steady_answers("1", rainbow, repeats: 4)
+    + answers_in("1", "A none; B -; Z -")
+    + answers_in("1", "B none")
+    + answers_in("1", "B #ff0000")
+  expect noted(answers)[1..4] == [
+    "1 conflicting_trials: left out 2 trials whose rows disagree",
+    "1 shared_trials: symbols share trial numbers: this may be two sittings",
+    "1 blank_trials: 1 trial had no answer",
+  ]
 }
