@@ -73,7 +73,8 @@ None.
   trial with two different answers is left out, and counts only in `conflicting_trials`.
 - A copied session's only note is `copied_session`. It names the first kept session, by label, that
   has all of the copy's rows with a color. Rows are compared before conflicting trials are left out.
-- Two symbols with the same trial number both count, with no note.
+- The `shared_trials` note comes after `conflicting_trials` and before `blank_trials`. Rows that
+  conflict count toward it, and so do answers of no color.
 - A retest that's all no color is set aside, and contradicts nothing.
 - A retest that's too short for a kind says nothing about that kind, even if it makes the volunteer
   `drifting` overall.

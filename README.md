@@ -81,6 +81,11 @@ That rule has two limits. **Exports that only overlap, or have a corrected color
 they can make someone `stable`. And **of two copies the first label is kept, even if the other has
 more answers of no color.** Those are lost, along with any conflict that they made.
 
+A retest needs a label of its own, or it's scored as part of the first session. So a session gets
+the note `shared_trials` if two different symbols have the same trial number, in rows that aren't
+blank. Both still count, and the note changes no result. **It misses two sittings whose numbers
+don't overlap,** and **numbering each symbol's repeats 1, 2, 3 gets the note too.**
+
 A symbol is **completed** by 3 colors in one session. A session is set aside if it completes fewer
 than 8 symbols, or if its picks for them are **nearly one color**: four in five have the same name,
 or lie within 30 of their median in CIELUV.

@@ -68,11 +68,12 @@ test "colors names each scored volunteer's symbols" with scenarios {
 test "notes explains what was left out" with scenarios {
   with_tool(() => {
     expect printed("notes") == """
-      volunteer  session  note        detail
-      bob        1        no_color    answered no color at least once for I
-      cal        1        one_color   set aside: nearly every pick was the same color
-      cal                 one_color   unscorable: picked nearly one color
-      dee                 no_answers  on the roster, but has no rows
+      volunteer  session  note           detail
+      bob        1        shared_trials  symbols share trial numbers: this may be two sittings
+      bob        1        no_color       answered no color at least once for I
+      cal        1        one_color      set aside: nearly every pick was the same color
+      cal                 one_color      unscorable: picked nearly one color
+      dee                 no_answers     on the roster, but has no rows
 
       """
   })

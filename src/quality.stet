@@ -11,6 +11,7 @@ pub type Kind =
   | copied_session
   | duplicate_rows
   | conflicting_trials
+  | shared_trials
   | blank_trials
   | unshuffled
   | no_color
@@ -57,6 +58,10 @@ fn trial_findings(session: Session) -> Findings {
   if session.conflicting_trials > 0 {
     conflicts = trials(session.conflicting_trials)
     found.push((:conflicting_trials, "left out {conflicts} whose rows disagree"))
+  }
+
+  if session.has_shared_trials {
+    found.push((:shared_trials, "symbols share trial numbers: this may be two sittings"))
   }
 
   if session.blank_trials > 0 {

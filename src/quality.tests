@@ -16,6 +16,7 @@ test "rows that weren't used are accounted for" {
   expect noted(steady_answers("1", rainbow, repeats: 4) + answers_in("1", "A none"))
     == ["1 conflicting_trials: left out 1 trial whose rows disagree"]
   expect noted(clean + answers_in("1", "X none none none; Y #ff0000 none -; Z - -")) == [
+    "1 shared_trials: symbols share trial numbers: this may be two sittings",
     "1 blank_trials: 3 trials had no answer",
     "1 no_color: answered no color at least once for X Y",
     "1 incomplete_symbols: under 3 colors for Y Z",

@@ -25,6 +25,7 @@ pub data Session {
   entries: List<Entry>,  // One for each symbol, in order.
   duplicate_rows: Size = 0,
   conflicting_trials: Size = 0,
+  has_shared_trials: Bool = false,
   blank_trials: Size = 0,
   is_unshuffled: Bool = false,
 }
@@ -121,6 +122,7 @@ fn session_of(rows: [Answer]) -> Session {
     entries,
     duplicate_rows,
     conflicting_trials,
+    has_shared_trials: has_shared_trials(rows),
     blank_trials: trials.count(trial => trial.response is :blank),
   }
 }
@@ -195,6 +197,17 @@ fn entry_of(repeats: [Answer]) -> Entry {
     picks,
     no_color_count: repeats.count(trial => trial.response is :no_color),
   }
+}
+
+// One sitting shows one symbol at each position, so two at the same one suggest two sittings.
+fn has_shared_trials(rows: [Answer]) -> Bool {
+  var shown = Map<Int, Symbol>()
+  for row in rows {
+    if row.response is :blank { continue }
+    if shown.get_or_insert(row.trial, row.symbol) != row.symbol { return true }
+  }
+
+  false
 }
 
 // True if most repeats came straight after the same symbol, when the last pick is easy to recall.

@@ -57,12 +57,12 @@ def invent_rows(rng, volunteer, criteria):
     own = {symbol: rng.choice(colors) for symbol in SYMBOLS} | {"A": "#f01010"}
     if rng.random() < 0.1:
         own = {symbol: rng.choice(PALE) for symbol in SYMBOLS}
-    filler, filled = rng.choice(["#000000", "#ffffff", "#1010f0"]), []
-    if rng.random() < 0.15:  # These leave half or more of the symbols one color.
-        filled = rng.sample(SYMBOLS, rng.randint(10, 15))
     error_rate, none_rate = rng.choice([0, 0.1, 0.3, 1]), rng.choice([0, 0, 0.05, 0.3])
     if rng.random() < 0.1:  # These guess, among colors that are close enough to pass the cutoff.
         colors, error_rate = rng.choice([PALE, GRAYS, ["#909090", "#ffffff", "#ffffff"]]), 1
+    filler, filled = rng.choice(["#000000", "#f01010", "#1010f0"]), []
+    if rng.random() < 0.2:  # These leave half or more of the symbols one color.
+        filled, error_rate = rng.sample(SYMBOLS, rng.randint(10, 15)), rng.choice([0.2, 0.3, 1])
     odd_kind, odd_colors = rng.choice([[], *KINDS.values()]), rng.choice([colors, PALE, GRAYS[:1]])
     for session in "123"[:rng.choice([0, 1, 1, 2, 2, 3])]:
         habit = rng.random()
@@ -91,6 +91,8 @@ def invent_rows(rng, volunteer, criteria):
                 rows.append((volunteer, session, trial, symbol, rng.choice([color, color, "none"])))
             if rng.random() < 0.03:
                 rows.append((volunteer, session, trial, symbol, ""))
+    if rng.random() < 0.05:  # Every sitting was exported as session 1.
+        rows = [(who, "1", *rest) for who, _, *rest in rows]
     for label in rng.sample(["01", "10", "2b", "copy"], rng.choice([0, 0, 0, 1, 3]) if rows else 0):
         rows += exported_again(rng, rows, label)
     return rows
@@ -175,6 +177,9 @@ def session_notes(rows, criteria):
     if conflicts := len(row_counts) - len(trials):
         left_out = with_noun(conflicts, "trial", "trials")
         yield "conflicting_trials", f"left out {left_out} whose rows disagree"
+    answered = {row[2:4] for row in rows if row[4]}
+    if len(answered) > len({trial for trial, _ in answered}):
+        yield "shared_trials", "symbols share trial numbers: this may be two sittings"
     if blanks := sum(trial[4] == "" for trial in trials):
         yield "blank_trials", f"{with_noun(blanks, 'trial', 'trials')} had no answer"
     back_to_back = sum(a[3] == b[3] for a, b in zip(trials, trials[1:]))
@@ -428,5 +433,5 @@ RUNS = [DEFAULTS] * 3 + [
 LINKED_RUNS = [DEFAULTS, Criteria(cutoff=135, min_picks=2, min_symbols=2)]
 notes_seen, outcomes_seen = zip(*(check(seed, criteria, has_links=seed >= len(RUNS))
                                   for seed, criteria in enumerate(RUNS + LINKED_RUNS)))
-assert len(set().union(*notes_seen)) == 13, "a kind of note wasn't tried"
+assert len(set().union(*notes_seen)) == 14, "a kind of note wasn't tried"
 assert len(set().union(*outcomes_seen)) == 2 * 8, "an outcome wasn't tried for letters or numbers"
