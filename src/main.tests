@@ -979,3 +979,28 @@ test "two sittings under one label get a note" with scenarios {
       """
   })
 }
+
+test "an empty row of another width doesn't stop the run" with scenarios {
+  answers = """
+    ann,1,1,A,#e01010
+    ann,1,2,B,#2040e0
+    ,,
+    ann,1,3,A,#d81818
+    ann,1,4,B,#2848d8
+    bob,1,1,A,#10a020
+    \t
+    bob,1,2,B,#ffee20
+    bob,1,3,A,#18a828
+    bob,1,4,B,#f8e828
+    ,,,,,,
+
+    """
+  with_tool(() => {
+    expect printed_small("scores --csv", "ann,active\nbob,active\n \n", answers) == """
+      volunteer,class,sessions,symbols,within,between,chance,reason
+      ann,consistent,1,2,23.0,,641.9,
+      bob,consistent,1,2,11.6,,254.3,
+
+      """
+  })
+}
