@@ -217,28 +217,54 @@ table Clutter | text: Str {
   bars        | "a|b|c|d|e|f|g|h|i|j"
 }
 
+table EmptyCell | text: Str {
+  nothing       | ""
+  space         | " "
+  tabs          | "\t \t"
+  wide_space    | "\u{a0}\u{3000}"
+  quoted        | "\" \""
+}
+
+// It's as wide as the header, unless it has cells of its own.
+data EmptyRow { at: u8, cells: List<EmptyCell>? }
+
 // Adds each column at its position, and then each empty row at its own.
-fn cluttered(text: Str, separator: Str, columns: [(u8, Clutter)], empty_rows: [u8]) -> Text {
+fn cluttered(text: Str, separator: Str, columns: [(u8, Clutter)], empty_rows: [EmptyRow]) -> Text {
   var rows = csv.rows(text, ',')
   for (at, clutter) in columns {
     written = if clutter.text.contains(separator) { "\"{clutter.text}\"" } else { "{clutter.text}" }
     for edit row in rows { row.insert(Int(at) % (row.size + 1), written) }
   }
 
-  for at in empty_rows {
-    rows.insert(Int(at) % (rows.size + 1), List.filled(rows[0].size, ""))
+  width = rows[0].size
+  for empty in empty_rows {
+    cells = empty.cells else List.filled(width, EmptyCell.nothing)
+    rows.insert(Int(empty.at) % (rows.size + 1), cells.map(one => copy one.text))
   }
 
   rows.map(row => row.join(separator)).join("\n")
 }
 
-test "other columns and empty rows change nothing" (columns: [(u8, Clutter)], empty_rows: [u8]) {
+test "other columns and empty rows change nothing" (
+  columns: [(u8, Clutter)],
+  empty_rows: [EmptyRow],
+) {
   answers = header + "ann,1,1,A,#ff0000\nwes,1,1,A,none\nann,2,5,B,\n"
   plain = load(answers)
   for separator in [",", ";", "\t", "|"] {
     var loaded = read_roster(cluttered(roster_text, separator, columns, empty_rows))
     read_answers(edit loaded, cluttered(answers, separator, columns, empty_rows))
     expect (loaded.volunteers, loaded.withdrawn) == (plain.volunteers, plain.withdrawn)
+  }
+}
+
+test "any other row of the wrong width is refused at its own line" (empty_rows: [EmptyRow]) {
+  above = cluttered(roster_text, ",", [], empty_rows) + "\n"
+  for row in ["x", ",,x", " ,\t,.", ";;", "\u{200b}", "\"\n\""] {
+    expect refusal_of("{above}{row}\n,,\n") == BadInput {
+      line: above.count("\n") + 1,
+      reason: "a row has a different number of cells than the header",
+    }
   }
 }
 
