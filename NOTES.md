@@ -28,7 +28,7 @@ None.
     under.
 15. No answer is ever filed under somebody else.
 16. A roster with no links gives the same reports as one with no `same_as` column.
-17. An invisible character in a heading never changes a report.
+17. An invisible character in a heading, or an empty row, never changes a report.
 18. Leaving most symbols one color never makes guesses at the rest pass as consistent, by
     README.md's rule for `mostly one color`. That goes for each kind too.
 
@@ -62,7 +62,10 @@ None.
   aren't quoted. A withdrawn volunteer's row of answers only has to be valid CSV.
 - Cells may be separated by commas, semicolons, tabs or bars: the first of those that gives the
   header its columns. A column that's read can't be there twice, under any of its spellings, even an
-  empty `same_as`. Empty rows are skipped.
+  empty `same_as`.
+- A row whose cells hold only tabs, or spaces of any kind, is empty and is skipped, whatever its
+  width. One that also has zero-width characters or quoted line breaks is skipped only if it's as
+  wide as the header, or above it.
 - `no color` and `no colour` mean `none`. Codes such as `0`, `NA` and `transparent` are refused.
 - Letters of any script are accepted. Accents count, and `07` and `7` are different symbols.
 - `a` and `A` are one symbol, so a study that compares the two cases needs two registries. `I` is

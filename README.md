@@ -34,7 +34,8 @@ or isn't UTF-8, and 3 if output was lost. A closed pipe, as after `| head`, ends
 
 ## The files
 Both kinds are UTF-8 CSV with a header. Headings ignore case and invisible characters, and other
-columns are ignored.
+columns are ignored. So is a row whose cells are empty or hold only spaces or tabs, whatever its
+width. Any other row has to be as wide as the header.
 
 - **The roster** has `volunteer` and `status`, which is `active` or `withdrawn`. It may also have
   `same_as`, for people with several ids, which can be written `same as`, `same-as` or `sameas`.

@@ -152,6 +152,7 @@ fn for_each_row(text: Str, kind: FileKind, handle: fn(Row) fails BadInput) {
     while reader.next() {
       row = Row { line: reader.line, names, cells: reader.row }
       if row.cells.size != names.size {
+        if has_only_spaces(row.cells) { continue }
         fail bad_row(row, "a row has a different number of cells than the header")
       }
 
@@ -171,6 +172,11 @@ fn bad_row(row: Row, reason: Str) -> BadInput { BadInput { line: row.line, reaso
 
 // Spreadsheets export an empty row as a line of separators.
 fn is_empty_row(cells: [Text]) -> Bool { cells.all(text => text.is_blank()) }
+
+// True if the cells hold nothing but tabs and spaces of any kind. Such a row may have any width.
+fn has_only_spaces(cells: [Text]) -> Bool {
+  cells.all(text => text.chars.all(c => c == '\t' or (c.is_space() and not c.is_unsafe_to_print())))
+}
 
 // Returns the names in the first row that isn't empty.
 fn read_header(edit reader: csv.Reader) -> List<Text> {
