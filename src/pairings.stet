@@ -3,6 +3,8 @@
 // Chance means that a color is as popular for this symbol as it is across all symbols, or for the
 // median symbol if that's more. So if everyone likes red for a third of their letters, a third of
 // the As being red isn't news, even if red is rarer overall because 0 is always white.
+part proofs/pairings
+
 import ./naming { ColorName }
 import ./palette { Association }
 import ./statistics { Draw }
@@ -35,21 +37,24 @@ fn Pairing.leads_by_a_tenth(self) -> Bool {
   10 * @count * @votes.total >= 11 * @votes.drawn * @votes.marked
 }
 
+spec fn named_in(tally: Tally) -> Int { tally.votes.count(one => one is :named(_)) }
+
+spec fn votes_for(color: ColorName, tally: Tally) -> Int {
+  tally.votes.count(one => one == :named(color))
+}
+
 // True if at least half of the symbols that have a named vote have less of this color than `part`
 // in `whole`.
 spec fn is_above_median(part: Int, whole: Int, color: ColorName, tallies: [Tally]) -> Bool {
-  voted = tallies.filter(tally => tally.votes.count(one => one is :named(_)) > 0)
-  below = voted.count(tally => {
-    tally.votes.count(one => one == :named(color)) * whole
-      < part * tally.votes.count(one => one is :named(_))
-  })
-
-  2 * below >= voted.size
+  opaque
+  voted = tallies.filter(tally => named_in(tally) > 0)
+  2 * voted.count(tally => votes_for(color, tally) * whole < part * named_in(tally)) >= voted.size
 }
 
 // True if it's the color's votes, or the median share of `total` rounded down, whichever is more.
 spec fn is_baseline(marked: Int, total: Int, color: ColorName, tallies: [Tally]) -> Bool {
-  overall = tallies.sum(tally => tally.votes.count(one => one == :named(color)))
+  opaque
+  overall = tallies.sum(tally => votes_for(color, tally))
   marked >= overall
     and is_above_median(marked + 1, total, color, tallies)
     and (marked == overall or not is_above_median(marked, total, color, tallies))
@@ -83,7 +88,7 @@ pub fn recurring(tallies: [Tally]) -> List<Pairing> {
 
   // Nor is anything that's within its color's share of all the named votes.
   claim every pairing in result {
-    overall = tallies.sum(tally => tally.votes.count(one => one == :named(pairing.color)))
+    overall = tallies.sum(tally => votes_for(pairing.color, tally))
     pairing.count * pairing.votes.total > overall * pairing.votes.drawn
   }
 
@@ -107,9 +112,19 @@ pub fn recurring(tallies: [Tally]) -> List<Pairing> {
   // Those numbers are the registry's own.
   claim every pairing in result { is_counted_from(pairing, tallies) }
 
-  every_pairing(tallies).filter(pairing => {
+  listed = every_pairing(tallies).filter(pairing => {
     pairing.leads_by_more_than_one() and pairing.leads_by_a_tenth() and pairing.q_value < q_limit
   })
+
+  prove every pairing in listed {
+    overall = tallies.sum(tally => votes_for(pairing.color, tally))
+    is_above_median(pairing.count, pairing.votes.drawn, pairing.color, tallies)
+      and pairing.count * pairing.votes.total > overall * pairing.votes.drawn
+  } by {
+    lead_beats_both(pairing.count, pairing.votes, pairing.color, tallies)
+  }
+
+  listed
 }
 
 // Pairings that nobody chose are included, since they were looked at and so count as tests.
@@ -156,5 +171,21 @@ fn baseline(color: ColorName, total: Size, tallies: [Tally]) -> Size {
   // Rounding down keeps the shares in order, so it can come before the median.
   voted = tallies.filter(tally => named_votes(tally) > 0)
   scaled = voted.map(tally => tally.count_of(:named(color)) * total / named_votes(tally))
-  max(tallies.sum(tally => tally.count_of(:named(color))), statistics.lower_median(scaled))
+  overall = tallies.sum(tally => tally.count_of(:named(color)))
+  prove identical(voted, tallies.filter(tally => named_in(tally) > 0))
+  prove overall == tallies.sum(tally => votes_for(color, tally))
+  prove every at, tally in voted {
+    scaled[at] == votes_for(color, tally) * total / named_in(tally)
+  } by {
+    prove tally.count_of(:named(color)) == votes_for(color, tally)
+    prove named_votes(tally) == named_in(tally)
+    prove scaled[at] == tally.count_of(:named(color)) * total / named_votes(tally)
+  }
+
+  median = statistics.lower_median(scaled)
+  marked = max(overall, median)
+  prove scaled.count(votes => votes < marked + 1) >= scaled.count(votes => votes <= median)
+  proof rounding_keeps_order(marked, total, color, tallies, scaled)
+  proof rounding_keeps_order(marked + 1, total, color, tallies, scaled)
+  marked
 }
