@@ -168,11 +168,12 @@ look like pairings. **The median helps with that only while most symbols have no
 ## What's proved, and what's tested
 The proofs start from the rows as they were read, and cover every setting of the options, in any run
 that finishes. These steps are **only tested,** and the rules below depend on them:
-- **Reading.** That every row and cell is read as written, including each withdrawal and link, and
-  that stray quotes are caught. Also which spellings are the same id, session or symbol, and which
-  symbols are numbers.
+- **Reading.** That every row and cell is read as written, including each withdrawal and link, that
+  empty rows are skipped, and that stray quotes are caught. Also which spellings are the same
+  heading, id, session or symbol, and which symbols are numbers.
 - **Arithmetic.** The colors' names, medians and distances, the scores and `chance`, and a pairing's
-  `expected`, `p` and `q`. Also whether a retest has enough symbols to give a `between`.
+  `expected`, `p` and `q`. Also gathering each scored symbol's picks from its sessions, and whether
+  a retest has enough symbols to give a `between`.
 - **The command line.** That each command runs its own report, with the files and options given, and
   that a second roster is refused.
 - **Printing.** The notes, the error messages and their line numbers, and most cells of the reports,
@@ -195,6 +196,9 @@ Given those, this is **proved:**
   for too few symbols. Everyone else is scored from just the sessions that weren't set aside.
 - **Classes.** Each class is the one that the table of classes gives. So nobody, and no kind, is
   stable or consistent unless each score beats chance.
+- **Mostly one color.** The other symbols are scored alone exactly when more than half of the scored
+  symbols have one name, but not all. Nobody, and no kind, is then stable, consistent or drifting
+  unless that score is below the cutoff.
 - **Kinds.** Letters and numbers are each judged by the same rules, from just their own symbols.
   Each symbol gets the class and color that the table of kinds gives. So a kind whose picks all have
   one name is never scored, though it can still be counted if it has too few symbols.
@@ -210,9 +214,11 @@ Given those, this is **proved:**
   number only in leading zeros, even through a link. That good rosters are accepted is only tested.
 - **Totals.** A volunteer is counted once for a symbol, under their own color, if that color's class
   is stable or consistent. Nobody else is counted. Each symbol that has anyone counted gets one row.
-- **Pairings.** Of the pairings that are considered, just those are listed that have `q` below 0.05,
-  and beat `expected` by more than one volunteer and by a tenth. They use the same counts as the
-  totals. That every symbol is considered with every color is only tested.
+- **Pairings.** Of the pairings that are considered, just those are listed that have `q` below
+  0.04995, and beat `expected` by more than one volunteer and by a tenth. They use the same counts
+  as the totals, and the baseline above. So a listed color's share of its symbol is above both its
+  overall share and the median symbol's. That every symbol is considered with every color is only
+  tested, and so is that 0.04995 is the first `q` to print as 0.0500.
 
 src/rules.stet states the rules about scoring from a volunteer's rows to their result, and the other
 claims are beside the code. Overflow, indexes and `require` lines that the compiler doesn't prove

@@ -52,7 +52,7 @@ pub type History = List<List<Pick>>
 
 pub fn points_of(picks: [Pick]) -> List<Luv> { picks.map(pick => pick.point) }
 
-pub fn histories_of(sessions: [Session], minimums: Minimums) -> Map<Symbol, History> {
+pub fn histories_of(sessions: [Session], minimums: Minimums) -> List<History> {
   group_by_symbol(completed_picks(sessions, minimums))
 }
 
@@ -69,13 +69,13 @@ fn completed_picks(sessions: [Session], minimums: Minimums) -> List<List<SymbolP
   })
 }
 
-fn group_by_symbol(by_session: [List<SymbolPicks>]) -> Map<Symbol, History> {
+fn group_by_symbol(by_session: [List<SymbolPicks>]) -> List<History> {
   var histories = Map<Symbol, History>()
   for completed in by_session {
     for group in completed { histories.get_or_insert(group.symbol, []).push(group.picks) }
   }
 
-  histories
+  histories.values()
 }
 
 pub data Agreement {
@@ -90,11 +90,16 @@ pub data Agreement {
 // The sessions have to be usable ones, and at least one. Each symbol weighs the same in a score,
 // and each session weighs the same in the chance level.
 pub fn measure(sessions: [Session], minimums: Minimums) -> Agreement {
+  claim if rest_of(histories_of(sessions, minimums)) returns rest {
+    if rest.is_empty() { result.within_rest is none } else { result.within_rest == within_of(rest) }
+  }
+
   agreement_in(completed_picks(sessions, minimums), minimums)
 }
 
 fn agreement_in(by_session: [List<SymbolPicks>], minimums: Minimums) -> Agreement {
-  histories = group_by_symbol(by_session).values()
+  histories = group_by_symbol(by_session)
+  rest = rest_of(histories)
   between = histories
     .filter(history => history.size >= 2)
     .map(history => spread_across(history.map(picks => points_of(picks))))
@@ -102,31 +107,70 @@ fn agreement_in(by_session: [List<SymbolPicks>], minimums: Minimums) -> Agreemen
   Agreement {
     symbols: histories.size,
     within: within_of(histories),
-    within_rest: within_rest_of(histories),
+    within_rest: if rest.is_empty() { none } else { within_of(rest) },
     retested_symbols: between.size,
     between: if between.size >= minimums.symbols { score_of(mean(between)) } else { none },
     chance: score_of(mean(chance)),
   }
 }
 
-fn within_of(histories: [History]) -> Score {
+pub fn within_of(histories: [History]) -> Score {
   score_of(mean(histories.map(history => mean(history.map(picks => spread(points_of(picks)))))))
 }
 
-// Symbols that were all left one color agree perfectly, which would hide guesses at the rest.
-fn within_rest_of(histories: [History]) -> Score? {
-  common = try ColorName.all.first_where(name => {
-    2 * histories.count(history => is_named(history, name)) > histories.size
-  })
+// True if more than half of the symbol's picks have this name.
+spec fn has_name(history: History, name: ColorName) -> Bool {
+  picks = history.flat_map(session => session)
+  2 * picks.count(pick => pick.name == name) > picks.size
+}
 
-  rest = histories.filter(history => not is_named(history, common))
-  if rest.is_empty() { none } else { within_of(rest) }
+// True if more than half of the symbols have this name, but not all of them.
+spec fn are_mostly(name: ColorName, histories: [History]) -> Bool {
+  count = histories.count(history => has_name(history, name))
+  2 * count > histories.size and count < histories.size
+}
+
+// If most symbols have one name, returns the others. Symbols that were all left one color agree
+// perfectly, which would hide guesses at these.
+pub fn rest_of(histories: [History]) -> List<History> {
+  claim result.is_empty() == every name: ColorName { not are_mostly(name, histories) }
+  claim every name: ColorName {
+    if are_mostly(name, histories) {
+      identical(result, histories.filter(history => not has_name(history, name)))
+    }
+  }
+
+  names = histories.map(history => name_of(history))
+  prove every name: ColorName {
+    names.count(one => one == name) == histories.count(history => has_name(history, name))
+  }
+
+  common = majority(names) else return []
+  rest = histories.filter(history => name_of(history) != common)
+  prove identical(rest, histories.filter(history => not has_name(history, common)))
+  prove are_mostly(common, histories) == not rest.is_empty()
+  prove every name: ColorName { name == common or not are_mostly(name, histories) }
+  rest
 }
 
 // Unlike a symbol's listed color, this sees only the picks that are scored.
-fn is_named(history: History, name: ColorName) -> Bool {
-  2 * history.sum(picks => picks.count(pick => pick.name == name))
-    > history.sum(picks => picks.size)
+fn name_of(history: History) -> ColorName? {
+  claim every name: ColorName { (result == name) == has_name(history, name) }
+
+  picks = history.flat_map(session => copy session)
+  majority(picks.map(pick => some(pick.name)))
+}
+
+fn majority(names: [ColorName?]) -> ColorName? {
+  claim every name: ColorName {
+    (result == name) == (2 * names.count(one => one == name) > names.size)
+  }
+
+  for name in ColorName.all {
+    if 2 * names.count(one => one == name) > names.size { return name }
+  }
+
+  none
 }
 
 pub spec fn completed_in(session: Session, minimums: Minimums) -> List<SymbolPicks> {

@@ -65,9 +65,9 @@ fn is_mostly_one_color(outcome: Outcome, criteria: Criteria) -> Bool {
 
 pub fn classify(outcome: Outcome, criteria: Criteria) -> Class {
   claim (result is :unscorable) == (outcome is :unscorable(_))
-  claim (result is :stable | :consistent)
-    == (passes_both_tests(outcome, criteria) and not rest_fails(outcome, criteria))
-  claim result.counts_in_totals == (result is :stable | :consistent)
+  spec passes = passes_both_tests(outcome, criteria) and not rest_fails(outcome, criteria)
+  claim (result is :stable | :consistent) == passes
+  claim result.counts_in_totals == passes
 
   // Nobody is called stable without a retest.
   claim if result is :stable { outcome is :scored(scores) and scores.between is not none }

@@ -137,7 +137,7 @@ fn kind_findings(volunteer: Assessment) -> Findings {
 
 // With colors this alike, a low score doesn't show that each symbol has a color of its own.
 fn has_narrow_palette(usable: [Session], criteria: Criteria) -> Bool {
-  histories = agreement.histories_of(usable, criteria.minimums).values()
+  histories = agreement.histories_of(usable, criteria.minimums)
   centers = histories.map(history => {
     color.center_of(history.flat_map(picks => agreement.points_of(picks)))
   })

@@ -1,7 +1,7 @@
 // NOTES.md's rules about scoring, stated all the way from a volunteer's rows to their result.
 part proofs/blanks, proofs/kinds, proofs/rules
 
-import ./agreement { SymbolPicks, completed_in }
+import ./agreement { SymbolPicks, completed_in, histories_of, rest_of, within_of }
 import ./answer { Answer }
 import ./assessment { Assessment, Criteria, ListedColor, Verdict, assess, judge }
 import ./naming { ColorName }
@@ -26,7 +26,10 @@ pub spec fn have_same_scores(a: Assessment, b: Assessment) -> Bool {
 }
 
 pub spec fn score_alike(a: Verdict, b: Verdict) -> Bool {
-  a.outcome == b.outcome and a.class == b.class and a.usable.size == b.usable.size
+  a.outcome == b.outcome
+    and a.class == b.class
+    and a.is_mostly_one_color == b.is_mostly_one_color
+    and a.usable.size == b.usable.size
 }
 
 // Rule 1. Adding or removing blanks, or answers of no color on other trials, changes no score.
@@ -267,9 +270,25 @@ pub proof fn one_color_kind_is_unscorable(
   if assess(volunteer, criteria) returns assessed {
     prove every one in assessed.overall.usable { has_only(name, kind, one) } by {
       picks_come_from_rows(one, assessed.sessions, without_copies(volunteer.answers))
+      chosen_picks_have_name(one, kind, name, without_copies(volunteer.answers))
     }
 
     one_name_is_unscorable(name, kind, assessed.overall.usable, criteria)
+  }
+}
+
+// Rule 18. If most scored symbols have one name, nobody, and no kind, is stable, consistent or
+// drifting unless the other symbols pass the cutoff alone.
+pub proof fn one_color_hides_no_guesses(volunteer: Volunteer, criteria: Criteria) {
+  claim if assess(volunteer, criteria) returns assessed {
+    every verdict in [assessed.overall, assessed.letters, assessed.numbers] {
+      if verdict.class is :stable | :consistent | :drifting
+          and rest_of(histories_of(verdict.usable, criteria.minimums)) returns rest
+          and not rest.is_empty()
+          and within_of(rest) returns score {
+        score < criteria.cutoff
+      }
+    }
   }
 }
 

@@ -120,6 +120,23 @@ spec fn has_only(name: ColorName, kind: SymbolKind, one: Session) -> Bool {
   }
 }
 
+proof fn chosen_picks_have_name(
+  one: Session,
+  kind: SymbolKind,
+  name: ColorName,
+  answers: [Answer],
+) {
+  require every row in answers {
+    if row.symbol.kind() == kind and row.response is :color(color) { naming.name_of(color) == name }
+  }
+
+  require every entry in one.entries {
+    every pick in entry.picks { was_chosen(pick, entry.symbol, answers) }
+  }
+
+  claim has_only(name, kind, one)
+}
+
 proof fn one_name_is_unscorable(
   name: ColorName,
   kind: SymbolKind,
