@@ -268,11 +268,12 @@ pub proof fn one_color_kind_is_unscorable(
   }
 
   if assess(volunteer, criteria) returns assessed {
-    prove every one in assessed.overall.usable { has_only(name, kind, one) } by {
+    prove every one in assessed.sessions { has_only(name, kind, one) } by {
       picks_come_from_rows(one, assessed.sessions, without_copies(volunteer.answers))
       chosen_picks_have_name(one, kind, name, without_copies(volunteer.answers))
     }
 
+    prove every one in assessed.overall.usable { has_only(name, kind, one) }
     one_name_is_unscorable(name, kind, assessed.overall.usable, criteria)
   }
 }
