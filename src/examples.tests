@@ -43,6 +43,8 @@ pub fn assessed(answers: [Answer]) -> Assessment {
   assessment.assess(Volunteer { id: "ann", answers: copy answers }, Criteria {})
 }
 
+pub const roster_header = "volunteer,status\n"
+pub const linked_header = "volunteer,status,same_as\n"
 pub const answers_header = "volunteer,session,trial,symbol,color\n"
 
 pub fn csv_rows(id: Str, answers: [Answer]) -> Text {

@@ -4,176 +4,134 @@ import random
 import tasks
 import unicode
 import server/scenarios { CommandResult, run_command, start_command, write_file }
-import ./examples { answers_header, answers_in, csv_rows, rainbow, reordered, steady_answers }
-
-const roster_text = """
-  volunteer,status
-  dee,active
-  ann,active
-  wes,withdrawn
-  bob,active
-  cal,active
-  """
-
-// Ann is retested, Bob wavers on H, Cal picks only black, Dee never began, and Wes has withdrawn.
-fn first_answers() -> Text {
-  bob = steady_answers("1", rainbow.replace("#000000", ""))
-    + answers_in("1", "H #000000 #ffffff #ffffff; I none none none")
-  answers_header
-    + csv_rows("ann", steady_answers("1", rainbow))
-    + csv_rows("bob", bob)
-    + csv_rows("cal", steady_answers("1", "#000000 ".repeat(8)))
-    + csv_rows("wes", steady_answers("1", rainbow + " #ff0000 none"))
+import ./examples {
+  answers_header, answers_in, csv_rows, linked_header, rainbow, roster_header, steady_answers,
 }
+import ./studies { all_active, all_commands, sample_study, small_study }
 
-fn with_tool(scene: fn()) {
-  scenarios.run(main, autostart: false, () => {
-    write_file("roster", roster_text)
-    write_file("first", first_answers())
-    write_file("retest", answers_header + csv_rows("ann", reordered(steady_answers("2", rainbow))))
-    scene()
-  })
-}
-
-// Runs a report on the files above, and returns what it printed.
-fn printed(command: Str) -> Text {
-  result = run_command("{command} --roster roster first retest")
-  expect (result.exit_code, result.stderr) == (0, "")
-  result.stdout
-}
+// Only this file can name `main`. The other tests reach it through studies.tests.
+pub fn with_tool(scene: fn()) { scenarios.run(main, autostart: false, scene) }
 
 test "scores lists each active volunteer" with scenarios {
-  with_tool(() => {
-    expect printed("scores") == """
-      volunteer  class       sessions  symbols  within  between  chance  reason
-      ann        stable             2        8     0.0      0.0   441.4
-      bob        consistent         1        8    25.0            435.9
-      cal        unscorable                                              nearly one color
-      dee        unscorable                                              too few symbols
+  expect sample_study().report("scores") == """
+    volunteer  class       sessions  symbols  within  between  chance  reason
+    ann        stable             2        8     0.0      0.0   441.4
+    bob        consistent         1        8    25.0            435.9
+    cal        unscorable                                              nearly one color
+    dee        unscorable                                              too few symbols
 
-      """
-  })
+    """
 }
 
 test "colors names each scored volunteer's symbols" with scenarios {
-  with_tool(() => {
-    lines = csv.rows(printed("colors --csv"), ',').map(cells => cells.join(","))
-    expect lines.size == 1 + 8 + 9
-    expect lines[..2]
-      == ["volunteer,class,symbol,color,typical,answers", "ann,stable,A,red,#ff0000,6"]
-    expect lines[16..] == ["bob,consistent,H,white,#ffffff,3", "bob,consistent,I,none,,3"]
-  })
+  lines = csv.rows(sample_study().report("colors --csv"), ',').map(cells => cells.join(","))
+  expect lines.size == 1 + 8 + 9
+  expect lines[..2]
+    == ["volunteer,class,symbol,color,typical,answers", "ann,stable,A,red,#ff0000,6"]
+  expect lines[16..] == ["bob,consistent,H,white,#ffffff,3", "bob,consistent,I,none,,3"]
 }
 
 test "notes explains what was left out" with scenarios {
-  with_tool(() => {
-    expect printed("notes") == """
-      volunteer  session  note           detail
-      bob        1        shared_trials  symbols share trial numbers: this may be two sittings
-      bob        1        no_color       answered no color at least once for I
-      cal        1        one_color      set aside: nearly every pick was the same color
-      cal                 one_color      unscorable: picked nearly one color
-      dee                 no_answers     on the roster, but has no rows
+  expect sample_study().report("notes") == """
+    volunteer  session  note           detail
+    bob        1        shared_trials  symbols share trial numbers: this may be two sittings
+    bob        1        no_color       answered no color at least once for I
+    cal        1        one_color      set aside: nearly every pick was the same color
+    cal                 one_color      unscorable: picked nearly one color
+    dee                 no_answers     on the roster, but has no rows
 
-      """
-  })
+    """
 }
 
 test "totals counts each consistent volunteer once, even if a file is named twice" with scenarios {
-  with_tool(() => {
-    expect printed(each("totals --csv", "totals --csv first retest")) == """
-      symbol,volunteers,red,orange,yellow,green,blue,purple,pink,brown,black,gray,white,none,mixed
-      A,2,2,0,0,0,0,0,0,0,0,0,0,0,0
-      B,2,0,2,0,0,0,0,0,0,0,0,0,0,0
-      C,2,0,0,2,0,0,0,0,0,0,0,0,0,0
-      D,2,0,0,0,2,0,0,0,0,0,0,0,0,0
-      E,2,0,0,0,0,2,0,0,0,0,0,0,0,0
-      F,2,0,0,0,0,0,2,0,0,0,0,0,0,0
-      G,2,0,0,0,0,0,0,2,0,0,0,0,0,0
-      H,2,0,0,0,0,0,0,0,0,1,0,1,0,0
-      I,1,0,0,0,0,0,0,0,0,0,0,0,1,0
+  command = each("totals --csv", "totals --csv answers0 answers1")
+  expect sample_study().report(command) == """
+    symbol,volunteers,red,orange,yellow,green,blue,purple,pink,brown,black,gray,white,none,mixed
+    A,2,2,0,0,0,0,0,0,0,0,0,0,0,0
+    B,2,0,2,0,0,0,0,0,0,0,0,0,0,0
+    C,2,0,0,2,0,0,0,0,0,0,0,0,0,0
+    D,2,0,0,0,2,0,0,0,0,0,0,0,0,0
+    E,2,0,0,0,0,2,0,0,0,0,0,0,0,0
+    F,2,0,0,0,0,0,2,0,0,0,0,0,0,0
+    G,2,0,0,0,0,0,0,2,0,0,0,0,0,0
+    H,2,0,0,0,0,0,0,0,0,1,0,1,0,0
+    I,1,0,0,0,0,0,0,0,0,0,0,0,1,0
 
-      """
-  })
+    """
 }
 
 test "pairings lists what recurs across volunteers" with scenarios {
-  with_tool(() => {
-    write_file("roster", roster_text + "\neve,active\n")
-    write_file("more", answers_header + csv_rows("eve", steady_answers("1", rainbow)))
+  var study = sample_study()
+  study.roster += "\neve,active\n"
+  study.answers.push(answers_header + csv_rows("eve", steady_answers("1", rainbow)))
 
-    // For A, p is 1 in the 2,024 ways to choose 3 of 24 votes, and ties for seventh of 88 tests.
-    expect printed("pairings more") == """
-      symbol  color   volunteers  out_of  expected       p       q
-      A       red              3       3       0.4  0.0005  0.0062
-      B       orange           3       3       0.4  0.0005  0.0062
-      C       yellow           3       3       0.4  0.0005  0.0062
-      D       green            3       3       0.4  0.0005  0.0062
-      E       blue             3       3       0.4  0.0005  0.0062
-      F       purple           3       3       0.4  0.0005  0.0062
-      G       pink             3       3       0.4  0.0005  0.0062
+  // For A, p is 1 in the 2,024 ways to choose 3 of 24 votes, and ties for seventh of 88 tests.
+  expect study.report("pairings") == """
+    symbol  color   volunteers  out_of  expected       p       q
+    A       red              3       3       0.4  0.0005  0.0062
+    B       orange           3       3       0.4  0.0005  0.0062
+    C       yellow           3       3       0.4  0.0005  0.0062
+    D       green            3       3       0.4  0.0005  0.0062
+    E       blue             3       3       0.4  0.0005  0.0062
+    F       purple           3       3       0.4  0.0005  0.0062
+    G       pink             3       3       0.4  0.0005  0.0062
 
-      """
-  })
+    """
 }
 
 test "every report is as if a withdrawn volunteer had never joined" with scenarios {
-  command = each("scores", "kinds", "colors", "notes", "totals", "pairings")
-  with_tool(() => {
-    before = printed(command)
-    write_file("roster", roster_text.replace("wes,withdrawn", "wes,active"))
-    expect printed(command) != before
+  command = each(all_commands)
+  var study = sample_study()
+  before = study.report(command)
+  study.roster = study.roster.replace("wes,withdrawn", "wes,active")
+  expect study.report(command) != before
 
-    write_file("roster", roster_text.replace("wes,withdrawn", ""))
-    others = first_answers().lines().filter(line => not line.starts_with("wes,")).join("\n")
-    write_file("first", others)
-    expect printed(command) == before
-  })
+  study.roster = study.roster.replace("wes,active", "")
+  study.answers[0] = study.answers[0].lines().filter(row => not row.starts_with("wes,")).join("\n")
+  expect study.report(command) == before
 }
 
 test "the criteria can be changed" with scenarios {
-  with_tool(() => {
-    expect printed("scores --csv --cutoff 25").contains("\nbob,inconsistent,1,8,25.0,,435.9,\n")
-    expect printed("scores --csv --min-symbols 9").contains("\nann,unscorable,,,,,,too few")
-    expect printed("scores --csv --min-picks 4").contains("\nann,unscorable,,,,,,too few")
-  })
+  study = sample_study()
+  expect study.report("scores --csv --cutoff 25").contains("\nbob,inconsistent,1,8,25.0,,435.9,\n")
+  expect study.report("scores --csv --min-symbols 9").contains("\nann,unscorable,,,,,,too few")
+  expect study.report("scores --csv --min-picks 4").contains("\nann,unscorable,,,,,,too few")
 }
 
 test "an id can't run as a formula" with scenarios {
-  with_tool(() => {
-    write_file("roster", roster_text + "\n=1+1,active\n")
-    expect printed("scores --csv").contains("'=1+1")
-  })
+  var study = sample_study()
+  study.roster += "\n=1+1,active\n"
+  expect study.report("scores --csv").contains("'=1+1")
 }
 
 test "a bad command line is refused" with scenarios {
-  with_tool(() => {
+  sample_study().with_files(() => {
     for options in ["--min-picks 1", "--min-symbols 1", "--cutoff 0", "--cutoff nan"] {
-      expect run_command("scores --roster roster first {options}").exit_code == 2
+      expect run_command("scores --roster roster answers0 {options}").exit_code == 2
     }
 
-    expect run_command("scores --roster roster first --cutoff 100 --cutoff 135").exit_code == 2
-    expect run_command("scores first").exit_code == 2
+    expect run_command("scores --roster roster answers0 --cutoff 100 --cutoff 135").exit_code == 2
+    expect run_command("scores answers0").exit_code == 2
     expect run_command("scores --roster roster").exit_code == 2
     expect run_command("--help").stdout.contains("usage")
   })
 }
 
 test "the help names each of the roster's columns" with scenarios {
-  with_tool(() => {
+  sample_study().with_files(() => {
     expect run_command("--help").stdout.contains(each("volunteer,", "status", "same_as"))
   })
 }
 
 test "a second roster is refused, since it could hide a withdrawal" with scenarios {
   arguments = each(
-    "scores --roster roster --roster second first",
-    "scores --roster=second first --roster=roster",
-    "--roster roster scores --roster second first",
+    "scores --roster roster --roster second answers0",
+    "scores --roster=second answers0 --roster=roster",
+    "--roster roster scores --roster second answers0",
   )
 
-  with_tool(() => {
-    write_file("second", roster_text.replace("wes,withdrawn", "wes,active"))
+  sample_study().with_files(() => {
+    write_file("second", sample_study().roster.replace("wes,withdrawn", "wes,active"))
     expect run_command(arguments) == CommandResult {
       exit_code: 2,
       stderr: "colorscore: --roster was given twice (see --help)\n",
@@ -182,38 +140,39 @@ test "a second roster is refused, since it could hide a withdrawal" with scenari
 }
 
 test "a bad file stops the run before anything is printed" with scenarios {
-  with_tool(() => {
+  sample_study().with_files(() => {
     write_file("bad", answers_header + "ann,3,1,A,mauve\n")
-    expect run_command("scores --roster roster first bad") == CommandResult {
+    expect run_command("scores --roster roster answers0 bad") == CommandResult {
       exit_code: 1,
       stderr: "colorscore: bad: line 2: the color must be #rrggbb, none or empty\n",
     }
 
-    expect run_command("scores --roster first roster") == CommandResult {
+    expect run_command("scores --roster answers0 roster") == CommandResult {
       exit_code: 1,
-      stderr: "colorscore: first: line 1: the header has no column called status\n",
+      stderr: "colorscore: answers0: line 1: the header has no column called status\n",
     }
 
-    expect run_command("scores --roster x first")
+    expect run_command("scores --roster x answers0")
       == CommandResult { exit_code: 2, stderr: "colorscore: x: no such file or folder\n" }
   })
 }
 
 // Changes one byte of a valid input, or truncates the input there.
 test "damaged answers are scored or refused, and never crash" (position: u16, new_byte: u8?) {
-  var bytes = first_answers().into_bytes()
+  study = sample_study()
+  var bytes = copy study.answers[0].bytes
   index = Int(position) % bytes.size
   if new_byte is some(byte) { bytes[index] = byte } else { bytes.truncate(index) }
   _ = tasks.isolated(limits: tasks.Limits { cpu: :total(1s), memory: 1 << 28 }, () => {
-    var loaded = input.read_roster(roster_text)
+    var loaded = input.read_roster(study.roster)
     input.read_answers(edit loaded, bytes.utf8_lossy()) catch _ { return 0 }
     assessment.assess_all(loaded, Criteria {}).size
   })
 }
 
 test "a reader that goes away ends the tool with 141" with scenarios {
-  with_tool(() => {
-    process = start_command("scores --roster roster first")
+  sample_study().with_files(() => {
+    process = start_command("scores --roster roster answers0")
     process.close_output()
     expect process.wait_for_exit(1m) == 141
   })
@@ -221,27 +180,24 @@ test "a reader that goes away ends the tool with 141" with scenarios {
 
 test "a withdrawal matches an id whose space was typed another way" with scenarios {
   id = each("wes\u{a0}b", "wes  b")
-  with_tool(() => {
-    before = printed("scores")
-    write_file("roster", roster_text.replace("wes,withdrawn", "wes b,active\n{id},withdrawn"))
-    write_file("first", first_answers().replace("wes,", "wes b,"))
-    expect printed("scores") == before
-  })
+  var study = sample_study()
+  before = study.report("scores")
+  study.roster = study.roster.replace("wes,withdrawn", "wes b,active\n{id},withdrawn")
+  study.answers[0] = study.answers[0].replace("wes,", "wes b,")
+  expect study.report("scores") == before
 }
 
 test "a copy of a session under a label that looks the same isn't a retest" with scenarios {
-  with_tool(() => {
-    write_file("retest", first_answers().replace("ann,1,", "ann,1\u{200b},"))
-    expect printed("scores --csv").lines()[1] == "ann,consistent,1,8,0.0,,441.4,"
-  })
+  var study = sample_study()
+  study.answers[1] = study.answers[0].replace("ann,1,", "ann,1\u{200b},")
+  expect study.report("scores --csv").lines()[1] == "ann,consistent,1,8,0.0,,441.4,"
 }
 
 test "an invisible character doesn't make a second A" with scenarios {
-  with_tool(() => {
-    before = printed("totals")
-    write_file("first", first_answers().replace(",A,", ",A\u{200d},"))
-    expect printed("totals") == before
-  })
+  var study = sample_study()
+  before = study.report("totals")
+  study.answers[0] = study.answers[0].replace(",A,", ",A\u{200d},")
+  expect study.report("totals") == before
 }
 
 const invisible_chars = chars_where(c => unicode.is_default_ignorable(c))
@@ -279,37 +235,20 @@ fn disguised(text: Str, edit rng: random.Rng) -> Text {
 
 test "no report changes with what can't be seen in an id, session or symbol" (seed: u32)
     with scenarios {
-  with_tool(() => {
-    var rng = random.new(seed)
-    roster = roster_text.replace("wes,withdrawn", "wes b,active")
-    plain = first_answers().replace("wes,", "wes b,").replace("bob,1,", "bob,day 1,")
-    write_file("roster", "{roster}\nwes b,withdrawn\n")
-    write_file("first", plain)
-    commands = ["scores", "kinds", "colors", "notes", "totals", "pairings"]
-    before = commands.map(command => printed(command))
+  var rng = random.new(seed), study = sample_study()
+  roster = study.roster.replace("wes,withdrawn", "wes b,active")
+  study.roster = "{roster}\nwes b,withdrawn\n"
+  study.answers[0] = study.answers[0].replace("wes,", "wes b,").replace("bob,1,", "bob,day 1,")
+  before = all_commands.map(command => study.report(command))
 
-    var rows = csv.rows(plain, ',')
-    for edit row in rows[1..] {
-      for column in [0, 1, 3] { row[column] = disguised(row[column], edit rng) }
-    }
+  var rows = csv.rows(study.answers[0], ',')
+  for edit row in rows[1..] {
+    for column in [0, 1, 3] { row[column] = disguised(row[column], edit rng) }
+  }
 
-    write_file("roster", "{roster}\n{disguised("wes b", edit rng)},withdrawn\n")
-    write_file("first", rows.map(row => row.join(",")).join("\n"))
-    expect commands.map(command => printed(command)) == before
-  })
-}
-
-// Runs a command on these rows, with minimums that are low enough for short examples.
-fn run_small(command: Str, roster_rows: Str, answer_rows: Str) -> CommandResult {
-  write_file("roster", "volunteer,status\n{roster_rows}")
-  write_file("first", answers_header + answer_rows)
-  run_command("{command} --min-picks 2 --min-symbols 2 --roster roster first")
-}
-
-fn printed_small(command: Str, roster_rows: Str, answer_rows: Str) -> Text {
-  result = run_small(command, roster_rows, answer_rows)
-  expect (result.exit_code, result.stderr) == (0, "")
-  result.stdout
+  study.roster = "{roster}\n{disguised("wes b", edit rng)},withdrawn\n"
+  study.answers[0] = rows.map(row => row.join(",")).join("\n")
+  expect all_commands.map(command => study.report(command)) == before
 }
 
 fn session_rows(id: Str, session: Str, plan: Str) -> Text {
@@ -326,37 +265,34 @@ test "a roster is refused if a withdrawal lost or gained leading zeros" with sce
   )
 
   reason = "this withdrawal differs from an active id only in leading zeros"
-  with_tool(() => {
-    expect run_small(command, roster, session_rows(id, "1", close_picks))
-      == CommandResult { exit_code: 1, stderr: "colorscore: roster: line {line}: {reason}\n" }
-  })
+  study = small_study(roster_header + roster, session_rows(id, "1", close_picks))
+  expect study.run(command)
+    == CommandResult { exit_code: 1, stderr: "colorscore: roster: line {line}: {reason}\n" }
 }
 
 test "ids that differ in leading zeros may both be active, or both withdrawn" with scenarios {
   roster = "007,active\n08,active\n8,active\n70,active\n7,withdrawn\n007,withdrawn\n99,withdrawn\n"
   answers = ["007", "08", "70"].map(id => session_rows(id, "1", close_picks)).join("")
     + session_rows("8", "1", wavering_picks)
-  with_tool(() => {
-    expect printed_small("scores --csv", roster, answers) == """
-      volunteer,class,sessions,symbols,within,between,chance,reason
-      08,consistent,1,3,29.9,,665.1,
-      70,consistent,1,3,29.9,,665.1,
-      8,inconsistent,1,2,516.0,,658.5,
+  study = small_study(roster_header + roster, answers)
+  expect study.report("scores --csv") == """
+    volunteer,class,sessions,symbols,within,between,chance,reason
+    08,consistent,1,3,29.9,,665.1,
+    70,consistent,1,3,29.9,,665.1,
+    8,inconsistent,1,2,516.0,,658.5,
 
-      """
-  })
+    """
 }
 
 test "an early export's blanks don't erase a later one's answers" with scenarios {
   early = session_rows("ann", "1", "A #ff0000 #ff0000 -; B #0000ff #0000ff -")
   later = session_rows("ann", "1", wavering_picks)
-  with_tool(() => {
-    expect printed_small("scores --csv", "ann,active\n", early + later) == """
-      volunteer,class,sessions,symbols,within,between,chance,reason
-      ann,inconsistent,1,2,516.0,,658.5,
+  study = small_study(all_active("ann"), early + later)
+  expect study.report("scores --csv") == """
+    volunteer,class,sessions,symbols,within,between,chance,reason
+    ann,inconsistent,1,2,516.0,,658.5,
 
-      """
-  })
+    """
 }
 
 test "a blank that gives way is noted as a copy, and two answers still conflict" with scenarios {
@@ -370,19 +306,17 @@ test "a blank that gives way is noted as a copy, and two answers still conflict"
     ann,1,9,B,
     ann,1,9,B,
     """
-  with_tool(() => {
-    expect printed_small("notes --csv", "ann,active\n", answers) == """
-      volunteer,session,note,detail
-      ann,1,duplicate_rows,ignored 3 copies of other rows
-      ann,1,conflicting_trials,left out 1 trial whose rows disagree
-      ann,1,blank_trials,1 trial had no answer
-      ann,1,no_color,answered no color at least once for D
+  study = small_study(all_active("ann"), answers)
+  expect study.report("notes --csv") == """
+    volunteer,session,note,detail
+    ann,1,duplicate_rows,ignored 3 copies of other rows
+    ann,1,conflicting_trials,left out 1 trial whose rows disagree
+    ann,1,blank_trials,1 trial had no answer
+    ann,1,no_color,answered no color at least once for D
 
-      """
-  })
+    """
 }
 
-const three_active = "ann,active\nbob,active\ncat,active\n"
 const all_but_last_pick = "A #ff0000 #f00000; B #0000ff #0000f0; C #00a000"
 
 test "a session exported again isn't a retest, but one in another order is" with scenarios {
@@ -392,15 +326,14 @@ test "a session exported again isn't a retest, but one in another order is" with
     + session_rows("bob", "2", close_picks)
     + session_rows("cat", "1", close_picks)
     + session_rows("cat", "2", "C #009000 #00a000; B #0000f0 #0000ff; A #f00000 #ff0000")
-  with_tool(() => {
-    expect printed_small("scores --csv", three_active, answers) == """
-      volunteer,class,sessions,symbols,within,between,chance,reason
-      ann,consistent,1,3,29.9,,665.1,
-      bob,consistent,1,3,29.9,,665.1,
-      cat,stable,2,3,29.9,15.0,665.1,
+  study = small_study(all_active("ann bob cat"), answers)
+  expect study.report("scores --csv") == """
+    volunteer,class,sessions,symbols,within,between,chance,reason
+    ann,consistent,1,3,29.9,,665.1,
+    bob,consistent,1,3,29.9,,665.1,
+    cat,stable,2,3,29.9,15.0,665.1,
 
-      """
-  })
+    """
 }
 
 test "a copy's only note names the first kept session that has its colors" with scenarios {
@@ -413,32 +346,30 @@ test "a copy's only note names the first kept session that has its colors" with 
     + "bob,d,7,D,none\n"
     + session_rows("cat", "1", close_picks)
     + session_rows("cat", "2", "A none none; B none none; C none none")
-  with_tool(() => {
-    expect printed_small("notes --csv", three_active, answers) == """
-      volunteer,session,note,detail
-      ann,1,copied_session,set aside: a copy of session 01
-      bob,a,copied_session,set aside: a copy of session c
-      bob,b,copied_session,set aside: a copy of session c
-      bob,d,copied_session,set aside: a copy of session c
-      cat,2,no_color,answered no color at least once for A B C
-      cat,2,too_few_symbols,set aside: completed 0 of the 2 symbols needed
+  study = small_study(all_active("ann bob cat"), answers)
+  expect study.report("notes --csv") == """
+    volunteer,session,note,detail
+    ann,1,copied_session,set aside: a copy of session 01
+    bob,a,copied_session,set aside: a copy of session c
+    bob,b,copied_session,set aside: a copy of session c
+    bob,d,copied_session,set aside: a copy of session c
+    cat,2,no_color,answered no color at least once for A B C
+    cat,2,too_few_symbols,set aside: completed 0 of the 2 symbols needed
 
-      """
-  })
+    """
 }
 
 test "a copy adds no answers to a volunteer's colors" with scenarios {
   rows = session_rows("ann", "spring", "A #ff0000 #ff0000; B #0000ff #0000ff; C #00a000")
     + "ann,spring,6,D,none\n"
   answers = rows + rows.replace("spring", "spring-copy")
-  with_tool(() => {
-    expect printed_small("colors", "ann,active\n", answers) == """
-      volunteer  class       symbol  color  typical  answers
-      ann        consistent  A       red    #ff0000        2
-      ann        consistent  B       blue   #0000ff        2
+  study = small_study(all_active("ann"), answers)
+  expect study.report("colors") == """
+    volunteer  class       symbol  color  typical  answers
+    ann        consistent  A       red    #ff0000        2
+    ann        consistent  B       blue   #0000ff        2
 
-      """
-  })
+    """
 }
 
 test "a score at or above the chosen share of chance is indistinct or drifting" with scenarios {
@@ -448,29 +379,26 @@ test "a score at or above the chosen share of chance is indistinct or drifting" 
     + session_rows("bob", "2", "A #d0ffd0 #d0ffd0; B #ffd0d0 #ffd0d0; C #d0d0ff #d0d0ff")
     + session_rows("cat", "1", pastels)
     + session_rows("cat", "2", "C #d0d0ff #d0d0ff; A #ffd0d0 #ffd0d0; B #d0ffd0 #c8ffc8")
-  with_tool(() => {
-    expect printed_small("scores --csv --chance-percent 50", three_active, answers) == """
-      volunteer,class,sessions,symbols,within,between,chance,reason
-      ann,indistinct,1,3,100.0,,200.0,
-      bob,drifting,2,3,0.0,116.3,185.0,
-      cat,stable,2,3,3.2,3.2,187.9,
+  study = small_study(all_active("ann bob cat"), answers)
+  expect study.report("scores --csv --chance-percent 50") == """
+    volunteer,class,sessions,symbols,within,between,chance,reason
+    ann,indistinct,1,3,100.0,,200.0,
+    bob,drifting,2,3,0.0,116.3,185.0,
+    cat,stable,2,3,3.2,3.2,187.9,
 
-      """
+    """
 
-    lenient = printed_small("scores --csv --chance-percent {each(63, 100)}", three_active, answers)
-    expect csv.rows(lenient, ',')[1..].map(row => row[1]) == ["consistent", "stable", "stable"]
-  })
+  lenient = study.report("scores --csv --chance-percent {each(63, 100)}")
+  expect csv.rows(lenient, ',')[1..].map(row => row[1]) == ["consistent", "stable", "stable"]
 }
 
 test "the share of chance is a whole number from 1 to 100" with scenarios {
-  command = each("scores", "kinds")
+  study = sample_study()
   percent = each("0", "101", "64.5", "-1", "half")
-  with_tool(() => {
-    result = run_command("{command} --chance-percent {percent} --roster roster first")
-    expect (result.exit_code, result.stdout) == (2, "")
-    expect result.stderr.contains("chance-percent")
-    expect printed("scores --csv --chance-percent 1").contains("\nbob,indistinct,")
-  })
+  result = study.run("{each("scores", "kinds")} --chance-percent {percent}")
+  expect (result.exit_code, result.stdout) == (2, "")
+  expect result.stderr.contains("chance-percent")
+  expect study.report("scores --csv --chance-percent 1").contains("\nbob,indistinct,")
 }
 
 // Builds a session in which each symbol gets its one response twice, from text such as "A none".
@@ -481,7 +409,7 @@ fn steady_rows(id: Str, session: Str, plan: Str) -> Text {
 
 // Ann guesses numbers and Bob letters, Cat leaves letters black, Dan guesses grays, Eve has one
 // number with a color, Fay picks nearly one color, and Gus has withdrawn.
-const mixed_roster = three_active + "dan,active\neve,active\nfay,active\ngus,withdrawn\n"
+const mixed_roster = all_active("ann bob cat dan eve fay") + "gus,withdrawn\n"
 
 fn mixed_answers() -> Text {
   letters = "A #ff0000 #f00000; B #0000ff #0000f0; C #00a000 #00a000"
@@ -499,37 +427,35 @@ fn mixed_answers() -> Text {
 }
 
 test "scores judges all of a volunteer's symbols together" with scenarios {
-  with_tool(() => {
-    expect printed_small("scores --csv", mixed_roster, mixed_answers()) == """
-      volunteer,class,sessions,symbols,within,between,chance,reason
-      ann,consistent,1,5,116.6,,530.8,
-      bob,inconsistent,1,4,387.0,,587.6,
-      cat,consistent,1,5,0.0,,249.7,
-      dan,indistinct,1,3,124.8,,118.7,
-      eve,consistent,1,3,0.0,,683.1,
-      fay,unscorable,,,,,,nearly one color
+  study = small_study(mixed_roster, mixed_answers())
+  expect study.report("scores --csv") == """
+    volunteer,class,sessions,symbols,within,between,chance,reason
+    ann,consistent,1,5,116.6,,530.8,
+    bob,inconsistent,1,4,387.0,,587.6,
+    cat,consistent,1,5,0.0,,249.7,
+    dan,indistinct,1,3,124.8,,118.7,
+    eve,consistent,1,3,0.0,,683.1,
+    fay,unscorable,,,,,,nearly one color
 
-      """
-  })
+    """
 }
 
 test "kinds judges each scored volunteer's letters and numbers apart" with scenarios {
-  with_tool(() => {
-    expect printed_small("kinds", mixed_roster, mixed_answers()) == """
-      volunteer  kind     class         sessions  symbols  within  between  chance  reason
-      ann        letters  consistent           1        3    19.9            672.2
-      ann        numbers  inconsistent         1        2   261.6            592.0
-      bob        letters  inconsistent         1        2   774.0            587.2
-      bob        numbers  consistent           1        2     0.0            751.2
-      cat        letters  unscorable                                                nearly one color
-      cat        numbers  consistent           1        2     0.0            246.9
-      dan        letters  indistinct           1        3   124.8            118.7
-      dan        numbers  unscorable                                                too few symbols
-      eve        letters  consistent           1        2     0.0            558.7
-      eve        numbers  unscorable                                                too few symbols
+  study = small_study(mixed_roster, mixed_answers())
+  expect study.report("kinds") == """
+    volunteer  kind     class         sessions  symbols  within  between  chance  reason
+    ann        letters  consistent           1        3    19.9            672.2
+    ann        numbers  inconsistent         1        2   261.6            592.0
+    bob        letters  inconsistent         1        2   774.0            587.2
+    bob        numbers  consistent           1        2     0.0            751.2
+    cat        letters  unscorable                                                nearly one color
+    cat        numbers  consistent           1        2     0.0            246.9
+    dan        letters  indistinct           1        3   124.8            118.7
+    dan        numbers  unscorable                                                too few symbols
+    eve        letters  consistent           1        2     0.0            558.7
+    eve        numbers  unscorable                                                too few symbols
 
-      """
-  })
+    """
 }
 
 // Ann leaves her letters black in the first session, and colors them in the second.
@@ -543,104 +469,91 @@ test "a session can be set aside for one kind alone" with scenarios {
     + steady_rows("bob", "1", "A #ff0000; B #0000ff; 1 #ffff00; 2 #00a000")
     + steady_rows("bob", "2", "B #0000ff; A #ff0000; 2 #ffff00; 1 #00a000")
     + steady_rows("bob", "3", "A #ff0000; B #0000ff")
-  with_tool(() => {
-    expect printed_small("kinds --csv", "ann,active\nbob,active\n", answers) == """
-      volunteer,kind,class,sessions,symbols,within,between,chance,reason
-      ann,letters,consistent,1,2,0.0,,751.2,
-      ann,numbers,stable,2,2,0.0,0.0,246.9,
-      bob,letters,stable,3,2,0.0,0.0,751.2,
-      bob,numbers,drifting,2,2,0.0,246.9,246.9,
+  study = small_study(all_active("ann bob"), answers)
+  expect study.report("kinds --csv") == """
+    volunteer,kind,class,sessions,symbols,within,between,chance,reason
+    ann,letters,consistent,1,2,0.0,,751.2,
+    ann,numbers,stable,2,2,0.0,0.0,246.9,
+    bob,letters,stable,3,2,0.0,0.0,751.2,
+    bob,numbers,drifting,2,2,0.0,246.9,246.9,
 
-      """
-  })
+    """
 }
 
 test "a retest that's too short for a kind says nothing about that kind" with scenarios {
   answers = steady_rows("ann", "1", "A #ff0000; B #0000ff; 1 #ffff00; 2 #00a000")
     + steady_rows("ann", "2", "A #00a000; 1 #0000ff")
-  with_tool(() => {
-    expect printed_small("scores --csv", "ann,active\n", answers).contains("\nann,drifting,")
-    expect printed_small("kinds --csv", "ann,active\n", answers).lines()[1..]
-      == ["ann,letters,consistent,1,2,0.0,,751.2,", "ann,numbers,consistent,1,2,0.0,,246.9,"]
-    expect printed_small("totals --csv", "ann,active\n", answers).lines().size == 1 + 4
-  })
+  study = small_study(all_active("ann"), answers)
+  expect study.report("scores --csv").contains("\nann,drifting,")
+  expect study.report("kinds --csv").lines()[1..]
+    == ["ann,letters,consistent,1,2,0.0,,751.2,", "ann,numbers,consistent,1,2,0.0,,246.9,"]
+  expect study.report("totals --csv").lines().size == 1 + 4
 }
 
 test "colors has each kind's own class and colors, unless it has too few symbols" with scenarios {
   others = mixed_answers().lines().filter(row => not row.starts_with("ann,")).join("\n")
   roster = mixed_roster.replace("dan,active", "dan,withdrawn")
-  with_tool(() => {
-    expect printed_small("colors", roster, late_letters() + others) == """
-      volunteer  class         symbol  color   typical  answers
-      ann        consistent    A       red     #ff0000        2
-      ann        consistent    B       blue    #0000ff        2
-      ann        stable        1       yellow  #ffff00        4
-      ann        stable        2       green   #00a000        4
-      bob        inconsistent  A       mixed                  2
-      bob        inconsistent  B       mixed                  2
-      bob        consistent    1       red     #ff0000        2
-      bob        consistent    2       blue    #0000ff        2
-      cat        consistent    1       yellow  #ffff00        2
-      cat        consistent    2       green   #00a000        2
-      eve        consistent    A       red     #ff0000        2
-      eve        consistent    B       yellow  #ffff00        2
-      eve        consistent    1       blue    #0000ff        2
-      eve        consistent    2       none                   2
+  study = small_study(roster, late_letters() + others)
+  expect study.report("colors") == """
+    volunteer  class         symbol  color   typical  answers
+    ann        consistent    A       red     #ff0000        2
+    ann        consistent    B       blue    #0000ff        2
+    ann        stable        1       yellow  #ffff00        4
+    ann        stable        2       green   #00a000        4
+    bob        inconsistent  A       mixed                  2
+    bob        inconsistent  B       mixed                  2
+    bob        consistent    1       red     #ff0000        2
+    bob        consistent    2       blue    #0000ff        2
+    cat        consistent    1       yellow  #ffff00        2
+    cat        consistent    2       green   #00a000        2
+    eve        consistent    A       red     #ff0000        2
+    eve        consistent    B       yellow  #ffff00        2
+    eve        consistent    1       blue    #0000ff        2
+    eve        consistent    2       none                   2
 
-      """
-  })
+    """
 }
 
 test "totals count a real kind and leave out a guessed one" with scenarios {
-  with_tool(() => {
-    expect printed_small("totals --csv", mixed_roster, mixed_answers()) == """
-      symbol,volunteers,red,orange,yellow,green,blue,purple,pink,brown,black,gray,white,none,mixed
-      A,2,2,0,0,0,0,0,0,0,0,0,0,0,0
-      B,2,0,0,1,0,1,0,0,0,0,0,0,0,0
-      C,1,0,0,0,1,0,0,0,0,0,0,0,0,0
-      1,3,1,0,1,0,1,0,0,0,0,0,0,0,0
-      2,3,0,0,0,1,1,0,0,0,0,0,0,1,0
+  study = small_study(mixed_roster, mixed_answers())
+  expect study.report("totals --csv") == """
+    symbol,volunteers,red,orange,yellow,green,blue,purple,pink,brown,black,gray,white,none,mixed
+    A,2,2,0,0,0,0,0,0,0,0,0,0,0,0
+    B,2,0,0,1,0,1,0,0,0,0,0,0,0,0
+    C,1,0,0,0,1,0,0,0,0,0,0,0,0,0
+    1,3,1,0,1,0,1,0,0,0,0,0,0,0,0
+    2,3,0,0,0,1,1,0,0,0,0,0,0,1,0
 
-      """
-  })
+    """
 }
 
 test "a note says when a kind is counted and the volunteer wouldn't be, or the reverse"
     with scenarios {
-  with_tool(() => {
-    expect printed_small("notes --csv", mixed_roster, mixed_answers()) == """
-      volunteer,session,note,detail
-      ann,,kind_differs,numbers are left out of totals
-      bob,,kind_differs,numbers are counted in totals
-      cat,,kind_differs,letters are left out of totals
-      eve,1,no_color,answered no color at least once for 2
-      fay,1,one_color,set aside: nearly every pick was the same color
-      fay,,one_color,unscorable: picked nearly one color
+  study = small_study(mixed_roster, mixed_answers())
+  expect study.report("notes --csv") == """
+    volunteer,session,note,detail
+    ann,,kind_differs,numbers are left out of totals
+    bob,,kind_differs,numbers are counted in totals
+    cat,,kind_differs,letters are left out of totals
+    eve,1,no_color,answered no color at least once for 2
+    fay,1,one_color,set aside: nearly every pick was the same color
+    fay,,one_color,unscorable: picked nearly one color
 
-      """
-  })
+    """
 }
 
 test "black letters with gray numbers beat chance, but aren't counted" with scenarios {
   answers = steady_rows("ann", "1", "A #000000; B #000000; 1 #a0a0a0; 2 #a0a0a0")
-  with_tool(() => {
-    expect printed_small("scores --csv", "ann,active\n", answers).contains("\nann,consistent,")
-    expect printed_small("totals --csv", "ann,active\n", answers).lines().size == 1
-    expect printed_small("notes --csv", "ann,active\n", answers) == """
-      volunteer,session,note,detail
-      ann,,narrow_palette,different symbols' colors are alike enough to pass the cutoff
-      ann,,kind_differs,letters are left out of totals
-      ann,,kind_differs,numbers are left out of totals
+  study = small_study(all_active("ann"), answers)
+  expect study.report("scores --csv").contains("\nann,consistent,")
+  expect study.report("totals --csv").lines().size == 1
+  expect study.report("notes --csv") == """
+    volunteer,session,note,detail
+    ann,,narrow_palette,different symbols' colors are alike enough to pass the cutoff
+    ann,,kind_differs,letters are left out of totals
+    ann,,kind_differs,numbers are left out of totals
 
-      """
-  })
-}
-
-// Replaces the roster with one that has links, and runs a command as `run_small` does.
-fn run_linked(command: Str, roster_rows: Str, answer_rows: Str) -> CommandResult {
-  write_file("roster", "volunteer,status,same_as\n{roster_rows}")
-  write_file("first", answers_header + answer_rows)
-  run_command("{command} --min-picks 2 --min-symbols 2 --roster roster first")
+    """
 }
 
 test "a roster is refused if a link leads nowhere, to another link, or two ways" with scenarios {
@@ -662,16 +575,9 @@ test "a roster is refused if a link leads nowhere, to another link, or two ways"
     ),
   )
 
-  with_tool(() => {
-    expect run_linked(command, roster, session_rows("ann", "1", close_picks))
-      == CommandResult { exit_code: 1, stderr: "colorscore: roster: {error}\n" }
-  })
-}
-
-fn printed_linked(command: Str, roster_rows: Str, answer_rows: Str) -> Text {
-  result = run_linked(command, roster_rows, answer_rows)
-  expect (result.exit_code, result.stderr) == (0, "")
-  result.stdout
+  study = small_study(linked_header + roster, session_rows("ann", "1", close_picks))
+  expect study.run(command)
+    == CommandResult { exit_code: 1, stderr: "colorscore: roster: {error}\n" }
 }
 
 const same_picks = "A #e81010 #f81010; B #1010e8 #1010f8; C #10a810 #109810"
@@ -685,15 +591,14 @@ test "a retest under a linked id is compared with the first test" with scenarios
     + session_rows("bob", "1", close_picks)
     + session_rows("bob2", "1", changed_picks)
     + session_rows("cy", "1", other_picks)
-  with_tool(() => {
-    expect printed_linked("scores --csv", roster, answers) == """
-      volunteer,class,sessions,symbols,within,between,chance,reason
-      ann,stable,2,3,30.7,23.4,656.5,
-      bob,drifting,2,3,34.7,615.5,658.9,
-      cy,consistent,1,3,39.3,,644.2,
+  study = small_study(linked_header + roster, answers)
+  expect study.report("scores --csv") == """
+    volunteer,class,sessions,symbols,within,between,chance,reason
+    ann,stable,2,3,30.7,23.4,656.5,
+    bob,drifting,2,3,34.7,615.5,658.9,
+    cy,consistent,1,3,39.3,,644.2,
 
-      """
-  })
+    """
 }
 
 test "a person with two ids counts once in the totals" with scenarios {
@@ -701,15 +606,14 @@ test "a person with two ids counts once in the totals" with scenarios {
   answers = session_rows("v01", "1", close_picks)
     + session_rows("v09", "1", same_picks)
     + session_rows("v02", "1", changed_picks)
-  with_tool(() => {
-    expect printed_linked("totals --csv", roster, answers) == """
-      symbol,volunteers,red,orange,yellow,green,blue,purple,pink,brown,black,gray,white,none,mixed
-      A,2,1,0,1,0,0,0,0,0,0,0,0,0,0
-      B,2,1,0,0,0,1,0,0,0,0,0,0,0,0
-      C,2,0,0,0,1,1,0,0,0,0,0,0,0,0
+  study = small_study(linked_header + roster, answers)
+  expect study.report("totals --csv") == """
+    symbol,volunteers,red,orange,yellow,green,blue,purple,pink,brown,black,gray,white,none,mixed
+    A,2,1,0,1,0,0,0,0,0,0,0,0,0,0
+    B,2,1,0,0,0,1,0,0,0,0,0,0,0,0
+    C,2,0,0,0,1,1,0,0,0,0,0,0,0,0
 
-      """
-  })
+    """
 }
 
 test "the notes give a linked id's sessions their new labels" with scenarios {
@@ -720,15 +624,14 @@ test "the notes give a linked id's sessions their new labels" with scenarios {
     V09,Spring,2,A,#f00000
     V01,1,7,A,
     """
-  with_tool(() => {
-    expect printed_linked("notes", roster, answers) == """
-      volunteer  session     note             detail
-      V01        1           blank_trials     1 trial had no answer
-      V01        v09/1       no_color         answered no color at least once for D
-      V01        v09/spring  too_few_symbols  set aside: completed 1 of the 2 symbols needed
+  study = small_study(linked_header + roster, answers)
+  expect study.report("notes") == """
+    volunteer  session     note             detail
+    V01        1           blank_trials     1 trial had no answer
+    V01        v09/1       no_color         answered no color at least once for D
+    V01        v09/spring  too_few_symbols  set aside: completed 1 of the 2 symbols needed
 
-      """
-  })
+    """
 }
 
 test "a person is listed under the id that they're known by, even if it has no rows"
@@ -737,14 +640,13 @@ test "a person is listed under the id that they're known by, even if it has no r
   first = "A #ff0000 #f00000; B #0000ff #0000f0; 1 #ffff00 #f8f000; 2 #00a000 #009000"
   second = "A #e81010 #f81010; B #0000ff #0000f0; 1 #8000c0 #7800b8; 2 #00a000 #009000"
   answers = session_rows("p2", "1", first) + session_rows("p3", "1", second)
-  with_tool(() => {
-    expect printed_linked("kinds --csv", roster, answers) == """
-      volunteer,kind,class,sessions,symbols,within,between,chance,reason
-      P1,letters,stable,2,2,30.7,22.1,716.8,
-      P1,numbers,drifting,2,2,25.4,319.3,391.9,
+  study = small_study(linked_header + roster, answers)
+  expect study.report("kinds --csv") == """
+    volunteer,kind,class,sessions,symbols,within,between,chance,reason
+    P1,letters,stable,2,2,30.7,22.1,716.8,
+    P1,numbers,drifting,2,2,25.4,319.3,391.9,
 
-      """
-  })
+    """
 }
 
 test "a link on any of an id's rows holds" with scenarios {
@@ -759,50 +661,42 @@ test "a link on any of an id's rows holds" with scenarios {
   answers = session_rows("ann", "1", close_picks)
     + session_rows("ann2", "1", same_picks)
     + session_rows("bob", "1", other_picks)
-  with_tool(() => {
-    expect printed_linked("scores --csv", roster, answers) == """
-      volunteer,class,sessions,symbols,within,between,chance,reason
-      ann,stable,2,3,30.7,23.4,656.5,
-      bob,consistent,1,3,39.3,,644.2,
+  study = small_study(linked_header + roster, answers)
+  expect study.report("scores --csv") == """
+    volunteer,class,sessions,symbols,within,between,chance,reason
+    ann,stable,2,3,30.7,23.4,656.5,
+    bob,consistent,1,3,39.3,,644.2,
 
-      """
-  })
+    """
 }
 
 test "a session that was exported under both ids isn't a retest" with scenarios {
   roster = "ann,active,\nann2,active,ann\n"
   answers = session_rows("ann", "1", close_picks) + session_rows("ann2", "1", close_picks)
-  with_tool(() => {
-    expect printed_linked("scores --csv", roster, answers).lines()[1..]
-      == ["ann,consistent,1,3,29.9,,665.1,"]
-    expect printed_linked("notes --csv", roster, answers).lines()[1..]
-      == ["ann,ann2/1,copied_session,set aside: a copy of session 1"]
-  })
+  study = small_study(linked_header + roster, answers)
+  expect study.report("scores --csv").lines()[1..] == ["ann,consistent,1,3,29.9,,665.1,"]
+  expect study.report("notes --csv").lines()[1..]
+    == ["ann,ann2/1,copied_session,set aside: a copy of session 1"]
 }
-
-const all_commands = ["scores", "kinds", "colors", "notes", "totals", "pairings"]
 
 test "every report is as if a person had never joined, whichever id was withdrawn" with scenarios {
   ids = ["wes", "wes2", "wes3"]
   roster = "wes2,active,wes\nwes,active,\nwes3,active,wes\nann,active,\n{each(ids)},withdrawn,\n"
   ann = session_rows("ann", "1", close_picks)
   wes = ids.map(id => session_rows(id, "1", same_picks)).join("")
-  with_tool(() => {
-    for command in all_commands {
-      expect printed_linked(command, roster, ann + wes)
-        == printed_small(command, "ann,active\n", ann)
-    }
-  })
+  for command in all_commands {
+    expect small_study(linked_header + roster, ann + wes).report(command)
+      == small_study(all_active("ann"), ann).report(command)
+  }
 }
 
 test "a same_as column with no links changes no report" with scenarios {
-  roster = mixed_roster.replace("\n", ",\n").replace("bob,active,", "bob,active,Bob")
-  with_tool(() => {
-    for command in all_commands {
-      expect printed_linked(command, roster, mixed_answers())
-        == printed_small(command, mixed_roster, mixed_answers())
-    }
-  })
+  rows = mixed_roster.trim_prefix(roster_header).replace("\n", ",\n")
+  roster = rows.replace("bob,active,", "bob,active,Bob")
+  for command in all_commands {
+    expect small_study(linked_header + roster, mixed_answers()).report(command)
+      == small_study(mixed_roster, mixed_answers()).report(command)
+  }
 }
 
 table swatch(initial: u8) -> Str? {
@@ -823,7 +717,7 @@ fn pairings_among(votes: Str) -> Text {
     answers.add(steady_rows("v{volunteer}", "1", plan.join(";")))
   }
 
-  printed_small("pairings", roster, answers)
+  small_study(roster_header + roster, answers).report("pairings")
 }
 
 test "strong pairings don't make an even split look like a pairing" with scenarios {
@@ -834,14 +728,12 @@ test "strong pairings don't make an even split look like a pairing" with scenari
     3 rrbbrrbbrrbbrrbbrrbbrrbbrrbbrrbbrrbbrrbb
     4 rrrrbbbbrrrrbbbbrrrrbbbbrrrrbbbbrrrrbbbb
     """
-  with_tool(() => {
-    expect pairings_among(votes) == """
-      symbol  color  volunteers  out_of  expected        p        q
-      0       white          40      40       8.0  <0.0001  <0.0001
-      1       black          40      40       8.0  <0.0001  <0.0001
+  expect pairings_among(votes) == """
+    symbol  color  volunteers  out_of  expected        p        q
+    0       white          40      40       8.0  <0.0001  <0.0001
+    1       black          40      40       8.0  <0.0001  <0.0001
 
-      """
-  })
+    """
 }
 
 test "a pairing's expected count comes from the median symbol, if that's higher" with scenarios {
@@ -855,16 +747,15 @@ test "a pairing's expected count comes from the median symbol, if that's higher"
     E rrrrrrrrrrrrrbbbbbbbbbbbbbbrrr
     F rrrrrbbbbbbbbbbbbb..rrrrrrrrrr
     """
-  with_tool(() => {
-    // Red's lower middle share is C's 15 of 30, which makes 118 of the 237 votes.
-    expect pairings_among(votes) == """
-      symbol  color  volunteers  out_of  expected        p        q
-      A       red            27      30      14.9  <0.0001  <0.0001
-      I       white          30      30       3.8  <0.0001  <0.0001
-      X       black          30      30       3.8  <0.0001  <0.0001
 
-      """
-  })
+  // Red's lower middle share is C's 15 of 30, which makes 118 of the 237 votes.
+  expect pairings_among(votes) == """
+    symbol  color  volunteers  out_of  expected        p        q
+    A       red            27      30      14.9  <0.0001  <0.0001
+    I       white          30      30       3.8  <0.0001  <0.0001
+    X       black          30      30       3.8  <0.0001  <0.0001
+
+    """
 }
 
 test "a pairing whose q prints as 0.0500 isn't listed" with scenarios {
@@ -876,39 +767,30 @@ test "a pairing whose q prints as 0.0500 isn't listed" with scenarios {
     + steady_rows("bob", "1", bob)
     + steady_rows("cat", "1", cat)
     + steady_rows("dan", "1", "F #ff90c0; G #ff8c00")
-  with_tool(() => {
-    expect printed_small("pairings", three_active + "dan,active\n", answers)
-      == "symbol  color  volunteers  out_of  expected  p  q\n"
-  })
-}
-
-// Scores Ann, Bob and Bob's second id, under this heading for the roster's links.
-fn scores_under(heading: Str, bob_status: Str) -> List<Text> {
-  roster = "volunteer,status,{heading}\nann,active,\nbob,{bob_status},\nbob2,active,bob\n"
-  answers = session_rows("ann", "1", ann_picks)
-    + session_rows("bob", "1", bob_picks)
-    + session_rows("bob2", "1", "A #14a424 #20b030; B #fcea24 #f0e030")
-  write_file("roster", roster)
-  write_file("first", answers_header + answers)
-  result = run_command("scores --csv --min-picks 2 --min-symbols 2 --roster roster first")
-  expect (result.exit_code, result.stderr) == (0, "")
-  result.stdout.lines()[1..].map(line => copy line)
+  study = small_study(all_active("ann bob cat dan"), answers)
+  expect study.report("pairings") == "symbol  color  volunteers  out_of  expected  p  q\n"
 }
 
 const ann_picks = "A #e01010 #d81818; B #2040e0 #2848d8"
 const bob_picks = "A #10a020 #18a828; B #ffee20 #f8e828"
 
+// Ann's answers, and Bob's under two ids.
+fn answers_with_bob2() -> Text {
+  session_rows("ann", "1", ann_picks)
+    + session_rows("bob", "1", bob_picks)
+    + session_rows("bob2", "1", "A #14a424 #20b030; B #fcea24 #f0e030")
+}
+
 test "an invisible character in the same_as heading doesn't undo a withdrawal" with scenarios {
-  with_tool(() => {
-    expect scores_under("same_as\u{200b}", "withdrawn") == ["ann,consistent,1,2,23.0,,641.9,"]
-  })
+  roster = "volunteer,status,same_as\u{200b}\nann,active,\nbob,withdrawn,\nbob2,active,bob\n"
+  expect small_study(roster, answers_with_bob2()).report("scores --csv").lines()[1..]
+    == ["ann,consistent,1,2,23.0,,641.9,"]
 }
 
 test "links are read under the heading Same As" with scenarios {
-  with_tool(() => {
-    expect scores_under("Same As", "active")
-      == ["ann,consistent,1,2,23.0,,641.9,", "bob,stable,2,2,15.0,12.5,251.7,"]
-  })
+  roster = "volunteer,status,Same As\nann,active,\nbob,active,\nbob2,active,bob\n"
+  expect small_study(roster, answers_with_bob2()).report("scores --csv").lines()[1..]
+    == ["ann,consistent,1,2,23.0,,641.9,", "bob,stable,2,2,15.0,12.5,251.7,"]
 }
 
 test "guesses don't pass as consistent among symbols that were mostly left black" with scenarios {
@@ -920,17 +802,17 @@ test "guesses don't pass as consistent among symbols that were mostly left black
     + session_rows("cat", "1", "{two_black}; {guesses}")
     + session_rows("dan", "1", "{three_black}; {guesses}")
     + "dan,1,11,A,none\ndan,1,12,A,none\n"
-  with_tool(() => {
-    // Exactly half of Cat's symbols are black. Dan's answers of no color don't make A less black.
-    expect printed_small("scores --csv", three_active + "dan,active\n", answers) == """
-      volunteer,class,sessions,symbols,within,between,chance,reason
-      ann,indistinct,1,5,107.8,,281.2,mostly one color
-      bob,consistent,1,5,9.2,,311.5,
-      cat,consistent,1,4,134.8,,345.5,
-      dan,indistinct,1,5,107.8,,281.2,mostly one color
+  study = small_study(all_active("ann bob cat dan"), answers)
 
-      """
-  })
+  // Exactly half of Cat's symbols are black. Dan's answers of no color don't make A less black.
+  expect study.report("scores --csv") == """
+    volunteer,class,sessions,symbols,within,between,chance,reason
+    ann,indistinct,1,5,107.8,,281.2,mostly one color
+    bob,consistent,1,5,9.2,,311.5,
+    cat,consistent,1,4,134.8,,345.5,
+    dan,indistinct,1,5,107.8,,281.2,mostly one color
+
+    """
 }
 
 const black_and_guessed = "A #000000 #000000; B #000000 #000000; C #000000 #000000; "
@@ -939,27 +821,24 @@ const black_and_guessed = "A #000000 #000000; B #000000 #000000; C #000000 #0000
 test "a kind that's mostly one color is left out, though the volunteer is consistent"
     with scenarios {
   answers = session_rows("ann", "1", "{black_and_guessed}; 1 #ffff00 #ffff00; 2 #00a000 #00a000")
-  with_tool(() => {
-    expect printed_small("scores --csv", "ann,active\n", answers).contains("\nann,consistent,")
-    expect printed_small("kinds --csv", "ann,active\n", answers).lines()[1..] == [
-      "ann,letters,indistinct,1,5,107.8,,281.2,mostly one color",
-      "ann,numbers,consistent,1,2,0.0,,246.9,",
-    ]
+  study = small_study(all_active("ann"), answers)
+  expect study.report("scores --csv").contains("\nann,consistent,")
+  expect study.report("kinds --csv").lines()[1..] == [
+    "ann,letters,indistinct,1,5,107.8,,281.2,mostly one color",
+    "ann,numbers,consistent,1,2,0.0,,246.9,",
+  ]
 
-    totals = csv.rows(printed_small("totals --csv", "ann,active\n", answers), ',')
-    expect totals[1..].map(row => row[0]) == ["1", "2"]
-    expect printed_small("notes --csv", "ann,active\n", answers).lines()[1..]
-      == ["ann,,kind_differs,letters are left out of totals"]
-  })
+  totals = csv.rows(study.report("totals --csv"), ',')
+  expect totals[1..].map(row => row[0]) == ["1", "2"]
+  expect study.report("notes --csv").lines()[1..]
+    == ["ann,,kind_differs,letters are left out of totals"]
 }
 
 test "mostly one color isn't the reason for a class that it didn't change" with scenarios {
   answers = session_rows("ann", "1", black_and_guessed)
   (option, class) = each(("--chance-percent 30", "indistinct"), ("--cutoff 100", "inconsistent"))
-  with_tool(() => {
-    expect printed_small("scores --csv {option}", "ann,active\n", answers).lines()[1]
-      == "ann,{class},1,5,107.8,,281.2,"
-  })
+  study = small_study(all_active("ann"), answers)
+  expect study.report("scores --csv {option}").lines()[1] == "ann,{class},1,5,107.8,,281.2,"
 }
 
 test "two sittings under one label get a note" with scenarios {
@@ -970,14 +849,13 @@ test "two sittings under one label get a note" with scenarios {
     + "bob,1,1,B,\n"
     + session_rows("cat", "1", ann_picks)
     + session_rows("cat", "2", second)
-  with_tool(() => {
-    expect printed_small("notes --csv", three_active, answers) == """
-      volunteer,session,note,detail
-      ann,1,shared_trials,symbols share trial numbers: this may be two sittings
-      bob,1,blank_trials,1 trial had no answer
+  study = small_study(all_active("ann bob cat"), answers)
+  expect study.report("notes --csv") == """
+    volunteer,session,note,detail
+    ann,1,shared_trials,symbols share trial numbers: this may be two sittings
+    bob,1,blank_trials,1 trial had no answer
 
-      """
-  })
+    """
 }
 
 test "an empty row of another width doesn't stop the run" with scenarios {
@@ -995,12 +873,11 @@ test "an empty row of another width doesn't stop the run" with scenarios {
     ,,,,,,
 
     """
-  with_tool(() => {
-    expect printed_small("scores --csv", "ann,active\nbob,active\n \n", answers) == """
-      volunteer,class,sessions,symbols,within,between,chance,reason
-      ann,consistent,1,2,23.0,,641.9,
-      bob,consistent,1,2,11.6,,254.3,
+  study = small_study(roster_header + "ann,active\nbob,active\n \n", answers)
+  expect study.report("scores --csv") == """
+    volunteer,class,sessions,symbols,within,between,chance,reason
+    ann,consistent,1,2,23.0,,641.9,
+    bob,consistent,1,2,11.6,,254.3,
 
-      """
-  })
+    """
 }
