@@ -2,7 +2,7 @@ import random
 import ./answer { Answer }
 import ./color { Rgb }
 import ./naming
-import ./examples { assessed, rainbow, reordered, steady_answers }
+import ./examples { assessed, rainbow, random_color, reordered, steady_answers }
 import ./symbol { Symbol }
 
 fn class_of(within: Score, between: Score?, chance: Score = 400.0, rest: Score? = none) -> Class {
@@ -59,11 +59,7 @@ test "an unscorable volunteer keeps no colors, even from a varied session" {
 
 fn random_answers(session: Str, edit rng: random.Rng) -> List<Answer> {
   var answers = steady_answers(session, "none ".repeat(26))
-  for edit row in answers {
-    (red, green, blue) = (rng.below(256), rng.below(256), rng.below(256))
-    row.response = :color(Rgb { red: u8(red), green: u8(green), blue: u8(blue) })
-  }
-
+  for edit row in answers { row.response = :color(random_color(edit rng)) }
   answers
 }
 
@@ -88,11 +84,6 @@ test "guessing is inconsistent, and no duplicate or one-color session improves i
   expect assessed(padded).overall.outcome == assessed(guesses).overall.outcome
 }
 
-fn random_pastel(edit rng: random.Rng) -> Rgb {
-  (red, green, blue) = (rng.below(64), rng.below(64), rng.below(64))
-  Rgb { red: u8(192 + red), green: u8(192 + green), blue: u8(192 + blue) }
-}
-
 fn random_gray(edit rng: random.Rng) -> Rgb {
   level = u8(rng.below(256))
   Rgb { red: level, green: level, blue: level }
@@ -104,7 +95,8 @@ test "guessing among pastels or grays passes the cutoff, but doesn't beat chance
   for _ in 0..100 {
     var guesses = steady_answers("1", "none ".repeat(26))
     for edit row in guesses {
-      row.response = :color(if is_gray { random_gray(edit rng) } else { random_pastel(edit rng) })
+      guess = if is_gray { random_gray(edit rng) } else { random_color(edit rng, lowest: 192) }
+      row.response = :color(guess)
     }
 
     classes.increment(assessed(guesses).overall.class)
@@ -130,8 +122,7 @@ test "a session that's set aside as a whole isn't scored for a kind" {
 // Returns any color that doesn't have the same name as this one.
 fn random_unlike(avoided: Rgb, edit rng: random.Rng) -> Rgb {
   loop {
-    (red, green, blue) = (rng.below(256), rng.below(256), rng.below(256))
-    color = Rgb { red: u8(red), green: u8(green), blue: u8(blue) }
+    color = random_color(edit rng)
     if naming.name_of(color) != naming.name_of(avoided) { return color }
   }
 }

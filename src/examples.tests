@@ -1,6 +1,9 @@
 // Helpers that build volunteers for the tests.
+import random
+import unicode
 import ./answer { Answer, AnswerCells }
 import ./assessment { Assessment, Criteria }
+import ./color { Rgb }
 import ./registry { Volunteer }
 
 // Builds a session from text such as "A #ff0000 none; B #0000ff -", where - is a blank. Each round
@@ -59,4 +62,25 @@ pub fn csv_rows(id: Str, answers: [Answer]) -> Text {
       "{id},{row.session},{row.trial},{row.symbol.label},{color}\n"
     })
     .join("")
+}
+
+// Each channel is from `lowest` to 255.
+pub fn random_color(edit rng: random.Rng, lowest: u8 = 0) -> Rgb {
+  levels = List.filled_by(3, _ => u8(lowest + rng.below(256 - Int(lowest))))
+  Rgb { red: levels[0], green: levels[1], blue: levels[2] }
+}
+
+// These include the marks that change the direction of text.
+pub const invisible_chars = chars_where(c => unicode.is_default_ignorable(c))
+
+// Searches the characters up to U+FFFF, and the tags from U+E0000.
+pub fn chars_where(is_wanted: fn(Char) -> Bool) -> List<Char> {
+  var found = List<Char>()
+  for (start, end) in [(0, 0x1_0000), (0xe_0000, 0xe_0080)] {
+    for code in start..end {
+      if Char.of(u32(code)) is some(c) and is_wanted(c) { found.push(c) }
+    }
+  }
+
+  found
 }

@@ -1,28 +1,30 @@
-const roster_text = "volunteer,status\nAnn,active\nwes,withdrawn\n"
-const header = "volunteer,session,trial,symbol,color\n"
+import ./examples { answers_header, invisible_chars, linked_header, roster_header }
 
-fn load(answers: Str) -> Registry {
-  var loaded = read_roster(roster_text)
+const ann_and_withdrawn_wes = roster_header + "Ann,active\nwes,withdrawn\n"
+
+fn load(answers: Str, roster: Str = ann_and_withdrawn_wes) -> Registry {
+  var loaded = read_roster(roster)
   read_answers(edit loaded, answers)
   loaded
+}
+
+// Returns none if both files are accepted.
+fn refusal_of(roster: Str, answers: Str = answers_header) -> BadInput? {
+  _ = load(answers, roster) catch e { return e }
+  none
 }
 
 fn answer_counts(loaded: Registry) -> List<Text> {
   loaded.volunteers.map((_, volunteer) => "{volunteer.id}={volunteer.answers.size}")
 }
 
-fn line_refused(read_file: fn() fails BadInput) -> Int? {
-  read_file() catch e { return e.line }
-  none
-}
-
 test "answers are filed under the roster's spelling" {
-  expect answer_counts(load(header + "ann,1,1,A,#ff0000\n ANN ,1,2,B,none\n")) == ["Ann=2"]
+  expect answer_counts(load(answers_header + "ann,1,1,A,#ff0000\n ANN ,1,2,B,none\n")) == ["Ann=2"]
 }
 
 test "each row goes to its own volunteer, and a repeat on the roster is the same person" {
   var loaded = read_roster("volunteer,status\nann,active\nbob,active\n ANN,active\n")
-  read_answers(edit loaded, header + "bob,1,1,A,none\nann,1,2,A,none\nBob,1,3,A,none\n")
+  read_answers(edit loaded, answers_header + "bob,1,1,A,none\nann,1,2,A,none\nBob,1,3,A,none\n")
   expect loaded.volunteers.map((_, one) => "{one.id} {one.answers.map(row => row.trial)}")
     == ["ann [2]", "bob [1, 3]"]
 }
@@ -33,7 +35,7 @@ test "a spreadsheet's export is read" {
 }
 
 test "a withdrawn volunteer's rows are skipped unread" {
-  expect answer_counts(load(header + "wes,1,1,A,#ff0000\nWES,,x,??,mauve\n")) == ["Ann=0"]
+  expect answer_counts(load(answers_header + "wes,1,1,A,#ff0000\nWES,,x,??,mauve\n")) == ["Ann=0"]
 }
 
 test "a withdrawal wins over an active row" {
@@ -45,7 +47,7 @@ test "an invisible character doesn't keep a withdrawal from matching" {
   id = each("wes\u{200b}", "\u{feff}wes", "w\u{ad}es", "wes \u{2060}")
   expect read_roster("volunteer,status\nwes,active\n{id},withdrawn\n").volunteers.is_empty()
   expect read_roster("volunteer,status\n{id},active\nwes,withdrawn\n").volunteers.is_empty()
-  expect answer_counts(load(header + "{id},1,1,A,none\n")) == ["Ann=0"]
+  expect answer_counts(load(answers_header + "{id},1,1,A,none\n")) == ["Ann=0"]
 }
 
 test "stray quotes on the roster can't swallow a withdrawal" {
@@ -86,12 +88,12 @@ test "a bad roster is refused" {
 }
 
 test "bad answers are refused by line, without naming anyone" {
-  expect load(header + "ann,1,1,A,none\nzed,1,1,A,none\n") fails BadInput {
+  expect load(answers_header + "ann,1,1,A,none\nzed,1,1,A,none\n") fails BadInput {
     line: 3,
     reason: "the volunteer isn't on the roster",
   }
 
-  expect load(header + "ann,1,1,A,0\n") fails BadInput {
+  expect load(answers_header + "ann,1,1,A,0\n") fails BadInput {
     line: 2,
     reason: "the color must be #rrggbb, none or empty",
   }
@@ -101,11 +103,13 @@ test "bad answers are refused by line, without naming anyone" {
     reason: "the header has no column called trial",
   }
 
-  expect load(header + "ann,1,1,A\n") fails BadInput { line: 2, .. }
+  expect load(answers_header + "ann,1,1,A\n") fails BadInput { line: 2, .. }
 }
 
 test "stray quotes can't pull a withdrawn volunteer's row into a label" {
-  expect load(header + "ann,\"1,1,A,none\nwes,1,1,A,none\nann,1\",2,B,none\n") fails BadInput {
+  expect load(
+    answers_header + "ann,\"1,1,A,none\nwes,1,1,A,none\nann,1\",2,B,none\n"
+  ) fails BadInput {
     line: 2,
     reason: "a quoted cell runs on into another row, so look for a stray quote",
   }
@@ -118,7 +122,7 @@ test "stray quotes can't hide a withdrawal in the header, in their first row or 
     ("volunteer,status,site\nwes,active,\nann,active,\"\rwes,withdrawn,\"\n", 3),
   )
 
-  expect line_refused(() => { _ = read_roster(text) }) == line
+  expect refusal_of(text)?.line == line
 }
 
 test "stray quotes can't give a withdrawn volunteer's answer to someone else" {
@@ -160,7 +164,7 @@ test "a roster whose rows are joined by quotes is refused, wherever they are" {
   lines = ["volunteer,site,status,memo", "wes,,withdrawn,", "ann,,active,x", "bob,x,Withdrawn,"]
   rows = rotated(lines, each(0..4))
   texts = with_stray_quotes(rows, each(",", ";", "\t", "|"), each("\n", "\r\n"))
-  accepted = texts.filter(text => line_refused(() => { _ = read_roster(text) }) is none)
+  accepted = texts.filter(text => refusal_of(text) is none)
   expect accepted.size == 0
 }
 
@@ -173,7 +177,7 @@ test "answers whose rows are joined by quotes are refused, wherever they are" {
   ]
   rows = rotated(lines, each(0..7))
   texts = with_stray_quotes(rows, each(",", ";", "\t", "|"), each("\n", "\r\n"))
-  accepted = texts.filter(text => line_refused(() => { _ = load(text) }) is none)
+  accepted = texts.filter(text => refusal_of(ann_and_withdrawn_wes, text) is none)
   expect accepted.size == 0
 }
 
@@ -196,7 +200,7 @@ test "a row with too many cells is refused, since it could hide a withdrawal" {
 }
 
 test "an empty row above the header is skipped" {
-  expect answer_counts(load(",,,,\n" + header + "ann,1,1,A,none\n")) == ["Ann=1"]
+  expect answer_counts(load(",,,,\n" + answers_header + "ann,1,1,A,none\n")) == ["Ann=1"]
 }
 
 test "a mistake in the header is reported at the header's line" {
@@ -249,17 +253,17 @@ test "other columns and empty rows change nothing" (
   columns: [(u8, Clutter)],
   empty_rows: [EmptyRow],
 ) {
-  answers = header + "ann,1,1,A,#ff0000\nwes,1,1,A,none\nann,2,5,B,\n"
+  answers = answers_header + "ann,1,1,A,#ff0000\nwes,1,1,A,none\nann,2,5,B,\n"
   plain = load(answers)
   for separator in [",", ";", "\t", "|"] {
-    var loaded = read_roster(cluttered(roster_text, separator, columns, empty_rows))
+    var loaded = read_roster(cluttered(ann_and_withdrawn_wes, separator, columns, empty_rows))
     read_answers(edit loaded, cluttered(answers, separator, columns, empty_rows))
     expect (loaded.volunteers, loaded.withdrawn) == (plain.volunteers, plain.withdrawn)
   }
 }
 
 test "any other row of the wrong width is refused at its own line" (empty_rows: [EmptyRow]) {
-  above = cluttered(roster_text, ",", [], empty_rows) + "\n"
+  above = cluttered(ann_and_withdrawn_wes, ",", [], empty_rows) + "\n"
   for row in ["x", ",,x", " ,\t,.", ";;", "\u{200b}", "\"\n\""] {
     expect refusal_of("{above}{row}\n,,\n") == BadInput {
       line: above.count("\n") + 1,
@@ -298,19 +302,12 @@ test "a roster is refused at the first withdrawal of a number that stays active"
   })
 
   text = "volunteer,status\n" + rows.map(listing => listing.row()).join("")
-  expect line_refused(() => { _ = read_roster(text) }) == first.map(at => at + 2)
+  expect refusal_of(text)?.line == first.map(at => at + 2)
 }
 
 test "a bad row is reported before an earlier withdrawal that lost its zeros" {
   text = "volunteer,status\n007,active\n7,withdrawn\n007,withdrew\n"
   expect read_roster(text) fails BadInput { line: 4, .. }
-}
-
-const linked_header = "volunteer,status,same_as\n"
-
-fn refusal_of(roster: Str) -> BadInput? {
-  _ = read_roster(roster) catch e { return e }
-  none
 }
 
 test "a bad link is refused at the first row that has one, without naming anyone" {
@@ -353,8 +350,7 @@ test "a second same_as column is refused on the roster, and ignored in the answe
 
 // Returns each volunteer's id, and the session of each of their answers.
 fn filed(roster_rows: Str, answer_rows: Str) -> List<Text> {
-  var loaded = read_roster(linked_header + roster_rows)
-  read_answers(edit loaded, header + answer_rows)
+  loaded = load(answers_header + answer_rows, linked_header + roster_rows)
   loaded.volunteers.map((_, one) => "{one.id}: {one.answers.map(row => row.session).join(", ")}")
 }
 
@@ -407,7 +403,7 @@ fn known_by(id: Id, rows: [Enrollment]) -> Id {
   rows.first_where(row => row.id == id and row.link() is not none)?.same_as else id
 }
 
-// Checks a roster against the ticket's words, with one answer under each of its ids.
+// Checks a roster against README.md's rules for links, with one answer under each of its ids.
 fn check_against_model(rows: [Enrollment]) {
   roster = rows.map(row => row.row()).join("")
   first_bad = List.filled_by(rows.size, at => has_bad_link(at, rows)).find(true)
@@ -472,18 +468,6 @@ test "ids that differ in leading zeros may be linked, and withdrawn together" {
   expect filed("007,active,wes\n7,active,wes\nwes,withdrawn,\n", "7,1,1,A,none\n").is_empty()
 }
 
-// These include the marks that change the direction of text, and the tags from U+E0000.
-const invisible_chars = invisible_in(0, 0x1_0000) + invisible_in(0xe_0000, 0xe_0080)
-
-fn invisible_in(start: u32, end: u32) -> List<Char> {
-  var found = List<Char>()
-  for code in start..end {
-    if Char.of(code) is some(c) and unicode.is_default_ignorable(c) { found.push(c) }
-  }
-
-  found
-}
-
 table LinkHeading | text: Str {
   underscore      | "same_as"
   space           | "Same As"
@@ -502,22 +486,21 @@ fn with_unseen(line: Str, marks: [(u8, u16)]) -> Text {
   chars.map(c => "{c}").join("")
 }
 
-fn loaded_under(roster_header: Str, answers_header: Str, separator: Str) -> Registry {
-  roster = "{roster_header}\nann,active,\na2,active,ann\nwes,withdrawn,\nw2,active,wes\n"
-  answers = "{answers_header}\nann,1,1,A,#ff0000\na2,1,2,B,none\nw2,1,1,A,none\n"
-  var loaded = read_roster(roster.replace(",", separator))
-  read_answers(edit loaded, answers.replace(",", separator))
-  loaded
+fn loaded_under(roster_headings: Str, answer_headings: Str, separator: Str) -> Registry {
+  roster = "{roster_headings}\nann,active,\na2,active,ann\nwes,withdrawn,\nw2,active,wes\n"
+  answers = "{answer_headings}\nann,1,1,A,#ff0000\na2,1,2,B,none\nw2,1,1,A,none\n"
+  load(answers.replace(",", separator), roster.replace(",", separator))
 }
 
 test "what's read doesn't depend on how a heading is spelled, or what can't be seen in it" (
   heading: LinkHeading,
   marks: [(u8, u16)],
 ) {
-  plain = loaded_under(linked_header.trim(), header.trim(), ",")
-  roster_header = with_unseen("volunteer,status,{heading.text}", marks)
+  plain = loaded_under(linked_header.trim(), answers_header.trim(), ",")
+  roster_headings = with_unseen("volunteer,status,{heading.text}", marks)
   for separator in [",", ";", "\t", "|"] {
-    expect loaded_under(roster_header, with_unseen(header.trim(), marks), separator) == plain
+    expect loaded_under(roster_headings, with_unseen(answers_header.trim(), marks), separator)
+      == plain
   }
 }
 

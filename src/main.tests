@@ -2,10 +2,10 @@
 import csv
 import random
 import tasks
-import unicode
 import server/scenarios { CommandResult, run_command, start_command, write_file }
 import ./examples {
-  answers_header, answers_in, csv_rows, linked_header, rainbow, roster_header, steady_answers,
+  answers_header, answers_in, chars_where, csv_rows, invisible_chars, linked_header, rainbow,
+  roster_header, steady_answers,
 }
 import ./studies { all_active, all_commands, sample_study, small_study }
 
@@ -200,31 +200,22 @@ test "an invisible character doesn't make a second A" with scenarios {
   expect study.report("totals") == before
 }
 
-const invisible_chars = chars_where(c => unicode.is_default_ignorable(c))
-const space_chars = chars_where(c => c.is_space())
-
-// Leaves out controls and direction marks, since a label that has one is refused.
-fn chars_where(is_wanted: fn(Char) -> Bool) -> List<Char> {
-  var found = List<Char>()
-  for code in 0..0x1_0000 {
-    if Char.of(u32(code)) is some(c) and is_wanted(c) and not c.is_unsafe_to_print() {
-      found.push(c)
-    }
-  }
-
-  found
-}
+// These leave out controls and direction marks, since a label that has one is refused.
+const invisible_label_chars = invisible_chars.filter(c => not c.is_unsafe_to_print())
+const label_spaces = chars_where(c => c.is_space() and not c.is_unsafe_to_print())
 
 // Returns text that looks the same, with invisible characters added and other kinds of space.
 fn disguised(text: Str, edit rng: random.Rng) -> Text {
   var changed = ""
   for c in " {text} ".chars {
     if rng.below(3) == 0 {
-      changed.push_char(invisible_chars[rng.below(invisible_chars.size)])
+      changed.push_char(invisible_label_chars[rng.below(invisible_label_chars.size)])
     }
 
     if c == ' ' {
-      for _ in 0..=rng.below(2) { changed.push_char(space_chars[rng.below(space_chars.size)]) }
+      for _ in 0..=rng.below(2) {
+        changed.push_char(label_spaces[rng.below(label_spaces.size)])
+      }
     } else {
       changed.push_char(c)
     }
@@ -255,7 +246,10 @@ fn session_rows(id: Str, session: Str, plan: Str) -> Text {
   csv_rows(id, answers_in(session, plan))
 }
 
+// Each symbol gets two close shades of its own color.
 const close_picks = "A #ff0000 #f00000; B #0000ff #0000f0; C #00a000 #009000"
+
+// Each symbol's last pick is far from its first two.
 const wavering_picks = "A #ff0000 #ff0000 #00ff00; B #0000ff #0000ff #ffff00"
 
 test "a roster is refused if a withdrawal lost or gained leading zeros" with scenarios {
@@ -317,12 +311,12 @@ test "a blank that gives way is noted as a copy, and two answers still conflict"
     """
 }
 
-const all_but_last_pick = "A #ff0000 #f00000; B #0000ff #0000f0; C #00a000"
+const close_picks_but_last = "A #ff0000 #f00000; B #0000ff #0000f0; C #00a000"
 
 test "a session exported again isn't a retest, but one in another order is" with scenarios {
   answers = session_rows("ann", "1", close_picks)
     + session_rows("ann", "01", close_picks)
-    + session_rows("bob", "1", all_but_last_pick)
+    + session_rows("bob", "1", close_picks_but_last)
     + session_rows("bob", "2", close_picks)
     + session_rows("cat", "1", close_picks)
     + session_rows("cat", "2", "C #009000 #00a000; B #0000f0 #0000ff; A #f00000 #ff0000")
@@ -340,7 +334,7 @@ test "a copy's only note names the first kept session that has its colors" with 
   answers = session_rows("ann", "1", close_picks)
     + session_rows("ann", "01", close_picks)
     + session_rows("bob", "a", "A #ff0000; B #0000ff")
-    + session_rows("bob", "b", all_but_last_pick)
+    + session_rows("bob", "b", close_picks_but_last)
     + session_rows("bob", "c", close_picks)
     + session_rows("bob", "d", close_picks)
     + "bob,d,7,D,none\n"
@@ -409,9 +403,9 @@ fn steady_rows(id: Str, session: Str, plan: Str) -> Text {
 
 // Ann guesses numbers and Bob letters, Cat leaves letters black, Dan guesses grays, Eve has one
 // number with a color, Fay picks nearly one color, and Gus has withdrawn.
-const mixed_roster = all_active("ann bob cat dan eve fay") + "gus,withdrawn\n"
+const uneven_kinds_roster = all_active("ann bob cat dan eve fay") + "gus,withdrawn\n"
 
-fn mixed_answers() -> Text {
+fn uneven_kinds_answers() -> Text {
   letters = "A #ff0000 #f00000; B #0000ff #0000f0; C #00a000 #00a000"
   session_rows("ann", "1", "{letters}; 1 #ffff00 #00a000; 2 #800080 #0000ff")
     + session_rows(
@@ -427,7 +421,7 @@ fn mixed_answers() -> Text {
 }
 
 test "scores judges all of a volunteer's symbols together" with scenarios {
-  study = small_study(mixed_roster, mixed_answers())
+  study = small_study(uneven_kinds_roster, uneven_kinds_answers())
   expect study.report("scores --csv") == """
     volunteer,class,sessions,symbols,within,between,chance,reason
     ann,consistent,1,5,116.6,,530.8,
@@ -441,7 +435,7 @@ test "scores judges all of a volunteer's symbols together" with scenarios {
 }
 
 test "kinds judges each scored volunteer's letters and numbers apart" with scenarios {
-  study = small_study(mixed_roster, mixed_answers())
+  study = small_study(uneven_kinds_roster, uneven_kinds_answers())
   expect study.report("kinds") == """
     volunteer  kind     class         sessions  symbols  within  between  chance  reason
     ann        letters  consistent           1        3    19.9            672.2
@@ -459,13 +453,13 @@ test "kinds judges each scored volunteer's letters and numbers apart" with scena
 }
 
 // Ann leaves her letters black in the first session, and colors them in the second.
-fn late_letters() -> Text {
+fn letters_colored_late() -> Text {
   steady_rows("ann", "1", "A #000000; B #000000; 1 #ffff00; 2 #00a000")
     + steady_rows("ann", "2", "2 #00a000; 1 #ffff00; B #0000ff; A #ff0000")
 }
 
 test "a session can be set aside for one kind alone" with scenarios {
-  answers = late_letters()
+  answers = letters_colored_late()
     + steady_rows("bob", "1", "A #ff0000; B #0000ff; 1 #ffff00; 2 #00a000")
     + steady_rows("bob", "2", "B #0000ff; A #ff0000; 2 #ffff00; 1 #00a000")
     + steady_rows("bob", "3", "A #ff0000; B #0000ff")
@@ -491,9 +485,9 @@ test "a retest that's too short for a kind says nothing about that kind" with sc
 }
 
 test "colors has each kind's own class and colors, unless it has too few symbols" with scenarios {
-  others = mixed_answers().lines().filter(row => not row.starts_with("ann,")).join("\n")
-  roster = mixed_roster.replace("dan,active", "dan,withdrawn")
-  study = small_study(roster, late_letters() + others)
+  others = uneven_kinds_answers().lines().filter(row => not row.starts_with("ann,")).join("\n")
+  roster = uneven_kinds_roster.replace("dan,active", "dan,withdrawn")
+  study = small_study(roster, letters_colored_late() + others)
   expect study.report("colors") == """
     volunteer  class         symbol  color   typical  answers
     ann        consistent    A       red     #ff0000        2
@@ -515,7 +509,7 @@ test "colors has each kind's own class and colors, unless it has too few symbols
 }
 
 test "totals count a real kind and leave out a guessed one" with scenarios {
-  study = small_study(mixed_roster, mixed_answers())
+  study = small_study(uneven_kinds_roster, uneven_kinds_answers())
   expect study.report("totals --csv") == """
     symbol,volunteers,red,orange,yellow,green,blue,purple,pink,brown,black,gray,white,none,mixed
     A,2,2,0,0,0,0,0,0,0,0,0,0,0,0
@@ -529,7 +523,7 @@ test "totals count a real kind and leave out a guessed one" with scenarios {
 
 test "a note says when a kind is counted and the volunteer wouldn't be, or the reverse"
     with scenarios {
-  study = small_study(mixed_roster, mixed_answers())
+  study = small_study(uneven_kinds_roster, uneven_kinds_answers())
   expect study.report("notes --csv") == """
     volunteer,session,note,detail
     ann,,kind_differs,numbers are left out of totals
@@ -580,17 +574,18 @@ test "a roster is refused if a link leads nowhere, to another link, or two ways"
     == CommandResult { exit_code: 1, stderr: "colorscore: roster: {error}\n" }
 }
 
-const same_picks = "A #e81010 #f81010; B #1010e8 #1010f8; C #10a810 #109810"
-const changed_picks = "A #ffff00 #f8f000; B #ff0000 #e80000; C #0000ff #0000e8"
-const other_picks = "A #e00808 #f40808; B #0808e0 #0808f4; C #08b008 #089c08"
+// These have the symbols of `close_picks`, and none of them is a copy of it.
+const retest_in_same_colors = "A #e81010 #f81010; B #1010e8 #1010f8; C #10a810 #109810"
+const retest_in_new_colors = "A #ffff00 #f8f000; B #ff0000 #e80000; C #0000ff #0000e8"
+const looser_picks = "A #e00808 #f40808; B #0808e0 #0808f4; C #08b008 #089c08"
 
 test "a retest under a linked id is compared with the first test" with scenarios {
   roster = "ann,active,\nbob,active,\nann2,active,ann\nbob2,active,bob\ncy,active,\n"
   answers = session_rows("ann", "1", close_picks)
-    + session_rows("ann2", "1", same_picks)
+    + session_rows("ann2", "1", retest_in_same_colors)
     + session_rows("bob", "1", close_picks)
-    + session_rows("bob2", "1", changed_picks)
-    + session_rows("cy", "1", other_picks)
+    + session_rows("bob2", "1", retest_in_new_colors)
+    + session_rows("cy", "1", looser_picks)
   study = small_study(linked_header + roster, answers)
   expect study.report("scores --csv") == """
     volunteer,class,sessions,symbols,within,between,chance,reason
@@ -604,8 +599,8 @@ test "a retest under a linked id is compared with the first test" with scenarios
 test "a person with two ids counts once in the totals" with scenarios {
   roster = "v09,active, V01 \nv01,active,\nv02,active,\n"
   answers = session_rows("v01", "1", close_picks)
-    + session_rows("v09", "1", same_picks)
-    + session_rows("v02", "1", changed_picks)
+    + session_rows("v09", "1", retest_in_same_colors)
+    + session_rows("v02", "1", retest_in_new_colors)
   study = small_study(linked_header + roster, answers)
   expect study.report("totals --csv") == """
     symbol,volunteers,red,orange,yellow,green,blue,purple,pink,brown,black,gray,white,none,mixed
@@ -618,12 +613,13 @@ test "a person with two ids counts once in the totals" with scenarios {
 
 test "the notes give a linked id's sessions their new labels" with scenarios {
   roster = "V01,active,\nV09,active,v01\nV10,active,v01\n"
-  answers = session_rows("V01", "1", close_picks) + session_rows("V09", "1", same_picks) + """
-    V09,1,7,D,none
-    V09,Spring,1,A,#ff0000
-    V09,Spring,2,A,#f00000
-    V01,1,7,A,
-    """
+  answers =
+    session_rows("V01", "1", close_picks) + session_rows("V09", "1", retest_in_same_colors) + """
+      V09,1,7,D,none
+      V09,Spring,1,A,#ff0000
+      V09,Spring,2,A,#f00000
+      V01,1,7,A,
+      """
   study = small_study(linked_header + roster, answers)
   expect study.report("notes") == """
     volunteer  session     note             detail
@@ -659,8 +655,8 @@ test "a link on any of an id's rows holds" with scenarios {
     ann2,active,Ann
     """
   answers = session_rows("ann", "1", close_picks)
-    + session_rows("ann2", "1", same_picks)
-    + session_rows("bob", "1", other_picks)
+    + session_rows("ann2", "1", retest_in_same_colors)
+    + session_rows("bob", "1", looser_picks)
   study = small_study(linked_header + roster, answers)
   expect study.report("scores --csv") == """
     volunteer,class,sessions,symbols,within,between,chance,reason
@@ -683,7 +679,7 @@ test "every report is as if a person had never joined, whichever id was withdraw
   ids = ["wes", "wes2", "wes3"]
   roster = "wes2,active,wes\nwes,active,\nwes3,active,wes\nann,active,\n{each(ids)},withdrawn,\n"
   ann = session_rows("ann", "1", close_picks)
-  wes = ids.map(id => session_rows(id, "1", same_picks)).join("")
+  wes = ids.map(id => session_rows(id, "1", retest_in_same_colors)).join("")
   for command in all_commands {
     expect small_study(linked_header + roster, ann + wes).report(command)
       == small_study(all_active("ann"), ann).report(command)
@@ -691,11 +687,11 @@ test "every report is as if a person had never joined, whichever id was withdraw
 }
 
 test "a same_as column with no links changes no report" with scenarios {
-  rows = mixed_roster.trim_prefix(roster_header).replace("\n", ",\n")
+  rows = uneven_kinds_roster.trim_prefix(roster_header).replace("\n", ",\n")
   roster = rows.replace("bob,active,", "bob,active,Bob")
   for command in all_commands {
-    expect small_study(linked_header + roster, mixed_answers()).report(command)
-      == small_study(mixed_roster, mixed_answers()).report(command)
+    expect small_study(linked_header + roster, uneven_kinds_answers()).report(command)
+      == small_study(uneven_kinds_roster, uneven_kinds_answers()).report(command)
   }
 }
 
@@ -771,13 +767,13 @@ test "a pairing whose q prints as 0.0500 isn't listed" with scenarios {
   expect study.report("pairings") == "symbol  color  volunteers  out_of  expected  p  q\n"
 }
 
-const ann_picks = "A #e01010 #d81818; B #2040e0 #2848d8"
-const bob_picks = "A #10a020 #18a828; B #ffee20 #f8e828"
+const red_and_blue = "A #e01010 #d81818; B #2040e0 #2848d8"
+const green_and_yellow = "A #10a020 #18a828; B #ffee20 #f8e828"
 
 // Ann's answers, and Bob's under two ids.
 fn answers_with_bob2() -> Text {
-  session_rows("ann", "1", ann_picks)
-    + session_rows("bob", "1", bob_picks)
+  session_rows("ann", "1", red_and_blue)
+    + session_rows("bob", "1", green_and_yellow)
     + session_rows("bob2", "1", "A #14a424 #20b030; B #fcea24 #f0e030")
 }
 
@@ -843,11 +839,11 @@ test "mostly one color isn't the reason for a class that it didn't change" with 
 
 test "two sittings under one label get a note" with scenarios {
   second = "B #2444dc #2040e0; A #dc1414 #e01010"
-  answers = session_rows("ann", "1", ann_picks)
+  answers = session_rows("ann", "1", red_and_blue)
     + session_rows("ann", "1", second)
-    + session_rows("bob", "1", bob_picks)
+    + session_rows("bob", "1", green_and_yellow)
     + "bob,1,1,B,\n"
-    + session_rows("cat", "1", ann_picks)
+    + session_rows("cat", "1", red_and_blue)
     + session_rows("cat", "2", second)
   study = small_study(all_active("ann bob cat"), answers)
   expect study.report("notes --csv") == """

@@ -1,8 +1,7 @@
 import random
 import ./answer { Answer }
-import ./color { Rgb }
 import ./symbol { SymbolKind }
-import ./examples { answers_in, assessed, rainbow, reordered, steady_answers }
+import ./examples { answers_in, assessed, rainbow, random_color, reordered, steady_answers }
 
 test "a volunteer counts once for a symbol, however many picks and sessions they have" {
   var keen = List<Answer>()
@@ -23,15 +22,11 @@ test "drifting and unscorable volunteers add no votes, and no symbols" {
   expect tallies_of([drifting, unscorable]).is_empty()
 }
 
-fn random_color(edit rng: random.Rng) -> Text {
-  Rgb { red: u8(rng.below(256)), green: u8(rng.below(256)), blue: u8(rng.below(256)) }.hex()
-}
-
 // A full session, in which one kind keeps its colors and the other is guessed.
 fn half_guessed(real: SymbolKind, edit rng: random.Rng) -> List<Answer> {
   var parts = List<Text>()
   for c in "ABCDEFGHIJKLMNOPQRSTUVWXYZ0123456789".chars {
-    var picks = List.filled_by(3, _ => random_color(edit rng))
+    var picks = List.filled_by(3, _ => random_color(edit rng).hex())
     if c.is_digit() == (real is :numbers) { picks = List.filled(3, picks[0]) }
     parts.push("{c} {picks.join(" ")}")
   }
