@@ -64,6 +64,25 @@ pub fn csv_rows(id: Str, answers: [Answer]) -> Text {
     .join("")
 }
 
+pub fn session_rows(id: Str, session: Str, plan: Str) -> Text {
+  csv_rows(id, answers_in(session, plan))
+}
+
+// Builds a session in which each symbol gets its one response twice, from text such as "A none".
+pub fn steady_rows(id: Str, session: Str, plan: Str) -> Text {
+  parts = plan.split(';').map(part => "{part} {part.words().last() else panic("empty part")}")
+  session_rows(id, session, parts.join(";"))
+}
+
+// Each symbol gets two close shades of its own color.
+pub const close_picks = "A #ff0000 #f00000; B #0000ff #0000f0; C #00a000 #009000"
+
+// Each symbol's last pick is far from its first two.
+pub const wavering_picks = "A #ff0000 #ff0000 #00ff00; B #0000ff #0000ff #ffff00"
+
+pub const red_and_blue = "A #e01010 #d81818; B #2040e0 #2848d8"
+pub const green_and_yellow = "A #10a020 #18a828; B #ffee20 #f8e828"
+
 // Each channel is from `lowest` to 255.
 pub fn random_color(edit rng: random.Rng, lowest: u8 = 0) -> Rgb {
   levels = List.filled_by(3, _ => u8(lowest + rng.below(256 - Int(lowest))))

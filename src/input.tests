@@ -1,22 +1,9 @@
-import ./examples { answers_header, invisible_chars, linked_header, roster_header }
-
-const ann_and_withdrawn_wes = roster_header + "Ann,active\nwes,withdrawn\n"
-
-fn load(answers: Str, roster: Str = ann_and_withdrawn_wes) -> Registry {
-  var loaded = read_roster(roster)
-  read_answers(edit loaded, answers)
-  loaded
+import server/scenarios
+import ./examples {
+  answers_header, green_and_yellow, invisible_chars, linked_header, red_and_blue, session_rows,
 }
-
-// Returns none if both files are accepted.
-fn refusal_of(roster: Str, answers: Str = answers_header) -> BadInput? {
-  _ = load(answers, roster) catch e { return e }
-  none
-}
-
-fn answer_counts(loaded: Registry) -> List<Text> {
-  loaded.volunteers.map((_, volunteer) => "{volunteer.id}={volunteer.answers.size}")
-}
+import ./reading { ann_and_withdrawn_wes, answer_counts, filed, load, refusal_of }
+import ./studies { small_study }
 
 test "answers are filed under the roster's spelling" {
   expect answer_counts(load(answers_header + "ann,1,1,A,#ff0000\n ANN ,1,2,B,none\n")) == ["Ann=2"]
@@ -310,138 +297,9 @@ test "a bad row is reported before an earlier withdrawal that lost its zeros" {
   expect read_roster(text) fails BadInput { line: 4, .. }
 }
 
-test "a bad link is refused at the first row that has one, without naming anyone" {
-  unlisted = "same_as holds an id that isn't on the roster"
-  chained = "same_as holds an id that's itself linked"
-  contradicted = "same_as contradicts an earlier row's link"
-  (rows, line, reason) = each(
-    ("a,active,\nb,active,z\n", 3, unlisted),
-    ("a,active,\nb,withdrawn,z\n", 3, unlisted),
-    ("007,active,\nb,active,7\n", 3, unlisted),
-    ("a,active,b\nb,active,a\n", 2, chained),
-    ("a,active,b\nb,active,\nb,active,z\n", 2, chained),
-    ("a,active,\nb,withdrawn,a\nc,active,b\n", 4, chained),
-    ("c,active,a\nc,active,b\nd,active,z\na,active,\nb,active,\n", 3, contradicted),
-    ("d,active,z\nc,active,a\nc,active,b\na,active,\nb,active,\n", 2, unlisted),
-  )
-
-  expect refusal_of(linked_header + rows) == BadInput { line, reason }
-}
-
 test "a bad row, or a withdrawal that lost its zeros, is reported before an earlier bad link" {
   rows = each("b,active,\nc,withdrew,\n", "007,active,\n7,withdrawn,\n")
   expect read_roster(linked_header + "a,active,z\n" + rows) fails BadInput { line: 4, .. }
-}
-
-test "a cell that looks empty, or holds the row's own id, links nothing" {
-  same_as = each("", " ", "\u{200b}", "ann", " ANN\u{200b}")
-  expect answer_counts(read_roster("{linked_header}Ann,active,{same_as}\n")) == ["Ann=0"]
-}
-
-test "a second same_as column is refused on the roster, and ignored in the answers" {
-  expect read_roster("volunteer,status,same_as,Same_As\na,active,,\nb,active,,a\n") fails BadInput {
-    line: 1,
-    reason: "the header has more than one column called same_as",
-  }
-
-  answers = "volunteer,session,trial,symbol,color,same_as,same_as\nann,1,1,A,none,wes,z\n"
-  expect answer_counts(load(answers)) == ["Ann=1"]
-}
-
-// Returns each volunteer's id, and the session of each of their answers.
-fn filed(roster_rows: Str, answer_rows: Str) -> List<Text> {
-  loaded = load(answers_header + answer_rows, linked_header + roster_rows)
-  loaded.volunteers.map((_, one) => "{one.id}: {one.answers.map(row => row.session).join(", ")}")
-}
-
-test "a linked id's session is labeled the same however the id is typed" {
-  id = each("Zo\u{eb} B", "ZOE\u{308}\u{a0} b", "zo\u{eb}\u{200b} b\u{200e}")
-  expect filed("Ann,active,\nZO\u{cb} B,active,ann\u{200b}\n", "{id}, Day  1,1,A,none\n")
-    == ["Ann: zo\u{eb} b/day 1"]
-}
-
-test "a linked id's session still needs a label of its own" {
-  expect filed("ann,active,\nann2,active,ann\n", "ann2,,1,A,none\n") fails BadInput {
-    line: 2,
-    reason: "the session must be a label on one line",
-  }
-}
-
-test "a label that looks like a linked one stays with its own volunteer" {
-  answers = "ann,ann2/1,1,A,none\nann2,1,1,A,none\nbob,ann2/1,1,A,none\n"
-  expect filed("ann,active,\nann2,active,ann\nbob,active,\n", answers)
-    == ["ann: ann2/1, ann2/1", "bob: ann2/1"]
-}
-
-test "the rows under each of a withdrawn person's ids are skipped unread" {
-  ids = ["w2", "wes", "w3"]
-  roster = "w2,active,wes\nwes,active,\nw3,active,wes\nann,active,\n{each(ids)},withdrawn,\n"
-  expect filed(roster, ids.map(id => "{id},,x,??,mauve\n").join("")) == ["ann: "]
-}
-
-// These are few, so that short rosters often have links that meet.
-type Id = a | b | c | d | e
-data Enrollment { id: Id, is_withdrawn: Bool, same_as: Id? }
-
-fn Enrollment.link(self) -> Id? {
-  if @same_as == @id { none } else { @same_as }
-}
-
-fn Enrollment.row(self) -> Text {
-  status = if @is_withdrawn { "withdrawn" } else { "active" }
-  "{@id.name},{status},{@same_as.map(id => id.name) else ""}\n"
-}
-
-fn has_bad_link(at: Int, rows: [Enrollment]) -> Bool {
-  target = rows[at].link() else return false
-  not rows.any(row => row.id == target)
-    or rows.any(row => row.id == target and row.link() is not none)
-    or rows[..at].any(row => row.id == rows[at].id and (row.link() else target) != target)
-}
-
-fn known_by(id: Id, rows: [Enrollment]) -> Id {
-  rows.first_where(row => row.id == id and row.link() is not none)?.same_as else id
-}
-
-// Checks a roster against README.md's rules for links, with one answer under each of its ids.
-fn check_against_model(rows: [Enrollment]) {
-  roster = rows.map(row => row.row()).join("")
-  first_bad = List.filled_by(rows.size, at => has_bad_link(at, rows)).find(true)
-  expect refusal_of(linked_header + roster)?.line == first_bad.map(at => at + 2)
-  if first_bad is not none { return }
-
-  listed = Id.all.filter(id => rows.any(row => row.id == id))
-  var expected = List<Text>()
-  for person in listed {
-    own = listed.filter(id => known_by(id, rows) == person)
-    if own.is_empty() or rows.any(row => row.is_withdrawn and own.has(row.id)) { continue }
-    sessions = own.map(id => if id == person { "1" } else { "{id.name}/1" })
-    expected.push("{person.name}: {sessions.join(", ")}")
-  }
-
-  expect filed(roster, listed.map(id => "{id.name},1,1,A,none\n").join("")).sorted() == expected
-}
-
-test "a roster is refused at its first bad link, or each answer goes to its own person" (
-  rows: [Enrollment],
-) {
-  check_against_model(rows)
-}
-
-// Random links are seldom all good, so here c and d can only be a, and e can only be b.
-test "good links hold in any order, with any withdrawals" (rows: [Enrollment]) {
-  good = rows.map(row => {
-    target: Id? = match row.id {
-      :a | :b => row.id
-      :c | :d => :a
-      :e => :b
-    }
-
-    Enrollment { ..row, same_as: if row.same_as is none { none } else { target } }
-  })
-
-  known = [Id.a, Id.b].map(id => Enrollment { id, is_withdrawn: false, same_as: none })
-  check_against_model(good + known)
 }
 
 test "a link doesn't excuse a withdrawal that lost its zeros" {
@@ -466,6 +324,16 @@ test "an id that's withdrawn through a link can't differ from an active one only
 test "ids that differ in leading zeros may be linked, and withdrawn together" {
   expect filed("007,active,\n7,active,007\n", "7,1,1,A,none\n") == ["007: 7/1"]
   expect filed("007,active,wes\n7,active,wes\nwes,withdrawn,\n", "7,1,1,A,none\n").is_empty()
+}
+
+test "a second same_as column is refused on the roster, and ignored in the answers" {
+  expect read_roster("volunteer,status,same_as,Same_As\na,active,,\nb,active,,a\n") fails BadInput {
+    line: 1,
+    reason: "the header has more than one column called same_as",
+  }
+
+  answers = "volunteer,session,trial,symbol,color,same_as,same_as\nann,1,1,A,none,wes,z\n"
+  expect answer_counts(load(answers)) == ["Ann=1"]
 }
 
 table LinkHeading | text: Str {
@@ -516,4 +384,23 @@ test "two columns of links are refused, however they're headed" (
 test "a heading that only resembles same_as is ignored" {
   heading = each("same", "same as last year", "same.as", "sameness")
   expect read_roster("volunteer,status,{heading}\nann,active,\nbob,active,ann\n").links.is_empty()
+}
+
+// Ann's answers, and Bob's under two ids.
+fn answers_with_bob2() -> Text {
+  session_rows("ann", "1", red_and_blue)
+    + session_rows("bob", "1", green_and_yellow)
+    + session_rows("bob2", "1", "A #14a424 #20b030; B #fcea24 #f0e030")
+}
+
+test "an invisible character in the same_as heading doesn't undo a withdrawal" with scenarios {
+  roster = "volunteer,status,same_as\u{200b}\nann,active,\nbob,withdrawn,\nbob2,active,bob\n"
+  expect small_study(roster, answers_with_bob2()).report("scores --csv").lines()[1..]
+    == ["ann,consistent,1,2,23.0,,641.9,"]
+}
+
+test "links are read under the heading Same As" with scenarios {
+  roster = "volunteer,status,Same As\nann,active,\nbob,active,\nbob2,active,bob\n"
+  expect small_study(roster, answers_with_bob2()).report("scores --csv").lines()[1..]
+    == ["ann,consistent,1,2,23.0,,641.9,", "bob,stable,2,2,15.0,12.5,251.7,"]
 }

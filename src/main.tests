@@ -4,10 +4,12 @@ import random
 import tasks
 import server/scenarios { CommandResult, run_command, start_command, write_file }
 import ./examples {
-  answers_header, answers_in, chars_where, csv_rows, invisible_chars, linked_header, rainbow,
-  roster_header, steady_answers,
+  answers_header, chars_where, close_picks, green_and_yellow, invisible_chars, red_and_blue,
+  roster_header, session_rows, steady_rows, wavering_picks,
 }
-import ./studies { all_active, all_commands, sample_study, small_study }
+import ./studies {
+  all_active, all_commands, sample_study, small_study, uneven_kinds_answers, uneven_kinds_roster,
+}
 
 // Only this file can name `main`. The other tests reach it through studies.tests.
 pub fn with_tool(scene: fn()) { scenarios.run(main, autostart: false, scene) }
@@ -56,25 +58,6 @@ test "totals counts each consistent volunteer once, even if a file is named twic
     G,2,0,0,0,0,0,0,2,0,0,0,0,0,0
     H,2,0,0,0,0,0,0,0,0,1,0,1,0,0
     I,1,0,0,0,0,0,0,0,0,0,0,0,1,0
-
-    """
-}
-
-test "pairings lists what recurs across volunteers" with scenarios {
-  var study = sample_study()
-  study.roster += "\neve,active\n"
-  study.answers.push(answers_header + csv_rows("eve", steady_answers("1", rainbow)))
-
-  // For A, p is 1 in the 2,024 ways to choose 3 of 24 votes, and ties for seventh of 88 tests.
-  expect study.report("pairings") == """
-    symbol  color   volunteers  out_of  expected       p       q
-    A       red              3       3       0.4  0.0005  0.0062
-    B       orange           3       3       0.4  0.0005  0.0062
-    C       yellow           3       3       0.4  0.0005  0.0062
-    D       green            3       3       0.4  0.0005  0.0062
-    E       blue             3       3       0.4  0.0005  0.0062
-    F       purple           3       3       0.4  0.0005  0.0062
-    G       pink             3       3       0.4  0.0005  0.0062
 
     """
 }
@@ -242,16 +225,6 @@ test "no report changes with what can't be seen in an id, session or symbol" (se
   expect all_commands.map(command => study.report(command)) == before
 }
 
-fn session_rows(id: Str, session: Str, plan: Str) -> Text {
-  csv_rows(id, answers_in(session, plan))
-}
-
-// Each symbol gets two close shades of its own color.
-const close_picks = "A #ff0000 #f00000; B #0000ff #0000f0; C #00a000 #009000"
-
-// Each symbol's last pick is far from its first two.
-const wavering_picks = "A #ff0000 #ff0000 #00ff00; B #0000ff #0000ff #ffff00"
-
 test "a roster is refused if a withdrawal lost or gained leading zeros" with scenarios {
   (command, roster, id, line) = each(
     ("scores --csv", "007,active\n008,active\n7,withdrawn\n", "007", 4),
@@ -395,31 +368,6 @@ test "the share of chance is a whole number from 1 to 100" with scenarios {
   expect study.report("scores --csv --chance-percent 1").contains("\nbob,indistinct,")
 }
 
-// Builds a session in which each symbol gets its one response twice, from text such as "A none".
-fn steady_rows(id: Str, session: Str, plan: Str) -> Text {
-  parts = plan.split(';').map(part => "{part} {part.words().last() else panic("empty part")}")
-  session_rows(id, session, parts.join(";"))
-}
-
-// Ann guesses numbers and Bob letters, Cat leaves letters black, Dan guesses grays, Eve has one
-// number with a color, Fay picks nearly one color, and Gus has withdrawn.
-const uneven_kinds_roster = all_active("ann bob cat dan eve fay") + "gus,withdrawn\n"
-
-fn uneven_kinds_answers() -> Text {
-  letters = "A #ff0000 #f00000; B #0000ff #0000f0; C #00a000 #00a000"
-  session_rows("ann", "1", "{letters}; 1 #ffff00 #00a000; 2 #800080 #0000ff")
-    + session_rows(
-      "bob",
-      "1",
-      "A #ff0000 #00ff00; B #0000ff #ffff00; 1 #ff0000 #ff0000; 2 #0000ff #0000ff",
-    )
-    + steady_rows("cat", "1", "A #000000; B #000000; C #000000; 1 #ffff00; 2 #00a000")
-    + session_rows("dan", "1", "A #000000 #707070; B #606060 #ffffff; C #808080 #b0b0b0")
-    + steady_rows("eve", "1", "A #ff0000; B #ffff00; 1 #0000ff; 2 none")
-    + steady_rows("fay", "1", "A #000000; B #000000; C #000000; 1 #000000; 2 #ff0000")
-    + steady_rows("gus", "1", "A #ff0000; B #0000ff; 1 #ffff00; 2 #00a000")
-}
-
 test "scores judges all of a volunteer's symbols together" with scenarios {
   study = small_study(uneven_kinds_roster, uneven_kinds_answers())
   expect study.report("scores --csv") == """
@@ -548,245 +496,6 @@ test "black letters with gray numbers beat chance, but aren't counted" with scen
     ann,,kind_differs,numbers are left out of totals
 
     """
-}
-
-test "a roster is refused if a link leads nowhere, to another link, or two ways" with scenarios {
-  (command, roster, error) = each(
-    (
-      "scores --csv",
-      "ann,active,\nbob,active,\nann2,active,anne\n",
-      "line 4: same_as holds an id that isn't on the roster",
-    ),
-    (
-      "totals --csv",
-      "ann,active,\nann3,active,ann2\nann2,active,ann\n",
-      "line 3: same_as holds an id that's itself linked",
-    ),
-    (
-      "kinds --csv",
-      "ann,active,\nbob,active,\nx7,active,ann\ncy,active,\nx7,active,bob\n",
-      "line 6: same_as contradicts an earlier row's link",
-    ),
-  )
-
-  study = small_study(linked_header + roster, session_rows("ann", "1", close_picks))
-  expect study.run(command)
-    == CommandResult { exit_code: 1, stderr: "colorscore: roster: {error}\n" }
-}
-
-// These have the symbols of `close_picks`, and none of them is a copy of it.
-const retest_in_same_colors = "A #e81010 #f81010; B #1010e8 #1010f8; C #10a810 #109810"
-const retest_in_new_colors = "A #ffff00 #f8f000; B #ff0000 #e80000; C #0000ff #0000e8"
-const looser_picks = "A #e00808 #f40808; B #0808e0 #0808f4; C #08b008 #089c08"
-
-test "a retest under a linked id is compared with the first test" with scenarios {
-  roster = "ann,active,\nbob,active,\nann2,active,ann\nbob2,active,bob\ncy,active,\n"
-  answers = session_rows("ann", "1", close_picks)
-    + session_rows("ann2", "1", retest_in_same_colors)
-    + session_rows("bob", "1", close_picks)
-    + session_rows("bob2", "1", retest_in_new_colors)
-    + session_rows("cy", "1", looser_picks)
-  study = small_study(linked_header + roster, answers)
-  expect study.report("scores --csv") == """
-    volunteer,class,sessions,symbols,within,between,chance,reason
-    ann,stable,2,3,30.7,23.4,656.5,
-    bob,drifting,2,3,34.7,615.5,658.9,
-    cy,consistent,1,3,39.3,,644.2,
-
-    """
-}
-
-test "a person with two ids counts once in the totals" with scenarios {
-  roster = "v09,active, V01 \nv01,active,\nv02,active,\n"
-  answers = session_rows("v01", "1", close_picks)
-    + session_rows("v09", "1", retest_in_same_colors)
-    + session_rows("v02", "1", retest_in_new_colors)
-  study = small_study(linked_header + roster, answers)
-  expect study.report("totals --csv") == """
-    symbol,volunteers,red,orange,yellow,green,blue,purple,pink,brown,black,gray,white,none,mixed
-    A,2,1,0,1,0,0,0,0,0,0,0,0,0,0
-    B,2,1,0,0,0,1,0,0,0,0,0,0,0,0
-    C,2,0,0,0,1,1,0,0,0,0,0,0,0,0
-
-    """
-}
-
-test "the notes give a linked id's sessions their new labels" with scenarios {
-  roster = "V01,active,\nV09,active,v01\nV10,active,v01\n"
-  answers =
-    session_rows("V01", "1", close_picks) + session_rows("V09", "1", retest_in_same_colors) + """
-      V09,1,7,D,none
-      V09,Spring,1,A,#ff0000
-      V09,Spring,2,A,#f00000
-      V01,1,7,A,
-      """
-  study = small_study(linked_header + roster, answers)
-  expect study.report("notes") == """
-    volunteer  session     note             detail
-    V01        1           blank_trials     1 trial had no answer
-    V01        v09/1       no_color         answered no color at least once for D
-    V01        v09/spring  too_few_symbols  set aside: completed 1 of the 2 symbols needed
-
-    """
-}
-
-test "a person is listed under the id that they're known by, even if it has no rows"
-    with scenarios {
-  roster = "p2,active,P1\np3,active,p1\nP1,active,\n"
-  first = "A #ff0000 #f00000; B #0000ff #0000f0; 1 #ffff00 #f8f000; 2 #00a000 #009000"
-  second = "A #e81010 #f81010; B #0000ff #0000f0; 1 #8000c0 #7800b8; 2 #00a000 #009000"
-  answers = session_rows("p2", "1", first) + session_rows("p3", "1", second)
-  study = small_study(linked_header + roster, answers)
-  expect study.report("kinds --csv") == """
-    volunteer,kind,class,sessions,symbols,within,between,chance,reason
-    P1,letters,stable,2,2,30.7,22.1,716.8,
-    P1,numbers,drifting,2,2,25.4,319.3,391.9,
-
-    """
-}
-
-test "a link on any of an id's rows holds" with scenarios {
-  roster = """
-    ann,active,ANN
-    ann2,active,
-    bob,active,bob
-    ann2,active,ann
-    ann2,active,
-    ann2,active,Ann
-    """
-  answers = session_rows("ann", "1", close_picks)
-    + session_rows("ann2", "1", retest_in_same_colors)
-    + session_rows("bob", "1", looser_picks)
-  study = small_study(linked_header + roster, answers)
-  expect study.report("scores --csv") == """
-    volunteer,class,sessions,symbols,within,between,chance,reason
-    ann,stable,2,3,30.7,23.4,656.5,
-    bob,consistent,1,3,39.3,,644.2,
-
-    """
-}
-
-test "a session that was exported under both ids isn't a retest" with scenarios {
-  roster = "ann,active,\nann2,active,ann\n"
-  answers = session_rows("ann", "1", close_picks) + session_rows("ann2", "1", close_picks)
-  study = small_study(linked_header + roster, answers)
-  expect study.report("scores --csv").lines()[1..] == ["ann,consistent,1,3,29.9,,665.1,"]
-  expect study.report("notes --csv").lines()[1..]
-    == ["ann,ann2/1,copied_session,set aside: a copy of session 1"]
-}
-
-test "every report is as if a person had never joined, whichever id was withdrawn" with scenarios {
-  ids = ["wes", "wes2", "wes3"]
-  roster = "wes2,active,wes\nwes,active,\nwes3,active,wes\nann,active,\n{each(ids)},withdrawn,\n"
-  ann = session_rows("ann", "1", close_picks)
-  wes = ids.map(id => session_rows(id, "1", retest_in_same_colors)).join("")
-  for command in all_commands {
-    expect small_study(linked_header + roster, ann + wes).report(command)
-      == small_study(all_active("ann"), ann).report(command)
-  }
-}
-
-test "a same_as column with no links changes no report" with scenarios {
-  rows = uneven_kinds_roster.trim_prefix(roster_header).replace("\n", ",\n")
-  roster = rows.replace("bob,active,", "bob,active,Bob")
-  for command in all_commands {
-    expect small_study(linked_header + roster, uneven_kinds_answers()).report(command)
-      == small_study(uneven_kinds_roster, uneven_kinds_answers()).report(command)
-  }
-}
-
-table swatch(initial: u8) -> Str? {
-  'r'  => "#e01010"
-  'b'  => "#2040e0"
-  'w'  => "#ffffff"
-  'k'  => "#000000"
-  else => none
-}
-
-// Each line has a symbol, and then each volunteer's color for it, or a dot if it wasn't shown.
-fn pairings_among(votes: Str) -> Text {
-  lines = votes.lines().map(line => line.words().list())
-  var roster = "", answers = ""
-  for volunteer in 0..lines[0][1].size {
-    plan = lines.filter_map(line => swatch(line[1][volunteer]).map(color => "{line[0]} {color}"))
-    roster.add("v{volunteer},active\n")
-    answers.add(steady_rows("v{volunteer}", "1", plan.join(";")))
-  }
-
-  small_study(roster_header + roster, answers).report("pairings")
-}
-
-test "strong pairings don't make an even split look like a pairing" with scenarios {
-  votes = """
-    0 wwwwwwwwwwwwwwwwwwwwwwwwwwwwwwwwwwwwwwww
-    1 kkkkkkkkkkkkkkkkkkkkkkkkkkkkkkkkkkkkkkkk
-    2 rbrbrbrbrbrbrbrbrbrbrbrbrbrbrbrbrbrbrbrb
-    3 rrbbrrbbrrbbrrbbrrbbrrbbrrbbrrbbrrbbrrbb
-    4 rrrrbbbbrrrrbbbbrrrrbbbbrrrrbbbbrrrrbbbb
-    """
-  expect pairings_among(votes) == """
-    symbol  color  volunteers  out_of  expected        p        q
-    0       white          40      40       8.0  <0.0001  <0.0001
-    1       black          40      40       8.0  <0.0001  <0.0001
-
-    """
-}
-
-test "a pairing's expected count comes from the median symbol, if that's higher" with scenarios {
-  votes = """
-    A rrrrrrrrrrrrrrrrrrrrrrrrrrrbbb
-    I wwwwwwwwwwwwwwwwwwwwwwwwwwwwww
-    X kkkkkkkkkkkkkkkkkkkkkkkkkkkkkk
-    B rrbbbbbbbbbbbbbbb.rrrrrrrrrrrr
-    C bbbbbbbbbbbrrrrrrrrrrrrrrrbbbb
-    D bbbbrrrrrrrrrrrrrrrrbbbbbbbbbb
-    E rrrrrrrrrrrrrbbbbbbbbbbbbbbrrr
-    F rrrrrbbbbbbbbbbbbb..rrrrrrrrrr
-    """
-
-  // Red's lower middle share is C's 15 of 30, which makes 118 of the 237 votes.
-  expect pairings_among(votes) == """
-    symbol  color  volunteers  out_of  expected        p        q
-    A       red            27      30      14.9  <0.0001  <0.0001
-    I       white          30      30       3.8  <0.0001  <0.0001
-    X       black          30      30       3.8  <0.0001  <0.0001
-
-    """
-}
-
-test "a pairing whose q prints as 0.0500 isn't listed" with scenarios {
-  // For A and red, p is 1 in the 1,540 ways to choose 3 of 22 votes, and is the best of 77 tests.
-  ann = "A #e01010; B #ffee20; C #8020b0; D #ff8c00; E #2040e0; F #ff90c0; G #000000"
-  bob = "A #e01010; B #2040e0; C #ffee20; D #808080; E #ff8c00; F #ffffff; G #8020b0"
-  cat = "A #e01010; B #ff8c00; C #000000; D #10a020; E #ff90c0; F #ffee20"
-  answers = steady_rows("ann", "1", ann)
-    + steady_rows("bob", "1", bob)
-    + steady_rows("cat", "1", cat)
-    + steady_rows("dan", "1", "F #ff90c0; G #ff8c00")
-  study = small_study(all_active("ann bob cat dan"), answers)
-  expect study.report("pairings") == "symbol  color  volunteers  out_of  expected  p  q\n"
-}
-
-const red_and_blue = "A #e01010 #d81818; B #2040e0 #2848d8"
-const green_and_yellow = "A #10a020 #18a828; B #ffee20 #f8e828"
-
-// Ann's answers, and Bob's under two ids.
-fn answers_with_bob2() -> Text {
-  session_rows("ann", "1", red_and_blue)
-    + session_rows("bob", "1", green_and_yellow)
-    + session_rows("bob2", "1", "A #14a424 #20b030; B #fcea24 #f0e030")
-}
-
-test "an invisible character in the same_as heading doesn't undo a withdrawal" with scenarios {
-  roster = "volunteer,status,same_as\u{200b}\nann,active,\nbob,withdrawn,\nbob2,active,bob\n"
-  expect small_study(roster, answers_with_bob2()).report("scores --csv").lines()[1..]
-    == ["ann,consistent,1,2,23.0,,641.9,"]
-}
-
-test "links are read under the heading Same As" with scenarios {
-  roster = "volunteer,status,Same As\nann,active,\nbob,active,\nbob2,active,bob\n"
-  expect small_study(roster, answers_with_bob2()).report("scores --csv").lines()[1..]
-    == ["ann,consistent,1,2,23.0,,641.9,", "bob,stable,2,2,15.0,12.5,251.7,"]
 }
 
 test "guesses don't pass as consistent among symbols that were mostly left black" with scenarios {

@@ -1,4 +1,7 @@
 import random
+import server/scenarios
+import ./examples { answers_header, csv_rows, rainbow, roster_header, steady_answers, steady_rows }
+import ./studies { all_active, sample_study, small_study }
 
 fn tally(label: Str, counts: [(Association, Int)]) -> Tally {
   votes = counts.flat_map(((vote, count)) => List.filled(count, vote))
@@ -94,4 +97,95 @@ test "q is rounded to four places before it's compared" {
 
   above = [tally("A", [(red, 25), (blue, 9)]), tally("B", [(red, 3), (blue, 9)])]
   expect found(above).is_empty()  // q is 0.049961.
+}
+
+test "pairings lists what recurs across volunteers" with scenarios {
+  var study = sample_study()
+  study.roster += "\neve,active\n"
+  study.answers.push(answers_header + csv_rows("eve", steady_answers("1", rainbow)))
+
+  // For A, p is 1 in the 2,024 ways to choose 3 of 24 votes, and ties for seventh of 88 tests.
+  expect study.report("pairings") == """
+    symbol  color   volunteers  out_of  expected       p       q
+    A       red              3       3       0.4  0.0005  0.0062
+    B       orange           3       3       0.4  0.0005  0.0062
+    C       yellow           3       3       0.4  0.0005  0.0062
+    D       green            3       3       0.4  0.0005  0.0062
+    E       blue             3       3       0.4  0.0005  0.0062
+    F       purple           3       3       0.4  0.0005  0.0062
+    G       pink             3       3       0.4  0.0005  0.0062
+
+    """
+}
+
+table swatch(initial: u8) -> Str? {
+  'r'  => "#e01010"
+  'b'  => "#2040e0"
+  'w'  => "#ffffff"
+  'k'  => "#000000"
+  else => none
+}
+
+// Each line has a symbol, and then each volunteer's color for it, or a dot if it wasn't shown.
+fn pairings_among(votes: Str) -> Text {
+  lines = votes.lines().map(line => line.words().list())
+  var roster = "", answers = ""
+  for volunteer in 0..lines[0][1].size {
+    plan = lines.filter_map(line => swatch(line[1][volunteer]).map(color => "{line[0]} {color}"))
+    roster.add("v{volunteer},active\n")
+    answers.add(steady_rows("v{volunteer}", "1", plan.join(";")))
+  }
+
+  small_study(roster_header + roster, answers).report("pairings")
+}
+
+test "strong pairings don't make an even split look like a pairing" with scenarios {
+  votes = """
+    0 wwwwwwwwwwwwwwwwwwwwwwwwwwwwwwwwwwwwwwww
+    1 kkkkkkkkkkkkkkkkkkkkkkkkkkkkkkkkkkkkkkkk
+    2 rbrbrbrbrbrbrbrbrbrbrbrbrbrbrbrbrbrbrbrb
+    3 rrbbrrbbrrbbrrbbrrbbrrbbrrbbrrbbrrbbrrbb
+    4 rrrrbbbbrrrrbbbbrrrrbbbbrrrrbbbbrrrrbbbb
+    """
+  expect pairings_among(votes) == """
+    symbol  color  volunteers  out_of  expected        p        q
+    0       white          40      40       8.0  <0.0001  <0.0001
+    1       black          40      40       8.0  <0.0001  <0.0001
+
+    """
+}
+
+test "a pairing's expected count comes from the median symbol, if that's higher" with scenarios {
+  votes = """
+    A rrrrrrrrrrrrrrrrrrrrrrrrrrrbbb
+    I wwwwwwwwwwwwwwwwwwwwwwwwwwwwww
+    X kkkkkkkkkkkkkkkkkkkkkkkkkkkkkk
+    B rrbbbbbbbbbbbbbbb.rrrrrrrrrrrr
+    C bbbbbbbbbbbrrrrrrrrrrrrrrrbbbb
+    D bbbbrrrrrrrrrrrrrrrrbbbbbbbbbb
+    E rrrrrrrrrrrrrbbbbbbbbbbbbbbrrr
+    F rrrrrbbbbbbbbbbbbb..rrrrrrrrrr
+    """
+
+  // Red's lower middle share is C's 15 of 30, which makes 118 of the 237 votes.
+  expect pairings_among(votes) == """
+    symbol  color  volunteers  out_of  expected        p        q
+    A       red            27      30      14.9  <0.0001  <0.0001
+    I       white          30      30       3.8  <0.0001  <0.0001
+    X       black          30      30       3.8  <0.0001  <0.0001
+
+    """
+}
+
+test "a pairing whose q prints as 0.0500 isn't listed" with scenarios {
+  // For A and red, p is 1 in the 1,540 ways to choose 3 of 22 votes, and is the best of 77 tests.
+  ann = "A #e01010; B #ffee20; C #8020b0; D #ff8c00; E #2040e0; F #ff90c0; G #000000"
+  bob = "A #e01010; B #2040e0; C #ffee20; D #808080; E #ff8c00; F #ffffff; G #8020b0"
+  cat = "A #e01010; B #ff8c00; C #000000; D #10a020; E #ff90c0; F #ffee20"
+  answers = steady_rows("ann", "1", ann)
+    + steady_rows("bob", "1", bob)
+    + steady_rows("cat", "1", cat)
+    + steady_rows("dan", "1", "F #ff90c0; G #ff8c00")
+  study = small_study(all_active("ann bob cat dan"), answers)
+  expect study.report("pairings") == "symbol  color  volunteers  out_of  expected  p  q\n"
 }

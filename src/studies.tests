@@ -1,7 +1,8 @@
 // Helpers for the tests that run the whole program on a roster and its answers.
 import server/scenarios { CommandResult, run_command, write_file }
 import ./examples {
-  answers_header, answers_in, csv_rows, rainbow, reordered, roster_header, steady_answers,
+  answers_header, answers_in, csv_rows, rainbow, reordered, roster_header, session_rows,
+  steady_answers, steady_rows,
 }
 import ./main { with_tool }
 
@@ -64,4 +65,23 @@ pub fn sample_study() -> Study {
     roster: roster_header + "dee,active\nann,active\nwes,withdrawn\nbob,active\ncal,active",
     answers: [answers_header + first, answers_header + retest],
   }
+}
+
+// Ann guesses numbers and Bob letters, Cat leaves letters black, Dan guesses grays, Eve has one
+// number with a color, Fay picks nearly one color, and Gus has withdrawn.
+pub const uneven_kinds_roster = all_active("ann bob cat dan eve fay") + "gus,withdrawn\n"
+
+pub fn uneven_kinds_answers() -> Text {
+  letters = "A #ff0000 #f00000; B #0000ff #0000f0; C #00a000 #00a000"
+  session_rows("ann", "1", "{letters}; 1 #ffff00 #00a000; 2 #800080 #0000ff")
+    + session_rows(
+      "bob",
+      "1",
+      "A #ff0000 #00ff00; B #0000ff #ffff00; 1 #ff0000 #ff0000; 2 #0000ff #0000ff",
+    )
+    + steady_rows("cat", "1", "A #000000; B #000000; C #000000; 1 #ffff00; 2 #00a000")
+    + session_rows("dan", "1", "A #000000 #707070; B #606060 #ffffff; C #808080 #b0b0b0")
+    + steady_rows("eve", "1", "A #ff0000; B #ffff00; 1 #0000ff; 2 none")
+    + steady_rows("fay", "1", "A #000000; B #000000; C #000000; 1 #000000; 2 #ff0000")
+    + steady_rows("gus", "1", "A #ff0000; B #0000ff; 1 #ffff00; 2 #00a000")
 }
