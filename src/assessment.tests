@@ -1,9 +1,11 @@
+import csv
 import random
+import server/scenarios
 import ./answer { Answer }
 import ./color { Rgb }
+import ./examples { assessed, rainbow, random_color, reordered, session_rows, steady_answers }
 import ./naming
-import ./examples { assessed, rainbow, random_color, reordered, steady_answers }
-import ./symbol { Symbol }
+import ./studies { all_active, small_study }
 
 fn class_of(within: Score, between: Score?, chance: Score = 400.0, rest: Score? = none) -> Class {
   scores = Agreement { symbols: 8, within, within_rest: rest, retested_symbols: 8, between, chance }
@@ -106,17 +108,24 @@ test "guessing among pastels or grays passes the cutoff, but doesn't beat chance
   expect classes[:indistinct] > 50
 }
 
-test "a session that's set aside as a whole isn't scored for a kind" {
-  numbers = steady_answers("1", rainbow).map(row => {
-    Answer { ..row, symbol: Symbol.parse("{row.trial % 8}") else panic("not a symbol") }
-  })
+test "a score at or above the chosen share of chance is indistinct or drifting" with scenarios {
+  pastels = "A #ffd0d0 #ffd0d0; B #d0ffd0 #d0ffd0; C #d0d0ff #d0d0ff"
+  answers = session_rows("ann", "1", "A #000000 #ffffff; B #000000 #000000; C #ffffff #ffffff")
+    + session_rows("bob", "1", pastels)
+    + session_rows("bob", "2", "A #d0ffd0 #d0ffd0; B #ffd0d0 #ffd0d0; C #d0d0ff #d0d0ff")
+    + session_rows("cat", "1", pastels)
+    + session_rows("cat", "2", "C #d0d0ff #d0d0ff; A #ffd0d0 #ffd0d0; B #d0ffd0 #c8ffc8")
+  study = small_study(all_active("ann bob cat"), answers)
+  expect study.report("scores --csv --chance-percent 50") == """
+    volunteer,class,sessions,symbols,within,between,chance,reason
+    ann,indistinct,1,3,100.0,,200.0,
+    bob,drifting,2,3,0.0,116.3,185.0,
+    cat,stable,2,3,3.2,3.2,187.9,
 
-  // The retest's numbers are varied, but its letters make it nearly one color.
-  retest = reordered(numbers).map(row => Answer { ..row, session: "2" })
-  result = assessed(numbers + retest + steady_answers("2", "#000000 ".repeat(26), repeats: 4))
-  expect (result.overall.usable.size, result.numbers.usable.size) == (1, 1)
-  expect result.numbers.class == :consistent
-  expect result.letters.outcome == :unscorable(:too_few_symbols)
+    """
+
+  lenient = study.report("scores --csv --chance-percent {each(63, 100)}")
+  expect csv.rows(lenient, ',')[1..].map(row => row[1]) == ["consistent", "stable", "stable"]
 }
 
 // Returns any color that doesn't have the same name as this one.
@@ -163,4 +172,52 @@ test "filling most letters with one color never hides guesses at the rest" (
   by_scores = class_of(scores.within, scores.between, scores.chance)
   is_caught = filled_count > 13 and are_guesses and by_scores is not :inconsistent
   expect result.overall.class == if is_caught { :indistinct } else { by_scores }
+}
+
+test "guesses don't pass as consistent among symbols that were mostly left black" with scenarios {
+  two_black = "A #000000 #000000; B #000000 #000000"
+  three_black = "{two_black}; C #000000 #000000"
+  guesses = "D #e01010 #ff8c00; E #2040e0 #10a0a0"
+  answers = session_rows("ann", "1", "{three_black}; {guesses}")
+    + session_rows("bob", "1", "{three_black}; D #e01010 #d81818; E #2040e0 #2848d8")
+    + session_rows("cat", "1", "{two_black}; {guesses}")
+    + session_rows("dan", "1", "{three_black}; {guesses}")
+    + "dan,1,11,A,none\ndan,1,12,A,none\n"
+  study = small_study(all_active("ann bob cat dan"), answers)
+
+  // Exactly half of Cat's symbols are black. Dan's answers of no color don't make A less black.
+  expect study.report("scores --csv") == """
+    volunteer,class,sessions,symbols,within,between,chance,reason
+    ann,indistinct,1,5,107.8,,281.2,mostly one color
+    bob,consistent,1,5,9.2,,311.5,
+    cat,consistent,1,4,134.8,,345.5,
+    dan,indistinct,1,5,107.8,,281.2,mostly one color
+
+    """
+}
+
+const black_and_guessed = "A #000000 #000000; B #000000 #000000; C #000000 #000000; "
+  + "D #e01010 #ff8c00; E #2040e0 #10a0a0"
+
+test "a kind that's mostly one color is left out, though the volunteer is consistent"
+    with scenarios {
+  answers = session_rows("ann", "1", "{black_and_guessed}; 1 #ffff00 #ffff00; 2 #00a000 #00a000")
+  study = small_study(all_active("ann"), answers)
+  expect study.report("scores --csv").contains("\nann,consistent,")
+  expect study.report("kinds --csv").lines()[1..] == [
+    "ann,letters,indistinct,1,5,107.8,,281.2,mostly one color",
+    "ann,numbers,consistent,1,2,0.0,,246.9,",
+  ]
+
+  totals = csv.rows(study.report("totals --csv"), ',')
+  expect totals[1..].map(row => row[0]) == ["1", "2"]
+  expect study.report("notes --csv").lines()[1..]
+    == ["ann,,kind_differs,letters are left out of totals"]
+}
+
+test "mostly one color isn't the reason for a class that it didn't change" with scenarios {
+  answers = session_rows("ann", "1", black_and_guessed)
+  (option, class) = each(("--chance-percent 30", "indistinct"), ("--cutoff 100", "inconsistent"))
+  study = small_study(all_active("ann"), answers)
+  expect study.report("scores --csv {option}").lines()[1] == "ann,{class},1,5,107.8,,281.2,"
 }

@@ -1,6 +1,7 @@
-import server/scenarios
+import server/scenarios { CommandResult }
 import ./examples {
-  answers_header, green_and_yellow, invisible_chars, linked_header, red_and_blue, session_rows,
+  answers_header, close_picks, green_and_yellow, invisible_chars, linked_header, red_and_blue,
+  roster_header, session_rows, wavering_picks,
 }
 import ./reading { ann_and_withdrawn_wes, answer_counts, filed, load, refusal_of }
 import ./studies { small_study }
@@ -199,6 +200,30 @@ test "commas in an ignored column aren't taken for the separator" {
   expect answer_counts(read_roster(text)) == ["ann=0"]
 }
 
+test "an empty row of another width doesn't stop the run" with scenarios {
+  answers = """
+    ann,1,1,A,#e01010
+    ann,1,2,B,#2040e0
+    ,,
+    ann,1,3,A,#d81818
+    ann,1,4,B,#2848d8
+    bob,1,1,A,#10a020
+    \t
+    bob,1,2,B,#ffee20
+    bob,1,3,A,#18a828
+    bob,1,4,B,#f8e828
+    ,,,,,,
+
+    """
+  study = small_study(roster_header + "ann,active\nbob,active\n \n", answers)
+  expect study.report("scores --csv") == """
+    volunteer,class,sessions,symbols,within,between,chance,reason
+    ann,consistent,1,2,23.0,,641.9,
+    bob,consistent,1,2,11.6,,254.3,
+
+    """
+}
+
 table Clutter | text: Str {
   nothing     | ""
   word        | "date"
@@ -257,6 +282,32 @@ test "any other row of the wrong width is refused at its own line" (empty_rows: 
       reason: "a row has a different number of cells than the header",
     }
   }
+}
+
+test "a roster is refused if a withdrawal lost or gained leading zeros" with scenarios {
+  (command, roster, id, line) = each(
+    ("scores --csv", "007,active\n008,active\n7,withdrawn\n", "007", 4),
+    ("totals --csv", "007,withdrawn\n8,active\n7,active\n", "7", 2),
+  )
+
+  reason = "this withdrawal differs from an active id only in leading zeros"
+  study = small_study(roster_header + roster, session_rows(id, "1", close_picks))
+  expect study.run(command)
+    == CommandResult { exit_code: 1, stderr: "colorscore: roster: line {line}: {reason}\n" }
+}
+
+test "ids that differ in leading zeros may both be active, or both withdrawn" with scenarios {
+  roster = "007,active\n08,active\n8,active\n70,active\n7,withdrawn\n007,withdrawn\n99,withdrawn\n"
+  answers = ["007", "08", "70"].map(id => session_rows(id, "1", close_picks)).join("")
+    + session_rows("8", "1", wavering_picks)
+  study = small_study(roster_header + roster, answers)
+  expect study.report("scores --csv") == """
+    volunteer,class,sessions,symbols,within,between,chance,reason
+    08,consistent,1,3,29.9,,665.1,
+    70,consistent,1,3,29.9,,665.1,
+    8,inconsistent,1,2,516.0,,658.5,
+
+    """
 }
 
 // These are few and alike, so that short rosters often have near misses.

@@ -1,5 +1,10 @@
+import server/scenarios
 import ./answer { Answer, AnswerCells }
-import ./examples { answers_in, assessed, rainbow, reordered, steady_answers }
+import ./examples {
+  answers_in, assessed, green_and_yellow, rainbow, red_and_blue, reordered, session_rows,
+  steady_answers,
+}
+import ./studies { all_active, small_study }
 
 fn noted(answers: [Answer]) -> List<Text> {
   notes_on(assessed(answers), Criteria {})
@@ -91,4 +96,21 @@ test "shared numbers are noted between conflicts and blanks, even if those trial
     "1 shared_trials: symbols share trial numbers: this may be two sittings",
     "1 blank_trials: 1 trial had no answer",
   ]
+}
+
+test "two sittings under one label get a note" with scenarios {
+  second = "B #2444dc #2040e0; A #dc1414 #e01010"
+  answers = session_rows("ann", "1", red_and_blue)
+    + session_rows("ann", "1", second)
+    + session_rows("bob", "1", green_and_yellow)
+    + "bob,1,1,B,\n"
+    + session_rows("cat", "1", red_and_blue)
+    + session_rows("cat", "2", second)
+  study = small_study(all_active("ann bob cat"), answers)
+  expect study.report("notes --csv") == """
+    volunteer,session,note,detail
+    ann,1,shared_trials,symbols share trial numbers: this may be two sittings
+    bob,1,blank_trials,1 trial had no answer
+
+    """
 }

@@ -1,4 +1,6 @@
-import ./examples { answers_in }
+import server/scenarios
+import ./examples { answers_in, close_picks, session_rows, wavering_picks }
+import ./studies { all_active, small_study }
 
 fn summary(session: Session) -> Text {
   entries = session.entries.map(entry => {
@@ -38,4 +40,37 @@ test "a session is unshuffled if repeats come back to back" {
   // Some tools number each symbol's repeats, which says nothing about their order.
   for position in 0..answers.size { answers[position].trial = position % 3 }
   expect not sessions_of(answers)[0].is_unshuffled
+}
+
+test "an early export's blanks don't erase a later one's answers" with scenarios {
+  early = session_rows("ann", "1", "A #ff0000 #ff0000 -; B #0000ff #0000ff -")
+  later = session_rows("ann", "1", wavering_picks)
+  study = small_study(all_active("ann"), early + later)
+  expect study.report("scores --csv") == """
+    volunteer,class,sessions,symbols,within,between,chance,reason
+    ann,inconsistent,1,2,516.0,,658.5,
+
+    """
+}
+
+test "a blank that gives way is noted as a copy, and two answers still conflict" with scenarios {
+  answers = session_rows("ann", "1", close_picks) + """
+    ann,1,1,A,
+    ann,1,7,D,
+    ann,1,7,D,none
+    ann,1,8,A,
+    ann,1,8,A,none
+    ann,1,8,A,#ff0000
+    ann,1,9,B,
+    ann,1,9,B,
+    """
+  study = small_study(all_active("ann"), answers)
+  expect study.report("notes --csv") == """
+    volunteer,session,note,detail
+    ann,1,duplicate_rows,ignored 3 copies of other rows
+    ann,1,conflicting_trials,left out 1 trial whose rows disagree
+    ann,1,blank_trials,1 trial had no answer
+    ann,1,no_color,answered no color at least once for D
+
+    """
 }
