@@ -3,7 +3,10 @@ import random
 import server/scenarios
 import ./answer { Answer }
 import ./color { Rgb }
-import ./examples { assessed, rainbow, random_color, reordered, session_rows, steady_answers }
+import ./examples {
+  assessed, close_picks, rainbow, random_color, reordered, session_rows, steady_answers,
+  steady_rows,
+}
 import ./naming
 import ./studies { all_active, small_study }
 
@@ -106,6 +109,21 @@ test "guessing among pastels or grays passes the cutoff, but doesn't beat chance
 
   expect classes.all((class, _) => not class.counts_in_totals)
   expect classes[:indistinct] > 50
+}
+
+test "a score that prints as the chosen cutoff fails it" with scenarios {
+  answers = session_rows("ann", "1", close_picks)
+    + session_rows("bob", "1", close_picks.replace("#009000", "#009100"))
+    + steady_rows("cat", "1", "A #ff0000; B #0000ff; C #00a000")
+    + steady_rows("cat", "2", "C #009000; B #0000f0; A #f00000")
+  study = small_study(all_active("ann bob cat"), answers)
+  expect study.report("scores --csv --cutoff 29.9") == """
+    volunteer,class,sessions,symbols,within,between,chance,reason
+    ann,inconsistent,1,3,29.9,,665.1,
+    bob,consistent,1,3,29.3,,665.5,
+    cat,drifting,2,3,0.0,29.9,665.0,
+
+    """
 }
 
 test "a score at or above the chosen share of chance is indistinct or drifting" with scenarios {
@@ -220,4 +238,21 @@ test "mostly one color isn't the reason for a class that it didn't change" with 
   (option, class) = each(("--chance-percent 30", "indistinct"), ("--cutoff 100", "inconsistent"))
   study = small_study(all_active("ann"), answers)
   expect study.report("scores --csv {option}").lines()[1] == "ann,{class},1,5,107.8,,281.2,"
+}
+
+test "mostly one color isn't the reason for a kind that also fails to beat chance" with scenarios {
+  black_and_grays = "A #000000 #000000; B #000000 #000000; C #000000 #000000; "
+    + "D #404040 #ffffff; E #ffffff #505050"
+  numbers = "1 #ffff00 #ffff00; 2 #00a000 #00a000"
+  answers = session_rows("ann", "1", "{black_and_guessed}; {numbers}")
+    + session_rows("bob", "1", "{black_and_grays}; {numbers}")
+  study = small_study(all_active("ann bob"), answers)
+  expect study.report("kinds --csv --chance-percent 45") == """
+    volunteer,kind,class,sessions,symbols,within,between,chance,reason
+    ann,letters,indistinct,1,5,107.8,,281.2,mostly one color
+    ann,numbers,consistent,1,2,0.0,,246.9,
+    bob,letters,indistinct,1,5,83.3,,128.4,
+    bob,numbers,consistent,1,2,0.0,,246.9,
+
+    """
 }

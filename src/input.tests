@@ -4,7 +4,7 @@ import ./examples {
   roster_header, session_rows, wavering_picks,
 }
 import ./reading { ann_and_withdrawn_wes, answer_counts, filed, load, refusal_of }
-import ./studies { small_study }
+import ./studies { Study, small_study }
 
 test "answers are filed under the roster's spelling" {
   expect answer_counts(load(answers_header + "ann,1,1,A,#ff0000\n ANN ,1,2,B,none\n")) == ["Ann=2"]
@@ -20,6 +20,34 @@ test "each row goes to its own volunteer, and a repeat on the roster is the same
 test "a spreadsheet's export is read" {
   text = "\u{feff}Color;Symbol;ms;Trial;Session; Volunteer\r\n#FF0000;a;950;1;1;Ann\r\n;;;;;\r\n"
   expect answer_counts(load(text)) == ["Ann=1"]
+}
+
+test "each file may have its own separator, columns and line endings" with scenarios {
+  spring = """
+    Color;Symbol;ms;Trial;Session;Volunteer
+    #E01010;a;950;1;spring;ann
+    #2040E0;b;950;2;spring;ann
+    #D81818;a;950;3;spring;ann
+    #2848D8;b;950;4;spring;ann
+
+    """
+  fall = answers_header + """
+    ANN,Fall,1,B,#2444dc
+    ANN,Fall,2,A,#dc1414
+    ANN,Fall,3,B,#1838e8
+    ANN,Fall,4,A,#e80808
+
+    """
+  study = Study {
+    roster: "status|volunteer\nActive|Ann\n",
+    answers: [spring.replace("\n", "\r\n"), fall.replace(",", "\t")],
+  }
+
+  expect study.report("scores --csv --min-picks 2 --min-symbols 2") == """
+    volunteer,class,sessions,symbols,within,between,chance,reason
+    Ann,stable,2,2,27.0,21.5,653.8,
+
+    """
 }
 
 test "a withdrawn volunteer's rows are skipped unread" {
@@ -47,6 +75,13 @@ test "stray quotes on the roster can't swallow a withdrawal" {
   }
 
   expect read_roster(rows.replace("\n", "\r")) fails BadInput { line: 1, .. }
+}
+
+test "stray quotes on the roster stop the run" with scenarios {
+  roster = "volunteer,status,site\nwes,active,north\nann,active,\"\nwes,withdrawn,\"\n"
+  reason = "a quoted cell runs on into another row, so look for a stray quote"
+  expect small_study(roster, session_rows("ann", "1", red_and_blue)).run("scores --csv")
+    == CommandResult { exit_code: 1, stderr: "colorscore: roster: line 3: {reason}\n" }
 }
 
 test "a remark on the roster may have several lines" {
@@ -222,6 +257,18 @@ test "an empty row of another width doesn't stop the run" with scenarios {
     bob,consistent,1,2,11.6,,254.3,
 
     """
+}
+
+test "a row with a zero-width space is skipped only if it's as wide as the header" with scenarios {
+  roster = roster_header + "\u{200b},\nann,active\n\u{a0}\n\u{200b}\n"
+  reason = "a row has a different number of cells than the header"
+  expect small_study(roster, session_rows("ann", "1", red_and_blue)).run("scores --csv")
+    == CommandResult { exit_code: 1, stderr: "colorscore: roster: line 5: {reason}\n" }
+}
+
+test "stray quotes are caught even if the rows that they join are empty" {
+  answers = answers_header + "\",,,,\n,,,,\",,,,\n"
+  expect load(answers.replace(",", "\t")) fails BadInput { line: 2, .. }
 }
 
 table Clutter | text: Str {

@@ -2,7 +2,7 @@ import server/scenarios
 import ./answer { Answer, AnswerCells }
 import ./examples {
   answers_in, assessed, green_and_yellow, rainbow, red_and_blue, reordered, session_rows,
-  steady_answers,
+  steady_answers, steady_rows,
 }
 import ./studies { all_active, small_study }
 
@@ -111,6 +111,24 @@ test "two sittings under one label get a note" with scenarios {
     volunteer,session,note,detail
     ann,1,shared_trials,symbols share trial numbers: this may be two sittings
     bob,1,blank_trials,1 trial had no answer
+
+    """
+}
+
+test "notes about sessions and about whole records are listed by volunteer" with scenarios {
+  unshuffled = "ann,1,1,A,#e01010\nann,1,2,A,#d81818\nann,1,3,B,#2040e0\nann,1,4,B,#2848d8\n"
+  answers = unshuffled
+    + session_rows("bob", "1", red_and_blue)
+    + session_rows("bob", "2", "C #10a020 #18a828; A #dc1414 #e80808")
+    + steady_rows("cat", "1", "A #ffd8e4; B #c0e0f8; C #ffffff; D #c8f0c8")
+    + session_rows("eve", "1", "{red_and_blue}; C #10a020")
+  expect small_study(all_active("ann bob cat dan eve"), answers).report("notes") == """
+    volunteer  session  note                detail
+    ann        1        unshuffled          most repeats came back to back, which makes them easy to recall
+    bob                 little_overlap      no between score: retested 1 of the 2 symbols needed
+    cat                 narrow_palette      different symbols' colors are alike enough to pass the cutoff
+    dan                 no_answers          on the roster, but has no rows
+    eve        1        incomplete_symbols  under 2 colors for C
 
     """
 }

@@ -1,6 +1,8 @@
+import server/scenarios
 import ./answer { Answer }
-import ./examples { rainbow, steady_answers }
+import ./examples { answers_header, rainbow, session_rows, steady_answers }
 import ./session { sessions_of }
+import ./studies { Study, all_active }
 
 fn flaw_of(answers: [Answer]) -> Flaw? { volunteer_flaw(sessions_of(answers), Minimums {}) }
 
@@ -47,4 +49,18 @@ test "a flawed session is set aside, unless one color swamps the whole record" {
   expect usable_sessions(sessions_of(mixed), Minimums {}).map(session => session.label) == ["1"]
 
   expect flaw_of(good + steady_answers("2", "#ff0000 ".repeat(26), repeats: 4)) == :one_color
+}
+
+test "by default, one answer of no color leaves eight symbols one short" with scenarios {
+  plan = "A #e01010 #d81818 #e80808; B #2040e0 #2848d8 #1838e8; C #ffee20 #f8e828 #fff018; "
+    + "D #10a020 #18a828 #089818; E #ff8c00 #f88408 #ff9410; F #8020b0 #7818a8 #8828b8; "
+    + "G #ff90c0 #f888b8 #ff98c8; H #000000 #101010 #080808"
+  rows = session_rows("ann", "1", plan) + session_rows("bob", "1", plan.replace("#101010", "none"))
+  study = Study { roster: all_active("ann bob"), answers: [answers_header + rows] }
+  expect study.report("scores") == """
+    volunteer  class       sessions  symbols  within  between  chance  reason
+    ann        consistent         1        8    18.9            412.1
+    bob        unscorable                                              too few symbols
+
+    """
 }

@@ -1,7 +1,11 @@
 import random
+import server/scenarios
 import ./answer { Answer }
+import ./examples {
+  answers_in, assessed, rainbow, random_color, reordered, session_rows, steady_answers,
+}
+import ./studies { all_active, small_study }
 import ./symbol { SymbolKind }
-import ./examples { answers_in, assessed, rainbow, random_color, reordered, steady_answers }
 
 test "a volunteer counts once for a symbol, however many picks and sessions they have" {
   var keen = List<Answer>()
@@ -40,4 +44,21 @@ test "of 100 volunteers who guess one kind, just the other kind is counted" {
   tallies = tallies_of(List.filled_by(100, _ => assessed(half_guessed(real, edit rng))))
   expect tallies.size == symbol_count
   expect tallies.all(tally => tally.symbol.kind() == real and tally.votes.size == 100)
+}
+
+test "totals list letters before numbers, and count none and mixed apart" with scenarios {
+  ann = "10 #e01010 #d81818; 9 #2040e0 #2848d8; Z #10a020 #18a828; B none none; A #ffee20 #ffee20"
+  bob = "10 #ffee20 #f8e828; 9 #2040e0 #2848d8; Z #10a020 #18a828; B #000000 #000000"
+  answers = session_rows("ann", "1", ann)
+    + "ann,1,11,A,none\nann,1,12,A,none\n"
+    + session_rows("bob", "1", bob)
+  expect small_study(all_active("ann bob"), answers).report("totals") == """
+    symbol  volunteers  red  orange  yellow  green  blue  purple  pink  brown  black  gray  white  none  mixed
+    A                1    0       0       0      0     0       0     0      0      0     0      0     0      1
+    B                2    0       0       0      0     0       0     0      0      1     0      0     1      0
+    Z                2    0       0       0      2     0       0     0      0      0     0      0     0      0
+    9                2    0       0       0      0     2       0     0      0      0     0      0     0      0
+    10               2    1       0       1      0     0       0     0      0      0     0      0     0      0
+
+    """
 }
