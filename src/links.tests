@@ -1,6 +1,7 @@
 import server/scenarios { CommandResult }
+import ./csv_file { BadInput }
 import ./examples { close_picks, linked_header, roster_header, session_rows }
-import ./input { BadInput, read_roster }
+import ./input { read_roster }
 import ./reading { answer_counts, filed, refusal_of }
 import ./studies {
   all_active, all_commands, small_study, uneven_kinds_answers, uneven_kinds_roster,

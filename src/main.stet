@@ -4,7 +4,8 @@ import io
 import system
 import ./agreement { Score }
 import ./assessment { Assessment, Criteria, Percent }
-import ./input { BadInput }
+import ./csv_file { BadInput }
+import ./input
 import ./registry { Registry }
 import ./reports
 import ./screening { Minimum, Minimums }

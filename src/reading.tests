@@ -1,6 +1,7 @@
 // Helpers for the tests that read a roster and answers, without running the whole program.
+import ./csv_file { BadInput }
 import ./examples { answers_header, linked_header, roster_header }
-import ./input { BadInput, read_answers, read_roster }
+import ./input { read_answers, read_roster }
 import ./registry { Registry }
 
 pub const ann_and_withdrawn_wes = roster_header + "Ann,active\nwes,withdrawn\n"
