@@ -1,11 +1,12 @@
 import server/scenarios { CommandResult }
+import ./answer_file { read_answers }
 import ./examples {
   answers_header, green_and_yellow, invisible_chars, linked_header, red_and_blue, roster_header,
   session_rows,
 }
-import ./input { read_answers, read_roster }
 import ./reading { ann_and_withdrawn_wes, answer_counts, load, refusal_of }
 import ./registry { Registry }
+import ./roster_file { read_roster }
 import ./studies { Study, small_study }
 
 test "a spreadsheet's export is read" {

@@ -1,8 +1,8 @@
 import server/scenarios { CommandResult }
 import ./csv_file { BadInput }
 import ./examples { close_picks, linked_header, roster_header, session_rows }
-import ./input { read_roster }
 import ./reading { answer_counts, filed, refusal_of }
+import ./roster_file { read_roster }
 import ./studies {
   all_active, all_commands, small_study, uneven_kinds_answers, uneven_kinds_roster,
 }

@@ -3,11 +3,12 @@ import cli
 import io
 import system
 import ./agreement { Score }
+import ./answer_file { read_answers }
 import ./assessment { Assessment, Criteria, Percent }
 import ./csv_file { BadInput }
-import ./input
 import ./registry { Registry }
 import ./reports
+import ./roster_file { read_roster }
 import ./screening { Minimum, Minimums }
 import ./sheet { Sheet }
 
@@ -39,21 +40,21 @@ type BadFile { name: Text, problem: BadInput }
 
 fn load(roster: cli.File, answers: [cli.File]) -> Registry {
   // One roster is read, and its withdrawals and links hold through all of the files.
-  claim input.read_roster.calls.size <= 1
+  claim read_roster.calls.size <= 1
   claim if succeeds {
-    any input.read_roster(_) returned listed {
+    any read_roster(_) returned listed {
       identical(result.withdrawn, listed.withdrawn) and identical(result.links, listed.links)
     }
   }
 
   claim if succeeds { result.has_no_withdrawn_number() }
 
-  var loaded = input.read_roster(io.read_text(roster.path())) catch BadInput(problem) {
+  var loaded = read_roster(io.read_text(roster.path())) catch BadInput(problem) {
     fail BadFile { name: roster.text(), problem }
   }
 
   for file in answers {
-    input.read_answers(edit loaded, io.read_text(file.path())) catch BadInput(problem) {
+    read_answers(edit loaded, io.read_text(file.path())) catch BadInput(problem) {
       fail BadFile { name: file.text(), problem }
     }
   }

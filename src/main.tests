@@ -159,8 +159,8 @@ test "damaged answers are scored or refused, and never crash" (position: u16, ne
   index = Int(position) % bytes.size
   if new_byte is some(byte) { bytes[index] = byte } else { bytes.truncate(index) }
   _ = tasks.isolated(limits: tasks.Limits { cpu: :total(1s), memory: 1 << 28 }, () => {
-    var loaded = input.read_roster(study.roster)
-    input.read_answers(edit loaded, bytes.utf8_lossy()) catch _ { return 0 }
+    var loaded = read_roster(study.roster)
+    read_answers(edit loaded, bytes.utf8_lossy()) catch _ { return 0 }
     assessment.assess_all(loaded, Criteria {}).size
   })
 }

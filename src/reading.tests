@@ -1,8 +1,9 @@
 // Helpers for the tests that read a roster and answers, without running the whole program.
+import ./answer_file { read_answers }
 import ./csv_file { BadInput }
 import ./examples { answers_header, linked_header, roster_header }
-import ./input { read_answers, read_roster }
 import ./registry { Registry }
+import ./roster_file { read_roster }
 
 pub const ann_and_withdrawn_wes = roster_header + "Ann,active\nwes,withdrawn\n"
 

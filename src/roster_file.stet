@@ -1,8 +1,7 @@
-// Reads the roster and the answers from CSV text.
-import ./answer { AnswerCells, BadCell, Response }
+// Reads the roster, which says who is active, who has withdrawn, and which ids are one person.
 import ./csv_file { BadInput, Layout, Row, for_each_row }
 import ./links { BadLink, LinkRow }
-import ./registry { NotOnRoster, Registry, Status }
+import ./registry { Registry, Status }
 import ./spelling
 
 const roster_layout = Layout {
@@ -55,6 +54,8 @@ pub fn read_roster(text: Str) -> Registry {
   roster
 }
 
+fn parse_status(text: Str) -> Status? { Status.from_name(text.lower_ascii()) }
+
 fn link_in(row: Row) -> LinkRow? {
   if not row.has_column("same_as") { return none }
   key = spelling.key_of(row.cell("volunteer"))
@@ -105,37 +106,4 @@ fn check_leading_zeros(roster: Registry, withdrawal_lines: Map<Text, Int>, reaso
     spelling.padding_keeps_digits(key, gone)
     spelling.padding_keeps_digits(gone, key)
   }
-}
-
-fn parse_status(text: Str) -> Status? { Status.from_name(text.lower_ascii()) }
-
-const answers_layout = Layout {
-  columns: ["volunteer", "session", "trial", "symbol", "color"],
-  resembles_row: is_full_width_with_a_response,
-}
-
-fn is_full_width_with_a_response(cells: [Text], width: Int) -> Bool {
-  cells.size >= width and cells.any(text => Response.parse(text) is not none)
-}
-
-pub fn read_answers(edit into: Registry, text: Str) {
-  // No file of answers can bring a volunteer back, add one or change a link.
-  claim identical(into.withdrawn, old into.withdrawn) and identical(into.links, old into.links)
-  claim every key: Text { into.volunteers.has(key) == (old into.volunteers).has(key) }
-
-  for_each_row(text, answers_layout, row => {
-    cells = AnswerCells {
-      session: row.cell("session"),
-      trial: row.cell("trial"),
-      symbol: row.cell("symbol"),
-      color: row.cell("color"),
-    }
-
-    into.record(row.cell("volunteer"), cells) catch e {
-      match e {
-        NotOnRoster(_) => fail row.refusal("the volunteer isn't on the roster")
-        BadCell(bad) => fail row.refusal(bad.message)
-      }
-    }
-  })
 }

@@ -5,21 +5,6 @@ import ./examples {
 import ./reading { answer_counts, filed, load, refusal_of }
 import ./studies { small_study }
 
-test "answers are filed under the roster's spelling" {
-  expect answer_counts(load(answers_header + "ann,1,1,A,#ff0000\n ANN ,1,2,B,none\n")) == ["Ann=2"]
-}
-
-test "each row goes to its own volunteer, and a repeat on the roster is the same person" {
-  var loaded = read_roster("volunteer,status\nann,active\nbob,active\n ANN,active\n")
-  read_answers(edit loaded, answers_header + "bob,1,1,A,none\nann,1,2,A,none\nBob,1,3,A,none\n")
-  expect loaded.volunteers.map((_, one) => "{one.id} {one.answers.map(row => row.trial)}")
-    == ["ann [2]", "bob [1, 3]"]
-}
-
-test "a withdrawn volunteer's rows are skipped unread" {
-  expect answer_counts(load(answers_header + "wes,1,1,A,#ff0000\nWES,,x,??,mauve\n")) == ["Ann=0"]
-}
-
 test "a withdrawal wins over an active row" {
   rows = each("wes,active\nWes,Withdrawn\n", "wes,withdrawn\nWES,active\n")
   expect read_roster("volunteer,status\n" + rows).volunteers.is_empty()
@@ -41,25 +26,6 @@ test "a bad roster is refused" {
   expect read_roster("volunteer,status\nann,active\n,active\n") fails BadInput { line: 3, .. }
   expect read_roster("volunteer,status\n\u{200b},active\n") fails BadInput { line: 2, .. }
   expect read_roster("") fails BadInput { line: 1, .. }
-}
-
-test "bad answers are refused by line, without naming anyone" {
-  expect load(answers_header + "ann,1,1,A,none\nzed,1,1,A,none\n") fails BadInput {
-    line: 3,
-    reason: "the volunteer isn't on the roster",
-  }
-
-  expect load(answers_header + "ann,1,1,A,0\n") fails BadInput {
-    line: 2,
-    reason: "the color must be #rrggbb, none or empty",
-  }
-
-  expect load("volunteer,session,symbol,color\n") fails BadInput {
-    line: 1,
-    reason: "the header has no column called trial",
-  }
-
-  expect load(answers_header + "ann,1,1,A\n") fails BadInput { line: 2, .. }
 }
 
 test "a roster is refused if a withdrawal lost or gained leading zeros" with scenarios {
