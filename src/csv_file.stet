@@ -38,25 +38,32 @@ pub fn for_each_row(text: Str, layout: Layout, handle: fn(Row) fails BadInput) {
 
     while reader.next() {
       row = Row { line: reader.line, names, cells: reader.row }
-      if row.cells.size != names.size {
-        if has_only_spaces(row.cells) { continue }
+      has_wrong_width = row.cells.size != names.size
+      if not has_wrong_width and layout.row_hides_another(row.cells, separator) {
+        fail row.refusal(stray_quote)
+      }
+
+      if is_empty_row(row.cells, has_wrong_width) { continue }
+      if has_wrong_width {
         fail row.refusal("a row has a different number of cells than the header")
       }
 
-      if layout.row_hides_another(row.cells, separator) { fail row.refusal(stray_quote) }
-      if not is_empty_row(row.cells) { handle(row) }
+      handle(row)
     }
   } catch csv.ParseError(e) {
     fail BadInput { line: e.line, reason: "{e.kind.message()}" }
   }
 }
 
-// Spreadsheets export an empty row as a line of separators.
-fn is_empty_row(cells: [Text]) -> Bool { cells.all(text => text.is_blank()) }
-
-// True if the cells hold nothing but tabs and spaces of any kind. Such a row may have any width.
-fn has_only_spaces(cells: [Text]) -> Bool {
-  cells.all(text => text.chars.all(c => c == '\t' or (c.is_space() and not c.is_unsafe_to_print())))
+// Spreadsheets export an empty row as a line of separators, and a file that was edited by hand may
+// have a line of spaces. A row of the wrong width may also be a damaged one, so it gets less
+// benefit of the doubt: a zero-width character or a quoted line break keeps it from being empty.
+fn is_empty_row(cells: [Text], has_wrong_width: Bool = false) -> Bool {
+  if has_wrong_width {
+    cells.all(text => text.chars.all(c => c == '\t' or spelling.is_word_space(c)))
+  } else {
+    cells.all(text => text.is_blank())
+  }
 }
 
 // Returns the names in the first row that isn't empty.

@@ -11,10 +11,12 @@ pub fn as_seen(text: Str) -> Text {
     if not unicode.is_default_ignorable(c) { visible.push_char(c) }
   }
 
-  // Tabs and line breaks stay.
-  words = unicode.split_where(visible, c => c.is_space() and not c.is_unsafe_to_print())
+  words = unicode.split_where(visible, c => is_word_space(c))
   words.filter(word => not word.is_empty()).join(" ")
 }
+
+// True for a space of any kind, but not for a tab or a line break.
+pub fn is_word_space(c: Char) -> Bool { c.is_space() and not c.is_unsafe_to_print() }
 
 // Two ids, session labels or headings are the same if their keys are.
 pub fn key_of(label: Str) -> Text { unicode.name_key(as_seen(label)) }
