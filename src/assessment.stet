@@ -32,6 +32,19 @@ pub table Class | counts_in_totals: Bool {
 // An unscorable volunteer has no score, so none can be printed by mistake.
 pub type Outcome = scored(Agreement) | unscorable(Flaw)
 
+// Explains a class that the printed scores don't.
+pub type Reason = flaw(Flaw) | mostly_one_color
+
+pub fn Reason.wording(self) -> Str {
+  match self {
+    :flaw(:too_few_symbols) => "too few symbols"
+    :flaw(:one_color) => "nearly one color"
+    :mostly_one_color => "mostly one color"
+  }
+}
+
+pub data Classification { class: Class, reason: Reason? = none }
+
 // Both numbers are already rounded, and their tenths are compared exactly.
 fn beats_chance(score: Score, chance: Score, percent: Percent) -> Bool {
   100 * score.units < percent * chance.units
@@ -54,45 +67,57 @@ pub spec fn rest_fails(outcome: Outcome, criteria: Criteria) -> Bool {
   outcome is :scored(scores) and scores.within_rest is some(rest) and rest >= criteria.cutoff
 }
 
-// True if `within` passes both of its tests, but only because most symbols have one color.
-fn is_mostly_one_color(outcome: Outcome, criteria: Criteria) -> Bool {
-  :scored(scores) = outcome else return false
-  rest = scores.within_rest else return false
-  rest >= criteria.cutoff
-    and scores.within < criteria.cutoff
-    and beats_chance(scores.within, scores.chance, criteria.chance_percent)
-}
-
-pub fn classify(outcome: Outcome, criteria: Criteria) -> Class {
-  claim (result is :unscorable) == (outcome is :unscorable(_))
+pub fn classify(outcome: Outcome, criteria: Criteria) -> Classification {
+  claim (result.class is :unscorable) == (outcome is :unscorable(_))
   spec passes = passes_both_tests(outcome, criteria) and not rest_fails(outcome, criteria)
-  claim (result is :stable | :consistent) == passes
-  claim result.counts_in_totals == passes
+  claim (result.class is :stable | :consistent) == passes
+  claim result.class.counts_in_totals == passes
 
   // Nobody is called stable without a retest.
-  claim if result is :stable { outcome is :scored(scores) and scores.between is not none }
+  claim if result.class is :stable { outcome is :scored(scores) and scores.between is not none }
 
   // A retest is never ignored, and only disagreement within a session makes someone inconsistent
   // or indistinct.
-  claim if result is :consistent { outcome is :scored(scores) and scores.between is none }
-  claim (result is :inconsistent)
+  claim if result.class is :consistent { outcome is :scored(scores) and scores.between is none }
+  claim (result.class is :inconsistent)
     == (outcome is :scored(scores) and scores.within >= criteria.cutoff)
-  claim (result is :indistinct)
+  claim (result.class is :indistinct)
     == (outcome is :scored(scores)
       and scores.within < criteria.cutoff
       and (not is_below_chance(scores.within, scores, criteria) or rest_fails(outcome, criteria)))
 
-  Criteria { cutoff, chance_percent, .. } = criteria
-  :scored(scores) = outcome else return :unscorable
-  if scores.within >= cutoff { return :inconsistent }
-  if not beats_chance(scores.within, scores.chance, chance_percent) { return :indistinct }
-  if is_mostly_one_color(outcome, criteria) { return :indistinct }
-  between = scores.between else return :consistent
-  if between < cutoff and beats_chance(between, scores.chance, chance_percent) {
-    :stable
-  } else {
-    :drifting
+  // Mostly one color is the reason only for an indistinct class that did beat chance.
+  claim match outcome {
+    :unscorable(flaw) => result.reason == :flaw(flaw)
+    :scored(scores) => {
+      if result.class is :indistinct and is_below_chance(scores.within, scores, criteria) {
+        result.reason == :mostly_one_color
+      } else {
+        result.reason is none
+      }
+    }
   }
+
+  match outcome {
+    :unscorable(flaw) => Classification { class: :unscorable, reason: :flaw(flaw) }
+    :scored(scores) => classify_scores(scores, criteria)
+  }
+}
+
+fn classify_scores(scores: Agreement, criteria: Criteria) -> Classification {
+  Criteria { cutoff, chance_percent, .. } = criteria
+  if scores.within >= cutoff { return Classification { class: :inconsistent } }
+  if not beats_chance(scores.within, scores.chance, chance_percent) {
+    return Classification { class: :indistinct }
+  }
+
+  if scores.within_rest is some(minority) and minority >= cutoff {
+    return Classification { class: :indistinct, reason: :mostly_one_color }
+  }
+
+  between = scores.between else return Classification { class: :consistent }
+  is_stable = between < cutoff and beats_chance(between, scores.chance, chance_percent)
+  Classification { class: if is_stable { :stable } else { :drifting } }
 }
 
 // What some sessions show.
@@ -100,8 +125,8 @@ pub data Verdict {
   usable: List<Session>,  // The sessions that were scored, so an unscorable verdict has none.
   outcome: Outcome,
   class: Class,
-  is_mostly_one_color: Bool,  // True if that alone made the class indistinct.
-  colors: Palette,            // From the usable sessions.
+  reason: Reason?,
+  colors: Palette,  // From the usable sessions.
 }
 
 pub fn judge(sessions: [Session], criteria: Criteria) -> Verdict {
@@ -114,19 +139,14 @@ pub fn judge(sessions: [Session], criteria: Criteria) -> Verdict {
   // Anything else is scored, if it has a usable session, and from those sessions alone.
   spec usable_ones = sessions.filter(one => screening.is_usable(one, criteria.minimums))
   claim (result.class is :unscorable) == not screening.is_scorable(sessions, criteria.minimums)
-  claim result.class == classify(result.outcome, criteria)
+  claim classify(result.outcome, criteria)
+    == Classification { class: result.class, reason: result.reason }
   claim if result.class is not :unscorable {
     identical(result.usable, usable_ones)
       and agreement.measure(result.usable, criteria.minimums) returns _
       and result.outcome == :scored(agreement.measure(result.usable, criteria.minimums))
       and identical(result.colors, palette.palette_of(result.usable, criteria.minimums))
   }
-
-  // Mostly one color is the reason only for an indistinct class that did beat chance.
-  claim result.is_mostly_one_color
-    == (result.class is :indistinct
-      and result.outcome is :scored(scores)
-      and is_below_chance(scores.within, scores, criteria))
 
   // An unscorable verdict has the right reason, and nothing that could be reported or counted.
   claim if result.class is :unscorable { result.usable.is_empty() and result.colors.is_empty() }
@@ -141,13 +161,9 @@ pub fn judge(sessions: [Session], criteria: Criteria) -> Verdict {
     :scored(agreement.measure(usable, criteria.minimums))
   }
 
-  Verdict {
-    class: classify(outcome, criteria),
-    is_mostly_one_color: is_mostly_one_color(outcome, criteria),
-    colors: palette.palette_of(usable, criteria.minimums),
-    usable,
-    outcome,
-  }
+  Classification { class, reason } = classify(outcome, criteria)
+  colors = palette.palette_of(usable, criteria.minimums)
+  Verdict { usable, outcome, class, reason, colors }
 }
 
 pub data Assessment {

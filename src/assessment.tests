@@ -12,7 +12,7 @@ import ./studies { all_active, small_study }
 
 fn class_of(within: Score, between: Score?, chance: Score = 400.0, rest: Score? = none) -> Class {
   scores = Agreement { symbols: 8, within, within_rest: rest, retested_symbols: 8, between, chance }
-  classify(:scored(scores), Criteria {})
+  classify(:scored(scores), Criteria {}).class
 }
 
 test "a score has to be below the cutoff" {

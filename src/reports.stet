@@ -67,19 +67,19 @@ fn verdict_columns() -> List<Column> {
 }
 
 fn verdict_cells(verdict: Verdict) -> List<Text> {
-  details: List<Text> = match verdict.outcome {
+  figures: List<Text> = match verdict.outcome {
     :scored(scores) => [
       "{verdict.usable.size}",
       "{scores.symbols}",
       scores.within.text(),
       scores.between.map(between => between.text()) else "",
       scores.chance.text(),
-      if verdict.is_mostly_one_color { "mostly one color" } else { "" },
     ]
-    :unscorable(flaw) => ["", "", "", "", "", flaw.reason]
+    :unscorable(_) => ["", "", "", "", ""]
   }
 
-  [verdict.class.name] + details
+  reason = if verdict.reason is some(given) { given.wording() } else { "" }
+  [verdict.class.name] + figures + [reason]
 }
 
 pub fn colors(assessments: [Assessment]) -> Sheet {

@@ -28,7 +28,7 @@ pub spec fn have_same_scores(a: Assessment, b: Assessment) -> Bool {
 pub spec fn score_alike(a: Verdict, b: Verdict) -> Bool {
   a.outcome == b.outcome
     and a.class == b.class
-    and a.is_mostly_one_color == b.is_mostly_one_color
+    and a.reason == b.reason
     and a.usable.size == b.usable.size
 }
 

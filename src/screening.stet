@@ -14,10 +14,7 @@ pub data Minimums {
   symbols: Minimum = default_symbols,  // Symbols completed in a session, to score it.
 }
 
-pub table Flaw    | reason: Str {
-  too_few_symbols | "too few symbols"
-  one_color       | "nearly one color"
-}
+pub type Flaw = too_few_symbols | one_color
 
 pub fn completed_entries(session: Session, minimums: Minimums) -> List<Entry> {
   session.entries.filter(entry => entry.picks.size >= minimums.picks)
