@@ -81,7 +81,7 @@ fn group_by_symbol(by_session: [List<SymbolPicks>]) -> List<History> {
 pub data Agreement {
   symbols: Size,
   within: Score,
-  within_rest: Score?,  // If most symbols have one name, `within` for any others alone.
+  minority_within: Score?,  // `within` for the `minority_symbols` alone, if there are any.
   retested_symbols: Size,
   between: Score?,  // This is none if too few symbols were completed in two sessions.
   chance: Score,    // What the same picks would score if they had nothing to do with the symbols.
@@ -90,8 +90,12 @@ pub data Agreement {
 // The sessions have to be usable ones, and at least one. Each symbol weighs the same in a score,
 // and each session weighs the same in the chance level.
 pub fn measure(sessions: [Session], minimums: Minimums) -> Agreement {
-  claim if rest_of(histories_of(sessions, minimums)) returns rest {
-    if rest.is_empty() { result.within_rest is none } else { result.within_rest == within_of(rest) }
+  claim if minority_symbols(histories_of(sessions, minimums)) returns minority {
+    if minority.is_empty() {
+      result.minority_within is none
+    } else {
+      result.minority_within == within_of(minority)
+    }
   }
 
   agreement_in(completed_picks(sessions, minimums), minimums)
@@ -99,7 +103,7 @@ pub fn measure(sessions: [Session], minimums: Minimums) -> Agreement {
 
 fn agreement_in(by_session: [List<SymbolPicks>], minimums: Minimums) -> Agreement {
   histories = group_by_symbol(by_session)
-  rest = rest_of(histories)
+  minority = minority_symbols(histories)
   between = histories
     .filter(history => history.size >= 2)
     .map(history => spread_across(history.map(picks => points_of(picks))))
@@ -107,7 +111,7 @@ fn agreement_in(by_session: [List<SymbolPicks>], minimums: Minimums) -> Agreemen
   Agreement {
     symbols: histories.size,
     within: within_of(histories),
-    within_rest: if rest.is_empty() { none } else { within_of(rest) },
+    minority_within: if minority.is_empty() { none } else { within_of(minority) },
     retested_symbols: between.size,
     between: if between.size >= minimums.symbols { score_of(mean(between)) } else { none },
     chance: score_of(mean(chance)),
@@ -130,9 +134,9 @@ spec fn are_mostly(name: ColorName, histories: [History]) -> Bool {
   2 * count > histories.size and count < histories.size
 }
 
-// If most symbols have one name, returns the others. Symbols that were all left one color agree
-// perfectly, which would hide guesses at these.
-pub fn rest_of(histories: [History]) -> List<History> {
+// If most symbols have one name, the minority are the others. Otherwise there are none. Symbols
+// that were all left one color agree perfectly, which would hide guesses at the minority.
+pub fn minority_symbols(histories: [History]) -> List<History> {
   claim result.is_empty() == every name: ColorName { not are_mostly(name, histories) }
   claim every name: ColorName {
     if are_mostly(name, histories) {
@@ -140,37 +144,25 @@ pub fn rest_of(histories: [History]) -> List<History> {
     }
   }
 
-  names = histories.map(history => name_of(history))
+  names = histories.map(history => usual_name(history))
   prove every name: ColorName {
     names.count(one => one == name) == histories.count(history => has_name(history, name))
   }
 
-  common = majority(names) else return []
-  rest = histories.filter(history => name_of(history) != common)
-  prove identical(rest, histories.filter(history => not has_name(history, common)))
-  prove are_mostly(common, histories) == not rest.is_empty()
+  common = naming.majority(names, out_of: names.size, name => name) else return []
+  minority = histories.filter(history => usual_name(history) != common)
+  prove identical(minority, histories.filter(history => not has_name(history, common)))
+  prove are_mostly(common, histories) == not minority.is_empty()
   prove every name: ColorName { name == common or not are_mostly(name, histories) }
-  rest
+  minority
 }
 
 // Unlike a symbol's listed color, this sees only the picks that are scored.
-fn name_of(history: History) -> ColorName? {
+fn usual_name(history: History) -> ColorName? {
   claim every name: ColorName { (result == name) == has_name(history, name) }
 
   picks = history.flat_map(session => copy session)
-  majority(picks.map(pick => some(pick.name)))
-}
-
-fn majority(names: [ColorName?]) -> ColorName? {
-  claim every name: ColorName {
-    (result == name) == (2 * names.count(one => one == name) > names.size)
-  }
-
-  for name in ColorName.all {
-    if 2 * names.count(one => one == name) > names.size { return name }
-  }
-
-  none
+  naming.majority(picks, out_of: picks.size, pick => pick.name)
 }
 
 pub spec fn completed_in(session: Session, minimums: Minimums) -> List<SymbolPicks> {

@@ -16,7 +16,7 @@ test "three picks score the sum of their distances, averaged over symbols" {
   expect agreement_of(["A k k w; B w w w"]) == Agreement {
     symbols: 2,
     within: 100.0,
-    within_rest: none,
+    minority_within: none,
     retested_symbols: 0,
     between: none,
     chance: 200.0,
@@ -36,7 +36,7 @@ test "colors that change between sessions show only in the between score" {
   expect agreement_of(["A k k k; B w w w", "A w w w; B w w w"]) == Agreement {
     symbols: 2,
     within: 0.0,
-    within_rest: none,
+    minority_within: none,
     retested_symbols: 2,
     between: 150.0,
     chance: 150.0,
@@ -71,19 +71,21 @@ test "chance never pairs two sessions, and each session weighs the same" {
 }
 
 test "the rest are scored alone only if more than half of the symbols have one name" {
-  expect agreement_of(["A k k k; B k k w; C k w w; D w w w"]).within_rest is none
-  expect agreement_of(["A k k k; B k k w; C k w w"]).within_rest == 200.0
-  expect agreement_of(["A w w w; B k w w; C k k k"]).within_rest == 0.0
-  expect agreement_of(["A k k w; B k k w"]).within_rest is none  // There are no others.
+  expect agreement_of(["A k k k; B k k w; C k w w; D w w w"]).minority_within is none
+  expect agreement_of(["A k k k; B k k w; C k w w"]).minority_within == 200.0
+  expect agreement_of(["A w w w; B k w w; C k k k"]).minority_within == 0.0
+  expect agreement_of(["A k k w; B k k w"]).minority_within is none  // There are no others.
 }
 
 test "a symbol with no name is one of the rest" {
-  expect agreement_of(["A k k k; B k k k; C k k w w"]).within_rest == 200.0
-  expect agreement_of(["A k k k; B k k w w; C k k w w"]).within_rest is none
+  expect agreement_of(["A k k k; B k k k; C k k w w"]).minority_within == 200.0
+  expect agreement_of(["A k k k; B k k w w; C k k w w"]).minority_within is none
 }
 
 test "a symbol's name comes from its picks in all of the sessions that completed it" {
   first = "A k k k; B k k w; C k w w"
-  expect agreement_of([first, "A k k k; B w w; C w w w"]).within_rest == 100.0
-  expect agreement_of([first, "A k k k; B w w w; C w w w"]).within_rest == 0.0  // Most are white.
+  expect agreement_of([first, "A k k k; B w w; C w w w"]).minority_within == 100.0
+
+  // Most are white.
+  expect agreement_of([first, "A k k k; B w w w; C w w w"]).minority_within == 0.0
 }

@@ -62,14 +62,17 @@ pub spec fn passes_both_tests(outcome: Outcome, criteria: Criteria) -> Bool {
   worst < criteria.cutoff and is_below_chance(worst, scores, criteria)
 }
 
-// True if the symbols that don't have the usual color would fail the cutoff alone.
-pub spec fn rest_fails(outcome: Outcome, criteria: Criteria) -> Bool {
-  outcome is :scored(scores) and scores.within_rest is some(rest) and rest >= criteria.cutoff
+// True if most symbols have one name, and the others would fail the cutoff alone.
+pub spec fn minority_fails_cutoff(outcome: Outcome, criteria: Criteria) -> Bool {
+  outcome is :scored(scores)
+    and scores.minority_within is some(minority)
+    and minority >= criteria.cutoff
 }
 
 pub fn classify(outcome: Outcome, criteria: Criteria) -> Classification {
   claim (result.class is :unscorable) == (outcome is :unscorable(_))
-  spec passes = passes_both_tests(outcome, criteria) and not rest_fails(outcome, criteria)
+  spec passes =
+    passes_both_tests(outcome, criteria) and not minority_fails_cutoff(outcome, criteria)
   claim (result.class is :stable | :consistent) == passes
   claim result.class.counts_in_totals == passes
 
@@ -84,7 +87,8 @@ pub fn classify(outcome: Outcome, criteria: Criteria) -> Classification {
   claim (result.class is :indistinct)
     == (outcome is :scored(scores)
       and scores.within < criteria.cutoff
-      and (not is_below_chance(scores.within, scores, criteria) or rest_fails(outcome, criteria)))
+      and (not is_below_chance(scores.within, scores, criteria)
+        or minority_fails_cutoff(outcome, criteria)))
 
   // Mostly one color is the reason only for an indistinct class that did beat chance.
   claim match outcome {
@@ -111,7 +115,7 @@ fn classify_scores(scores: Agreement, criteria: Criteria) -> Classification {
     return Classification { class: :indistinct }
   }
 
-  if scores.within_rest is some(minority) and minority >= cutoff {
+  if scores.minority_within is some(minority) and minority >= cutoff {
     return Classification { class: :indistinct, reason: :mostly_one_color }
   }
 

@@ -10,8 +10,21 @@ import ./examples {
 import ./naming
 import ./studies { all_active, small_study }
 
-fn class_of(within: Score, between: Score?, chance: Score = 400.0, rest: Score? = none) -> Class {
-  scores = Agreement { symbols: 8, within, within_rest: rest, retested_symbols: 8, between, chance }
+fn class_of(
+  within: Score,
+  between: Score?,
+  chance: Score = 400.0,
+  minority: Score? = none,
+) -> Class {
+  scores = Agreement {
+    symbols: 8,
+    within,
+    minority_within: minority,
+    retested_symbols: 8,
+    between,
+    chance,
+  }
+
   classify(:scored(scores), Criteria {}).class
 }
 
@@ -38,9 +51,9 @@ test "a score has to be strictly below 65 percent of chance" {
 
 test "the rest of a mostly one-color record have to be below the cutoff too" {
   between: Score? = each(none, 0.0, 200.0)
-  expect class_of(50.0, between, rest: 134.9) == class_of(50.0, between)
-  expect class_of(50.0, between, rest: 135.0) == :indistinct
-  expect class_of(135.0, between, rest: 300.0) == :inconsistent
+  expect class_of(50.0, between, minority: 134.9) == class_of(50.0, between)
+  expect class_of(50.0, between, minority: 135.0) == :indistinct
+  expect class_of(135.0, between, minority: 300.0) == :inconsistent
 }
 
 test "a retest confirms or contradicts the first session" {

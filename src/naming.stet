@@ -76,3 +76,18 @@ pub fn name_of(color: Rgb) -> ColorName {
   nearest = shades.min_by(shade => shade.point.mismatch(point)) else panic("there are shades")
   nearest.name
 }
+
+// Returns the name that has more than half of `out_of` votes. Any votes beyond the voters' own,
+// such as answers of no color, are for no name.
+pub fn majority<T>(voters: [T], out_of: Int, vote: fn(T) -> ColorName?) -> ColorName? {
+  require voters.size <= out_of
+  claim every name: ColorName {
+    (result == name) == (2 * voters.count(voter => vote(voter) == name) > out_of)
+  }
+
+  for name in ColorName.all {
+    if 2 * voters.count(voter => vote(voter) == name) > out_of { return name }
+  }
+
+  none
+}

@@ -112,11 +112,8 @@ fn association_of(entry: Entry) -> Association {
 
   answers = entry.picks.size + entry.no_color_count
   if 2 * entry.no_color_count > answers { return :no_color }
-  for name in ColorName.all {
-    if 2 * entry.picks.count(pick => pick.name == name) > answers { return :named(name) }
-  }
-
-  :mixed
+  name = naming.majority(entry.picks, out_of: answers, pick => pick.name) else return :mixed
+  :named(name)
 }
 
 // A real pick is used because a blend of several could be a color that has another name.

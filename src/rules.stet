@@ -1,7 +1,7 @@
 // NOTES.md's rules about scoring, stated all the way from a volunteer's rows to their result.
 part proofs/blanks, proofs/kinds, proofs/rules
 
-import ./agreement { SymbolPicks, completed_in, histories_of, rest_of, within_of }
+import ./agreement { SymbolPicks, completed_in, histories_of, minority_symbols, within_of }
 import ./answer { Answer }
 import ./assessment { Assessment, Criteria, ListedColor, Verdict, assess, judge }
 import ./naming { ColorName }
@@ -284,9 +284,9 @@ pub proof fn one_color_hides_no_guesses(volunteer: Volunteer, criteria: Criteria
   claim if assess(volunteer, criteria) returns assessed {
     every verdict in [assessed.overall, assessed.letters, assessed.numbers] {
       if verdict.class is :stable | :consistent | :drifting
-          and rest_of(histories_of(verdict.usable, criteria.minimums)) returns rest
-          and not rest.is_empty()
-          and within_of(rest) returns score {
+          and minority_symbols(histories_of(verdict.usable, criteria.minimums)) returns minority
+          and not minority.is_empty()
+          and within_of(minority) returns score {
         score < criteria.cutoff
       }
     }
