@@ -158,7 +158,7 @@ pub fn judge(sessions: [Session], criteria: Criteria) -> Verdict {
     == sessions.all(one => not screening.has_enough_symbols(one, criteria.minimums))
 
   var usable = List<Session>()
-  outcome: Outcome = if screening.volunteer_flaw(sessions, criteria.minimums) is some(flaw) {
+  outcome: Outcome = if screening.why_unscorable(sessions, criteria.minimums) is some(flaw) {
     :unscorable(flaw)
   } else {
     usable = screening.usable_sessions(sessions, criteria.minimums)

@@ -146,7 +146,7 @@ fn every_pairing(tallies: [Tally]) -> List<Pairing> {
 
       count = tally.count_of(:named(color))
       votes = Draw { total, marked: by_color[Int(color)], drawn }
-      p_value = votes.chance_of_at_least(count)
+      p_value = votes.probability_of_at_least(count)
       pairings.push(Pairing { symbol: tally.symbol, color, count, votes, p_value })
     }
   }

@@ -6,7 +6,8 @@ import ./screening { Minimums }
 import ./session { Entry, Session }
 import ./symbol { SymbolKind }
 
-pub type Kind =
+// What a note is about. README.md says what each one means.
+pub type Topic =
   | no_answers
   | copied_session
   | duplicate_rows
@@ -23,36 +24,36 @@ pub type Kind =
   | kind_differs
 
 // `session` is none for a note about the volunteer's whole record.
-pub data Note { session: Text?, kind: Kind, detail: Text }
+pub data Note { session: Text?, topic: Topic, detail: Text }
 
 pub fn notes_on(volunteer: Assessment, criteria: Criteria) -> List<Note> {
   var notes = List<Note>()
   for session in volunteer.sessions {
-    for (kind, detail) in trial_findings(session) + symbol_findings(session, criteria.minimums) {
-      notes.push(Note { session: session.label, kind, detail })
+    for (topic, detail) in trial_findings(session) + symbol_findings(session, criteria.minimums) {
+      notes.push(Note { session: session.label, topic, detail })
     }
   }
 
   for label, original in volunteer.originals {
     detail = "set aside: a copy of session {original}"
-    notes.push(Note { session: label, kind: :copied_session, detail })
+    notes.push(Note { session: label, topic: :copied_session, detail })
   }
 
   notes.sort_by(note => note.session else "")
-  for (kind, detail) in overall_findings(volunteer, criteria) + kind_findings(volunteer) {
-    notes.push(Note { session: none, kind, detail })
+  for (topic, detail) in overall_findings(volunteer, criteria) + kind_findings(volunteer) {
+    notes.push(Note { session: none, topic, detail })
   }
 
   notes
 }
 
-type Findings = List<(Kind, Text)>
+type Findings = List<(Topic, Text)>
 
 fn trial_findings(session: Session) -> Findings {
   var found = Findings()
   if session.duplicate_rows > 0 {
-    copies = session.duplicate_rows.with_noun("copy", "copies")
-    found.push((:duplicate_rows, "ignored {copies} of other rows"))
+    spare_rows = session.duplicate_rows.with_noun("copy", "copies")
+    found.push((:duplicate_rows, "ignored {spare_rows} of other rows"))
   }
 
   if session.conflicting_trials > 0 {

@@ -8,7 +8,7 @@ import ./studies { all_active, small_study }
 
 fn noted(answers: [Answer]) -> List<Text> {
   notes_on(assessed(answers), Criteria {})
-    .map(note => { "{note.session else "all"} {note.kind.name}: {note.detail}" })
+    .map(note => { "{note.session else "all"} {note.topic.name}: {note.detail}" })
 }
 
 test "a clean record has no notes" {

@@ -131,7 +131,7 @@ fn note_rows(volunteer: Assessment, criteria: Criteria) -> List<List<Text>> {
   claim every row in result { is_about(row, volunteer) }
 
   quality.notes_on(volunteer, criteria).map(note => {
-    [volunteer.id, note.session else "", note.kind.name, note.detail]
+    [volunteer.id, note.session else "", note.topic.name, note.detail]
   })
 }
 
@@ -195,6 +195,6 @@ pub fn pairings(assessments: [Assessment]) -> Sheet {
   }
 }
 
-fn probability(chance: F64) -> Text {
-  if chance < 0.0001 { "<0.0001" } else { chance.to_fixed(4) }
+fn probability(value: F64) -> Text {
+  if value < 0.0001 { "<0.0001" } else { value.to_fixed(4) }
 }

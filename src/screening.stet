@@ -1,4 +1,4 @@
-// Decides which sessions can be scored, and whether a volunteer can be scored at all.
+// Decides which sessions can be scored, and whether a volunteer or a kind can be scored at all.
 import ./color
 import ./naming { ColorName }
 import ./session { Entry, Pick, Session }
@@ -94,8 +94,8 @@ pub spec fn is_scorable(sessions: [Session], minimums: Minimums) -> Bool {
   sessions.any(session => is_usable(session, minimums)) and not is_nearly_one_color(picks)
 }
 
-// Returns why a volunteer with these sessions is unscorable, or none if they can be scored.
-pub fn volunteer_flaw(sessions: [Session], minimums: Minimums) -> Flaw? {
+// Returns none if the sessions can be scored. They may be whole, or hold only one kind of symbol.
+pub fn why_unscorable(sessions: [Session], minimums: Minimums) -> Flaw? {
   claim (result == :too_few_symbols)
     == every session in sessions { not has_enough_symbols(session, minimums) }
   claim if is_one_color(all_picks(sessions)) { result is not none }

@@ -4,7 +4,7 @@ import ./examples { answers_header, rainbow, session_rows, steady_answers }
 import ./session { sessions_of }
 import ./studies { Study, all_active }
 
-fn flaw_of(answers: [Answer]) -> Flaw? { volunteer_flaw(sessions_of(answers), Minimums {}) }
+fn flaw_of(answers: [Answer]) -> Flaw? { why_unscorable(sessions_of(answers), Minimums {}) }
 
 test "eight symbols with three colors each are just enough" {
   expect flaw_of(steady_answers("1", rainbow)) is none

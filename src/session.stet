@@ -143,13 +143,13 @@ fn sift(rows: [Answer]) -> Sifted {
   proof runs_are_trials(by_trial, rows)
 
   var trials = List<Answer>(), duplicate_rows = 0, conflicting_trials = 0
-  for at, copies in by_trial {
+  for at, trial_rows in by_trial {
     invariant identical(trials, undisputed_leads(by_trial[..at], rows))
 
-    lead = lead_row(copies)
-    if copies.all(row => row.response == lead.response or row.response is :blank) {
+    lead = lead_row(trial_rows)
+    if trial_rows.all(row => row.response == lead.response or row.response is :blank) {
       trials.push(lead)
-      duplicate_rows += copies.size - 1
+      duplicate_rows += trial_rows.size - 1
     } else {
       conflicting_trials += 1  // There's no telling which row is right, so none is used.
     }
@@ -159,11 +159,11 @@ fn sift(rows: [Answer]) -> Sifted {
 }
 
 // Returns the row that stands for a trial. A blank gives way, since a later export may fill it in.
-fn lead_row(copies: [Answer]) -> read Answer {
-  require not copies.is_empty()
-  claim result == lead_of(copies)
+fn lead_row(trial_rows: [Answer]) -> read Answer {
+  require not trial_rows.is_empty()
+  claim result == lead_of(trial_rows)
 
-  copies[copies.find_where(row => row.response is not :blank) else 0]
+  trial_rows[trial_rows.find_where(row => row.response is not :blank) else 0]
 }
 
 fn entries_of(trials: [Answer]) -> List<Entry> {

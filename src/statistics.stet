@@ -3,20 +3,22 @@
 // Of `total` items, `marked` are marked, and `drawn` are drawn without replacement.
 pub data Draw { total: Size, marked: Size, drawn: Size } where marked <= total, drawn <= total
 
-// Returns the chance of drawing at least this many marked items. That's the p-value of Fisher's
-// exact test, one-sided.
-pub fn Draw.chance_of_at_least(self, hits: Size) -> F64 {
+// Returns the probability of drawing at least this many marked items. That's the p-value of
+// Fisher's exact test, one-sided.
+pub fn Draw.probability_of_at_least(self, hits: Size) -> F64 {
   unmarked = @total - @marked
   if hits <= max(@drawn - unmarked, 0) { return 1.0 }
 
   // The numbers of ways overflow a float long before their ratios do, so they're kept as logs.
   all_ways = ln_choose(@total, @drawn)
-  var chance = 0.0
+  var probability = 0.0
   for count in hits..=min(@marked, @drawn) {
-    chance += (ln_choose(@marked, count) + ln_choose(unmarked, @drawn - count) - all_ways).exp()
+    probability += (
+      ln_choose(@marked, count) + ln_choose(unmarked, @drawn - count) - all_ways
+    ).exp()
   }
 
-  chance
+  probability
 }
 
 fn ln_choose(n: Int, k: Int) -> F64 {

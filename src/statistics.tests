@@ -1,11 +1,11 @@
 test "Fisher's lady tasting tea" {
   cups = Draw { total: 8, marked: 4, drawn: 4 }
-  expect cups.chance_of_at_least(4).is_near(1.0 / 70.0, 1e-12)
-  expect cups.chance_of_at_least(3).is_near(17.0 / 70.0, 1e-12)
+  expect cups.probability_of_at_least(4).is_near(1.0 / 70.0, 1e-12)
+  expect cups.probability_of_at_least(3).is_near(17.0 / 70.0, 1e-12)
 }
 
 // Each bit of `chosen` says whether an item is drawn, and the lowest items are the marked ones.
-fn chance_by_counting(draw: Draw, hits: Int) -> F64 {
+fn probability_by_counting(draw: Draw, hits: Int) -> F64 {
   var ways = 0, winning = 0
   for chosen in 0..(1 << draw.total) {
     if u64(chosen).count_ones() != draw.drawn { continue }
@@ -22,7 +22,8 @@ test "agrees with counting every small draw" {
       for drawn in 0..=total {
         draw = Draw { total, marked, drawn }
         for hits in 0..=8 {
-          expect draw.chance_of_at_least(hits).is_near(chance_by_counting(draw, hits), 1e-12)
+          expect draw.probability_of_at_least(hits)
+            .is_near(probability_by_counting(draw, hits), 1e-12)
         }
       }
     }
@@ -32,7 +33,7 @@ test "agrees with counting every small draw" {
 test "a large draw doesn't overflow" {
   // With half of the items marked and an odd number drawn, either kind is as likely to lead.
   draw = Draw { total: 2_000_000, marked: 1_000_000, drawn: 50_001 }
-  expect draw.chance_of_at_least(25_001).is_near(0.5, 1e-6)
+  expect draw.probability_of_at_least(25_001).is_near(0.5, 1e-6)
 }
 
 test "q-values keep their order and allow for ties" {

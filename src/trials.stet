@@ -16,7 +16,7 @@ pub spec fn is_undisputed(row: Answer, answers: [Answer]) -> Bool {
   }
 }
 
-// One copy of each undisputed row, in order.
+// Each undisputed row once, in order.
 pub spec fn counted(answers: [Answer]) -> List<Answer> {
   opaque
 

@@ -37,38 +37,38 @@ proof fn runs_are_sessions(runs: [[Answer]], sorted: [Answer], answers: [Answer]
   }
 }
 
-spec fn lead_of(copies: [Answer]) -> Answer {
-  require copies.size > 0
-  claim copies.has(result)
-  claim (result.response is :blank) == copies.all(row => row.response is :blank)
+spec fn lead_of(trial_rows: [Answer]) -> Answer {
+  require trial_rows.size > 0
+  claim trial_rows.has(result)
+  claim (result.response is :blank) == trial_rows.all(row => row.response is :blank)
 
-  copies.first_where(row => row.response is not :blank) else copies[0]
+  trial_rows.first_where(row => row.response is not :blank) else trial_rows[0]
 }
 
 spec fn undisputed_leads(runs: [[Answer]], rows: [Answer]) -> List<Answer> {
-  require every copies in runs { copies.size > 0 }
+  require every trial_rows in runs { trial_rows.size > 0 }
 
-  runs.map(copies => lead_of(copies)).filter(row => is_undisputed(row, rows))
+  runs.map(trial_rows => lead_of(trial_rows)).filter(row => is_undisputed(row, rows))
 }
 
 // In a sorted session, each run is all of one trial's rows, so its lead row can stand for it.
 proof fn runs_are_trials(runs: [[Answer]], rows: [Answer]) {
   require is_one_sorted_session(rows)
   require identical(runs, rows.chunks_by(row => (row.symbol, row.trial)))
-  claim every copies in runs {
-    copies.all(row => row.response == lead_of(copies).response or row.response is :blank)
-      == is_undisputed(lead_of(copies), rows)
+  claim every trial_rows in runs {
+    trial_rows.all(row => row.response == lead_of(trial_rows).response or row.response is :blank)
+      == is_undisputed(lead_of(trial_rows), rows)
   }
 
   claim identical(undisputed_leads(runs, rows), counted(rows))
 
   unfold is_one_sorted_session(rows)
   runs_are_groups(rows, row => (row.symbol, row.trial), (a, b) => a < b)
-  prove every copies in runs {
-    rows.has(lead_of(copies)) and is_same_trial(lead_of(copies), copies[0])
+  prove every trial_rows in runs {
+    rows.has(lead_of(trial_rows)) and is_same_trial(lead_of(trial_rows), trial_rows[0])
   }
 
-  leads = runs.map(copies => lead_of(copies))
+  leads = runs.map(trial_rows => lead_of(trial_rows))
   trials = undisputed_leads(runs, rows)
   prove leads.strictly_sorted(is_before)
   prove every row in leads { rows.has(row) }
@@ -103,11 +103,11 @@ proof fn pool_ignores_order(pool: Entry, a: [Entry], b: [Entry]) {
   a_picks = a.flat_map(part => part.picks)
   b_picks = b.flat_map(part => part.picks)
   prove every pick in a_picks + b_picks { a_picks.count_of(pick) == b_picks.count_of(pick) } by {
-    copies_add_up(a, pick)
+    pick_counts_add_up(a, pick)
   }
 }
 
-proof fn copies_add_up(parts: [Entry], pick: Pick) {
+proof fn pick_counts_add_up(parts: [Entry], pick: Pick) {
   claim parts.flat_map(part => part.picks).count_of(pick)
     == parts.sum(part => part.picks.count_of(pick))
 }
