@@ -6,7 +6,6 @@
 part proofs/pairings
 
 import ./naming { ColorName }
-import ./palette { Association }
 import ./statistics { Draw }
 import ./symbol { Symbol }
 import ./totals { Tally }
@@ -61,70 +60,50 @@ spec fn is_baseline(marked: Int, total: Int, color: ColorName, tallies: [Tally])
 }
 
 spec fn is_counted_from(pairing: Pairing, tallies: [Tally]) -> Bool {
-  vote = Association.named(pairing.color)
   is_baseline(pairing.votes.marked, pairing.votes.total, pairing.color, tallies)
-    and pairing.votes.total == tallies.sum(tally => tally.votes.count(one => one is :named(_)))
+    and pairing.votes.total == tallies.sum(tally => named_in(tally))
     and any tally in tallies {
       tally.symbol == pairing.symbol
-        and pairing.count == tally.votes.count(one => one == vote)
-        and pairing.votes.drawn == tally.votes.count(one => one is :named(_))
+        and pairing.count == votes_for(pairing.color, tally)
+        and pairing.votes.drawn == named_in(tally)
     }
+}
+
+// True if it beats its expected count by more than one volunteer and by a tenth, and is unlikely to
+// be a fluke: its q is below 0.05 even when it's rounded to four places.
+spec fn stands_out(pairing: Pairing) -> Bool {
+  Draw { total, marked, drawn } = pairing.votes
+  (pairing.count - 1) * total > drawn * marked
+    and 10 * pairing.count * total >= 11 * drawn * marked
+    and pairing.q_value < 0.04995
+}
+
+// True if the color's share of this symbol is above the median symbol's, and above its share of all
+// the named votes.
+spec fn beats_both_shares(pairing: Pairing, tallies: [Tally]) -> Bool {
+  overall = tallies.sum(tally => votes_for(pairing.color, tally))
+  is_above_median(pairing.count, pairing.votes.drawn, pairing.color, tallies)
+    and pairing.count * pairing.votes.total > overall * pairing.votes.drawn
 }
 
 // Returns them in order of symbol.
 pub fn recurring(tallies: [Tally]) -> List<Pairing> {
-  // Each one was chosen by several volunteers, more than expected, and is unlikely to be a fluke:
-  // its q is below 0.05 even when it's rounded to four places.
-  claim every pairing in result {
-    pairing.count >= 2
-      and pairing.count * pairing.votes.total > pairing.votes.drawn * pairing.votes.marked
-      and pairing.q_value < 0.04995
-  }
-
-  // What's usual for a symbol is never listed, however strong the other symbols' pairings are.
-  claim every pairing in result {
-    is_above_median(pairing.count, pairing.votes.drawn, pairing.color, tallies)
-  }
-
-  // Nor is anything that's within its color's share of all the named votes.
-  claim every pairing in result {
-    overall = tallies.sum(tally => votes_for(pairing.color, tally))
-    pairing.count * pairing.votes.total > overall * pairing.votes.drawn
-  }
-
-  // It beats its expected count by more than one volunteer, and by a tenth.
-  claim every pairing in result {
-    Draw { total, marked, drawn } = pairing.votes
-    (pairing.count - 1) * total > drawn * marked
-      and 10 * pairing.count * total >= 11 * drawn * marked
-  }
-
-  // No pairing that was tested, and meets all of that, is left out.
+  // Each one stands out by the registry's own numbers, and none that was tested is left out.
+  claim every pairing in result { stands_out(pairing) and is_counted_from(pairing, tallies) }
   claim every tested in every_pairing(tallies) {
-    Draw { total, marked, drawn } = tested.votes
-    if (tested.count - 1) * total > drawn * marked
-        and 10 * tested.count * total >= 11 * drawn * marked
-        and tested.q_value < 0.04995 {
+    if stands_out(tested) {
       any pairing in result { identical(pairing, tested) }
     }
   }
 
-  // Those numbers are the registry's own.
-  claim every pairing in result { is_counted_from(pairing, tallies) }
-
-  listed = every_pairing(tallies).filter(pairing => {
-    pairing.leads_by_more_than_one() and pairing.leads_by_a_tenth() and pairing.q_value < q_limit
-  })
-
-  prove every pairing in listed {
-    overall = tallies.sum(tally => votes_for(pairing.color, tally))
-    is_above_median(pairing.count, pairing.votes.drawn, pairing.color, tallies)
-      and pairing.count * pairing.votes.total > overall * pairing.votes.drawn
-  } by {
+  // What's usual for a symbol is never listed, however strong the other symbols' pairings are.
+  claim every pairing in result { beats_both_shares(pairing, tallies) } by {
     lead_beats_both(pairing.count, pairing.votes, pairing.color, tallies)
   }
 
-  listed
+  every_pairing(tallies).filter(pairing => {
+    pairing.leads_by_more_than_one() and pairing.leads_by_a_tenth() and pairing.q_value < q_limit
+  })
 }
 
 // Pairings that nobody chose are included, since they were looked at and so count as tests.
@@ -170,22 +149,16 @@ fn baseline(color: ColorName, total: Size, tallies: [Tally]) -> Size {
 
   // Rounding down keeps the shares in order, so it can come before the median.
   voted = tallies.filter(tally => named_votes(tally) > 0)
-  scaled = voted.map(tally => tally.count_of(:named(color)) * total / named_votes(tally))
+  scaled = voted.map(tally => scaled_share(color, total, tally))
   overall = tallies.sum(tally => tally.count_of(:named(color)))
-  prove identical(voted, tallies.filter(tally => named_in(tally) > 0))
-  prove overall == tallies.sum(tally => votes_for(color, tally))
-  prove every at, tally in voted {
-    scaled[at] == votes_for(color, tally) * total / named_in(tally)
-  } by {
-    prove tally.count_of(:named(color)) == votes_for(color, tally)
-    prove named_votes(tally) == named_in(tally)
-    prove scaled[at] == tally.count_of(:named(color)) * total / named_votes(tally)
-  }
-
   median = statistics.lower_median(scaled)
-  marked = max(overall, median)
-  prove scaled.count(votes => votes < marked + 1) >= scaled.count(votes => votes <= median)
-  proof rounding_keeps_order(marked, total, color, tallies, scaled)
-  proof rounding_keeps_order(marked + 1, total, color, tallies, scaled)
-  marked
+  proof larger_is_baseline(overall, median, scaled, total, color, tallies)
+  max(overall, median)
+}
+
+// Returns the color's share of this symbol's named votes, as so many of `total`, rounded down.
+fn scaled_share(color: ColorName, total: Size, tally: Tally) -> Int {
+  claim result == votes_for(color, tally) * total / named_in(tally)
+
+  tally.count_of(:named(color)) * total / named_votes(tally)
 }

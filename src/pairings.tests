@@ -1,6 +1,7 @@
 import random
 import server/scenarios
 import ./examples { answers_header, csv_rows, rainbow, roster_header, steady_answers, steady_rows }
+import ./palette { Association }
 import ./studies { all_active, sample_study, small_study }
 
 fn tally(label: Str, counts: [(Association, Int)]) -> Tally {

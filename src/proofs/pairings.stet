@@ -23,6 +23,34 @@ proof fn rounding_keeps_order(
   }
 }
 
+// The larger of a color's own votes and the median of its `scaled` shares is its baseline.
+proof fn larger_is_baseline(
+  overall: Int,
+  median: Int,
+  scaled: [Int],
+  total: Int,
+  color: ColorName,
+  tallies: [Tally],
+) {
+  spec voted = tallies.filter(tally => named_in(tally) > 0)
+
+  require total > 0, overall == tallies.sum(tally => votes_for(color, tally))
+  require scaled.size == voted.size
+  require every at, tally in voted {
+    scaled[at] == votes_for(color, tally) * total / named_in(tally)
+  }
+
+  require 2 * scaled.count(votes => votes <= median) >= scaled.size
+  require 2 * scaled.count(votes => votes < median) < scaled.size
+
+  claim is_baseline(max(overall, median), total, color, tallies)
+
+  marked = max(overall, median)
+  prove scaled.count(votes => votes < marked + 1) >= scaled.count(votes => votes <= median)
+  rounding_keeps_order(marked, total, color, tallies, scaled)
+  rounding_keeps_order(marked + 1, total, color, tallies, scaled)
+}
+
 // Rounding the baseline down loses less than one volunteer, which the lead of one makes up for.
 proof fn lead_beats_both(count: Int, votes: Draw, color: ColorName, tallies: [Tally]) {
   require is_baseline(votes.marked, votes.total, color, tallies)
