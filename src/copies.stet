@@ -1,5 +1,5 @@
 // Finds the sessions that were exported again, whole or in part, under another label.
-part proofs/copies
+part proofs/exports
 
 import ./answer { Answer }
 import ./color { Rgb }

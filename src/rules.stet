@@ -1,5 +1,5 @@
 // NOTES.md's rules about scoring, stated all the way from a volunteer's rows to their result.
-part proofs/blanks, proofs/kinds, proofs/rules
+part proofs/blanks, proofs/copies, proofs/kinds, proofs/picks, proofs/scoring, proofs/unscorable
 
 import ./agreement { SymbolPicks, completed_in, histories_of, minority_symbols, within_of }
 import ./answer { Answer }

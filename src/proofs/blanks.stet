@@ -1,3 +1,4 @@
+// Lemmas that blank rows change none of a symbol's answers, and so not its color.
 part of rules
 
 proof fn blanks_make_no_copies(a: [Answer], b: [Answer]) {

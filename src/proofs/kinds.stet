@@ -1,6 +1,6 @@
+// Lemmas that carry facts about a volunteer's scored sessions over to each kind's part of them.
 part of rules
 
-// These lemmas carry facts about a volunteer's scored sessions over to each kind's part of them.
 proof fn part_has_own_picks(kind: SymbolKind, entries: [Entry]) {
   claim identical(
     picks_by_symbol(entries.filter(entry => entry.symbol.kind() == kind)),
@@ -94,23 +94,6 @@ proof fn kinds_are_named_alike(symbol: Symbol, a: [Session], b: [Session], crite
 
     usable_still_agree(symbol, a_parts, b_parts, minimums)
     same_answers_are_named_alike(symbol, first.usable, second.usable, minimums)
-  }
-}
-
-proof fn parts_are_apart(
-  kind: SymbolKind,
-  sessions: [Session],
-  answers: [Answer],
-  criteria: Criteria,
-) {
-  require are_originals(sessions, answers)
-  claim if judge(with_only(kind, sessions), criteria) returns verdict {
-    has_no_copy(verdict.usable, answers)
-  }
-
-  if with_only(kind, sessions) returns parts and judge(parts, criteria) returns verdict {
-    prove are_originals(parts.filter(one => screening.is_usable(one, criteria.minimums)), answers)
-    originals_are_apart(verdict.usable, answers)
   }
 }
 

@@ -1,3 +1,4 @@
+// Lemmas about a color's baseline, and what it takes to beat it.
 part of pairings
 
 // A share is below `part` in `total` just if it's below `part` once it's scaled and rounded down.

@@ -1,3 +1,4 @@
+// Lemmas that sorting finds each session's rows, each trial's rows and each symbol's entries.
 part of session
 
 // A session's own rows are all that decide which of them count.
