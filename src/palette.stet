@@ -82,7 +82,8 @@ pub fn palette_of(sessions: [Session], minimums: Minimums) -> Palette {
   palette
 }
 
-pub spec fn have_same_answers(symbol: Symbol, a: [Session], b: [Session]) -> Bool {
+// True if the symbol has the same picks and as many answers, with each side's sessions pooled.
+pub spec fn pooled_answers_match_for_symbol(symbol: Symbol, a: [Session], b: [Session]) -> Bool {
   identical(picks_for(symbol, a), picks_for(symbol, b))
     and answer_count(symbol, a) == answer_count(symbol, b)
 }
@@ -94,7 +95,7 @@ pub proof fn only_answers_are_named(
   b: [Session],
   minimums: Minimums,
 ) {
-  require have_same_answers(symbol, a, b)
+  require pooled_answers_match_for_symbol(symbol, a, b)
   claim if palette_of(a, minimums) returns first and palette_of(b, minimums) returns second {
     first.get(symbol)?.association == second.get(symbol)?.association
   }

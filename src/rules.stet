@@ -14,8 +14,8 @@ import ./session {
 }
 import ./symbol { Symbol, SymbolKind }
 import ./trials {
-  counted, counted_in, gives_way, has_color, is_also_in, is_before, is_copy, is_same_trial,
-  is_undisputed, is_within, without_copies,
+  counted, counted_in, gives_way, has_color, is_also_in, is_before, is_color, is_copy,
+  is_same_trial, is_undisputed, is_within, without_copies,
 }
 
 // True if the classes and scores are the same, both overall and for each kind.
@@ -45,8 +45,6 @@ pub proof fn no_color_changes_no_score(a: Volunteer, b: Volunteer, criteria: Cri
   same_colors_without_copies(a.answers, b.answers)
   only_counted_colors_are_scored(a, b, criteria)
 }
-
-pub spec fn is_color(row: Answer) -> Bool { row.response is :color(_) }
 
 // True if no trial has both a color and an answer of no color. That's a conflict, and is left out.
 pub spec fn colors_have_own_trials(answers: [Answer]) -> Bool {
@@ -294,14 +292,14 @@ pub proof fn one_color_hides_no_guesses(volunteer: Volunteer, criteria: Criteria
 }
 
 // True if the same trials count in both, leaving aside those that weren't answered with a color.
-pub spec fn have_same_colors(a: [Answer], b: [Answer]) -> Bool {
+pub spec fn have_same_counted_colors(a: [Answer], b: [Answer]) -> Bool {
   counted(a).all(row => not is_color(row) or counted(b).has(row))
     and counted(b).all(row => not is_color(row) or counted(a).has(row))
 }
 
 // Rules 1, 6 and 9 all follow from this.
 pub proof fn only_counted_colors_are_scored(a: Volunteer, b: Volunteer, criteria: Criteria) {
-  require have_same_colors(without_copies(a.answers), without_copies(b.answers))
+  require have_same_counted_colors(without_copies(a.answers), without_copies(b.answers))
   claim if assess(a, criteria) returns first and assess(b, criteria) returns second {
     have_same_scores(first, second)
   }

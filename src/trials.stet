@@ -1,6 +1,8 @@
 // Says which of a volunteer's rows count. Only claims use it, so it's written to be plain.
 import ./answer { Answer }
 
+pub spec fn is_color(row: Answer) -> Bool { row.response is :color(_) }
+
 pub spec fn is_before(a: Answer, b: Answer) -> Bool {
   (a.session, a.symbol, a.trial) < (b.session, b.symbol, b.trial)
 }
@@ -37,7 +39,7 @@ pub spec fn counted_in(session: Str, answers: [Answer]) -> List<Answer> {
 // True if each row with a color in the session `part` is also in the session `whole`.
 pub spec fn is_within(part: Str, whole: Str, answers: [Answer]) -> Bool {
   every row in answers {
-    if row.session == part and row.response is :color(_) { is_also_in(whole, row, answers) }
+    if row.session == part and is_color(row) { is_also_in(whole, row, answers) }
   }
 }
 
@@ -49,7 +51,7 @@ pub spec fn is_also_in(session: Str, row: Answer, answers: [Answer]) -> Bool {
 }
 
 pub spec fn has_color(session: Str, answers: [Answer]) -> Bool {
-  any row in answers { row.session == session and row.response is :color(_) }
+  any row in answers { row.session == session and is_color(row) }
 }
 
 // True if `other` has all of this session's colors, and either has more or comes first.

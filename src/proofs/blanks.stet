@@ -16,7 +16,8 @@ spec fn no_color_count_of(symbol: Symbol, entries: [Entry]) -> Int {
   entries.filter(entry => entry.symbol == symbol).sum(entry => entry.no_color_count)
 }
 
-spec fn agree_on(symbol: Symbol, a: [Entry], b: [Entry]) -> Bool {
+// True if the symbol has the same picks in both, and as many answers of no color.
+spec fn entries_match_for_symbol(symbol: Symbol, a: [Entry], b: [Entry]) -> Bool {
   identical(picks_of(symbol, a), picks_of(symbol, b))
     and no_color_count_of(symbol, a) == no_color_count_of(symbol, b)
 }
@@ -49,7 +50,7 @@ proof fn entries_ignore_blanks(symbol: Symbol, entries: [Entry], trials: [Answer
   if own.size == 0 { prove shown.size == 0 } else { prove is_entry_of(own[0], shown) }
 }
 
-proof fn sessions_agree(
+proof fn sessions_match_for_symbol(
   symbol: Symbol,
   a: Session,
   a_rows: [Answer],
@@ -59,7 +60,7 @@ proof fn sessions_agree(
   require a.label == b.label, differ_only_in_blanks(a_rows, b_rows)
   require are_entries_of(a.entries, counted_in(a.label, a_rows))
   require are_entries_of(b.entries, counted_in(b.label, b_rows))
-  claim agree_on(symbol, a.entries, b.entries)
+  claim entries_match_for_symbol(symbol, a.entries, b.entries)
 
   a_trials = counted_in(a.label, a_rows)
   b_trials = counted_in(b.label, b_rows)
@@ -78,16 +79,21 @@ proof fn answers_are_still_counted(label: Str, a: [Answer], b: [Answer]) {
   }
 }
 
-spec fn all_agree_on(symbol: Symbol, a: [Session], b: [Session]) -> Bool {
-  a.size == b.size and every at, one in a { agree_on(symbol, one.entries, b[at].entries) }
+spec fn each_session_matches_for_symbol(symbol: Symbol, a: [Session], b: [Session]) -> Bool {
+  a.size == b.size
+    and every at, one in a { entries_match_for_symbol(symbol, one.entries, b[at].entries) }
 }
 
-proof fn agreement_adds_up(symbol: Symbol, a: [Session], b: [Session]) {
-  require all_agree_on(symbol, a, b)
+proof fn matches_add_up(symbol: Symbol, a: [Session], b: [Session]) {
+  require each_session_matches_for_symbol(symbol, a, b)
   decreases a.size
-  claim agree_on(symbol, a.flat_map(one => one.entries), b.flat_map(one => one.entries))
+  claim entries_match_for_symbol(
+    symbol,
+    a.flat_map(one => one.entries),
+    b.flat_map(one => one.entries),
+  )
 
-  if a.size > 0 { agreement_adds_up(symbol, a[..a.size - 1], b[..b.size - 1]) }
+  if a.size > 0 { matches_add_up(symbol, a[..a.size - 1], b[..b.size - 1]) }
 }
 
 proof fn same_answers_are_named_alike(
@@ -96,14 +102,14 @@ proof fn same_answers_are_named_alike(
   b: [Session],
   minimums: Minimums,
 ) {
-  require all_agree_on(symbol, a, b)
+  require each_session_matches_for_symbol(symbol, a, b)
   claim if palette.palette_of(a, minimums) returns first
       and palette.palette_of(b, minimums) returns second {
     first.get(symbol)?.association == second.get(symbol)?.association
   }
 
   // The pooled answers are the same.
-  agreement_adds_up(symbol, a, b)
+  matches_add_up(symbol, a, b)
 
   // They're all that a color depends on.
   palette.only_answers_are_named(symbol, a, b, minimums)
@@ -124,16 +130,18 @@ proof fn same_usable_answers(
 
   spec a_usable = a.filter(one => screening.is_usable(one, minimums))
   spec b_usable = b.filter(one => screening.is_usable(one, minimums))
-  claim all_agree_on(symbol, a_usable, b_usable)
-  claim have_same_picks(a_usable, b_usable)
+  claim each_session_matches_for_symbol(symbol, a_usable, b_usable)
+  claim each_session_has_same_picks(a_usable, b_usable)
 
   same_picks_by_session(a, a_rows, b, b_rows)
   sessions_reduce_to_picks(a, minimums)
   sessions_reduce_to_picks(b, minimums)
   prove identical(a_usable.map(picked_in), b_usable.map(picked_in))
   prove a_usable.size == b_usable.size
-  prove every at, one in a_usable { agree_on(symbol, one.entries, b_usable[at].entries) } by {
+  prove every at, one in a_usable {
+    entries_match_for_symbol(symbol, one.entries, b_usable[at].entries)
+  } by {
     prove identical(a_usable.map(picked_in)[at], b_usable.map(picked_in)[at])
-    sessions_agree(symbol, one, a_rows, b_usable[at], b_rows)
+    sessions_match_for_symbol(symbol, one, a_rows, b_usable[at], b_rows)
   }
 }

@@ -2,17 +2,18 @@
 // those sessions is shown in exports.stet.
 part of rules
 
-spec fn have_same_color_rows(a: [Answer], b: [Answer]) -> Bool {
+// Unlike `have_same_counted_colors`, this compares rows before conflicts are left out.
+spec fn differ_only_in_colorless_rows(a: [Answer], b: [Answer]) -> Bool {
   a.all(row => not is_color(row) or b.has(row)) and b.all(row => not is_color(row) or a.has(row))
 }
 
 proof fn is_still_within(part: Str, whole: Str, a: [Answer], b: [Answer]) {
-  require have_same_color_rows(a, b)
+  require differ_only_in_colorless_rows(a, b)
   claim if is_within(part, whole, a) { is_within(part, whole, b) }
 }
 
 proof fn is_still_a_copy(label: Str, a: [Answer], b: [Answer]) {
-  require have_same_color_rows(a, b)
+  require differ_only_in_colorless_rows(a, b)
   claim if is_copy(label, a) { is_copy(label, b) }
 
   if has_color(label, a) and a.first_where(row => gives_way(label, row.session, a)) is some(other) {
@@ -22,7 +23,7 @@ proof fn is_still_a_copy(label: Str, a: [Answer], b: [Answer]) {
 
 // Only the rows with a color decide which sessions are copies.
 proof fn same_copies(a: [Answer], b: [Answer]) {
-  require have_same_color_rows(a, b)
+  require differ_only_in_colorless_rows(a, b)
   claim every label: Text { is_copy(label, a) == is_copy(label, b) } by {
     is_still_a_copy(label, a, b)  // A copy in a is a copy in b.
     is_still_a_copy(label, b, a)  // The same argument gives the other direction.
@@ -41,8 +42,8 @@ proof fn copies_dispute_nothing(answers: [Answer]) {
 }
 
 proof fn same_colors_without_copies(a: [Answer], b: [Answer]) {
-  require have_same_color_rows(a, b), have_same_colors(a, b)
-  claim have_same_colors(without_copies(a), without_copies(b))
+  require differ_only_in_colorless_rows(a, b), have_same_counted_colors(a, b)
+  claim have_same_counted_colors(without_copies(a), without_copies(b))
 
   same_copies(a, b)
   copies_dispute_nothing(a)
@@ -71,7 +72,7 @@ proof fn usable_has_color(one: Session, rows: [Answer], minimums: Minimums) {
 
   trials = counted_in(one.label, rows)
   picks_need_a_color(one.entries, trials)
-  prove rows.has(colored(trials)[0])
+  prove rows.has(trials.filter(is_color)[0])
 }
 
 spec fn are_originals(sessions: [Session], answers: [Answer]) -> Bool {

@@ -15,8 +15,10 @@ proof fn parts_have_same_picks(
   b: [Session],
   b_parts: [Session],
 ) {
-  require have_same_picks(a, b), are_parts_of(a_parts, kind, a), are_parts_of(b_parts, kind, b)
-  claim have_same_picks(a_parts, b_parts)
+  require each_session_has_same_picks(a, b),
+    are_parts_of(a_parts, kind, a),
+    are_parts_of(b_parts, kind, b)
+  claim each_session_has_same_picks(a_parts, b_parts)
 
   prove every at, part in a_parts { identical(picked_in(part), picked_in(b_parts[at])) } by {
     // Each side's part is the same selection from the same picks.
@@ -26,7 +28,7 @@ proof fn parts_have_same_picks(
 }
 
 proof fn kinds_score_alike(kind: SymbolKind, a: [Session], b: [Session], criteria: Criteria) {
-  require have_same_picks(a, b)
+  require each_session_has_same_picks(a, b)
   claim if judge(with_only(kind, a), criteria) returns first
       and judge(with_only(kind, b), criteria) returns second {
     score_alike(first, second)
@@ -46,26 +48,26 @@ proof fn part_has_own_entries(symbol: Symbol, entries: [Entry]) {
   )
 }
 
-proof fn usable_still_agree(symbol: Symbol, a: [Session], b: [Session], minimums: Minimums) {
-  require all_agree_on(symbol, a, b)
+proof fn usable_still_match(symbol: Symbol, a: [Session], b: [Session], minimums: Minimums) {
+  require each_session_matches_for_symbol(symbol, a, b)
   require every at, one in a {
     screening.is_usable(one, minimums) == screening.is_usable(b[at], minimums)
   }
 
   decreases a.size
-  claim all_agree_on(
+  claim each_session_matches_for_symbol(
     symbol,
     a.filter(one => screening.is_usable(one, minimums)),
     b.filter(one => screening.is_usable(one, minimums)),
   )
 
   if a.size > 0 {
-    usable_still_agree(symbol, a[..a.size - 1], b[..b.size - 1], minimums)
+    usable_still_match(symbol, a[..a.size - 1], b[..b.size - 1], minimums)
   }
 }
 
 proof fn kinds_are_named_alike(symbol: Symbol, a: [Session], b: [Session], criteria: Criteria) {
-  require have_same_picks(a, b), all_agree_on(symbol, a, b)
+  require each_session_has_same_picks(a, b), each_session_matches_for_symbol(symbol, a, b)
   claim if judge(with_only(symbol.kind(), a), criteria) returns first
       and judge(with_only(symbol.kind(), b), criteria) returns second {
     first.colors.get(symbol)?.association == second.colors.get(symbol)?.association
@@ -79,7 +81,9 @@ proof fn kinds_are_named_alike(symbol: Symbol, a: [Session], b: [Session], crite
       and judge(b_parts, criteria) returns second
       and first.class is not :unscorable {
     parts_have_same_picks(symbol.kind(), a, a_parts, b, b_parts)
-    prove every at, part in a_parts { agree_on(symbol, part.entries, b_parts[at].entries) } by {
+    prove every at, part in a_parts {
+      entries_match_for_symbol(symbol, part.entries, b_parts[at].entries)
+    } by {
       part_has_own_entries(symbol, a[at].entries)
       part_has_own_entries(symbol, b[at].entries)
     }
@@ -92,7 +96,7 @@ proof fn kinds_are_named_alike(symbol: Symbol, a: [Session], b: [Session], crite
       session_reduces_to_picks(b_parts[at], minimums)
     }
 
-    usable_still_agree(symbol, a_parts, b_parts, minimums)
+    usable_still_match(symbol, a_parts, b_parts, minimums)
     same_answers_are_named_alike(symbol, first.usable, second.usable, minimums)
   }
 }

@@ -20,17 +20,13 @@ spec fn picks_by_session(sessions: [Session]) -> List<Picked> {
   sessions.map(picked_in).filter(has_picks)
 }
 
-spec fn colored(trials: [Answer]) -> List<Answer> {
-  trials.filter(trial => trial.response is :color(_))
-}
-
 proof fn picks_come_from_colors(trials: [Answer], symbol: Symbol) {
   claim identical(
     picks_made(trials.filter(trial => trial.symbol == symbol)),
-    picks_made(colored(trials).filter(trial => trial.symbol == symbol)),
+    picks_made(trials.filter(is_color).filter(trial => trial.symbol == symbol)),
   )
   claim (picks_made(trials.filter(trial => trial.symbol == symbol)).size > 0)
-    == any trial in colored(trials) { trial.symbol == symbol }
+    == any trial in trials.filter(is_color) { trial.symbol == symbol }
 }
 
 proof fn picks_by_symbol_are_shared(
@@ -40,7 +36,7 @@ proof fn picks_by_symbol_are_shared(
   b_trials: [Answer],
 ) {
   require are_entries_of(a, a_trials), are_entries_of(b, b_trials)
-  require identical(colored(a_trials), colored(b_trials))
+  require identical(a_trials.filter(is_color), b_trials.filter(is_color))
   claim picks_by_symbol(a).strictly_sorted((x, y) => x.symbol < y.symbol)
   claim every x in picks_by_symbol(a) {
     any y in picks_by_symbol(b) { identical(x, y) }
@@ -60,7 +56,7 @@ proof fn picks_by_symbol_are_shared(
 
 proof fn same_picks_by_symbol(a: [Entry], a_trials: [Answer], b: [Entry], b_trials: [Answer]) {
   require are_entries_of(a, a_trials), are_entries_of(b, b_trials)
-  require identical(colored(a_trials), colored(b_trials))
+  require identical(a_trials.filter(is_color), b_trials.filter(is_color))
   claim identical(picks_by_symbol(a), picks_by_symbol(b))
 
   picks_by_symbol_are_shared(a, a_trials, b, b_trials)
@@ -69,23 +65,23 @@ proof fn same_picks_by_symbol(a: [Entry], a_trials: [Answer], b: [Entry], b_tria
 }
 
 proof fn same_colors_in_session(label: Str, a: [Answer], b: [Answer]) {
-  require have_same_colors(a, b)
-  claim identical(colored(counted_in(label, a)), colored(counted_in(label, b)))
+  require have_same_counted_colors(a, b)
 
-  prove every row in colored(counted_in(label, a)) { colored(counted_in(label, b)).has(row) } by {
-    prove counted(b).has(row)
+  spec a_colors = counted_in(label, a).filter(is_color)
+  spec b_colors = counted_in(label, b).filter(is_color)
+  claim identical(a_colors, b_colors)
+
+  prove every row in a_colors { b_colors.has(row) } by { prove counted(b).has(row) }
+  prove every row in b_colors { a_colors.has(row) } by {
+    prove counted(b).has(row) and row.session == label and is_color(row)
   }
 
-  prove every row in colored(counted_in(label, b)) { colored(counted_in(label, a)).has(row) } by {
-    prove counted(b).has(row) and row.session == label and row.response is :color(_)
-  }
-
-  same_members_sorted(colored(counted_in(label, a)), colored(counted_in(label, b)), is_before)
+  same_members_sorted(a_colors, b_colors, is_before)
 }
 
 proof fn picks_need_a_color(entries: [Entry], trials: [Answer]) {
   require are_entries_of(entries, trials), picks_by_symbol(entries).size > 0
-  claim colored(trials).size > 0
+  claim trials.filter(is_color).size > 0
 
   picks_come_from_colors(trials, picks_by_symbol(entries)[0].symbol)
 }
@@ -96,7 +92,9 @@ proof fn picks_by_session_are_shared(
   b: [Session],
   b_rows: [Answer],
 ) {
-  require are_sessions_of(a, a_rows), are_sessions_of(b, b_rows), have_same_colors(a_rows, b_rows)
+  require are_sessions_of(a, a_rows),
+    are_sessions_of(b, b_rows),
+    have_same_counted_colors(a_rows, b_rows)
   claim picks_by_session(a).strictly_sorted((x, y) => x.label < y.label)
   claim every x in picks_by_session(a) {
     any y in picks_by_session(b) { identical(x, y) }
@@ -121,7 +119,9 @@ proof fn picks_by_session_are_shared(
 }
 
 proof fn same_picks_by_session(a: [Session], a_rows: [Answer], b: [Session], b_rows: [Answer]) {
-  require are_sessions_of(a, a_rows), are_sessions_of(b, b_rows), have_same_colors(a_rows, b_rows)
+  require are_sessions_of(a, a_rows),
+    are_sessions_of(b, b_rows),
+    have_same_counted_colors(a_rows, b_rows)
   claim identical(picks_by_session(a), picks_by_session(b))
 
   picks_by_session_are_shared(a, a_rows, b, b_rows)

@@ -113,14 +113,15 @@ proof fn sessions_reduce_to_picks(sessions: [Session], minimums: Minimums) {
   )
 }
 
-spec fn have_same_picks(a: [Session], b: [Session]) -> Bool {
+// True if the sessions pair off in order, each with the same label and picks as its partner.
+spec fn each_session_has_same_picks(a: [Session], b: [Session]) -> Bool {
   identical(a.map(picked_in), b.map(picked_in))
 }
 
 proof fn same_picks_score_alike(a: [Session], b: [Session], criteria: Criteria) {
   require identical(picks_by_session(a), picks_by_session(b))
   claim if judge(a, criteria) returns first and judge(b, criteria) returns second {
-    score_alike(first, second) and have_same_picks(first.usable, second.usable)
+    score_alike(first, second) and each_session_has_same_picks(first.usable, second.usable)
   }
 
   if judge(a, criteria) returns first and judge(b, criteria) returns second {

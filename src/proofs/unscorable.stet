@@ -33,7 +33,7 @@ proof fn few_entries_are_completed(
 ) {
   require least > 0, entries.strictly_sorted((a, b) => a.symbol < b.symbol)
   require every row in answers {
-    if row.response is :color(_) { symbols.has(row.symbol) }
+    if is_color(row) { symbols.has(row.symbol) }
   }
 
   require every entry in entries {
