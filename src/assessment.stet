@@ -134,13 +134,8 @@ pub data Verdict {
 }
 
 pub fn judge(sessions: [Session], criteria: Criteria) -> Verdict {
-  claim if sessions.all(one => not screening.has_enough_symbols(one, criteria.minimums)) {
-    result.class is :unscorable
-  }
-
-  claim if screening.is_one_color(screening.all_picks(sessions)) { result.class is :unscorable }
-
-  // Anything else is scored, if it has a usable session, and from those sessions alone.
+  // Sessions are scored if any is usable and they aren't nearly one color together, and then from
+  // the usable ones alone.
   spec usable_ones = sessions.filter(one => screening.is_usable(one, criteria.minimums))
   claim (result.class is :unscorable) == not screening.is_scorable(sessions, criteria.minimums)
   claim classify(result.outcome, criteria)

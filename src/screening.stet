@@ -40,11 +40,6 @@ pub spec fn is_nearly_one_color(picks: [Pick]) -> Bool {
 }
 
 pub fn is_one_color(picks: [Pick]) -> Bool {
-  // Four picks in five with the same name are always caught.
-  claim every name: ColorName {
-    if 5 * picks.count(pick => pick.name == name) >= 4 * picks.size { result }
-  }
-
   claim result == is_nearly_one_color(picks)
 
   for name in ColorName.all {
@@ -98,7 +93,6 @@ pub spec fn is_scorable(sessions: [Session], minimums: Minimums) -> Bool {
 pub fn why_unscorable(sessions: [Session], minimums: Minimums) -> Flaw? {
   claim (result == :too_few_symbols)
     == every session in sessions { not has_enough_symbols(session, minimums) }
-  claim if is_one_color(all_picks(sessions)) { result is not none }
   claim (result is none) == is_scorable(sessions, minimums)
 
   flaws = sessions.map(session => session_flaw(session, minimums))

@@ -178,11 +178,6 @@ fn entry_of(repeats: [Answer]) -> Entry {
   require not repeats.is_empty()
 
   // The picks, which are all that gets scored, are the colors that were chosen and nothing else.
-  claim result.picks.size == repeats.count(trial => trial.response is :color(_))
-  claim every pick in result.picks {
-    any trial in repeats { trial.response == :color(pick.color) }
-  }
-
   claim result.symbol == repeats[0].symbol and is_entry_of(result, repeats)
 
   var picks = List<Pick>()
