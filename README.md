@@ -1,13 +1,34 @@
 # colorscore
 
-Scores volunteers' repeated color choices for letters and numbers, classifies how consistent each
-volunteer is, and reports which pairings recur across a synesthesia registry. It only reads the
+Some people with synesthesia experience a particular color for each letter or number. A registry
+tests for this by showing volunteers each symbol several times, in shuffled order, and asking them
+to pick its color. colorscore reads those answers, and tells a researcher how consistent each
+volunteer is and which pairings of a symbol and a color recur across the registry. It only reads the
 files that you name, and prints a report.
+
+## An example
+You give it a roster of volunteers and their answers, both as CSV. The example/ folder has a
+made-up registry. Its roster.csv begins like this:
+
+    volunteer,status
+    v01,active
+    v02,active
+    v03,active
+
+Its answers.csv has a row for each time that a symbol was shown, and begins like this:
+
+    volunteer,session,trial,symbol,color
+    v01,spring,1,O,#021610
+    v01,spring,2,R,#ff911a
+    v01,spring,3,C,#d81d0f
+    v01,spring,4,A,#db132c
+
+To build the program and score those volunteers, run these commands in the project's folder:
 
     stet build -o tmp/colorscore
     tmp/colorscore scores --roster example/roster.csv example/answers.csv
 
-The example's volunteers are made up. Its report begins:
+The report begins like this:
 
     volunteer  class         sessions  symbols  within  between  chance  reason
     v01        stable               2       10    37.6     33.6   382.3
@@ -17,6 +38,12 @@ The example's volunteers are made up. Its report begins:
     v05        unscorable                                                nearly one color
     v06        unscorable                                                too few symbols
 
+A lower score is more consistent. `within` compares a volunteer's picks in one session, `between`
+compares them across sessions, and `chance` is what the same picks would score as guesses. So v01
+kept the same colors in two sessions, v03 did no better than guessing, and v04 was steady in each
+session but changed colors between them.
+
+## The commands
 | Command | Prints |
 |-|-|
 | `scores` | Each volunteer's class, scores and chance level, and how many sessions and symbols were scored |
@@ -26,16 +53,24 @@ The example's volunteers are made up. Its report begins:
 | `totals` | How many volunteers have each color for each symbol |
 | `pairings` | The pairings of a symbol and a color that are commoner than chance |
 
-All take the same files and options. `--csv` prints CSV, and `--cutoff`, `--chance-percent`,
-`--min-picks` and `--min-symbols` change the 135, 65, 3 and 8 below. The exit code is 1 for a
-mistake in a file, which is reported with its line, 2 for a wrong option or a file that's unreadable
-or isn't UTF-8, and 3 if output was lost. A closed pipe, as after `| head`, ends it quietly with
-141.
+All of them take the same files and options. `--csv` prints CSV instead of aligned columns. Four
+more options change the numbers that the rest of this page uses.
+
+| Option | Default | Sets |
+|-|-|-|
+| `--cutoff` | 135 | What a score has to be below |
+| `--chance-percent` | 65 | The percentage of `chance` that it also has to be below, a whole number from 1 to 100 |
+| `--min-picks` | 3 | How many colors complete a symbol in one session |
+| `--min-symbols` | 8 | How many completed symbols a session needs |
+
+The exit code is 1 for a mistake in a file, which is reported with its line. It's 2 for a wrong
+option, or a file that's unreadable or isn't UTF-8, and 3 if output was lost. A closed pipe, as
+after `| head`, ends the program quietly with 141.
 
 ## The files
-Both kinds are UTF-8 CSV with a header. Headings ignore case and invisible characters, and other
-columns are ignored. So is a row whose cells are empty or hold only spaces or tabs, whatever its
-width. Any other row has to be as wide as the header.
+The roster and the answers are UTF-8 CSV with a header. Headings ignore case and invisible
+characters, and other columns are ignored. So is a row whose cells are empty or hold only spaces or
+tabs, whatever its width. Any other row has to be as wide as the header.
 
 - **The roster** has `volunteer` and `status`, which is `active` or `withdrawn`. It may also have
   `same_as`, for people with several ids, which can be written `same as`, `same-as` or `sameas`.
@@ -48,7 +83,7 @@ active are both made of the digits 0 to 9, and differ only in leading zeros. Two
 both active are two people, and both may be withdrawn. **Other mistyped withdrawals can't be
 caught,** so it's safest to change the status in the volunteer's own row.
 
-## One person under two ids
+### One person under two ids
 If someone enrolls again, put the id that they should be known by in the new row's `same_as`:
 
     volunteer,status,same_as
@@ -71,36 +106,41 @@ itself linked, or contradicts an earlier row's link. A link to the wrong volunte
 `active` unless they've really withdrawn. The check on leading zeros covers all of their ids.
 
 ## How it scores
-A session is a **copy** if it has a row with a color, and all such rows are also in one other
-session of that volunteer, with the same symbol, trial and color. So a partial export is a copy too.
-Of sessions that are copies of each other and of nothing larger, the one whose label comes first as
-text is kept. A copy gets a note, and counts for nothing below. The same colors in another order are
-a real retest. But a real retest that matches trial for trial, as it might with fixed swatches in a
-fixed order, counts once.
+A **score** says how far apart a volunteer's picks for the same symbol are, so lower is more
+consistent. It's three times the mean distance between pairs of those picks, averaged over the
+symbols. Distances are measured in CIELUV, a color space in which equal steps look about equal.
 
-That rule has two limits. **Exports that only overlap, or have a corrected color, both count,** so
-they can make someone `stable`. And **of two copies the first label is kept, even if the other has
-more answers of no color.** Those are lost, along with any conflict that they made.
-
-A retest needs a label of its own, or it's scored as part of the first session. So a session gets
-the note `shared_trials` if two different symbols have the same trial number, in rows that aren't
-blank. Both still count, and the note changes no result. **It misses two sittings whose numbers
-don't overlap,** and **numbering each symbol's repeats 1, 2, 3 gets the note too.**
-
-A symbol is **completed** by 3 colors in one session. A session is set aside if it completes fewer
-than 8 symbols, or if its picks for them are **nearly one color**: four in five have the same name,
-or lie within 30 of their median in CIELUV.
-
-A **score** is three times the mean CIELUV distance between pairs of picks for a symbol, averaged
-over completed symbols, so lower is more consistent. `within` pairs picks from the same session.
-`between` pairs picks from different sessions, and needs 8 symbols that were completed twice.
+A symbol is scored only where it's **completed**, which takes 3 colors in one session. `within`
+pairs picks from the same session. `between` pairs picks from different sessions, and needs 8
+symbols that were completed twice.
 
 Guesses among similar colors, such as pastels or grays, get a low score too. So each volunteer has a
 **chance** level: three times the mean distance between all pairs of picks for different completed
 symbols in one session, averaged equally over the scored sessions. A score **beats chance** if it's
 strictly below 65 percent of that, comparing the printed values exactly. **The 65 is our own choice,
-and isn't a published figure.** `--chance-percent` takes a whole number from 1 to 100.
+and isn't a published figure.**
 
+The scores and the chance level give each volunteer a **class**.
+
+| Class | Means |
+|-|-|
+| `stable` | `within` and `between` are both below 135, and both beat chance |
+| `consistent` | `within` is below 135 and beats chance, and there's no `between` |
+| `drifting` | `within` is below 135 and beats chance, but `between` fails either test |
+| `indistinct` | `within` is below 135, but doesn't beat chance, or is `mostly one color` as below |
+| `inconsistent` | `within` is 135 or more |
+| `unscorable` | No session is left, or all of the volunteer's picks together are nearly one color |
+
+Each pick is **named** red, orange, yellow, green, blue, purple, pink, brown, black, gray or white.
+A volunteer's color for a symbol is whatever more than half of their answers were, in the sessions
+that were scored. That may be `none`, and it's `mixed` if nothing has a majority.
+
+### Sessions that are set aside
+A session is set aside if it completes fewer than 8 symbols, or if its picks for them are **nearly
+one color**. That means that four in five have the same name, or lie within 30 of their median in
+CIELUV.
+
+### Mostly one color
 Symbols that were all left one color agree perfectly, which can hide guesses at the rest. So a
 scored symbol is called black if more than half of the picks that `within` uses for it are named
 black, and likewise for every name. If more than half of the scored symbols have one name, and there
@@ -109,18 +149,22 @@ are others, `within` is also worked out for those others alone. If that isn't be
 The printed scores and counts are still those of all the symbols. **Leaving exactly half of them one
 color isn't caught.**
 
-| Class | Means |
-|-|-|
-| `stable` | `within` and `between` are both below 135, and both beat chance |
-| `consistent` | `within` is below 135 and beats chance, and there's no `between` |
-| `drifting` | `within` is below 135 and beats chance, but `between` fails either test |
-| `indistinct` | `within` is below 135, but doesn't beat chance, or is `mostly one color` as above |
-| `inconsistent` | `within` is 135 or more |
-| `unscorable` | No session is left, or all of the volunteer's picks together are nearly one color |
+### Sessions that were exported twice
+A session is a **copy** if it has a row with a color, and all such rows are also in one other
+session of that volunteer, with the same symbol, trial and color. So a partial export is a copy too.
+Of sessions that are copies of each other and of nothing larger, the one whose label comes first as
+text is kept. A copy gets a note, and counts for nothing else. The same colors in another order are
+a real retest. But a real retest that matches trial for trial, as it might with fixed swatches in a
+fixed order, counts once.
 
-Each pick is **named** red, orange, yellow, green, blue, purple, pink, brown, black, gray or white.
-A volunteer's color for a symbol is whatever more than half of their answers were, in the sessions
-that were scored. That may be `none`, and it's `mixed` if nothing has a majority.
+That rule has two limits. **Exports that only overlap, or have a corrected color, both count,** so
+they can make someone `stable`. And **of two copies the first label is kept, even if the other has
+more answers of no color.** Those are lost, along with any conflict that they made.
+
+### Two sittings under one label
+A retest needs a label of its own, or it's scored as part of the first session. The note
+`shared_trials` warns of that. **It misses two sittings whose trial numbers don't overlap,** and
+**numbering each symbol's repeats 1, 2, 3 gets the note too.**
 
 ## Letters and numbers
 `scores` judges all of a volunteer's symbols together. Each **kind** of symbol, `letters` or
@@ -143,13 +187,12 @@ left out if guessed letters make the volunteer inconsistent.
 volunteer `drifting` overall. So after a retest of 5 letters and 5 numbers, all in new colors, both
 kinds can still be `consistent` and count in the totals.
 
-The note `kind_differs` says that a kind counts in totals where the volunteer's overall class
-wouldn't, or the reverse. The other notes are about whole sessions and the overall class.
-
 ## Totals and pairings
-These count exactly the rows of `colors` whose class is `stable` or `consistent`. So an inconsistent
-volunteer's consistent numbers count, and a consistent volunteer's guessed ones don't.
+`totals` and `pairings` count exactly the rows of `colors` whose class is `stable` or `consistent`.
+Each such row is one **vote**. So an inconsistent volunteer's consistent numbers count, and a
+consistent volunteer's guessed ones don't.
 
+A pairing recurs if a symbol gets more votes for a color than that color's popularity explains.
 A color's **baseline** is its votes across all symbols, or what the median symbol suggests if that's
 more. For that, take the color's share of each symbol's named votes, skipping symbols that have
 none. The median share, or the lower of two middle ones, is multiplied by all named votes and
@@ -165,22 +208,47 @@ though each volunteer gives several, so take `p` and `q` as approximate.
 Strong pairings lower the other colors' overall shares, which would make ordinary shares elsewhere
 look like pairings. **The median helps with that only while most symbols have no strong pairing.**
 
-## What's proved, and what's tested
-The proofs start from the rows as they were read, and cover every setting of the options, in any run
-that finishes. These steps are **only tested,** and the rules below depend on them:
-- **Reading.** That every row and cell is read as written, including each withdrawal and link, that
-  empty rows are skipped, and that stray quotes are caught. Also which spellings are the same
-  heading, id, session or symbol, and which symbols are numbers.
-- **Arithmetic.** The colors' names, medians and distances, the scores and `chance`, and a pairing's
-  `expected`, `p` and `q`. Also gathering each scored symbol's picks from its sessions, and whether
-  a retest has enough symbols to give a `between`.
-- **The command line.** That each command runs its own report, with the files and options given, and
-  that a second roster is refused.
-- **Printing.** The notes, the error messages and their line numbers, and most cells of the reports,
-  including that none gives away a withdrawn volunteer. But the ids that begin the rows, the classes
-  in `scores` and `kinds`, and the counts in `totals` are proved.
+## The notes
+The `notes` command says what was left out and why, and gives reasons to doubt a score. A note never
+changes a result. All but `kind_differs` are about whole sessions and the overall class, and a note
+about a volunteer's whole record has no session.
 
-Given those, this is **proved:**
+| Note | Means |
+|-|-|
+| `no_answers` | The volunteer is on the roster, but has no rows. |
+| `copied_session` | The session is a copy, and was set aside. This is its only note, and names the first kept session, by label, that has all of its rows with a color. |
+| `duplicate_rows` | Some rows were ignored, since they repeat another row of the same trial, or are blank where it has an answer. |
+| `conflicting_trials` | Some trials have two different answers, and were left out. Their rows aren't also counted as duplicates. |
+| `shared_trials` | Two different symbols have the same trial number, in rows that aren't blank, so the session may be two sittings. Both symbols still count. |
+| `blank_trials` | Some trials have no answer. |
+| `unshuffled` | More than half of the session's repeats came straight after the same symbol, which makes them easy to recall. |
+| `no_color` | These symbols were answered with no color at least once. |
+| `incomplete_symbols` | These symbols have fewer than 3 colors in the session. One whose only answers were no color isn't listed. |
+| `too_few_symbols` | The session completed fewer than 8 symbols, and was set aside. |
+| `one_color` | The session was nearly one color, and was set aside. With no session, the volunteer is unscorable for that reason. |
+| `little_overlap` | Several sessions were scored, but fewer than 8 symbols were completed twice, so there's no `between`. |
+| `narrow_palette` | The volunteer is stable or consistent, but their colors for different symbols would pass the cutoff as if they were one symbol's. |
+| `kind_differs` | A kind counts in the totals where the volunteer's overall class wouldn't, or the reverse. A kind with too few symbols never gets this note. |
+
+## What's proved, and what's tested
+A rule that's proved has been checked by the compiler for every input. One that's only tested has
+been tried on examples. The proofs start from the rows as they were read, and cover every setting of
+the options, in any run that finishes.
+
+These steps are **only tested,** and the proved rules depend on them:
+- **Reading.** Tests check that every row and cell is read as written, including each withdrawal and
+  link, that empty rows are skipped, and that stray quotes are caught. They also check which
+  spellings are the same heading, id, session or symbol, and which symbols are numbers.
+- **Arithmetic.** Tests check the colors' names, medians and distances, the scores and `chance`, and
+  a pairing's `expected`, `p` and `q`. They also check how each scored symbol's picks are gathered
+  from its sessions, and whether a retest has enough symbols to give a `between`.
+- **The command line.** Tests check that each command runs its own report, with the files and
+  options given, and that a second roster is refused.
+- **Printing.** Tests check the notes, the error messages and their line numbers, and most cells of
+  the reports, including that none gives away a withdrawn volunteer. But the ids that begin the
+  rows, the classes in `scores` and `kinds`, and the counts in `totals` are proved.
+
+Given those steps, these rules are **proved:**
 - **No color.** Only a cell that starts with `#` is read as a color. Adding or removing answers of
   no color never changes a class, a score or `chance`, unless the same trial also has a color.
 - **Colors.** A volunteer's color for a symbol is a name, or `none`, exactly when more than half of
@@ -220,14 +288,26 @@ Given those, this is **proved:**
   overall share and the median symbol's. That every symbol is considered with every color is only
   tested, and so is that 0.04995 is the first `q` to print as 0.0500.
 
-src/rules.stet states the rules about scoring from a volunteer's rows to their result, and the other
-claims are beside the code. Overflow, indexes and `require` lines that the compiler doesn't prove
-are checked at run time, and would stop the run.
+Everything else is only tested. Overflow, indexes and `require` lines that the compiler doesn't
+prove are checked at run time, and would stop the run.
 
-Everything else is only tested. test/model.py compares every column of all six reports with a
-separate plain model, under six sets of options, and two of them again with linked ids.
-test/large.py runs the program on a million answers, which takes 3 to 4 seconds and about 400 MB for
-each command. It also tries one volunteer with 200,000 short sessions, and then with as many linked
-ids. `chance` compares every pair of picks in a session, so very long sessions are slower. A million
-answers take about 8 seconds in sessions of 3,000 trials, and 15 in sessions of 10,000. One session
-of 100,000 takes about 20.
+## Speed
+A million answers take 3 to 4 seconds and about 400 MB for each command. `chance` compares every
+pair of picks in a session, so very long sessions are slower. A million answers take about 8 seconds
+in sessions of 3,000 trials, and 15 in sessions of 10,000. One session of 100,000 takes about 20.
+
+## Working on the code
+`stet test` runs the quick tests. A change has to pass `stet prove --thorough` and then
+`stet test --thorough --scripts`. NOTES.md has the rules that must always hold, and the smaller ones
+that this page leaves out.
+
+- src/main.stet is the command. It reads the files through roster_file.stet and answer_file.stet,
+  judges each volunteer in assessment.stet, and lays out the results in reports.stet.
+- src/rules.stet states the rules about scoring, from a volunteer's rows to their result. The other
+  claims are beside the code, and src/proofs/ has a file of lemmas for each subject.
+- Each .tests file in src/ tests one subject, apart from examples.tests, reading.tests and
+  studies.tests, which hold the helpers that they share.
+- test/model.py compares every column of all six reports with a separate plain model, under six sets
+  of options, and two of them again with linked ids.
+- test/large.py runs the program on a million answers. It also tries one volunteer with 200,000
+  short sessions, and then with as many linked ids.
