@@ -146,8 +146,8 @@ scored symbol is called black if more than half of the picks that `within` uses 
 black, and likewise for every name. If more than half of the scored symbols have one name, and there
 are others, `within` is also worked out for those others alone. If that isn't below 135, a class of
 `stable`, `consistent` or `drifting` becomes `indistinct`, with the reason **`mostly one color`**.
-The printed scores and counts are still those of all the symbols. **Leaving exactly half of them one
-color isn't caught.**
+Someone who also fails to beat chance is `indistinct` with no reason. The printed scores and counts
+are still those of all the symbols. **Leaving exactly half of them one color isn't caught.**
 
 ### Sessions that were exported twice
 A session is a **copy** if it has a row with a color, and all such rows are also in one other
@@ -215,7 +215,7 @@ about a volunteer's whole record has no session.
 
 | Note | Means |
 |-|-|
-| `no_answers` | The volunteer is on the roster, but has no rows. |
+| `no_answers` | The volunteer is on the roster, but has no rows, and so is unscorable. |
 | `copied_session` | The session is a copy, and was set aside. This is its only note, and names the first kept session, by label, that has all of its rows with a color. |
 | `duplicate_rows` | Some rows were ignored, since they repeat another row of the same trial, or are blank where it has an answer. |
 | `conflicting_trials` | Some trials have two different answers, and were left out. Their rows aren't also counted as duplicates. |

@@ -120,7 +120,50 @@ pub proof fn repeated_rows_change_no_score(a: Volunteer, b: Volunteer, criteria:
   only_counted_colors_are_scored(a, b, criteria)
 }
 
-// Rule 9. Adding or removing blank rows, for any trial, changes no score.
+// Rule 6. No session is scored beside another that has all of its rows with a color.
+pub proof fn copies_are_not_retests(volunteer: Volunteer, criteria: Criteria) {
+  claim if assess(volunteer, criteria) returns assessed {
+    has_no_copy(assessed.overall.usable, volunteer.answers)
+      and has_no_copy(assessed.letters.usable, volunteer.answers)
+      and has_no_copy(assessed.numbers.usable, volunteer.answers)
+  }
+
+  if assess(volunteer, criteria) returns assessed {
+    usable_are_originals(
+      assessed.sessions,
+      without_copies(volunteer.answers),
+      volunteer.answers,
+      criteria,
+    )
+    originals_are_apart(assessed.overall.usable, volunteer.answers)
+    parts_are_apart(:letters, assessed.overall.usable, volunteer.answers, criteria)
+    parts_are_apart(:numbers, assessed.overall.usable, volunteer.answers, criteria)
+  }
+}
+
+pub spec fn has_no_copy(sessions: [Session], answers: [Answer]) -> Bool {
+  every i, one in sessions {
+    every j, other in sessions { i == j or not is_within(one.label, other.label, answers) }
+  }
+}
+
+// Setting copies aside loses no color, since each session is within one that's kept.
+pub proof fn every_session_has_an_original(label: Str, answers: [Answer]) {
+  decreases answers.count(row => gives_way(label, row.session, answers))
+  claim if has_color(label, answers) {
+    any kept in without_copies(answers) { is_within(label, kept.session, answers) }
+  }
+
+  if answers.first_where(row => gives_way(label, row.session, answers)) is some(next) {
+    fewer_are_ahead(label, next, answers)
+    every_session_has_an_original(next.session, answers)
+    prove every row in answers {
+      if is_within(next.session, row.session, answers) { is_within(label, row.session, answers) }
+    }
+  }
+}
+
+// Rule 7. Adding or removing blank rows, for any trial, changes no score.
 pub proof fn blanks_change_no_score(a: Volunteer, b: Volunteer, criteria: Criteria) {
   require differ_only_in_blanks(a.answers, b.answers)
   claim if assess(a, criteria) returns first and assess(b, criteria) returns second {
@@ -169,50 +212,7 @@ pub spec fn differ_only_in_blanks(a: [Answer], b: [Answer]) -> Bool {
     and b.all(row => row.response is :blank or a.has(row))
 }
 
-// Rule 10. No session is scored beside another that has all of its rows with a color.
-pub proof fn copies_are_not_retests(volunteer: Volunteer, criteria: Criteria) {
-  claim if assess(volunteer, criteria) returns assessed {
-    has_no_copy(assessed.overall.usable, volunteer.answers)
-      and has_no_copy(assessed.letters.usable, volunteer.answers)
-      and has_no_copy(assessed.numbers.usable, volunteer.answers)
-  }
-
-  if assess(volunteer, criteria) returns assessed {
-    usable_are_originals(
-      assessed.sessions,
-      without_copies(volunteer.answers),
-      volunteer.answers,
-      criteria,
-    )
-    originals_are_apart(assessed.overall.usable, volunteer.answers)
-    parts_are_apart(:letters, assessed.overall.usable, volunteer.answers, criteria)
-    parts_are_apart(:numbers, assessed.overall.usable, volunteer.answers, criteria)
-  }
-}
-
-pub spec fn has_no_copy(sessions: [Session], answers: [Answer]) -> Bool {
-  every i, one in sessions {
-    every j, other in sessions { i == j or not is_within(one.label, other.label, answers) }
-  }
-}
-
-// Setting copies aside loses no color, since each session is within one that's kept.
-pub proof fn every_session_has_an_original(label: Str, answers: [Answer]) {
-  decreases answers.count(row => gives_way(label, row.session, answers))
-  claim if has_color(label, answers) {
-    any kept in without_copies(answers) { is_within(label, kept.session, answers) }
-  }
-
-  if answers.first_where(row => gives_way(label, row.session, answers)) is some(next) {
-    fewer_are_ahead(label, next, answers)
-    every_session_has_an_original(next.session, answers)
-    prove every row in answers {
-      if is_within(next.session, row.session, answers) { is_within(label, row.session, answers) }
-    }
-  }
-}
-
-// Rule 11. Nobody, and no kind, is stable or consistent unless each score beats its own chance.
+// Rule 10. Nobody, and no kind, is stable or consistent unless each score beats its own chance.
 pub proof fn counted_scores_beat_chance(volunteer: Volunteer, criteria: Criteria) {
   claim if assess(volunteer, criteria) returns assessed {
     every verdict in [assessed.overall, assessed.letters, assessed.numbers] {
@@ -227,8 +227,23 @@ pub proof fn counted_scores_beat_chance(volunteer: Volunteer, criteria: Criteria
   }
 }
 
-// Rules 12 and 13. A symbol is listed with its kind's class and color, or with the overall ones if
-// the kind has too few symbols. So the other kind can't get it counted, or keep it from counting.
+// Rule 11. If most scored symbols have one name, nobody, and no kind, is stable, consistent or
+// drifting unless the other symbols pass the cutoff alone.
+pub proof fn one_color_hides_no_guesses(volunteer: Volunteer, criteria: Criteria) {
+  claim if assess(volunteer, criteria) returns assessed {
+    every verdict in [assessed.overall, assessed.letters, assessed.numbers] {
+      if verdict.class is :stable | :consistent | :drifting
+          and minority_symbols(histories_of(verdict.usable, criteria.minimums)) returns minority
+          and not minority.is_empty()
+          and within_of(minority) returns score {
+        score < criteria.cutoff
+      }
+    }
+  }
+}
+
+// Rule 12. A symbol is listed with its kind's class and color, or with the overall ones if the
+// kind has too few symbols. So the other kind can't get it counted, or keep it from counting.
 pub proof fn each_kind_counts_alone(volunteer: Volunteer, symbol: Symbol, criteria: Criteria) {
   claim if assess(volunteer, criteria) returns assessed {
     own = assessed.of_kind(symbol.kind())
@@ -276,28 +291,13 @@ pub proof fn one_color_kind_is_unscorable(
   }
 }
 
-// Rule 18. If most scored symbols have one name, nobody, and no kind, is stable, consistent or
-// drifting unless the other symbols pass the cutoff alone.
-pub proof fn one_color_hides_no_guesses(volunteer: Volunteer, criteria: Criteria) {
-  claim if assess(volunteer, criteria) returns assessed {
-    every verdict in [assessed.overall, assessed.letters, assessed.numbers] {
-      if verdict.class is :stable | :consistent | :drifting
-          and minority_symbols(histories_of(verdict.usable, criteria.minimums)) returns minority
-          and not minority.is_empty()
-          and within_of(minority) returns score {
-        score < criteria.cutoff
-      }
-    }
-  }
-}
-
 // True if the same trials count in both, leaving aside those that weren't answered with a color.
 pub spec fn have_same_counted_colors(a: [Answer], b: [Answer]) -> Bool {
   counted(a).all(row => not is_color(row) or counted(b).has(row))
     and counted(b).all(row => not is_color(row) or counted(a).has(row))
 }
 
-// Rules 1, 6 and 9 all follow from this.
+// The rules above on no color, repeated rows and blanks all follow from this.
 pub proof fn only_counted_colors_are_scored(a: Volunteer, b: Volunteer, criteria: Criteria) {
   require have_same_counted_colors(without_copies(a.answers), without_copies(b.answers))
   claim if assess(a, criteria) returns first and assess(b, criteria) returns second {
