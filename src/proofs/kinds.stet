@@ -143,8 +143,7 @@ proof fn one_name_is_unscorable(
       }
     }
 
-    prove every pick in picks { pick.name == name }
     prove picks.count(pick => pick.name == name) == picks.size
-    prove screening.is_nearly_one_color(picks) by { unfold screening.is_nearly_one_color(picks) }
+    prove screening.is_nearly_one_color(picks)
   }
 }
